@@ -1,0 +1,80 @@
+// A grid of words that has been painted into scanning groups.
+import ./grid { Grid }
+
+// Each group has a color of its own, which it keeps wherever it comes in the scan.
+pub table Paint | label: Str {
+  yellow        | "Yellow"
+  green         | "Green"
+  blue          | "Blue"
+  pink          | "Pink"
+  orange        | "Orange"
+  purple        | "Purple"
+  teal          | "Teal"
+  red           | "Red"
+  lime          | "Lime"
+  brown         | "Brown"
+  indigo        | "Indigo"
+  gray          | "Gray"
+}
+
+// `paints` has a color for each square, and `order` has the groups as they're scanned.
+pub type Board {
+  pub readonly grid: Grid,
+  pub readonly paints: List<Paint>,
+  pub readonly order: List<Paint>,
+}
+  claim @paints.size == @grid.squares.size
+  // Every word's group has a turn, and only one.
+  claim every square in 0..@paints.size {
+    if @grid.has_word(square) { @order.has(@paints[square]) }
+  }
+  claim every later in 0..@order.size {
+    every earlier in 0..later { @order[earlier] != @order[later] }
+  }
+  // Nobody waits for a group that has no words.
+  claim every paint in @order { is_in_use(@grid, @paints, paint) }
+
+fn is_in_use(grid: Grid, paints: [Paint], paint: Paint) -> Bool {
+  any square in 0..paints.size { grid.has_word(square) and paints[square] == paint }
+}
+
+// The groups are scanned in the order that's `wished` for. Those that it leaves out come last, in
+// reading order, and those with no words are dropped.
+pub fn Board.new(grid: Grid, paints: [Paint], wished: [Paint] = []) -> Board {
+  require paints.size == grid.squares.size
+  claim result.grid == grid and result.paints == paints
+
+  var order = List<Paint>()
+  for paint in wished {
+    if not order.has(paint) and is_in_use(grid, paints, paint) { order.push(paint) }
+  }
+
+  for square, paint in paints {
+    if grid.has_word(square) and not order.has(paint) { order.push(paint) }
+  }
+
+  Board { grid, paints, order }
+}
+
+// Moves these squares' words into one group.
+pub fn Board.painted(self, squares: [Int], paint: Paint) -> Board {
+  claim result.grid == @grid
+  claim every square in 0..@paints.size {
+    result.paints[square] == if squares.has(square) { paint } else { @paints[square] }
+  }
+
+  paints = List.filled_by(@paints.size, square => {
+    if squares.has(square) { paint } else { @paints[square] }
+  })
+
+  Board(@grid, paints, wished: @order)
+}
+
+pub fn Board.reordered(self, order: [Paint]) -> Board {
+  claim result.grid == @grid and result.paints == @paints
+
+  Board(@grid, @paints, wished: order)
+}
+
+// A color for a new group, if there's one left.
+pub fn Board.spare_paint(self) -> Paint? { Paint.all.first_where(paint => not @order.has(paint)) }

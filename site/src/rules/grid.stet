@@ -1,0 +1,53 @@
+// Where the words are. A child learns these positions, so a grid knows nothing about groups, and
+// regrouping has no need to touch it.
+import ./word { Word }
+
+pub const max_columns = 12
+pub const max_rows = 10
+pub const max_squares = max_columns * max_rows
+
+pub type Columns = Int where 1 <= it <= max_columns
+
+// A square is known by its position in `squares`, which is in reading order. It may be a gap.
+pub data Grid { columns: Columns, squares: List<Word?> }
+  where squares.size <= columns * max_rows
+    and squares.size % columns == 0
+    and squares.any(square => square is not none)
+    and first_repeat(squares) is none
+
+pub fn Grid.rows(self) -> Int { @squares.size / @columns }
+
+pub fn Grid.has_word(self, square: Int) -> Bool {
+  0 <= square < @squares.size and @squares[square] is not none
+}
+
+// The squares that have a word, in reading order.
+pub fn Grid.filled(self) -> List<Int> {
+  claim every square: Int { result.has(square) == @has_word(square) }
+  claim every later in 0..result.size {
+    every earlier in 0..later { result[earlier] < result[later] }
+  }
+
+  var found = List<Int>()
+  for square in 0..@squares.size {
+    if @has_word(square) { found.push(square) }
+  }
+
+  found
+}
+
+pub fn Grid.word(self, square: Int) -> read Word {
+  @squares[square] else panic("this square is a gap")
+}
+
+// A word that was on two squares could be in two groups, so a grid never has one.
+pub fn first_repeat(squares: [Word?]) -> Word? {
+  var seen = Set<List<Text>>()
+  for square in squares {
+    word = square else continue
+    if seen.has(word.key()) { return word }
+    seen.add(word.key())
+  }
+
+  none
+}

@@ -1,0 +1,57 @@
+// A word on the board, and how it's recognized in a phrase.
+import unicode
+
+// `text` may be several words that are said together, such as "all done". `picture` is an emoji,
+// or is empty.
+pub data Word { text: Text, picture: Text = "" }
+
+// Reads what a parent typed for one square, such as "🧃 drink". A blank square has no word.
+pub fn Word.parse(typed: Str) -> Word? {
+  text = unicode.words(typed).join(" ")
+  if text.is_empty() { return none }
+
+  first = unicode.first_graphemes(text, 1)
+  rest = text[first.size..].trim()
+  if is_picture(first) and not rest.is_empty() { return Word { text: rest, picture: first } }
+  Word { text }
+}
+
+pub fn Word.typed(self) -> Text {
+  if @picture.is_empty() { @text } else { "{@picture} {@text}" }
+}
+
+// Two words with the same key are the same word. Punctuation only counts in a word that has
+// nothing else, so "Help!" is "help", while "?" can still have a square of its own.
+pub fn Word.key(self) -> List<Text> {
+  all = terms(@text)
+  if all.any(term => is_spoken(term)) { all.filter(term => is_spoken(term)) } else { all }
+}
+
+// Splits text into lowercase words and single symbols. An apostrophe inside a word is part of it,
+// since "we're" and "were" are different words.
+pub fn terms(text: Str) -> List<Text> {
+  plain = unicode.nfc(unicode.lower(text)).replace("’", "'")
+  var found = List<Text>(), word = ""
+  for grapheme in unicode.graphemes("{plain} ") {
+    if is_spoken(grapheme) or (grapheme == "'" and not word.is_empty()) {
+      word.add(grapheme)
+      continue
+    }
+
+    if not word.is_empty() { found.push(unicode.trim_where(word, c => c == '\'')) }
+    word.clear()
+    if not unicode.trim(grapheme).is_empty() { found.push(grapheme) }
+  }
+
+  found
+}
+
+// Whether a term is made of letters or digits, and isn't a symbol.
+pub fn is_spoken(term: Str) -> Bool {
+  term.chars.any(c => unicode.is_letter(c) or unicode.is_digit(c))
+}
+
+// Symbols begin at the arrows, and one before that is an emoji only if a selector follows it.
+fn is_picture(grapheme: Str) -> Bool {
+  grapheme.contains("\u{fe0f}") or (not is_spoken(grapheme) and grapheme >= "←")
+}
