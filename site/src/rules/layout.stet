@@ -1,0 +1,101 @@
+// A board as the highlight goes through it, and the way to each word. The counts and the trial
+// both read this.
+import ./board { Board, Paint }
+import ./steps { Steps }
+
+// A group's squares are scanned in reading order.
+pub data Group { paint: Paint, squares: List<Int> }
+
+// A word is at `place` in its `group`, and both count from 0.
+pub data Route { group: Size, group_count: Size, place: Size, group_size: Size }
+  where group < group_count and place < group_size
+
+pub type Layout { pub readonly groups: List<Group> }
+  claim @groups.size > 0
+  claim every group in @groups { group.squares.size > 0 }
+
+pub fn Layout.new(board: Board) -> Layout {
+  // Every word is in a group, and nothing else is.
+  claim every square: Int { result.has(square) == board.grid.has_word(square) }
+
+  // No word is in two groups, or in one group twice.
+  claim every i, first in result.groups {
+    every j, second in result.groups {
+      every a, one in first.squares {
+        every b, other in second.squares {
+          if one == other { i == j and a == b }
+        }
+      }
+    }
+  }
+
+  // The groups are those that were painted, in the order that was chosen.
+  claim result.groups.size == board.order.size
+  claim every i, group in result.groups {
+    group.paint == board.order[i]
+      and every square in group.squares { board.paints[square] == group.paint }
+  }
+
+  Layout { groups: board.order.map(paint => Group { paint, squares: squares_in(board, paint) }) }
+}
+
+fn squares_in(board: Board, paint: Paint) -> List<Int> {
+  claim every square: Int {
+    result.has(square) == (board.grid.has_word(square) and board.paints[square] == paint)
+  }
+
+  claim every later in 0..result.size {
+    every earlier in 0..later { result[earlier] < result[later] }
+  }
+
+  var squares = List<Int>()
+  for square, painted in board.paints {
+    if painted == paint and board.grid.has_word(square) { squares.push(square) }
+  }
+
+  squares
+}
+
+pub fn Layout.has(self, square: Int) -> Bool { @groups.any(group => group.squares.has(square)) }
+
+pub spec fn Layout.leads_to(self, route: Route, square: Int) -> Bool {
+  route.group_count == @groups.size
+    and route.group_size == @groups[route.group].squares.size
+    and @groups[route.group].squares[route.place] == square
+}
+
+pub fn Layout.route(self, square: Int) -> Route {
+  require @has(square)
+  claim @leads_to(result, square)
+
+  for index, group in @groups {
+    if group.squares.find(square) is some(place) {
+      return Route {
+        group: index,
+        group_count: @groups.size,
+        place,
+        group_size: group.squares.size,
+      }
+    }
+  }
+
+  panic("every word is in a group")
+}
+
+// A word that's alone in its group is said by the press that chooses the group.
+pub fn Route.is_direct(self) -> Bool { @group_size == 1 }
+
+pub fn Route.steps(self) -> Steps {
+  Steps { waits: @group + @place, presses: if @is_direct() { 1 } else { 2 } }
+}
+
+// A group that was missed comes round again after all the others.
+pub fn Route.group_miss(self) -> Steps { Steps { waits: @group_count } }
+
+// After a group's last word the scan starts over, so a missed word's group has to be chosen again.
+pub fn Route.word_miss(self) -> Steps {
+  if @is_direct() { Steps {} } else { Steps { waits: @group_size + @group, presses: 1 } }
+}
+
+// What it adds to miss each of the word's turns once.
+pub fn Route.if_missed(self) -> Steps { @group_miss().plus(@word_miss()) }
