@@ -99,3 +99,27 @@ pub fn Route.word_miss(self) -> Steps {
 
 // What it adds to miss each of the word's turns once.
 pub fn Route.if_missed(self) -> Steps { @group_miss().plus(@word_miss()) }
+
+// The way to each word of a phrase. The scan starts over after every word, so they don't affect
+// each other.
+pub fn Layout.routes(self, squares: [Int]) -> List<Route> {
+  require every square in squares { @has(square) }
+  claim result.size == squares.size
+  claim every i, square in squares { @leads_to(result[i], square) }
+
+  var routes = List<Route>()
+  for square in squares { routes.push(@route(square)) }
+
+  routes
+}
+
+// The count that the page shows for a phrase.
+pub fn count(routes: [Route]) -> Steps {
+  claim result.waits == routes.sum(route => route.steps().waits)
+  claim result.presses == routes.sum(route => route.steps().presses)
+
+  var steps = Steps {}
+  for route in routes { steps = steps.plus(route.steps()) }
+
+  steps
+}

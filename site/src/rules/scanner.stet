@@ -1,0 +1,46 @@
+// The moving highlight. It works as a device does, and knows nothing of routes or counts.
+import ./layout { Layout }
+
+pub type Highlight = group(Size) | word(group: Size, place: Size)
+
+pub type Scanner { pub readonly layout: Layout, pub readonly highlight: Highlight = :group(0) }
+  claim match @highlight {
+    :group(group) => group < @layout.groups.size
+    :word(group, place) =>
+      group < @layout.groups.size and place < @layout.groups[group].squares.size
+  }
+
+pub fn Scanner.new(layout: Layout) -> Scanner { Scanner { layout } }
+
+// The squares that are lit.
+pub fn Scanner.lit(self) -> List<Int> {
+  match @highlight {
+    :group(group) => @layout.groups[group].squares
+    :word(group, place) => [@layout.groups[group].squares[place]]
+  }
+}
+
+// After the last group, or a group's last word, the highlight goes back to the first group. So a
+// child who has chosen the wrong group only has to wait.
+pub fn Scanner.move_on(edit self) {
+  @highlight = match @highlight {
+    :group(group) if group + 1 < @layout.groups.size => :group(group + 1)
+    :word(group, place) if place + 1 < @layout.groups[group].squares.size => :word(group, place + 1)
+    else => :group(0)
+  }
+}
+
+// Returns the square that was chosen, or none if the press only opened a group.
+pub fn Scanner.press(edit self) -> Int? {
+  // A press never says a word that wasn't lit.
+  claim if result is some(square) { (old self).lit() == [square] }
+
+  if @highlight is :group(group) and @layout.groups[group].squares.size > 1 {
+    @highlight = :word(group, 0)
+    return none
+  }
+
+  square = @lit()[0]
+  @highlight = :group(0)
+  square
+}

@@ -1,0 +1,107 @@
+// One try at saying a phrase with the switch. It tallies what really happens, and its claims tie
+// that to the count that was made beforehand.
+import ./layout { Layout, Route }
+import ./scanner { Highlight, Scanner }
+import ./steps { Steps }
+
+// `done` of the `wanted` squares have been said. `taken` is every step so far, and `lost` is what
+// the `misses` were expected to cost. A stray is a press on the wrong group or the wrong word.
+// With nothing `wanted`, the child just talks, and the trial never finishes.
+pub type Trial {
+  pub readonly scanner: Scanner,
+  pub readonly wanted: List<Int>,
+  pub readonly routes: List<Route>,
+  pub readonly done: Size = 0,
+  pub readonly said: List<Int> = [],
+  pub readonly taken: Steps = Steps {},
+  pub readonly lost: Steps = Steps {},
+  pub readonly misses: Size = 0,
+  pub readonly strays: Size = 0,
+}
+  claim @done <= @wanted.size and @routes.size == @wanted.size
+  claim every i, square in @wanted { @scanner.layout.leads_to(@routes[i], square) }
+  claim if @misses == 0 { @lost == Steps {} }
+  claim if @strays == 0 { @said == @wanted[..@done] }
+  // A finished trial took exactly the counted steps, plus the counted cost of each missed turn.
+  claim if @strays == 0 and 0 < @done == @wanted.size {
+    @taken.waits == @routes.sum(route => route.steps().waits) + @lost.waits
+      and @taken.presses == @routes.sum(route => route.steps().presses) + @lost.presses
+  }
+  // Until then, the same is true of the steps that have been taken and those that are still to go.
+  claim if @strays == 0 and @done < @wanted.size {
+    is_on_course(@scanner.highlight, @routes[@done])
+      and @taken.waits + waits_to_go(@scanner.highlight, @routes[@done])
+        == @routes[..@done + 1].sum(route => route.steps().waits) + @lost.waits
+      and @taken.presses + presses_to_go(@scanner.highlight, @routes[@done])
+        == @routes[..@done + 1].sum(route => route.steps().presses) + @lost.presses
+  }
+
+spec fn is_on_course(highlight: Highlight, route: Route) -> Bool {
+  if highlight is :word(group, _) { group == route.group and not route.is_direct() }
+}
+
+spec fn waits_to_go(highlight: Highlight, route: Route) -> Int {
+  match highlight {
+    :group(group) if group <= route.group => route.group - group + route.place
+    :group(group) => route.group_count - group + route.group + route.place
+    :word(_, place) if place <= route.place => route.place - place
+    :word(_, place) => route.group_size - place + route.group + route.place
+  }
+}
+
+spec fn presses_to_go(highlight: Highlight, route: Route) -> Int {
+  if route.is_direct() or (highlight is :word(_, place) and place <= route.place) { 1 } else { 2 }
+}
+
+pub fn Trial.new(layout: Layout, wanted: [Int]) -> Trial {
+  require every square in wanted { layout.has(square) }
+  claim result.wanted == wanted and result.routes == layout.routes(wanted)
+
+  Trial { scanner: Scanner(layout), wanted, routes: layout.routes(wanted) }
+}
+
+pub fn Trial.is_finished(self) -> Bool { 0 < @done == @wanted.size }
+
+// Whether this is the moment to press.
+pub fn Trial.is_turn(self) -> Bool {
+  route = @routes.get(@done) else return false
+  match @scanner.highlight {
+    :group(group) => group == route.group
+    :word(group, place) => group == route.group and place == route.place
+  }
+}
+
+// A step's time has passed without a press.
+pub fn Trial.wait(edit self) {
+  claim @taken.waits == old @taken.waits + if (old self).is_finished() { 0 } else { 1 }
+  claim @misses == old @misses + if (old self).is_turn() { 1 } else { 0 }
+  claim @strays == old @strays
+
+  if @is_finished() { return }
+  if @is_turn() {
+    route = @routes[@done]
+    cost = if @scanner.highlight is :group(_) { route.group_miss() } else { route.word_miss() }
+    @lost = @lost.plus(cost)
+    @misses += 1
+  }
+
+  @scanner.move_on()
+  @taken.waits += 1
+}
+
+// Returns the square whose word was said, if there was one.
+pub fn Trial.press(edit self) -> Int? {
+  claim @taken.presses == old @taken.presses + if (old self).is_finished() { 0 } else { 1 }
+  claim if (old self).is_turn() { @strays == old @strays }
+  claim @misses == old @misses
+
+  if @is_finished() { return none }
+  is_turn = @is_turn()
+  if not is_turn { @strays += 1 }
+  @taken.presses += 1
+
+  square = try @scanner.press()
+  @said.push(square)
+  if is_turn { @done += 1 }
+  square
+}
