@@ -8,6 +8,8 @@ pub fn Steps.plus(self, other: Steps) -> Steps {
   Steps { waits: @waits + other.waits, presses: @presses + other.presses }
 }
 
+pub fn Steps.times(self, n: Int) -> Steps { Steps { waits: @waits * n, presses: @presses * n } }
+
 pub type StepTenths = Int where 3 <= it <= 100
 pub type MissRate = Int where 0 <= it <= 5
 

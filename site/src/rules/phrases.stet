@@ -1,0 +1,106 @@
+// Reads the phrases that a parent has pasted, and finds their words on the board. This looks only
+// at the grid, so a phrase is said with the same squares however they're grouped.
+import unicode
+import ./grid { Grid }
+import ./word { is_spoken, terms }
+
+pub const max_times = 999
+
+pub type Part = square(Int) | missing(Text)
+
+// `times` is how often the phrase is said in a day.
+pub data Phrase { text: Text, times: Int, parts: List<Part> }
+
+pub fn Phrase.squares(self) -> List<Int> {
+  @parts.filter_map(part => if part is :square(square) { some(square) } else { none })
+}
+
+pub fn Phrase.missing(self) -> List<Text> {
+  @parts.filter_map(part => if part is :missing(term) { some(term) } else { none })
+}
+
+// Each line is a phrase, and may end with how often it's said, as in "more juice x5". Lines that
+// have the same words are added together.
+pub fn read_phrases(text: Str, grid: Grid) -> List<Phrase> {
+  vocabulary = Vocabulary(grid)
+  var phrases = Map<List<Part>, Phrase>()
+  for line in text.lines() {
+    (said, times) = split_times(unicode.trim(line))
+    parts = vocabulary.spell(said)
+    if parts.is_empty() { continue }
+    phrases.get_or_insert(parts, Phrase { text: said, times: 0, parts }).times += times
+  }
+
+  phrases.values()
+}
+
+// The words that phrases need and the board lacks, each once.
+pub fn missing_words(phrases: [Phrase]) -> List<Text> {
+  var found = Set<Text>()
+  for phrase in phrases {
+    for term in phrase.missing() { found.add(term) }
+  }
+
+  found.keys()
+}
+
+fn split_times(line: Str) -> (Str, Int) {
+  before_number = unicode.split_suffix_where(line, c => c.is_digit()).0
+  times = line[before_number.size..].to_int() else return (line, 1)
+  if not 1 <= times <= max_times { return (line, 1) }
+
+  // An x needs a space before it, or "box 2" would be "bo" said twice.
+  for sign in [" x", " X", "\tx", "×"] {
+    if before_number.trim().strip_suffix(sign) is some(said) { return (said.trim(), times) }
+  }
+
+  (line, 1)
+}
+
+// The square for each word's key, and the most terms in any key.
+type Vocabulary { squares: Map<List<Text>, Int>, longest: Int }
+
+fn Vocabulary.new(grid: Grid) -> Vocabulary {
+  squares = Map.of(grid.filled(), square => (grid.word(square).key(), square))
+  Vocabulary { squares, longest: squares.keys().map(key => key.size).max() else 1 }
+}
+
+// The best way to say a phrase from some term to its end, which begins with `part`.
+data Reading { part: Part, term_count: Int, missing: Int, squares: Int }
+
+// Leaves as few words unsaid as it can, and then uses as few squares as it can. Taking the longest
+// match each time wouldn't do: with "I", "I want" and "want more", it would strand "more".
+fn Vocabulary.spell(self, text: Str) -> List<Part> {
+  wanted = terms(text).filter(term => is_spoken(term) or @squares.has([term]))
+  end = Reading { part: :missing(""), term_count: 0, missing: 0, squares: 0 }
+  var best = List.filled(wanted.size + 1, end)
+  for at in reverse 0..wanted.size { best[at] = @best_reading(wanted[at..], best[at..]) }
+
+  var parts = List<Part>(), at = 0
+  while at < wanted.size {
+    parts.push(best[at].part)
+    at += best[at].term_count
+  }
+
+  parts
+}
+
+// `later[n]` is the best reading of what's left after `n` of the terms.
+fn Vocabulary.best_reading(self, wanted: [Text], later: [Reading]) -> Reading {
+  var best = Reading {
+    part: :missing(wanted[0]),
+    term_count: 1,
+    missing: later[1].missing + 1,
+    squares: later[1].squares,
+  }
+
+  for term_count in 1..=min(@longest, wanted.size) {
+    square = @squares.get(wanted[..term_count].list()) else continue
+    (missing, squares) = (later[term_count].missing, later[term_count].squares + 1)
+    if (missing, squares) <= (best.missing, best.squares) {
+      best = Reading { part: :square(square), term_count, missing, squares }
+    }
+  }
+
+  best
+}

@@ -1,0 +1,53 @@
+import ./word { Word }
+
+fn grid_of(words: [Str]) -> Grid {
+  Grid { columns: words.size, squares: words.map(text => Word.parse(text)) }
+}
+
+fn parts_of(phrase: Str, words: [Str]) -> List<Part> {
+  read_phrases(phrase, grid_of(words))[0].parts
+}
+
+test "words are found whatever their case and punctuation" {
+  expect parts_of("“MORE,” i want!", ["I", "want", "🍪 more"])
+    == [:square(2), :square(0), :square(1)]
+}
+
+test "a square with several words is used where it fits" {
+  expect parts_of("all done", ["all", "done", "all done"]) == [:square(2)]
+}
+
+test "a long match is passed over if it would strand a word" {
+  expect parts_of("I want more", ["I", "I want", "want more"]) == [:square(0), :square(2)]
+}
+
+test "a symbol counts only if it has a square" {
+  expect parts_of("what?!", ["what", "?"]) == [:square(0), :square(1)]
+}
+
+test "a word that isn't on the board is reported once, and the rest still count" {
+  phrases = read_phrases("more Juice\njuice now", grid_of(["more"]))
+  expect phrases.map(phrase => phrase.squares()) == [[0], []]
+  expect missing_words(phrases) == ["juice", "now"]
+}
+
+test "a line can say how often it's used" {
+  expect split_times("more x5") == ("more", 5)
+  expect split_times("more × 12") == ("more", 12)
+  expect split_times("more×999") == ("more", 999)
+  for line in ["box 2", "I am 5", "more x0", "more x1000", "more x99999999999999999999", "x5"] {
+    expect split_times(line) == (line, 1)
+  }
+}
+
+test "repeated lines add up, and blank ones are skipped" {
+  phrases = read_phrases("More! x2\r\n\n  ...\ngo\nmore", grid_of(["more", "go"]))
+  expect phrases.map(phrase => (phrase.text, phrase.times)) == [("More!", 3), ("go", 1)]
+}
+
+test "any text can be pasted" (text: Text) {
+  grid = grid_of(["a", "", "b c", "?"])
+  for phrase in read_phrases(text, grid) {
+    expect phrase.times >= 1 and phrase.squares().all(square => grid.has_word(square))
+  }
+}

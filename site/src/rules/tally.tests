@@ -1,0 +1,23 @@
+import ./helpers { small_board }
+import ./phrases { read_phrases }
+
+test "a day is the sum of its phrases, each as often as it's said" {
+  board = small_board()
+  day = daily_tally(Layout(board), read_phrases("want more x3\nstop help\njuice x9", board.grid))
+
+  // "want more" is 3 waits and 4 presses, and "stop help" is 4 and 3.
+  expect day.planned == Steps { waits: 13, presses: 15 }
+
+  // Each word can lose a lap of 3. A yellow word can lose 3 more, and a green one 2 + 1.
+  expect day.if_missed == Steps { waits: 3 * 12 + 9, presses: 3 * 2 + 1 }
+
+  // That's 20.5 steps as planned, and a fifth of 48.5 for misses.
+  expect day.ms(Pace { step_tenths: 20, misses_in_ten: 2 }) == 60_400
+}
+
+test "the worst miss may be a group's or a word's" {
+  layout = Layout(small_board().reordered([:blue, :green]))
+  expect worst_miss(layout.routes([6])) == Steps { waits: 3, presses: 0 }
+  expect worst_miss(layout.routes([6, 0, 2])) == Steps { waits: 5, presses: 1 }
+  expect worst_miss([]) == Steps {}
+}
