@@ -1,0 +1,37 @@
+import ./board { Paint }
+import ./grid { Columns }
+import ./helpers { board_from }
+
+fn tidied(text: Str) -> Text { write_grid(read_grid(text)) }
+
+test "commas, tabs or spaces separate the words" {
+  expect tidied("I,all  done\n\n🧃 drink , go,\n") == "I, all done\n🧃 drink, go"
+  expect tidied("I\tyes, please\r\n\tgo") == "I, yes please\n-, go"
+  expect tidied(" I  want\ngo stop") == "I, want\ngo, stop"
+}
+
+test "gaps keep their places, and short rows are filled out" {
+  expect tidied("a,,b,-\nc\n-") == "a, -, b, -\nc, -, -, -\n-, -, -, -"
+}
+
+test "a single column keeps its longer words whole" {
+  expect tidied(tidied("all done,\nmore")) == "all done,\nmore,"
+}
+
+test "each mistake is named" {
+  expect read_grid("") fails Mistake.no_words
+  expect read_grid("-, -\n,") fails Mistake.no_words
+  expect read_grid("More, go\nstop, 🍪 more!") fails Mistake.repeated("more!")
+  expect read_grid("a\nb c d e f g h i j k l m n") fails Mistake.too_wide(2, 13)
+  expect read_grid("a\nb\nc\nd\ne\nf\ng\nh\ni\nj\nk") fails Mistake.too_many_rows(11)
+}
+
+test "a grid reads back as it was written" (columns: Columns, squares: List<Paint?>) {
+  grid = board_from(columns, squares, []).grid
+  expect read_grid(write_grid(grid)) == grid
+}
+
+test "any text is either refused or read for good" (text: Text) {
+  grid = read_grid(text) catch _ { return }
+  expect read_grid(write_grid(grid)) == grid
+}
