@@ -1,4 +1,5 @@
 // A grid of words that has been painted into scanning groups.
+import json { Json }
 import ./grid { Grid }
 
 // Each group has a color of its own, which it keeps wherever it comes in the scan.
@@ -33,6 +34,8 @@ pub type Board {
   }
   // Nobody waits for a group that has no words.
   claim every paint in @order { is_in_use(@grid, @paints, paint) }
+
+pub Board is Json
 
 fn is_in_use(grid: Grid, paints: [Paint], paint: Paint) -> Bool {
   any square in 0..paints.size { grid.has_word(square) and paints[square] == paint }
@@ -75,6 +78,9 @@ pub fn Board.reordered(self, order: [Paint]) -> Board {
 
   Board(@grid, @paints, wished: order)
 }
+
+// Where a group comes in the scan, counting from 1. A new one would come last.
+pub fn Board.turn_of(self, paint: Paint) -> Int { (@order.find(paint) else @order.size) + 1 }
 
 // A color for a new group, if there's one left.
 pub fn Board.spare_paint(self) -> Paint? { Paint.all.first_where(paint => not @order.has(paint)) }

@@ -40,6 +40,12 @@ pub fn Grid.word(self, square: Int) -> read Word {
   @squares[square] else panic("this square is a gap")
 }
 
+// The square that's so many rows down and columns across, unless that's off the board.
+pub fn Grid.step_from(self, square: Int, down: Int, across: Int) -> Int? {
+  (row, column) = (square / @columns + down, square % @columns + across)
+  if 0 <= row < @rows() and 0 <= column < @columns { row * @columns + column } else { none }
+}
+
 // A word that was on two squares could be in two groups, so a grid never has one.
 pub fn first_repeat(squares: [Word?]) -> Word? {
   var seen = Set<List<Text>>()

@@ -1,0 +1,45 @@
+// Draws a board as patches of paint with words on top. Every screen and the printout use this, so
+// a word is in the same place on all of them.
+import ../rules/board { Board }
+import ../rules/word { Word }
+
+// `tile` draws the word that's on a square.
+pub view BoardView(board: Board, tile: view(Int), ...div) {
+  <div class="board" style.--columns={board.grid.columns} style.--rows={board.grid.rows()} ...>
+    for square, paint in board.paints key square {
+      if board.grid.has_word(square) {
+        <div
+          class="square"
+          data-paint={paint}
+          class.joins-right={joins(board, square, 0, 1)}
+          class.joins-down={joins(board, square, 1, 0)}
+          class.joins-corner={joins(board, square, 1, 1)}
+        >
+          tile(square)
+          if not joins(board, square, 0, -1) and not joins(board, square, -1, 0) {
+            <span class="turn" aria-hidden="true">{board.turn_of(paint)}</span>
+          }
+        </div>
+      } else {
+        <div class="gap"></div>
+      }
+    }
+  </div>
+}
+
+pub view Face(word: Word) {
+  if not word.picture.is_empty() {
+    <span class="picture" aria-hidden="true">{word.picture}</span>
+  }
+  <span class="word" style.--letters={longest_run(word.text)}>{word.text}</span>
+}
+
+fn joins(board: Board, square: Int, down: Int, across: Int) -> Bool {
+  other = board.grid.step_from(square, down, across) else return false
+  board.grid.has_word(other) and board.paints[other] == board.paints[square]
+}
+
+// The style sheet shrinks a word by this, so that it doesn't have to be broken.
+fn longest_run(text: Str) -> Int {
+  max(text.words().map(word => word.char_count()).max() else 1, text.char_count().ceil_div(2))
+}

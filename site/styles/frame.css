@@ -1,0 +1,33 @@
+/* The page around the board. */
+:root {
+  --radius: 10px;
+  --font-heading: ui-rounded, "Nunito", "Varela Round", var(--font-sans);
+  --desk: light-dark(#faf6ee, #191817);
+  --ink: #27303f;
+}
+
+body { background: var(--desk); }
+
+.app {
+  max-width: 1500px;
+  margin-inline: auto;
+  padding: 0 clamp(12px, 2vw, 28px) 32px;
+}
+
+.masthead {
+  display: flex;
+  flex-wrap: wrap;
+  align-items: center;
+  gap: 8px 24px;
+  padding-block: 14px;
+}
+
+.masthead h1 {
+  display: flex;
+  align-items: center;
+  gap: 10px;
+  margin: 0;
+  font-size: 1.15rem;
+}
+
+.masthead h1 img { width: 30px; }
