@@ -1,5 +1,6 @@
 @import "stet/look";
 @import "./styles/frame.css";
 @import "./styles/board.css";
+@import "./styles/plan.css";
 
 @palette { color: #2f4f8f; gray: warm }

@@ -6,6 +6,7 @@
   --ink: #27303f;
 }
 
+html,
 body { background: var(--desk); }
 
 .app {
@@ -31,3 +32,13 @@ body { background: var(--desk); }
 }
 
 .masthead h1 img { width: 30px; }
+
+.panel {
+  display: grid;
+  grid-template-columns: minmax(0, 1fr);
+  gap: 12px;
+  padding: clamp(10px, 1.4vw, 18px);
+  border: 1px solid var(--border);
+  border-radius: 18px;
+  background: var(--card);
+}

@@ -1,0 +1,24 @@
+import json
+import test_tabs { BrowserTab, css, open_blank_tab }
+import ./plan { Plan }
+import ./rules/helpers { small_board }
+import ./rules/steps { Pace }
+
+// Opens the page on `small_board`, at 2 seconds a step and with no misses.
+pub fn open_small(phrases: Str = "want more x3\nstop help") -> BrowserTab {
+  open_with(Plan {
+    board: small_board(),
+    phrases,
+    pace: Pace { step_tenths: 20, misses_in_ten: 0 },
+  })
+}
+
+pub fn open_with(plan: Plan) -> BrowserTab {
+  tab = open_blank_tab()
+  tab.store(:local, "plan", json.encode(plan))
+  tab.visit("/")
+  tab
+}
+
+// The day's time, its waits, its presses and the time that's lost to misses.
+pub fn totals(tab: BrowserTab) -> List<Text> { tab.texts(css(".summary dd")) }

@@ -1,0 +1,85 @@
+// What each phrase costs to say once.
+import fields
+import extra/data_table
+import ../plan
+import ../rules/phrases { Phrase }
+import ../rules/tally { tally_of, worst_miss }
+import ../wording
+import ./beads { Beads }
+
+// `index` is the phrase's position in the plan.
+data Row { index: Int, phrase: Text, times: Int, waits: Int, presses: Int, miss: Int, ms: Int }
+Row is fields.Fields
+
+fn row_for(index: Int, phrase: Phrase) -> Row {
+  routes = plan.layout.routes(phrase.squares())
+  tally = tally_of(routes)
+  Row {
+    index,
+    phrase: phrase.text,
+    times: phrase.times,
+    waits: tally.planned.waits,
+    presses: tally.planned.presses,
+    miss: plan.pace.ms_for(worst_miss(routes)),
+    ms: tally.ms(plan.pace),
+  }
+}
+
+pub view PhraseTable() {
+  live rows = List.filled_by(plan.phrases.size, index => row_for(index, plan.phrases[index]))
+  live columns = [
+    data_table.column("phrase", "Phrase"),
+    data_table.column("times", "A day", numeric: true),
+    data_table.column("waits", "Waits", numeric: true),
+    data_table.column("presses", "Presses", numeric: true),
+    data_table.column("ms", "Time", numeric: true),
+    data_table.column("miss", "One miss", numeric: true),
+  ]
+  live table = data_table.table(@rows, row => "{row.index}", @columns)
+
+  <data_table.Table table={@table} label="Phrases" class="phrases">
+    view cell(row, field) {
+      match field {
+        "phrase" => {
+          if plan.phrases.get(row.index) is some(phrase) {
+            <Beads phrase={phrase} board={plan.board} layout={plan.layout}/>
+          }
+        }
+        "times" => "×{row.times}"
+        "ms" => <b>{wording.time(row.ms)}</b>
+        "miss" => "+{wording.time(row.miss)}"
+        else => "{@table.cell_text(row, field)}"
+      }
+    }
+  </data_table.Table>
+  if @table.page_count > 1 { <data_table.Footer table={@table}/> }
+  <Legend/>
+}
+
+view Legend() {
+  <dl class="legend">
+    <div>
+      <dt><i class="wait"></i>"Wait"</dt>
+      <dd>"The highlight passes a group or a word."</dd>
+    </div>
+    <div>
+      <dt><i class="press"></i>"Press"</dt>
+      <dd>
+        "One opens a group and one says the word. A word that’s alone in its group needs just one."
+      </dd>
+    </div>
+    <div>
+      <dt>"Time"</dt>
+      <dd>
+        "A step for each wait and half a step for each press, plus the usual share of misses."
+      </dd>
+    </div>
+    <div>
+      <dt>"One miss"</dt>
+      <dd>
+        "The most that one missed turn adds. A missed group comes round again. After a missed word "
+        "the scan starts over, and its group has to be opened again."
+      </dd>
+    </div>
+  </dl>
+}

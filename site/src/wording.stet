@@ -1,0 +1,22 @@
+// How figures are written, so that they read the same all over the page.
+import ./rules/steps { Steps }
+
+// Under a minute this has tenths of a second, and from an hour it has no seconds.
+pub fn time(ms: Int) -> Text {
+  tenths = (ms + 50) / 100
+  seconds = (ms + 500) / 1000
+  minutes = (ms + 30_000) / 60_000
+  if tenths < 600 { return "{tenths / 10}.{tenths % 10} s" }
+  if seconds < 3600 { return "{seconds / 60} min {seconds % 60} s" }
+  "{(minutes / 60).with_commas()} h {minutes % 60} min"
+}
+
+expect time(0) == "0.0 s" and time(7250) == "7.3 s" and time(59_949) == "59.9 s"
+expect time(59_950) == "1 min 0 s" and time(3_599_499) == "59 min 59 s"
+expect time(3_599_500) == "1 h 0 min" and time(5_430_000) == "1 h 31 min"
+
+pub fn waits(count: Int) -> Text { count.with_noun("wait", "waits") }
+
+pub fn presses(count: Int) -> Text { count.with_noun("press", "presses") }
+
+pub fn steps(taken: Steps) -> Text { "{waits(taken.waits)} and {presses(taken.presses)}" }
