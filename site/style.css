@@ -2,5 +2,6 @@
 @import "./styles/frame.css";
 @import "./styles/board.css";
 @import "./styles/plan.css";
+@import "./styles/painting.css";
 
 @palette { color: #2f4f8f; gray: warm }

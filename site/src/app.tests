@@ -7,5 +7,5 @@ test "a first visit shows an example, with a group for each row" {
   expect tab.count(css(".word")) == 30
   expect tab.texts(css("[data-paint=green] .word"))
     == ["want", "like", "go", "play", "eat", "drink"]
-  expect tab.texts(css(".turn")) == ["1", "2", "3", "4", "5"]
+  expect tab.texts(css(".board .turn")) == ["1", "2", "3", "4", "5"]
 }

@@ -1,6 +1,7 @@
 import json
 import test_tabs { BrowserTab, css, open_blank_tab }
 import ./plan { Plan }
+import ./rules/board { Paint }
 import ./rules/helpers { small_board }
 import ./rules/steps { Pace }
 
@@ -22,3 +23,7 @@ pub fn open_with(plan: Plan) -> BrowserTab {
 
 // The day's time, its waits, its presses and the time that's lost to misses.
 pub fn totals(tab: BrowserTab) -> List<Text> { tab.texts(css(".summary dd")) }
+
+pub fn words_in(tab: BrowserTab, paint: Paint) -> List<Text> {
+  tab.texts(css(".easel .square[data-paint={paint.name}] .word"))
+}

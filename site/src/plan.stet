@@ -1,9 +1,11 @@
 // The plan, which is saved in the browser, and what follows from it.
 import json { Json }
 import storage
+import extra/undo { History }
 import ./example
-import ./rules/board { Board }
+import ./rules/board { Board, Paint }
 import ./rules/layout { Layout }
+import ./rules/patterns { Pattern }
 import ./rules/phrases { read_phrases }
 import ./rules/steps { Pace }
 import ./rules/tally { daily_tally }
@@ -12,7 +14,16 @@ import ./rules/tally { daily_tally }
 pub data Plan { board: Board, phrases: Text, pace: Pace = Pace {} }
 pub Plan is Json
 
-live saved = storage.slot("plan", Plan { board: example.board(), phrases: example.phrases })
+var history = History<Plan>.new(max_steps: 200)
+
+// A slider makes many changes as it's dragged, which are undone together.
+var is_setting_pace = false
+
+live saved = storage.slot(
+  "plan",
+  Plan { board: example.board(), phrases: example.phrases },
+  on.outside_change: forget_history(),
+)
 
 pub live board = @saved.value.board
 pub live pace = @saved.value.pace
@@ -21,5 +32,55 @@ pub live grid = @board.grid
 pub live layout = Layout(@board)
 pub live phrases = read_phrases(@typed_phrases, @grid)
 pub live day = daily_tally(@layout, @phrases)
+pub live can_undo = @history.can_undo()
+pub live can_redo = @history.can_redo()
 
-pub fn set_pace(pace: Pace) { @saved.change(plan => plan.pace = pace) }
+pub fn paint(squares: [Int], brush: Paint) {
+  change(plan => plan.board = plan.board.painted(squares, brush))
+}
+
+pub fn reorder(order: [Paint]) { change(plan => plan.board = plan.board.reordered(order)) }
+
+pub fn use_pattern(pattern: Pattern) { change(plan => plan.board = pattern.apply(plan.board.grid)) }
+
+pub fn set_pace(pace: Pace) {
+  if @is_setting_pace {
+    @saved.change(plan => plan.pace = pace)
+  } else if pace != @pace {
+    change(plan => plan.pace = pace)
+    @is_setting_pace = true
+  }
+}
+
+pub fn undo() {
+  var plan = copy @saved.value
+  if @history.undo(edit plan) { restore(plan) }
+}
+
+pub fn redo() {
+  var plan = copy @saved.value
+  if @history.redo(edit plan) { restore(plan) }
+}
+
+fn restore(plan: Plan) {
+  @saved.set(plan)
+  @is_setting_pace = false
+}
+
+// Saves a change as one step to undo.
+fn change(make_change: pure fn(edit Plan)) {
+  before = @saved.change(plan => {
+    before = copy plan
+    make_change(edit plan)
+    before
+  })
+
+  if before != @saved.value { @history.record(before) }
+  @is_setting_pace = false
+}
+
+// Undoing now would erase what another tab has done.
+fn forget_history() {
+  @history.clear()
+  @is_setting_pace = false
+}

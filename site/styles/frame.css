@@ -33,6 +33,8 @@ body { background: var(--desk); }
 
 .masthead h1 img { width: 30px; }
 
+.tools { display: flex; gap: 2px; margin-inline-start: auto; }
+
 .panel {
   display: grid;
   grid-template-columns: minmax(0, 1fr);

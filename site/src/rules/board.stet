@@ -63,11 +63,12 @@ pub fn Board.new(grid: Grid, paints: [Paint], wished: [Paint] = []) -> Board {
 pub fn Board.painted(self, squares: [Int], paint: Paint) -> Board {
   claim result.grid == @grid
   claim every square in 0..@paints.size {
-    result.paints[square] == if squares.has(square) { paint } else { @paints[square] }
+    result.paints[square]
+      == if squares.has(square) and @grid.has_word(square) { paint } else { @paints[square] }
   }
 
   paints = List.filled_by(@paints.size, square => {
-    if squares.has(square) { paint } else { @paints[square] }
+    if squares.has(square) and @grid.has_word(square) { paint } else { @paints[square] }
   })
 
   Board(@grid, paints, wished: @order)

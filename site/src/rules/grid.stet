@@ -46,6 +46,12 @@ pub fn Grid.step_from(self, square: Int, down: Int, across: Int) -> Int? {
   if 0 <= row < @rows() and 0 <= column < @columns { row * @columns + column } else { none }
 }
 
+// The nearest word in one direction, stepping over gaps.
+pub fn Grid.next_word(self, square: Int, down: Int, across: Int) -> Int? {
+  next = try @step_from(square, down, across)
+  if @has_word(next) { next } else { @next_word(next, down, across) }
+}
+
 // A word that was on two squares could be in two groups, so a grid never has one.
 pub fn first_repeat(squares: [Word?]) -> Word? {
   var seen = Set<List<Text>>()

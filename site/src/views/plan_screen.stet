@@ -1,17 +1,17 @@
 // The board beside what it costs, so that a change to one shows at once in the other.
-import ../plan
-import ./board_view { BoardView, Face }
+import ../rules/board { Paint }
+import ./groups { Groups }
+import ./painter { Painter }
 import ./phrase_table { PhraseTable }
 import ./summary { MissSlider, StepSlider, Summary }
 
 pub view PlanScreen() {
+  var brush = Paint.yellow
+
   <div class="workbench">
     <section class="panel easel" aria-label="The board">
-      <BoardView board={plan.board}>
-        view tile(square) {
-          <div class="tile"><Face word={plan.board.grid.word(square)}/></div>
-        }
-      </BoardView>
+      <Painter brush={@brush}/>
+      <Groups brush={edit @brush}/>
     </section>
     <div class="findings">
       <section class="panel" aria-label="The day’s total">

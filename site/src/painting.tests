@@ -1,0 +1,101 @@
+import test_tabs { BrowserTab, css, open_tab }
+import ./page_helpers { open_small, totals, words_in }
+
+with test_tabs
+
+// Points at the middle of a square of the small board, which may be off its edge.
+fn point_at_square(tab: BrowserTab, row: F64, column: F64) {
+  box = tab.bounding_box(css(".easel .board"))
+  tab.point_at(
+    css(".easel .board"),
+    (column + 0.5) * box.width / 3.0,
+    (row + 0.5) * box.height / 3.0,
+  )
+}
+
+test "a click moves a word into the chosen group, and the counts follow" {
+  tab = open_small()
+  expect tab.texts(css(".cost")) == ["0 waits", "1 wait", "1 wait", "2 waits", "2 waits", "2 waits"]
+  tab.click("Paint with green")
+  tab.click("I, Yellow group, 0 waits")
+  expect words_in(tab, :green) == ["I", "go", "stop"]
+  expect tab.texts(css(".cost")) == ["1 wait", "0 waits", "2 waits", "1 wait", "3 waits", "2 waits"]
+  expect totals(tab)[1] == "8"
+}
+
+test "a quick stroke paints all that it crosses, even if it ends off the board, and is one undo" {
+  tab = open_small()
+  tab.click("New group")
+  point_at_square(tab, 0.0, 0.0)
+  tab.pointer_down()
+  point_at_square(tab, 0.0, 3.2)
+  tab.pointer_up()
+  expect words_in(tab, :pink) == ["I", "want", "go"]
+  expect tab.texts(css(".brush")) == ["1 Yellow", "2 Green", "3 Blue", "4 Pink"]
+
+  tab.click("Undo")
+  expect words_in(tab, :pink) == [] and tab.is_disabled("Undo")
+  tab.click("Redo")
+  tab.reload()
+  expect words_in(tab, :pink) == ["I", "want", "go"]
+}
+
+test "a stroke that's interrupted paints nothing" {
+  tab = open_small()
+  tab.click("Paint with blue")
+  tab.finger_down(css(".easel .board"), 40.0, 40.0)
+  expect words_in(tab, :blue) == ["I", "help"]
+  tab.cancel_touch()
+  expect words_in(tab, :blue) == ["help"] and tab.is_disabled("Undo")
+}
+
+test "painting a gap, or a word in its own color, is no change" {
+  tab = open_small()
+  point_at_square(tab, 1.0, 0.0)
+  tab.pointer_down()
+  point_at_square(tab, 1.0, 1.0)
+  tab.pointer_up()
+  expect tab.is_disabled("Undo")
+}
+
+test "the keys step over gaps, and paint" {
+  tab = open_small()
+  tab.press_in("more, Yellow group, 2 waits", "right")
+  tab.press("enter")
+  expect words_in(tab, :yellow) == ["I", "want", "more", "stop"]
+  tab.press("ctrl+z")
+  expect words_in(tab, :yellow) == ["I", "want", "more"]
+}
+
+test "a group can be given an earlier turn" {
+  tab = open_small()
+  tab.press_in(css(".groups li:last-child button:not(.brush)"), "space")
+  tab.press("left")
+  tab.press("space")
+  expect tab.texts(css(".brush")) == ["1 Yellow", "2 Blue", "3 Green"]
+  expect tab.texts(css(".easel .board .turn")) == ["1", "3", "2"]
+}
+
+test "a pattern regroups the words where they are" {
+  tab = open_small()
+  tab.click("Columns")
+  expect words_in(tab, :yellow) == ["I", "more", "help"]
+  expect tab.texts(css(".easel .word")) == ["I", "want", "go", "more", "stop", "help"]
+}
+
+test "a run of changes to the pace is one undo" {
+  tab = open_small()
+  tab.type("Length of a step", "30")
+  tab.type("Length of a step", "40")
+  tab.click("Undo")
+  expect totals(tab)[0] == "41.0 s" and tab.is_disabled("Undo")
+}
+
+test "two tabs build on each other's changes, and can't undo them" {
+  first = open_small()
+  second = open_tab("/")
+  first.click("Columns")
+  second.type("Length of a step", "10")
+  expect words_in(second, :yellow) == ["I", "more", "help"]
+  expect first.value("Length of a step") == "10" and first.is_disabled("Undo")
+}
