@@ -1,5 +1,6 @@
 // A planner for word boards that are scanned with one switch.
 import icons { Icon }
+import widgets/dialog
 import widgets/shortcuts { Command }
 import ./plan
 import ./views/plan_screen { PlanScreen }
@@ -47,5 +48,6 @@ view Page() {
       </div>
     </header>
     <main><PlanScreen/></main>
+    <dialog.ConfirmDialog/>
   </div>
 }

@@ -35,6 +35,8 @@ pub live day = daily_tally(@layout, @phrases)
 pub live can_undo = @history.can_undo()
 pub live can_redo = @history.can_redo()
 
+pub fn set_board(board: Board) { change(plan => plan.board = copy board) }
+
 pub fn paint(squares: [Int], brush: Paint) {
   change(plan => plan.board = plan.board.painted(squares, brush))
 }

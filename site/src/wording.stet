@@ -20,3 +20,14 @@ pub fn waits(count: Int) -> Text { count.with_noun("wait", "waits") }
 pub fn presses(count: Int) -> Text { count.with_noun("press", "presses") }
 
 pub fn steps(taken: Steps) -> Text { "{waits(taken.waits)} and {presses(taken.presses)}" }
+
+// Names a few of the words, and counts the rest.
+pub fn some_of(words: [Text]) -> Text {
+  var names = words.map(word => "“{word}”")
+  if names.size > 4 { names = names[..3] + ["{names.size - 3} other words"] }
+  last = names.pop() else return ""
+  if names.is_empty() { last } else { "{names.join(", ")} and {last}" }
+}
+
+expect some_of(["a"]) == "“a”" and some_of(["a", "b", "c"]) == "“a”, “b” and “c”"
+expect some_of(["a", "b", "c", "d", "e"]) == "“a”, “b”, “c” and 2 other words"

@@ -44,3 +44,16 @@ body { background: var(--desk); }
   border-radius: 18px;
   background: var(--card);
 }
+
+.panel > header { display: flex; flex-wrap: wrap; align-items: center; gap: 6px; }
+.panel > header > :first-child { margin-inline-end: auto; }
+.panel h2 { margin: 0; font-size: 1.05rem; }
+
+.wide-dialog {
+  --board-height: 34vh;
+  width: min(820px, 100vw - 24px);
+  max-width: none;
+}
+
+.wide-dialog form { grid-template-columns: minmax(0, 1fr); max-width: none; }
+.wide-dialog textarea { min-height: 9lh; max-height: 40vh; width: 100%; }

@@ -1,5 +1,5 @@
 /* The board that's being painted, and its brushes. */
-.easel { --board-height: max(340px, 100vh - 350px); }
+.easel { --board-height: max(340px, 100vh - 340px); }
 
 /* A finger that moves sideways paints, and one that moves up or down still scrolls. */
 .easel .board { touch-action: pan-y; }
@@ -17,6 +17,7 @@
 .groups { display: grid; gap: 8px; }
 .groups ul { gap: 6px; }
 .groups li { gap: 0; padding: 2px 2px 2px 0; border-radius: 999px; }
+.groups li > button:not(.brush) { width: 20px; min-width: 0; margin-inline: 2px 0; }
 .groups .row { --gap: 2px; font-size: 0.85rem; }
 .groups .row .end { margin-inline-end: 6px; }
 

@@ -40,7 +40,7 @@
 .slider { gap: 2px; font-size: 0.9rem; font-weight: 400; }
 .slider input { width: 100%; }
 
-.phrases { --background: var(--card); }
+.phrases { --row-background: var(--card); }
 .phrases :is(td, th) { padding-inline: 6px; }
 .phrases td:not(:first-child) { white-space: nowrap; }
 

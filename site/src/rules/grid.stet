@@ -40,6 +40,14 @@ pub fn Grid.word(self, square: Int) -> read Word {
   @squares[square] else panic("this square is a gap")
 }
 
+pub fn Grid.find(self, word: Word) -> Int? {
+  key = word.key()
+  @squares.find_where(square => square?.key() == key)
+}
+
+// A square's row and column.
+pub fn Grid.position(self, square: Int) -> (Int, Int) { (square / @columns, square % @columns) }
+
 // The square that's so many rows down and columns across, unless that's off the board.
 pub fn Grid.step_from(self, square: Int, down: Int, across: Int) -> Int? {
   (row, column) = (square / @columns + down, square % @columns + across)

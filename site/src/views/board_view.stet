@@ -27,6 +27,17 @@ pub view BoardView(board: Board, tile: view(Int), ...div) {
   </div>
 }
 
+// A board that's only there to be looked at.
+pub view PlainBoard(board: Board) {
+  <BoardView board={board}>
+    view tile(square) {
+      if board.grid.has_word(square) {
+        <div class="tile"><Face word={board.grid.word(square)}/></div>
+      }
+    }
+  </BoardView>
+}
+
 pub view Face(word: Word) {
   if not word.picture.is_empty() {
     <span class="picture" aria-hidden="true">{word.picture}</span>

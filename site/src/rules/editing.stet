@@ -1,0 +1,43 @@
+// Changing a board's words, which only the parent ever does.
+import ./board { Board, Paint }
+import ./grid { Grid }
+
+// A word that was on the old board keeps its group. A new one joins the group of the word that it
+// replaces, or else of the nearest word in its row. A row that's all new gets a group of its own.
+pub fn with_grid(board: Board, grid: Grid) -> Board {
+  claim result.grid == grid
+
+  known = List.filled_by(grid.squares.size, square => inherited_paint(board, grid, square))
+  var spare = Paint.all.filter(paint => not known.has(paint)).reversed()
+  var paints = List<Paint>()
+  for row in known.chunks(grid.columns) {
+    fallback = row.filter_map(paint => paint).first() else spare.pop() else Paint.gray
+    for column in 0..row.size { paints.push(nearest_paint(row, column) else fallback) }
+  }
+
+  Board(grid, paints, wished: board.order)
+}
+
+// The words that the child would have to find again.
+pub fn moved_words(before: Grid, after: Grid) -> List<Text> {
+  after.filled().filter_map(square => {
+    word = after.word(square)
+    has_moved = before.find(word) is some(was) and before.position(was) != after.position(square)
+    if has_moved { some(word.text) } else { none }
+  })
+}
+
+fn inherited_paint(board: Board, grid: Grid, square: Int) -> Paint? {
+  if not grid.has_word(square) { return none }
+  if board.grid.find(grid.word(square)) is some(was) { return board.paints[was] }
+
+  (row, column) = grid.position(square)
+  replaced = try board.grid.step_from(0, row, column)
+  is_gone = board.grid.has_word(replaced) and grid.find(board.grid.word(replaced)) is none
+  if is_gone { board.paints[replaced] } else { none }
+}
+
+fn nearest_paint(row: [Paint?], column: Int) -> Paint? {
+  painted = List.filled_by(row.size, at => at).filter(at => row[at] is not none)
+  row[try painted.min_by(at => (at - column).abs())]
+}

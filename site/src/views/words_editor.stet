@@ -1,0 +1,64 @@
+// Typing the board's words, with a preview of where they'll be.
+import ../plan
+import ../rules/board { Board }
+import ../rules/editing { moved_words, with_grid }
+import ../rules/grid { max_columns, max_rows }
+import ../rules/patterns { Pattern }
+import ../rules/typing { Mistake, read_grid, write_grid }
+import ../wording
+import ./board_view { PlainBoard }
+import ./editor { Editor }
+
+type Draft = ready(Board) | refused(Mistake)
+
+// A board that `is_new` owes nothing to the one that it replaces.
+pub view WordsEditor(is_new: Bool, on.close) {
+  live original = if is_new { "" } else { write_grid(plan.grid) }
+  var text = @original
+  live draft = read_draft(@text, is_new)
+
+  <Editor
+    title={if is_new { "A new board" } else { "The board’s words" }}
+    is_changed={@text != @original}
+    can_save={@draft is :ready(_)}
+    on.save={if @draft is :ready(board) { plan.set_board(board) }}
+    on.close={on.close()}
+  >
+    <label>
+      "Type a line for each row, with commas between the words"
+      <textarea
+        aria-label="Words"
+        autofocus
+        spellcheck="false"
+        wrap="off"
+        placeholder="I, want, more\nyes, no, 🧸 teddy"
+        value={edit @text}
+      ></textarea>
+      <small>
+        "A dash leaves a square empty, and an emoji before a word is its picture. You can paste "
+        "from a spreadsheet. There’s room for {max_rows} rows of {max_columns}."
+      </small>
+    </label>
+    match @draft {
+      :ready(board) => {
+        if not is_new { <MovedWords moved={moved_words(plan.grid, board.grid)}/> }
+        <PlainBoard board={board}/>
+      }
+      :refused(:no_words) => <p class="hint">{Mistake.no_words.explanation()}</p>
+      :refused(mistake) => <p class="alert danger" role="alert">{mistake.explanation()}</p>
+    }
+  </Editor>
+}
+
+view MovedWords(moved: List<Text>) {
+  if not moved.is_empty() {
+    <p class="alert warning" role="status">
+      "This moves {wording.some_of(moved)} from where your child has learned to look."
+    </p>
+  }
+}
+
+fn read_draft(text: Str, is_new: Bool) -> Draft {
+  grid = read_grid(text) catch mistake { return :refused(mistake) }
+  :ready(if is_new { Pattern.rows.apply(grid) } else { with_grid(plan.board, grid) })
+}
