@@ -3,7 +3,8 @@ import icons { Icon }
 import widgets/dialog
 import widgets/shortcuts { Command }
 import ./plan
-import ./views/plan_screen { PlanScreen }
+import ./views/easel { Easel }
+import ./views/findings { Findings }
 
 type Shortcut = undo | redo
 
@@ -47,7 +48,7 @@ view Page() {
         </button>
       </div>
     </header>
-    <main><PlanScreen/></main>
+    <main class="workbench"><Easel/><Findings/></main>
     <dialog.ConfirmDialog/>
   </div>
 }

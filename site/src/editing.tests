@@ -59,3 +59,25 @@ test "a new board starts empty, is grouped by rows, and can be undone" {
   tab.click("Undo")
   expect totals(tab)[1] == "13"
 }
+
+test "pasted phrases are counted once they're saved" {
+  tab = open_small()
+  tab.click("Edit phrases")
+  tab.type("Phrases, one to a line", "Go! x2\ngo\nmore juice")
+  expect tab.texts(css("dialog .hint")) == ["2 phrases. The board doesn’t have “juice”."]
+  tab.click("Save")
+  expect totals(tab)[1..3] == ["5", "8"]
+}
+
+test "a missing word can be added to the first gap" {
+  tab = open_small("more juice")
+  tab.click("Add “juice”")
+  expect tab.texts(css(".easel .word")) == ["I", "want", "go", "more", "juice", "stop", "help"]
+  expect totals(tab)[1] == "5" and not tab.is_visible(css(".missing-words"))
+}
+
+test "with no phrases, the page asks for some" {
+  tab = open_small("")
+  expect tab.is_visible("Add a few things that your child often says, to see how long they take.")
+  expect totals(tab) == ["0.0 s", "0", "0", "0.0 s"]
+}

@@ -4,6 +4,8 @@ import storage
 import extra/undo { History }
 import ./example
 import ./rules/board { Board, Paint }
+import ./rules/editing { with_word }
+import ./rules/word { Word }
 import ./rules/layout { Layout }
 import ./rules/patterns { Pattern }
 import ./rules/phrases { read_phrases }
@@ -36,6 +38,12 @@ pub live can_undo = @history.can_undo()
 pub live can_redo = @history.can_redo()
 
 pub fn set_board(board: Board) { change(plan => plan.board = copy board) }
+
+pub fn set_phrases(text: Text) { change(plan => plan.phrases = copy text) }
+
+pub fn add_word(word: Word) {
+  change(plan => if with_word(plan.board, word) is some(board) { plan.board = board })
+}
 
 pub fn paint(squares: [Int], brush: Paint) {
   change(plan => plan.board = plan.board.painted(squares, brush))

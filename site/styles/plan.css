@@ -40,6 +40,19 @@
 .slider { gap: 2px; font-size: 0.9rem; font-weight: 400; }
 .slider input { width: 100%; }
 
+.missing-words {
+  display: flex;
+  flex-wrap: wrap;
+  gap: 6px;
+  padding: 10px 12px;
+  border-radius: var(--radius);
+  background: light-dark(#fff4d6, #3a3016);
+  font-size: 0.9rem;
+  overflow-wrap: anywhere;
+}
+
+.missing-words p { flex-basis: 100%; margin: 0; }
+
 .phrases { --row-background: var(--card); }
 .phrases :is(td, th) { padding-inline: 6px; }
 .phrases td:not(:first-child) { white-space: nowrap; }

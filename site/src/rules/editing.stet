@@ -1,6 +1,7 @@
 // Changing a board's words, which only the parent ever does.
 import ./board { Board, Paint }
-import ./grid { Grid }
+import ./grid { Grid, max_rows }
+import ./word { Word }
 
 // A word that was on the old board keeps its group. A new one joins the group of the word that it
 // replaces, or else of the nearest word in its row. A row that's all new gets a group of its own.
@@ -16,6 +17,28 @@ pub fn with_grid(board: Board, grid: Grid) -> Board {
   }
 
   Board(grid, paints, wished: board.order)
+}
+
+// Puts a word in the first gap, or in a new row. Returns none if there's no room, or if the word
+// is there already.
+pub fn with_word(board: Board, word: Word) -> Board? {
+  // No other word moves.
+  claim if result is some(after) {
+    after.grid.columns == board.grid.columns and every square, was in board.grid.squares {
+      was is none or after.grid.squares[square] == was
+    }
+  }
+
+  if board.grid.find(word) is not none { return none }
+  var squares = copy board.grid.squares
+  gap = squares.find(none) else squares.size
+  if gap == squares.size {
+    if board.grid.rows() == max_rows { return none }
+    squares.grow_by(board.grid.columns, none)
+  }
+
+  squares[gap] = word
+  with_grid(board, Grid { columns: board.grid.columns, squares })
 }
 
 // The words that the child would have to find again.

@@ -30,3 +30,12 @@ test "a word has moved only if its row or its column has changed" {
   expect moved_words(before, read_grid("I want go now\nmore - stop\nhelp")) == []
   expect moved_words(before, read_grid("I go\nmore stop\nhelp")) == ["go", "stop"]
 }
+
+test "a full board grows by a row, until it has ten" {
+  board = with_grid(small_board(), read_grid("I want"))
+  expect with_word(board, Word { text: "go" })?.grid == read_grid("I want\ngo")
+  expect with_word(board, Word { text: "Want" }) is none
+
+  tall = with_grid(board, read_grid("a\nb\nc\nd\ne\nf\ng\nh\ni\nj"))
+  expect with_word(tall, Word { text: "go" }) is none
+}

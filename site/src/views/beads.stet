@@ -6,6 +6,7 @@ import ../rules/phrases { Phrase }
 pub view Beads(phrase: Phrase, board: Board, layout: Layout) {
   <span class="beads">
     for i, part in phrase.parts key i {
+      " "
       match part {
         :square(square) => {
           <span class="strand" data-paint={board.paints[square]}>
