@@ -29,10 +29,12 @@ pub type Board {
   claim every square in 0..@paints.size {
     if @grid.has_word(square) { @order.has(@paints[square]) }
   }
+  // allow(slow-guard): there are only twelve paints, so a long list soon repeats one and fails.
   claim every later in 0..@order.size {
     every earlier in 0..later { @order[earlier] != @order[later] }
   }
   // Nobody waits for a group that has no words.
+  // allow(slow-guard): a grid has at most 120 squares.
   claim every paint in @order { is_in_use(@grid, @paints, paint) }
 
 pub Board is Json
@@ -56,7 +58,7 @@ pub fn Board.new(grid: Grid, paints: [Paint], wished: [Paint] = []) -> Board {
     if grid.has_word(square) and not order.has(paint) { order.push(paint) }
   }
 
-  Board { grid, paints, order }
+  Board { grid: copy grid, paints, order }
 }
 
 // Moves these squares' words into one group.

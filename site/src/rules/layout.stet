@@ -82,6 +82,17 @@ pub fn Layout.route(self, square: Int) -> Route {
   panic("every word is in a group")
 }
 
+// The waits for the word that's slowest to reach.
+pub fn Layout.longest_wait(self) -> Int {
+  claim every i, group in @groups { i + group.squares.size - 1 <= result }
+  claim any i, group in @groups { i + group.squares.size - 1 == result }
+
+  var longest = @groups[0].squares.size - 1
+  for i, group in @groups { longest = max(longest, i + group.squares.size - 1) }
+
+  longest
+}
+
 // A word that's alone in its group is said by the press that chooses the group.
 pub fn Route.is_direct(self) -> Bool { @group_size == 1 }
 

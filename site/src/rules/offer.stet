@@ -1,0 +1,50 @@
+// A regrouping that may be shown to the parent. The search can propose anything, but the page
+// only shows and applies an Offer, and there's no way to make one that breaks these claims.
+import ./board { Board }
+import ./layout { Layout }
+import ./phrases { Phrase }
+import ./steps { Pace }
+import ./tally { Tally, daily_tally }
+
+pub type Offer {
+  pub readonly before: Board,
+  pub readonly after: Board,
+  pub readonly phrases: List<Phrase>,
+  pub readonly pace: Pace,
+  pub readonly day_before: Tally,
+  pub readonly day_after: Tally,
+}
+  // No word moves from its learned position.
+  claim @after.grid == @before.grid
+  claim @day_before == daily_tally(Layout(@before), @phrases)
+  claim @day_after == daily_tally(Layout(@after), @phrases)
+  // The total wait for the phrases is lower.
+  claim @day_after.planned.waits < @day_before.planned.waits
+  // The saving isn't eaten up by extra presses, or by misses that cost more.
+  claim @day_after.ms(@pace) < @day_before.ms(@pace)
+  // A word that's in no phrase may still be urgent one day, so none is buried to speed up the rest.
+  claim Layout(@after).longest_wait() <= Layout(@before).longest_wait()
+
+pub fn Offer.check(before: Board, after: Board, phrases: List<Phrase>, pace: Pace) -> Offer? {
+  claim if result is some(offer) {
+    offer.before == before
+      and offer.after == after
+      and offer.phrases == phrases
+      and offer.pace == pace
+  }
+
+  if after.grid != before.grid { return none }
+  (day_before, day_after) =
+    (daily_tally(Layout(before), phrases), daily_tally(Layout(after), phrases))
+  if day_after.planned.waits >= day_before.planned.waits { return none }
+  if day_after.ms(pace) >= day_before.ms(pace) { return none }
+  if Layout(after).longest_wait() > Layout(before).longest_wait() { return none }
+  Offer { before, after, phrases, pace, day_before, day_after }
+}
+
+pub fn Offer.ms_saved(self) -> Int { @day_before.ms(@pace) - @day_after.ms(@pace) }
+
+// The squares whose words change color.
+pub fn Offer.repainted(self) -> List<Int> {
+  @before.grid.filled().filter(square => @before.paints[square] != @after.paints[square])
+}
