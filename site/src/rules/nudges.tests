@@ -1,0 +1,29 @@
+import ./board { Paint }
+import ./grid { Columns }
+import ./helpers { board_from }
+import ./layout { Layout }
+import ./patterns { Pattern }
+import ./phrases { read_phrases }
+import ./typing { read_grid }
+
+test "the busiest group goes first, and groups that tie stay in order" {
+  board = Pattern.rows.apply(read_grid("a b\nc d\ne f\ng h"))
+  goal = Goal(board, read_phrases("g x5\nc x2", board.grid), 1)
+  expect improve_order(goal, goal.original).board(board).order == [:pink, :green, :yellow, :blue]
+}
+
+test "a busy word at the end of a row is given a quicker way" {
+  board = Pattern.rows.apply(read_grid("a b c d\ne f g h\ni j - -"))
+  goal = Goal(board, read_phrases("h x9\na x9", board.grid), 0)
+  after = improve_one_word(goal, goal.original).board(board)
+  expect Layout(after).groups.map(group => group.squares) == [[0, 1, 2, 3], [7], [4, 5, 6], [8, 9]]
+}
+
+test "a sketch turns back into its board" (
+  columns: Columns,
+  squares: List<Paint?>,
+  order: List<Paint>,
+) {
+  board = board_from(columns, squares, order)
+  expect Sketch.of(board).board(board) == board
+}

@@ -1,0 +1,95 @@
+// A regrouping in the making, and a quick estimate of how good it is. The search scores thousands
+// of these, so they're plain numbers. Nothing here is trusted, since an Offer checks the result.
+import ./board { Board, Paint }
+import ./layout { Layout }
+import ./phrases { Phrase }
+
+pub const paint_count = 12
+
+expect Paint.all.size == paint_count
+
+// The words that are in no phrase still get used now and then.
+const unlisted_share = 0.04
+
+// A word has to save this much before it's worth a new color for the child to learn.
+const price_of_repainting = 0.01
+
+// A paint is its position in `Paint.all`. `order` has every paint, even those with no words.
+pub data Sketch { paints: List<Int>, order: List<Int> }
+
+pub fn Sketch.of(board: Board) -> Sketch {
+  order = board.order + Paint.all.filter(paint => not board.order.has(paint))
+  Sketch { paints: board.paints.map(paint => Int(paint)), order: order.map(paint => Int(paint)) }
+}
+
+pub fn Sketch.board(self, original: Board) -> Board {
+  order = @order.map(paint => Paint.all[paint])
+  Board(original.grid, @paints.map(paint => Paint.all[paint]), wished: order)
+}
+
+pub fn Sketch.give_turn(edit self, paint: Int, turn: Int) {
+  @order.retain(other => other != paint)
+  @order.insert(turn, paint)
+}
+
+// `shares` has each square's part of all the words that are said.
+pub data Goal {
+  original: Sketch,
+  words: List<Int>,
+  shares: List<F64>,
+  miss_rate: F64,
+  longest_wait: Int,
+}
+
+pub fn Goal.new(board: Board, phrases: [Phrase], misses_in_ten: Int) -> Goal {
+  words = board.grid.filled()
+  var uses = List.filled(board.paints.size, 0.0)
+  for phrase in phrases {
+    for square in phrase.squares() { uses[square] += F64(phrase.times) }
+  }
+
+  total = max(uses.sum(), 1.0)
+  Goal {
+    original: Sketch.of(board),
+    words,
+    shares: uses.map(used => used / total + unlisted_share / F64(words.size)),
+    miss_rate: F64(misses_in_ten) / 10.0,
+    longest_wait: Layout(board).longest_wait(),
+  }
+}
+
+// `cost` is about the steps that an average word takes, with its waits counted twice since they
+// have to fall. `overrun` is how far the groups reach past the longest wait that's allowed.
+pub data Score { cost: F64, overrun: Int }
+
+pub fn Score.beats(self, other: Score) -> Bool {
+  @overrun < other.overrun or (@overrun == other.overrun and @cost < other.cost - 1e-9)
+}
+
+pub fn Goal.score(self, sketch: Sketch) -> Score {
+  var sizes = [0; paint_count], shares = [0.0; paint_count], cost = 0.0
+  for square in @words {
+    paint = sketch.paints[square]
+    cost += 2.0 * @shares[square] * F64(sizes[paint])
+    if paint != @original.paints[square] { cost += price_of_repainting }
+    sizes[paint] += 1
+    shares[paint] += @shares[square]
+  }
+
+  group_count = sizes.count(size => size > 0)
+  var turn = 0, overrun = 0
+  for paint in sketch.order {
+    if sizes[paint] == 0 { continue }
+    cost += shares[paint] * @cost_of_group(turn, group_count, sizes[paint])
+    overrun += max(turn + sizes[paint] - 1 - @longest_wait, 0)
+    turn += 1
+  }
+
+  Score { cost, overrun }
+}
+
+// What every word in a group costs, before the waits inside the group.
+fn Goal.cost_of_group(self, turn: Int, group_count: Int, size: Int) -> F64 {
+  reaching = 2.0 * F64(turn) + 0.5 + @miss_rate * F64(group_count)
+  if size == 1 { reaching } else { reaching + 0.5 + @miss_rate * (F64(size + turn) + 0.5) }
+}
