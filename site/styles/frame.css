@@ -3,6 +3,7 @@
   --radius: 10px;
   --font-heading: ui-rounded, "Nunito", "Varela Round", var(--font-sans);
   --desk: light-dark(#faf6ee, #191817);
+  --note: light-dark(#fff4d6, #3a3016);
   --ink: #27303f;
 }
 

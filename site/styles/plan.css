@@ -46,7 +46,7 @@
   gap: 6px;
   padding: 10px 12px;
   border-radius: var(--radius);
-  background: light-dark(#fff4d6, #3a3016);
+  background: var(--note);
   font-size: 0.9rem;
   overflow-wrap: anywhere;
 }

@@ -1,0 +1,84 @@
+// Repaints a whole board by simulated annealing: it makes random changes, and grows less and less
+// willing to keep a bad one. The seed is fixed, so a plan always gets the same suggestions.
+import random { Rng }
+import ./patches { Neighbors }
+import ./sketch { Goal, Score, Sketch, paint_count }
+
+const tries_per_word = 600
+const first_temperature = 0.25
+const last_temperature = 0.002
+
+// The search may overrun the longest wait on its way to something better, at this price.
+const price_of_overrun = 0.3
+
+// With `joined_by`, a group that starts in one piece stays in one piece.
+pub fn anneal(goal: Goal, start: Sketch, joined_by: Neighbors?) -> Sketch {
+  tries = tries_per_word * goal.words.size
+  cooling = (last_temperature / first_temperature).pow(1.0 / F64(tries))
+  var rng = random.new(1), temperature = first_temperature
+  var current = start, current_score = goal.score(start)
+  var best = start, best_score = current_score
+  for _ in 0..tries {
+    temperature *= cooling
+    next = random_change(goal, current, joined_by, edit rng) else continue
+    score = goal.score(next)
+    if not rng.chance(((energy(current_score) - energy(score)) / temperature).exp()) { continue }
+    if score.beats(best_score) { (best, best_score) = (next, score) }
+    (current, current_score) = (next, score)
+  }
+
+  best
+}
+
+fn energy(score: Score) -> F64 { score.cost + price_of_overrun * F64(score.overrun) }
+
+fn random_change(goal: Goal, sketch: Sketch, joined_by: Neighbors?, edit rng: Rng) -> Sketch? {
+  square = goal.words[rng.below(goal.words.size)]
+  was = sketch.paints[square]
+  var next = sketch
+  if rng.chance(0.15) {
+    next.give_turn(was, rng.below(paint_count))
+    return next
+  }
+
+  paint = rng.below(paint_count)
+  if paint == was { return none }
+  next.paints[square] = paint
+  if not goal.words.any(word => sketch.paints[word] == paint) {
+    next.give_turn(paint, rng.below(paint_count))
+  } else if joined_by is some(neighbors) {
+    if not neighbors.of[square].any(neighbor => sketch.paints[neighbor] == paint) { return none }
+  }
+
+  if joined_by is some(neighbors) and not neighbors.are_joined(goal.words, next.paints, was) {
+    return none
+  }
+
+  next
+}
+
+// Annealing leaves the colors shuffled. This swaps them about for as long as that gives more
+// words their old color back, which changes nothing about the scan.
+pub fn with_familiar_colors(goal: Goal, start: Sketch) -> Sketch {
+  var best = start
+  loop {
+    before = copy best
+    for one in 0..paint_count {
+      for other in 0..one {
+        next = swapped(best, one, other)
+        if goal.score(next).beats(goal.score(best)) { best = next }
+      }
+    }
+
+    if best == before { return best }
+  }
+}
+
+fn swapped(sketch: Sketch, one: Int, other: Int) -> Sketch {
+  var partner = List.filled_by(paint_count, paint => Int(paint))
+  partner.swap(one, other)
+  Sketch {
+    paints: sketch.paints.map(paint => partner[paint]),
+    order: sketch.order.map(paint => partner[paint]),
+  }
+}

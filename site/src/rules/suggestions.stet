@@ -1,0 +1,75 @@
+// The regroupings to suggest, from the smallest change to the largest.
+import ./annealing { anneal, with_familiar_colors }
+import ./board { Board }
+import ./nudges { improve_one_word, improve_order }
+import ./offer { Offer }
+import ./patches { Neighbors }
+import ./patterns { Pattern }
+import ./phrases { Phrase }
+import ./sketch { Goal, Sketch }
+import ./steps { Pace }
+
+const few_words = 3
+
+pub table Idea | title: Str {
+  new_order    | "Change only the order"
+  few_words    | "Repaint a few words"
+  patches      | "Repaint in patches"
+  anything     | "Repaint freely"
+}
+
+pub data Proposal { idea: Idea, board: Board }
+pub data Suggestion { key idea: Idea, offer: Offer }
+
+pub fn propose(idea: Idea, board: Board, phrases: [Phrase], misses_in_ten: Int) -> Proposal {
+  goal = Goal(board, phrases, misses_in_ten)
+  sketch = match idea {
+    :new_order => improve_order(goal, goal.original)
+    :few_words => repaint_a_few(goal)
+    :patches => repaint_in_patches(goal, board)
+    :anything => with_familiar_colors(goal, anneal(goal, goal.original, none))
+  }
+
+  Proposal { idea, board: sketch.board(board) }
+}
+
+// A larger change is only worth showing if it saves more time than each smaller one.
+pub fn worth_showing(
+  proposals: [Proposal],
+  board: Board,
+  phrases: List<Phrase>,
+  pace: Pace,
+) -> List<Suggestion> {
+  // Every offer was checked against this board, these phrases and this pace.
+  claim every shown in result {
+    shown.offer.before == board and shown.offer.phrases == phrases and shown.offer.pace == pace
+  }
+
+  var shown = List<Suggestion>(), most_saved = 0
+  for proposal in proposals {
+    offer = Offer.check(board, proposal.board, phrases, pace) else continue
+    if offer.ms_saved() <= most_saved { continue }
+    most_saved = offer.ms_saved()
+    shown.push(Suggestion { idea: proposal.idea, offer })
+  }
+
+  shown
+}
+
+fn repaint_a_few(goal: Goal) -> Sketch {
+  var sketch = improve_order(goal, goal.original)
+  for _ in 0..few_words { sketch = improve_order(goal, improve_one_word(goal, sketch)) }
+
+  sketch
+}
+
+// If the board's own groups are scattered, this starts from its rows.
+fn repaint_in_patches(goal: Goal, board: Board) -> Sketch {
+  neighbors = Neighbors(board.grid)
+  is_joined = goal.original.order.all(paint => {
+    neighbors.are_joined(goal.words, goal.original.paints, paint)
+  })
+
+  start = if is_joined { goal.original } else { Sketch.of(Pattern.rows.apply(board.grid)) }
+  with_familiar_colors(goal, anneal(goal, start, neighbors))
+}
