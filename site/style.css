@@ -3,5 +3,6 @@
 @import "./styles/board.css";
 @import "./styles/plan.css";
 @import "./styles/painting.css";
+@import "./styles/suggestions.css";
 
 @palette { color: #2f4f8f; gray: warm }

@@ -2,6 +2,7 @@
 import icons { Icon }
 import widgets/dialog
 import widgets/shortcuts { Command }
+import widgets/toasts
 import ./plan
 import ./views/easel { Easel }
 import ./views/findings { Findings }
@@ -50,5 +51,6 @@ view Page() {
     </header>
     <main class="workbench"><Easel/><Findings/></main>
     <dialog.ConfirmDialog/>
+    <toasts.ToastList/>
   </div>
 }

@@ -7,6 +7,7 @@ import ./rules/board { Board, Paint }
 import ./rules/editing { with_word }
 import ./rules/word { Word }
 import ./rules/layout { Layout }
+import ./rules/offer { Offer }
 import ./rules/patterns { Pattern }
 import ./rules/phrases { read_phrases }
 import ./rules/steps { Pace }
@@ -52,6 +53,11 @@ pub fn paint(squares: [Int], brush: Paint) {
 pub fn reorder(order: [Paint]) { change(plan => plan.board = plan.board.reordered(order)) }
 
 pub fn use_pattern(pattern: Pattern) { change(plan => plan.board = pattern.apply(plan.board.grid)) }
+
+// An offer only holds for the board that it was made for.
+pub fn accept(offer: Offer) {
+  change(plan => if plan.board == offer.before { plan.board = copy offer.after })
+}
 
 pub fn set_pace(pace: Pace) {
   if @is_setting_pace {

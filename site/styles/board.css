@@ -15,6 +15,7 @@
 .board {
   --shape: calc(var(--columns) * 1.12 / var(--rows));
   --gutter: 6px;
+  container-type: inline-size;
   isolation: isolate;
   display: grid;
   grid-template: repeat(var(--rows), minmax(0, 1fr)) / repeat(var(--columns), minmax(0, 1fr));
@@ -26,6 +27,11 @@
   user-select: none;
 }
 
+.board > * {
+  --cell: calc(100cqw / var(--columns));
+  --corner: calc(var(--cell) * 0.15);
+}
+
 .square { position: relative; }
 
 /* A square's paint reaches under each neighbor in its group, so that they make one patch. */
@@ -35,7 +41,7 @@
   position: absolute;
   inset: 0;
   z-index: -1;
-  border-radius: var(--corner, 14px);
+  border-radius: var(--corner);
   background: var(--paint);
 }
 
@@ -47,7 +53,7 @@
 .gap {
   margin: 6%;
   border: 1.5px dashed var(--border);
-  border-radius: var(--corner, 14px);
+  border-radius: var(--corner);
 }
 
 .tile {
@@ -63,7 +69,7 @@
   min-height: 0;
   padding: 0;
   border: 0;
-  border-radius: calc(var(--corner, 14px) * 0.7);
+  border-radius: calc(var(--corner) * 0.7);
   background: color-mix(in srgb, var(--paint) 16%, white);
   color: inherit;
   overflow: hidden;
@@ -98,7 +104,8 @@
 
 .square > .turn {
   position: absolute;
-  top: 2px;
-  left: 2px;
+  top: 2%;
+  left: 2%;
+  font-size: max(7px, var(--cell) * 0.14);
   pointer-events: none;
 }

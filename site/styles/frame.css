@@ -4,6 +4,7 @@
   --font-heading: ui-rounded, "Nunito", "Varela Round", var(--font-sans);
   --desk: light-dark(#faf6ee, #191817);
   --note: light-dark(#fff4d6, #3a3016);
+  --good: light-dark(#17703a, #7fd69a);
   --ink: #27303f;
 }
 
@@ -48,6 +49,8 @@ body { background: var(--desk); }
 
 .panel > header { display: flex; flex-wrap: wrap; align-items: center; gap: 6px; }
 .panel > header > :first-child { margin-inline-end: auto; }
+[role="tabpanel"] { display: grid; grid-template-columns: minmax(0, 1fr); gap: 12px; padding: 0; }
+
 .panel h2 { margin: 0; font-size: 1.05rem; }
 
 .wide-dialog {

@@ -17,7 +17,7 @@
 .groups { display: grid; gap: 8px; }
 .groups ul { gap: 6px; }
 .groups li { gap: 0; padding: 2px 2px 2px 0; border-radius: 999px; }
-.groups li > button:not(.brush) { width: 20px; min-width: 0; margin-inline: 2px 0; }
+.groups li > button:not(.brush) { margin-inline: -2px -5px; scale: 0.8; }
 .groups .row { --gap: 2px; font-size: 0.85rem; }
 .groups .row .end { margin-inline-end: 6px; }
 

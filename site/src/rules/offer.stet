@@ -1,10 +1,11 @@
 // A regrouping that may be shown to the parent. The search can propose anything, but the page
 // only shows and applies an Offer, and there's no way to make one that breaks these claims.
+import fields
 import ./board { Board }
 import ./layout { Layout }
 import ./phrases { Phrase }
 import ./steps { Pace }
-import ./tally { Tally, daily_tally }
+import ./tally { Tally, daily_tally, tally_of }
 
 pub type Offer {
   pub readonly before: Board,
@@ -47,4 +48,25 @@ pub fn Offer.ms_saved(self) -> Int { @day_before.ms(@pace) - @day_after.ms(@pace
 // The squares whose words change color.
 pub fn Offer.repainted(self) -> List<Int> {
   @before.grid.filled().filter(square => @before.paints[square] != @after.paints[square])
+}
+
+// Whether any group that stays has a different turn.
+pub fn Offer.is_reordered(self) -> Bool {
+  @before.order.any(paint => {
+    @after.order.has(paint) and @after.turn_of(paint) != @before.turn_of(paint)
+  })
+}
+
+// How long one phrase takes to say, before a regrouping and after it.
+pub data Change { phrase: Text, times: Int, ms_before: Int, ms_after: Int }
+pub Change is fields.Fields
+
+pub fn Offer.changes(self) -> List<Change> {
+  (before, after) = (Layout(@before), Layout(@after))
+  @phrases.map(phrase => Change {
+    phrase: phrase.text,
+    times: phrase.times,
+    ms_before: tally_of(before.routes(phrase.squares())).ms(@pace),
+    ms_after: tally_of(after.routes(phrase.squares())).ms(@pace),
+  })
 }

@@ -1,0 +1,90 @@
+import test_tabs { BrowserTab, css, open_tab, role, wait }
+import ./page_helpers { open_with, totals }
+import ./plan { Plan }
+import ./rules/patterns { Pattern }
+import ./rules/steps { Pace }
+import ./rules/typing { read_grid }
+
+with test_tabs
+
+// The board is two rows of two, and each step takes 2 seconds.
+fn open_suggestions(phrases: Str) -> BrowserTab {
+  board = Pattern.rows.apply(read_grid("I want\nyes no"))
+  tab = open_with(Plan { board, phrases, pace: Pace { step_tenths: 20, misses_in_ten: 0 } })
+  tab.click(css("[role=tab]", showing: "Suggestions"))
+  wait(1s)
+  tab
+}
+
+test "a suggestion saves just what it says, moves no word, and can be undone" {
+  tab = open_suggestions("yes x5\nno x4\nI")
+  expect totals(tab)[..2] == ["46.0 s", "13"]
+  expect tab.texts(css(".saving"))[0] == "Saves 16.0 s a day 13 → 5 waits"
+  expect tab.texts(css(".suggestion .hint"))[0] == "Scans green, yellow. 1 phrase gets slower."
+
+  tab.click("Use this: Change only the order")
+  expect totals(tab)[..2] == ["30.0 s", "5"]
+  expect tab.texts(css(".easel .word")) == ["I", "want", "yes", "no"]
+  tab.click("Undo")
+  expect totals(tab)[1] == "13"
+}
+
+test "a suggestion names the words that it repaints" {
+  tab = open_suggestions("no x9")
+  expect tab.texts(css(".suggestion h3"))[..2] == ["Change only the order", "Repaint a few words"]
+  tab.click("Use this: Change only the order")
+  wait(1s)
+  expect tab.texts(css(".saving"))[0] == "Saves 27.0 s a day 9 → 0 waits"
+  expect tab.texts(css(".suggestion .hint"))[0] == "Repaints “yes”. No phrase gets slower."
+}
+
+test "a comparison shows each phrase before and after" {
+  tab = open_suggestions("yes x5\nno x4\nI")
+  tab.click("Compare: Change only the order")
+  expect tab.texts(css("dialog tbody tr"))
+    == ["yes ×5 4.0 s 2.0 s", "no ×4 6.0 s 4.0 s", "I ×1 2.0 s slower 4.0 s"]
+  expect tab.texts(css("figcaption b")) == ["Now: 46.0 s a day", "Suggested: 30.0 s a day"]
+  expect tab.texts(css("dialog .turn")) == ["1", "2", "2", "1"]
+
+  tab.click(role(:button, "Use this"))
+  wait(1s)
+  expect totals(tab)[1] == "5" and not tab.is_visible(css("dialog"))
+}
+
+test "old suggestions go as soon as the board changes" {
+  tab = open_suggestions("yes x5\nno x4\nI")
+  expect tab.is_visible(css(".suggestion"))
+  tab.click("Columns")
+  expect tab.is_visible("Looking for quicker groups…") and not tab.is_visible(css(".suggestion"))
+  wait(1s)
+  expect tab.texts(css(".saving")).all(saving => saving.contains(" 13 → "))
+}
+
+test "a comparison closes for good if another tab changes the plan" {
+  tab = open_suggestions("yes x5\nno x4\nI")
+  tab.click("Compare: Change only the order")
+  open_tab("/").type("Misses for every 10 presses", "1")
+  wait(1s)
+  expect not tab.is_visible(css("dialog"))
+}
+
+test "a board that can't be bettered gets no suggestions" {
+  tab = open_suggestions("I x5\nwant")
+  expect tab.is_visible("No quicker grouping was found for these phrases.")
+  expect tab.texts(css("[role=tab]", showing: "Suggestions")) == ["Suggestions"]
+}
+
+test "each of the example's suggestions gives the total that it promises" {
+  tab = open_tab("/")
+  tab.click(css("[role=tab]", showing: "Suggestions"))
+  wait(1s)
+  titles = tab.texts(css(".suggestion h3"))
+  promises = tab.texts(css(".saving"))
+  expect titles.size == 4
+  for i, title in titles {
+    tab.click("Use this: {title}")
+    expect promises[i].ends_with(" 389 → {totals(tab)[1]} waits")
+    tab.click("Undo")
+    wait(1s)
+  }
+}

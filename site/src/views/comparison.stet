@@ -1,0 +1,79 @@
+// A suggestion beside the board as it is, phrase by phrase.
+import extra/data_table
+import widgets/dialog
+import ../rules/board { Board }
+import ../rules/layout { Layout }
+import ../rules/offer { Offer }
+import ../rules/suggestions { Suggestion }
+import ../rules/tally { Tally }
+import ../wording
+import ./board_view { PlainBoard }
+
+pub view Comparison(suggestion: Suggestion, on.accept, on.close) {
+  offer = suggestion.offer
+
+  <dialog.Dialog
+    class="wide-dialog comparison"
+    aria-label={suggestion.idea.title}
+    on.close={on.close()}
+  >
+    <header>
+      <h2>{suggestion.idea.title}</h2>
+      <button autofocus on.click={on.close()}>"Close"</button>
+      <button class="primary" on.click={on.accept()}>"Use this"</button>
+    </header>
+    <div class="sides">
+      <Side
+        title="Now"
+        board={offer.before}
+        day={offer.day_before}
+        ms={offer.day_before.ms(offer.pace)}
+      />
+      <Side
+        title="Suggested"
+        board={offer.after}
+        day={offer.day_after}
+        ms={offer.day_after.ms(offer.pace)}
+      />
+    </div>
+    <Changes offer={offer}/>
+  </dialog.Dialog>
+}
+
+view Side(title: Str, board: Board, day: Tally, ms: Int) {
+  <figure>
+    <figcaption>
+      <b>"{title}: {wording.time(ms)} a day"</b>
+      <small>
+        "{wording.steps(day.planned)}. "
+        "The slowest word takes {wording.waits(Layout(board).longest_wait())}."
+      </small>
+    </figcaption>
+    <PlainBoard board={board}/>
+  </figure>
+}
+
+view Changes(offer: Offer) {
+  live columns = [
+    data_table.column("phrase", "Phrase"),
+    data_table.column("times", "A day", numeric: true),
+    data_table.column("ms_before", "Now", numeric: true),
+    data_table.column("ms_after", "Suggested", numeric: true),
+  ]
+  live table = data_table.table(offer.changes(), change => change.phrase, @columns)
+
+  <data_table.Table table={@table} label="Time for each phrase" cards={false}>
+    view cell(change, field) {
+      match field {
+        "times" => "×{change.times}"
+        "ms_before" => "{wording.time(change.ms_before)}"
+        "ms_after" => {
+          if change.ms_after > change.ms_before { <span class="badge warning">"slower"</span>" " }
+          <b>{wording.time(change.ms_after)}</b>
+        }
+        else => "{change.phrase}"
+      }
+    }
+  </data_table.Table>
+  if @table.page_count > 1 { <data_table.Footer table={@table}/> }
+}

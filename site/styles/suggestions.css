@@ -1,0 +1,38 @@
+/* The suggestions, and the dialog that compares one with the board. */
+.suggestions { display: grid; gap: 12px; outline: none; }
+
+.suggestion {
+  display: grid;
+  grid-template-columns: minmax(110px, 30%) minmax(0, 1fr);
+  align-items: center;
+  gap: 16px;
+  padding-bottom: 12px;
+  border-bottom: 1px solid var(--border);
+}
+
+.suggestion > div { display: grid; gap: 3px; }
+.suggestion h3 { margin: 0; font-size: 1rem; }
+.suggestion .row { --gap: 4px; margin-top: 4px; }
+
+.saving { margin: 0; font-size: 0.9rem; font-variant-numeric: tabular-nums; }
+.saving b { margin-inline-end: 8px; color: var(--good); }
+
+/* At this size the pictures would hide the paint, which is all that has changed. */
+.thumbnail { --board-height: 130px; }
+.thumbnail .board { --gutter: 2px; }
+.thumbnail .tile { display: none; }
+.thumbnail .square > .turn { inset: 0; margin: auto; background: none; font-size: calc(var(--cell) * 0.45); }
+
+.comparison { --board-height: 40vh; width: min(1040px, 100vw - 24px); }
+.comparison > header { display: flex; flex-wrap: wrap; align-items: center; gap: 8px; }
+.comparison h2 { margin: 0 auto 0 0; }
+
+.sides {
+  display: grid;
+  grid-template-columns: repeat(auto-fit, minmax(260px, 1fr));
+  gap: 16px 28px;
+}
+
+.sides figure { margin: 0; }
+.sides figcaption { display: grid; margin-bottom: 8px; text-align: center; }
+.sides figcaption b { color: var(--foreground); font-size: 1rem; }
