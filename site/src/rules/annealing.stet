@@ -1,7 +1,6 @@
 // Repaints a whole board by simulated annealing: it makes random changes, and grows less and less
 // willing to keep a bad one. The seed is fixed, so a plan always gets the same suggestions.
 import random { Rng }
-import ./patches { Neighbors }
 import ./sketch { Goal, Score, Sketch, paint_count }
 
 const tries_per_word = 600
@@ -11,8 +10,8 @@ const last_temperature = 0.002
 // The search may overrun the longest wait on its way to something better, at this price.
 const price_of_overrun = 0.3
 
-// With `joined_by`, a group that starts in one piece stays in one piece.
-pub fn anneal(goal: Goal, start: Sketch, joined_by: Neighbors?) -> Sketch {
+// If it `stays_joined`, a group that starts in one piece stays in one piece.
+pub fn anneal(goal: Goal, start: Sketch, stays_joined: Bool = false) -> Sketch {
   tries = tries_per_word * goal.words.size
   cooling = (last_temperature / first_temperature).pow(1.0 / F64(tries))
   var rng = random.new(1), temperature = first_temperature
@@ -20,7 +19,7 @@ pub fn anneal(goal: Goal, start: Sketch, joined_by: Neighbors?) -> Sketch {
   var best = start, best_score = current_score
   for _ in 0..tries {
     temperature *= cooling
-    next = random_change(goal, current, joined_by, edit rng) else continue
+    next = random_change(goal, current, stays_joined, edit rng) else continue
     score = goal.score(next)
     if not rng.chance(((energy(current_score) - energy(score)) / temperature).exp()) { continue }
     if score.beats(best_score) { (best, best_score) = (next, score) }
@@ -32,7 +31,7 @@ pub fn anneal(goal: Goal, start: Sketch, joined_by: Neighbors?) -> Sketch {
 
 fn energy(score: Score) -> F64 { score.cost + price_of_overrun * F64(score.overrun) }
 
-fn random_change(goal: Goal, sketch: Sketch, joined_by: Neighbors?, edit rng: Rng) -> Sketch? {
+fn random_change(goal: Goal, sketch: Sketch, stays_joined: Bool, edit rng: Rng) -> Sketch? {
   square = goal.words[rng.below(goal.words.size)]
   was = sketch.paints[square]
   var next = sketch
@@ -46,13 +45,13 @@ fn random_change(goal: Goal, sketch: Sketch, joined_by: Neighbors?, edit rng: Rn
   next.paints[square] = paint
   if not goal.words.any(word => sketch.paints[word] == paint) {
     next.give_turn(paint, rng.below(paint_count))
-  } else if joined_by is some(neighbors) {
-    if not neighbors.of[square].any(neighbor => sketch.paints[neighbor] == paint) { return none }
+  } else if stays_joined {
+    if not goal.neighbors.of[square].any(neighbor => sketch.paints[neighbor] == paint) {
+      return none
+    }
   }
 
-  if joined_by is some(neighbors) and not neighbors.are_joined(goal.words, next.paints, was) {
-    return none
-  }
+  if stays_joined and not goal.neighbors.are_joined(goal.words, next.paints, was) { return none }
 
   next
 }

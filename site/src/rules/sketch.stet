@@ -2,6 +2,7 @@
 // of these, so they're plain numbers. Nothing here is trusted, since an Offer checks the result.
 import ./board { Board, Paint }
 import ./layout { Layout }
+import ./patches { Neighbors }
 import ./phrases { Phrase }
 
 pub const paint_count = 12
@@ -13,6 +14,12 @@ const unlisted_share = 0.04
 
 // A word has to save this much before it's worth a new color for the child to learn.
 const price_of_repainting = 0.01
+
+// Each border between two colors makes the highlight a little harder to follow.
+const price_of_a_border = 0.012
+
+// The first paints are the easiest to tell apart, so they win a tie.
+const price_of_a_later_paint = 0.00001
 
 // A paint is its position in `Paint.all`. `order` has every paint, even those with no words.
 pub data Sketch { paints: List<Int>, order: List<Int> }
@@ -36,6 +43,7 @@ pub fn Sketch.give_turn(edit self, paint: Int, turn: Int) {
 pub data Goal {
   original: Sketch,
   words: List<Int>,
+  neighbors: Neighbors,
   shares: List<F64>,
   miss_rate: F64,
   longest_wait: Int,
@@ -52,6 +60,7 @@ pub fn Goal.new(board: Board, phrases: [Phrase], misses_in_ten: Int) -> Goal {
   Goal {
     original: Sketch.of(board),
     words,
+    neighbors: Neighbors(board.grid),
     shares: uses.map(used => used / total + unlisted_share / F64(words.size)),
     miss_rate: F64(misses_in_ten) / 10.0,
     longest_wait: Layout(board).longest_wait(),
@@ -71,7 +80,7 @@ pub fn Goal.score(self, sketch: Sketch) -> Score {
   for square in @words {
     paint = sketch.paints[square]
     cost += 2.0 * @shares[square] * F64(sizes[paint])
-    if paint != @original.paints[square] { cost += price_of_repainting }
+    cost += @cost_to_learn(sketch, square)
     sizes[paint] += 1
     shares[paint] += @shares[square]
   }
@@ -86,6 +95,20 @@ pub fn Goal.score(self, sketch: Sketch) -> Score {
   }
 
   Score { cost, overrun }
+}
+
+fn Goal.cost_to_learn(self, sketch: Sketch, square: Int) -> F64 {
+  paint = sketch.paints[square]
+  var cost = 0.0
+  if paint != @original.paints[square] {
+    cost += price_of_repainting + price_of_a_later_paint * F64(paint)
+  }
+
+  for neighbor in @neighbors.of[square] {
+    if neighbor > square and sketch.paints[neighbor] != paint { cost += price_of_a_border }
+  }
+
+  cost
 }
 
 // What every word in a group costs, before the waits inside the group.

@@ -3,7 +3,6 @@ import ./annealing { anneal, with_familiar_colors }
 import ./board { Board }
 import ./nudges { improve_one_word, improve_order }
 import ./offer { Offer }
-import ./patches { Neighbors }
 import ./patterns { Pattern }
 import ./phrases { Phrase }
 import ./sketch { Goal, Sketch }
@@ -27,7 +26,7 @@ pub fn propose(idea: Idea, board: Board, phrases: [Phrase], misses_in_ten: Int) 
     :new_order => improve_order(goal, goal.original)
     :few_words => repaint_a_few(goal)
     :patches => repaint_in_patches(goal, board)
-    :anything => with_familiar_colors(goal, anneal(goal, goal.original, none))
+    :anything => with_familiar_colors(goal, anneal(goal, goal.original))
   }
 
   Proposal { idea, board: sketch.board(board) }
@@ -65,11 +64,10 @@ fn repaint_a_few(goal: Goal) -> Sketch {
 
 // If the board's own groups are scattered, this starts from its rows.
 fn repaint_in_patches(goal: Goal, board: Board) -> Sketch {
-  neighbors = Neighbors(board.grid)
   is_joined = goal.original.order.all(paint => {
-    neighbors.are_joined(goal.words, goal.original.paints, paint)
+    goal.neighbors.are_joined(goal.words, goal.original.paints, paint)
   })
 
   start = if is_joined { goal.original } else { Sketch.of(Pattern.rows.apply(board.grid)) }
-  with_familiar_colors(goal, anneal(goal, start, neighbors))
+  with_familiar_colors(goal, anneal(goal, start, stays_joined: true))
 }

@@ -1,6 +1,7 @@
 import ./board { Paint }
 import ./helpers { board_from }
 import ./layout { Layout }
+import ./patches { Neighbors }
 import ./phrases { read_phrases }
 import ./trial { Trial }
 import ./typing { read_grid }
