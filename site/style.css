@@ -4,5 +4,6 @@
 @import "./styles/plan.css";
 @import "./styles/painting.css";
 @import "./styles/suggestions.css";
+@import "./styles/trial.css";
 
 @palette { color: #2f4f8f; gray: warm }

@@ -1,55 +1,25 @@
 // A planner for word boards that are scanned with one switch.
-import icons { Icon }
 import widgets/dialog
-import widgets/shortcuts { Command }
+import widgets/tabs
 import widgets/toasts
-import ./plan
+import ./keys
+import ./screens
 import ./views/easel { Easel }
 import ./views/findings { Findings }
-
-type Shortcut = undo | redo
-
-const commands: List<Command<Shortcut>> = [
-  Command { id: :undo, label: "Undo", keys: "mod+z" },
-  Command { id: :redo, label: "Redo", keys: "mod+shift+z" },
-]
+import ./views/masthead { Masthead }
+import ./views/try_screen { TryScreen }
 
 view Page() {
-  var listener = shortcuts.Listener()
-
-  fn hear_key(event: KeyEvent) {
-    match @listener.press(event, commands) {
-      some(:undo) => plan.undo()
-      some(:redo) => plan.redo()
-      none => {}
-    }
-  }
-
-  <div class="app" on.keydown={hear_key(event)}>
-    <header class="masthead">
-      <h1><img src="/icon.svg" alt=""/>"Switch Scanning Board Planner"</h1>
-      <div class="tools">
-        <button
-          class="ghost icon"
-          aria-label="Undo"
-          title="Undo"
-          disabled={not plan.can_undo}
-          on.click={plan.undo()}
-        >
-          <Icon name={icons.undo_2}/>
-        </button>
-        <button
-          class="ghost icon"
-          aria-label="Redo"
-          title="Redo"
-          disabled={not plan.can_redo}
-          on.click={plan.redo()}
-        >
-          <Icon name={icons.redo_2}/>
-        </button>
-      </div>
-    </header>
-    <main class="workbench"><Easel/><Findings/></main>
+  <div class="app" on.keydown={keys.key_down(event)} on.keyup={keys.key_up(event)}>
+    <Masthead/>
+    <main>
+      <tabs.Panel id="screens">
+        match screens.current {
+          :planning => <div class="workbench"><Easel/><Findings/></div>
+          :trying => <TryScreen/>
+        }
+      </tabs.Panel>
+    </main>
     <dialog.ConfirmDialog/>
     <toasts.ToastList/>
   </div>

@@ -25,17 +25,43 @@ body { background: var(--desk); }
   padding-block: 14px;
 }
 
-.masthead h1 {
-  display: flex;
+.masthead hgroup {
+  display: grid;
+  flex: 1;
+  grid-template-columns: 36px auto;
   align-items: center;
-  gap: 10px;
+  gap: 0 12px;
   margin: 0;
-  font-size: 1.15rem;
 }
 
-.masthead h1 img { width: 30px; }
+.masthead img { grid-row: span 2; }
+.masthead h1 { margin: 0; font-size: 1.15rem; line-height: 1.2; }
+.masthead p { margin: 0; font-size: 0.85rem; }
 
-.tools { display: flex; gap: 2px; margin-inline-start: auto; }
+.masthead [role="tablist"] {
+  gap: 2px;
+  padding: 3px;
+  border: 1px solid var(--border);
+  border-radius: 999px;
+  background: var(--card);
+  box-shadow: none;
+}
+
+.masthead [role="tab"] {
+  margin: 0;
+  padding: 6px 20px;
+  border: 0;
+  border-radius: 999px;
+  box-shadow: none;
+  font-weight: 600;
+}
+
+.masthead [role="tab"][aria-selected="true"] {
+  background: var(--primary);
+  color: var(--primary-foreground);
+}
+
+.tools { display: flex; flex: 1; justify-content: end; gap: 2px; }
 
 .panel {
   display: grid;

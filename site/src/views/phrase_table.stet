@@ -1,6 +1,8 @@
 // What each phrase costs to say once.
 import fields
+import icons { Icon }
 import extra/data_table
+import ../screens
 import ../plan
 import ../rules/phrases { Phrase }
 import ../rules/tally { tally_of, worst_miss }
@@ -34,6 +36,7 @@ pub view PhraseTable() {
     data_table.column("presses", "Presses", numeric: true),
     data_table.column("ms", "Time", numeric: true),
     data_table.column("miss", "One miss", numeric: true),
+    data_table.actions_column("Try it", width: 48),
   ]
   live table = data_table.table(@rows, row => "{row.index}", @columns)
 
@@ -48,6 +51,15 @@ pub view PhraseTable() {
         "times" => "×{row.times}"
         "ms" => <b>{wording.time(row.ms)}</b>
         "miss" => "+{wording.time(row.miss)}"
+        "actions" => {
+          <button
+            class="ghost icon small"
+            aria-label="Try “{row.phrase}”"
+            on.click={screens.try_phrase(row.index)}
+          >
+            <Icon name={icons.play}/>
+          </button>
+        }
         else => "{@table.cell_text(row, field)}"
       }
     }

@@ -1,0 +1,50 @@
+// The keys that work all over the page.
+import widgets/shortcuts { Command }
+import ./plan
+import ./practice
+import ./screens
+
+type Shortcut = undo | redo
+
+const commands: List<Command<Shortcut>> = [
+  Command { id: :undo, label: "Undo", keys: "mod+z" },
+  Command { id: :redo, label: "Redo", keys: "mod+shift+z" },
+]
+
+var listener = shortcuts.Listener()
+
+// Whether the switch's key is down. Some browsers click the focused button when it comes up.
+var is_switch_down = false
+
+pub fn key_down(event: KeyEvent) {
+  if is_switch(event) {
+    event.prevent_default()
+    @is_switch_down = true
+
+    // A child may rest on the switch, which is still one press.
+    if not event.repeat { practice.press_switch() }
+    return
+  }
+
+  if event.key == "Escape" { practice.set_paused(true) }
+  match @listener.press(event, commands) {
+    some(:undo) => plan.undo()
+    some(:redo) => plan.redo()
+    none => {}
+  }
+}
+
+pub fn key_up(event: KeyEvent) {
+  if @is_switch_down { event.prevent_default() }
+  @is_switch_down = false
+}
+
+// Switch interfaces send Space or Enter. While the scan runs, those are the switch wherever the
+// focus is. At other times, the page's other buttons and menus keep them.
+fn is_switch(event: KeyEvent) -> Bool {
+  if screens.current != :trying or event.key is not " " | "Enter" { return false }
+  is_held = event.repeat and @is_switch_down
+  practice.is_running or is_held or Window.find(other_control, "id").is_empty()
+}
+
+const other_control = ":is(button, select, input[type=checkbox]):focus:not(#switch, [role=tab])"

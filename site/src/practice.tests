@@ -1,0 +1,140 @@
+import test_tabs { BrowserTab, css, open_tab, wait }
+import ./page_helpers { open_small }
+
+with test_tabs
+
+// "stop help" is counted as 4 waits and 3 presses, and each step takes 2 seconds.
+fn open_trial() -> BrowserTab {
+  tab = open_small()
+  tab.click("Try “stop help”")
+  tab
+}
+
+fn lit(tab: BrowserTab) -> List<Text> { tab.texts(css(".lit .word")) }
+
+fn score(tab: BrowserTab) -> List<Text> { tab.texts(css(".score dd")) }
+
+// Lets this many steps go by, and presses halfway through the next.
+fn press_after(tab: BrowserTab, waits: Int) {
+  wait(2s * waits + 1s)
+  tab.press("space")
+}
+
+test "the highlight steps through the groups, and then through a group's words" {
+  tab = open_trial()
+  expect lit(tab) == []
+  tab.click("Switch")
+  wait(1900ms)
+  expect lit(tab) == ["I", "want", "more"]
+  wait(200ms)
+  expect lit(tab) == ["go", "stop"]
+
+  // A press begins a whole step, however late it came.
+  wait(1500ms)
+  tab.click("Switch")
+  wait(1900ms)
+  expect lit(tab) == ["go"]
+  wait(200ms)
+  expect lit(tab) == ["stop"]
+  wait(2s)
+  expect lit(tab) == ["I", "want", "more"]
+}
+
+test "a try with no misses takes the steps and the time that the plan shows" {
+  tab = open_trial()
+  tab.press("space")
+  for waits in [1, 1, 2] { press_after(tab, waits) }
+
+  expect tab.texts(css(".spoken")) == ["stop", "help"]
+  expect score(tab) == ["4 waits and 3 presses", "4 waits and 3 presses"]
+  expect tab.is_visible("That took 11.0 s, in exactly the counted steps.")
+
+  // A bounce of the switch leaves the result alone.
+  tab.press("space")
+  wait(10s)
+  expect score(tab)[1] == "4 waits and 3 presses" and lit(tab) == []
+}
+
+test "a missed word adds the time that the plan shows for one miss" {
+  tab = open_trial()
+  tab.click("Watch a miss")
+  wait(30s)
+  expect score(tab) == ["4 waits and 3 presses", "+ 3 waits and 1 press", "7 waits and 4 presses"]
+  expect tab.is_visible("That took 18.0 s, in the counted steps plus the cost of missing.")
+}
+
+test "the switch doesn't disturb a demonstration" {
+  tab = open_trial()
+  tab.click("Watch it")
+  tab.press("space")
+  wait(30s)
+  expect tab.is_visible("That took 11.0 s, in exactly the counted steps.")
+}
+
+test "a wrong word is said, and is owned up to" {
+  tab = open_trial()
+  tab.press("enter")
+  for waits in [2, 1, 1, 2] { press_after(tab, waits) }
+
+  expect tab.texts(css(".spoken")) == ["help", "stop", "help"]
+  expect tab.is_visible("That took 16.0 s, with 1 stray press that the count can’t foresee.")
+}
+
+test "resting on the switch is one press" {
+  tab = open_trial()
+  tab.press("space")
+  tab.key_down("space")
+  for _ in 0..5 { tab.key_repeat("space") }
+
+  tab.key_up("space")
+  expect score(tab)[1] == "0 waits and 1 press"
+}
+
+test "the switch works wherever the focus is, but a resting page's buttons keep their keys" {
+  tab = open_trial()
+  tab.press_in("Length of a step", "space")
+  tab.press_in("Pause", "space")
+  expect score(tab)[1] == "0 waits and 1 press" and tab.is_visible("Pause")
+  tab.press("escape")
+  tab.press_in("Start over", "enter")
+  expect tab.is_visible("Press to start")
+}
+
+test "Escape or leaving the tab pauses, and going on costs no press" {
+  tab = open_trial()
+  tab.press("space")
+  wait(2100ms)
+  tab.press("escape")
+  wait(1m)
+  tab.press("space")
+  wait(2100ms)
+  tab.hide()
+  wait(1m)
+  tab.show()
+  expect score(tab)[2] == "2 waits and 0 presses" and tab.is_visible("Press to go on")
+}
+
+test "a try ends when its screen is left, its phrase is changed or the board is repainted" {
+  tab = open_trial()
+  tab.press("space")
+  tab.click("Plan")
+  tab.click("Try it")
+  expect tab.is_visible("Press to start")
+
+  tab.click("Switch")
+  tab.type("Phrase to try", "want more")
+  expect tab.is_visible("Press to start") and score(tab)[0] == "3 waits and 4 presses"
+
+  tab.click("Switch")
+  open_tab("/").click("Columns")
+  expect tab.is_visible("Press to start") and score(tab)[0] == "2 waits and 3 presses"
+}
+
+test "with no phrases, the child can say anything" {
+  tab = open_small("")
+  tab.click("Try it")
+  tab.press("space")
+  for waits in [0, 0, 2] { press_after(tab, waits) }
+
+  expect tab.texts(css(".spoken")) == ["I", "help"] and score(tab) == ["2 waits and 3 presses"]
+}

@@ -1,0 +1,34 @@
+// The page's name, its screens, and the tools that work on the whole plan.
+import icons { Icon }
+import widgets/tabs
+import ../plan
+import ../screens { Screen }
+
+pub view Masthead() {
+  <header class="masthead">
+    <hgroup>
+      <img src="/icon.svg" alt=""/>
+      <h1>"Switch Scanning Board Planner"</h1>
+      <p>"See how long everyday phrases take to say with one switch."</p>
+    </hgroup>
+    <tabs.Tabs
+      id="screens"
+      aria-label="Screens"
+      items={Screen.all}
+      selected={screens.current}
+      on.select={screens.show(value)}
+    >
+      view label(screen) { {screen.label} }
+    </tabs.Tabs>
+    <div class="tools">
+      <button class="ghost" disabled={not plan.can_undo} on.click={plan.undo()}>
+        <Icon name={icons.undo_2}/>
+        "Undo"
+      </button>
+      <button class="ghost" disabled={not plan.can_redo} on.click={plan.redo()}>
+        <Icon name={icons.redo_2}/>
+        "Redo"
+      </button>
+    </div>
+  </header>
+}

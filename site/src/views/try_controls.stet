@@ -1,0 +1,102 @@
+// What's beside the board during a trial: the choices, the switch and the score.
+import icons { Icon }
+import ../plan
+import ../practice { Player }
+import ../rules/layout { count }
+import ../wording
+import ./summary { StepSlider }
+
+pub view TryControls() {
+  live choice = if practice.phrase_index is some(index) { "{index}" } else { "free" }
+
+  <label>
+    "Phrase to try"
+    <select value={@choice} on.change={practice.choose(value.to_int())}>
+      for index, phrase in plan.phrases key index { <option value="{index}">{phrase.text}</option> }
+      <option value="free">"Anything at all"</option>
+    </select>
+  </label>
+  <StepSlider/>
+}
+
+pub view Switch() {
+  live run = practice.run
+  live has_phrase = not @run.trial.wanted.is_empty()
+
+  fn start(player: Player) {
+    practice.start(player)
+    Window.focus("switch")
+  }
+
+  // The switch answers as it goes down. A click with no pointer is a screen reader's.
+  <button
+    id="switch"
+    class="switch plain"
+    aria-label="Switch"
+    aria-describedby="switch-state"
+    class.done={@run.trial.is_finished()}
+    on.pointerdown={if event.button == 0 { practice.press_switch() }}
+    on.click={if event.click_count == 0 { practice.press_switch() }}
+  >
+    <span id="switch-state">{switch_label()}</span>
+  </button>
+  <p class="hint">"Space and Enter are the switch too, and Escape pauses."</p>
+  <div class="row">
+    if practice.has_started {
+      if practice.is_running {
+        <button on.click={practice.set_paused(true)}><Icon name={icons.pause}/>"Pause"</button>
+      }
+      <button
+        on.click={
+          practice.stop()
+          Window.focus("switch")
+        }
+      >
+        <Icon name={icons.rotate_ccw}/>
+        "Start over"
+      </button>
+    } else if @has_phrase {
+      <button on.click={start(:page)}><Icon name={icons.play}/>"Watch it"</button>
+      <button on.click={start(:page_with_a_miss)}>"Watch a miss"</button>
+    }
+  </div>
+}
+
+fn switch_label() -> Str {
+  if not practice.has_started { return "Press to start" }
+  if practice.run.trial.is_finished() { return "Said it!" }
+  if practice.run.is_paused { return "Press to go on" }
+  if practice.run.player == :child { "Press" } else { "Watching" }
+}
+
+pub view Scoreboard() {
+  trial = practice.run.trial
+
+  <dl class="score">
+    if not trial.wanted.is_empty() {
+      <div><dt>"Counted"</dt><dd>{wording.steps(count(trial.routes))}</dd></div>
+    }
+    if trial.misses > 0 {
+      <div>
+        <dt>{trial.misses.with_noun("missed turn", "missed turns")}</dt>
+        <dd>"+ {wording.steps(trial.lost)}"</dd>
+      </div>
+    }
+    <div class="taken"><dt>"This try"</dt><dd>{wording.steps(trial.taken)}</dd></div>
+  </dl>
+  <p class="verdict" role="status">
+    if trial.is_finished() { {verdict()} }
+  </p>
+}
+
+fn verdict() -> Text {
+  trial = practice.run.trial
+  took = "That took {wording.time(practice.run.elapsed.ms())}"
+  if trial.strays > 0 {
+    "{took}, with {trial.strays.with_noun("stray press", "stray presses")} that the count can’t foresee."
+  } else if trial.misses > 0 {
+    "{took}, in the counted steps plus the cost of missing."
+  } else {
+    "{took}, in exactly the counted steps."
+  }
+}

@@ -1,0 +1,91 @@
+/* The trial scan. */
+.stage {
+  --board-height: max(300px, 100vh - 215px);
+  display: grid;
+  grid-template-columns: minmax(0, 1fr) 340px;
+  align-items: start;
+  gap: 16px;
+}
+
+/* It keeps one height, so that the board never shifts under the child's eyes. The reversed column
+   keeps the newest line in view. */
+.message {
+  display: flex;
+  flex-direction: column-reverse;
+  height: 2.1em;
+  margin: 0;
+  padding: 0 0.6em;
+  border-radius: 14px;
+  background: var(--desk);
+  font: 700 clamp(1.1rem, 2.2vw, 1.7rem) / 2.1 var(--font-heading);
+  overflow: hidden;
+}
+
+.message p { margin: 0; }
+.message small { font-size: 1rem; font-weight: 400; line-height: 1; }
+.message :is(.spoken, .unspoken) { margin-inline-end: 0.2em; }
+
+.unspoken {
+  color: var(--muted-foreground);
+  font-weight: 400;
+  text-decoration: underline dotted 2px;
+  text-underline-offset: 0.25em;
+}
+
+/* The paint fades by mixing, since see-through patches would show where they overlap. */
+.scanning .square:not(:has(.lit))::before,
+.scanning .square:not(:has(.lit))::after { background: color-mix(in srgb, var(--paint) 35%, var(--card)); }
+
+.scanning .tile:not(.lit),
+.scanning .tile:not(.lit) + .turn { opacity: 0.55; }
+
+.tile.lit {
+  background: white;
+  outline: max(3px, var(--cell) * 0.045) solid var(--foreground);
+}
+
+.tile.wanted .word { text-decoration: underline dotted 0.12em; text-underline-offset: 0.2em; }
+
+.switch {
+  --cap: #d23c34;
+  display: grid;
+  place-items: center;
+  width: 168px;
+  height: 168px;
+  margin: 8px auto 14px;
+  padding: 20px;
+  border-radius: 50%;
+  background: radial-gradient(circle at 35% 25%, #ffffff40, transparent 55%) var(--cap);
+  box-shadow: 0 7px 0 color-mix(in srgb, var(--cap) 65%, black), 0 7px 0 9px #3a4252;
+  color: white;
+  font: 700 1.25rem / 1.15 var(--font-heading);
+  text-align: center;
+  white-space: normal;
+  touch-action: none;
+  user-select: none;
+}
+
+.switch.done { --cap: #22844a; }
+.switch:focus-visible { outline-offset: 18px; }
+
+.switch:active {
+  translate: 0 5px;
+  box-shadow: 0 2px 0 color-mix(in srgb, var(--cap) 65%, black), 0 2px 0 9px #3a4252;
+}
+
+.stage .hint { text-align: center; }
+.stage .row { justify-content: center; }
+.stage select { width: 100%; }
+
+.score { display: grid; margin: 0; font-size: 0.9rem; font-variant-numeric: tabular-nums; }
+.score div { display: flex; justify-content: space-between; gap: 8px; padding-block: 6px; }
+.score dt { color: var(--muted-foreground); }
+.score dd { margin: 0; }
+.score .taken { border-top: 1px solid var(--border); font-weight: 700; }
+
+.verdict { margin: 0; color: var(--good); font-weight: 600; text-align: center; }
+
+@media (max-width: 800px) {
+  .stage { --board-height: 50vh; grid-template-columns: minmax(0, 1fr); }
+  .switch { order: -1; width: 140px; height: 140px; }
+}
