@@ -47,4 +47,4 @@ fn is_switch(event: KeyEvent) -> Bool {
   practice.is_running or is_held or Window.find(other_control, "id").is_empty()
 }
 
-const other_control = ":is(button, select, input[type=checkbox]):focus:not(#switch, [role=tab])"
+const other_control = ":is(button, input[type=checkbox]):focus:not(#switch, [role=tab])"

@@ -76,7 +76,8 @@ fn move_on() {
   }
 }
 
-fn Run.presses_itself(self) -> Bool {
+// Whether the page is going to press the switch during this step.
+pub fn Run.presses_itself(self) -> Bool {
   is_time_to_miss = @trial.misses == 0 and @trial.scanner.lit().size == 1
   match @player {
     :child => false

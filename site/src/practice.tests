@@ -67,6 +67,9 @@ test "the switch doesn't disturb a demonstration" {
   tab = open_trial()
   tab.click("Watch it")
   tab.press("space")
+  expect tab.is_visible("Wait…")
+  wait(2500ms)
+  expect tab.is_visible("Now!")
   wait(30s)
   expect tab.is_visible("That took 11.0 s, in exactly the counted steps.")
 }
@@ -125,7 +128,8 @@ test "a try ends when its screen is left, its phrase is changed or the board is 
   tab.type("Phrase to try", "want more")
   expect tab.is_visible("Press to start") and score(tab)[0] == "3 waits and 4 presses"
 
-  tab.click("Switch")
+  tab.press("space")
+  expect tab.is_visible("Pause")
   open_tab("/").click("Columns")
   expect tab.is_visible("Press to start") and score(tab)[0] == "2 waits and 3 presses"
 }

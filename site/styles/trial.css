@@ -33,11 +33,12 @@
 }
 
 /* The paint fades by mixing, since see-through patches would show where they overlap. */
-.scanning .square:not(:has(.lit))::before,
-.scanning .square:not(:has(.lit))::after { background: color-mix(in srgb, var(--paint) 35%, var(--card)); }
+.scanning .square:not(:has(.in-play))::before,
+.scanning .square:not(:has(.in-play))::after { background: color-mix(in srgb, var(--paint) 35%, var(--card)); }
 
-.scanning .tile:not(.lit),
-.scanning .tile:not(.lit) + .turn { opacity: 0.55; }
+.scanning .tile:not(.in-play),
+.scanning .tile:not(.in-play) + .turn { opacity: 0.6; }
+.scanning .in-play:not(.lit) { opacity: 0.75; }
 
 .tile.lit {
   background: white;
@@ -68,7 +69,8 @@
 .switch.done { --cap: #22844a; }
 .switch:focus-visible { outline-offset: 18px; }
 
-.switch:active {
+.switch:active,
+.switch.down {
   translate: 0 5px;
   box-shadow: 0 2px 0 color-mix(in srgb, var(--cap) 65%, black), 0 2px 0 9px #3a4252;
 }
@@ -78,7 +80,7 @@
 .stage select { width: 100%; }
 
 .score { display: grid; margin: 0; font-size: 0.9rem; font-variant-numeric: tabular-nums; }
-.score div { display: flex; justify-content: space-between; gap: 8px; padding-block: 6px; }
+.score div { display: flex; align-items: baseline; justify-content: space-between; gap: 8px; padding-block: 6px; }
 .score dt { color: var(--muted-foreground); }
 .score dd { margin: 0; }
 .score .taken { border-top: 1px solid var(--border); font-weight: 700; }

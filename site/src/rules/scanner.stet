@@ -1,5 +1,5 @@
 // The moving highlight. It works as a device does, and knows nothing of routes or counts.
-import ./layout { Layout }
+import ./layout { Group, Layout }
 
 pub type Highlight = group(Size) | word(group: Size, place: Size)
 
@@ -11,6 +11,13 @@ pub type Scanner { pub readonly layout: Layout, pub readonly highlight: Highligh
   }
 
 pub fn Scanner.new(layout: Layout) -> Scanner { Scanner { layout } }
+
+// The group that the highlight is on, or is inside.
+pub fn Scanner.group(self) -> read Group {
+  match @highlight {
+    :group(group) | :word(group, _) => @layout.groups[group]
+  }
+}
 
 // The squares that are lit.
 pub fn Scanner.lit(self) -> List<Int> {

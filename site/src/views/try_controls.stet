@@ -34,6 +34,7 @@ pub view Switch() {
     class="switch plain"
     aria-label="Switch"
     aria-describedby="switch-state"
+    class.down={practice.is_running and @run.presses_itself()}
     class.done={@run.trial.is_finished()}
     on.pointerdown={if event.button == 0 { practice.press_switch() }}
     on.click={if event.click_count == 0 { practice.press_switch() }}
@@ -66,7 +67,8 @@ fn switch_label() -> Str {
   if not practice.has_started { return "Press to start" }
   if practice.run.trial.is_finished() { return "Said it!" }
   if practice.run.is_paused { return "Press to go on" }
-  if practice.run.player == :child { "Press" } else { "Watching" }
+  if practice.run.player == :child { return "Press" }
+  if practice.run.presses_itself() { "Now!" } else { "Wait…" }
 }
 
 pub view Scoreboard() {

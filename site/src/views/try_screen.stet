@@ -41,13 +41,14 @@ view ScanningBoard() {
   live trial = practice.run.trial
   live is_scanning = practice.has_started and not @trial.is_finished()
   live lit = if @is_scanning { @trial.scanner.lit() } else { List<Int>() }
+  live in_play = @trial.scanner.group().squares
 
   <BoardView board={@board} class={if @is_scanning { "scanning" } else { "resting" }}>
     view tile(square) {
       if @board.grid.has_word(square) {
         <div
           class="tile"
-          class.lit={@lit.has(square)}
+          class.in-play={@in_play.has(square)} class.lit={@lit.has(square)}
           class.wanted={@trial.wanted.get(@trial.done) == square}
         >
           <Face word={@board.grid.word(square)}/>
