@@ -4,6 +4,10 @@ import random { Rng }
 import ./sketch { Goal, Score, Sketch, paint_count }
 
 const tries_per_word = 600
+
+// The page can't answer while this runs, so a large board gets fewer tries for each word.
+const most_tries = 30_000
+
 const first_temperature = 0.25
 const last_temperature = 0.002
 
@@ -12,7 +16,7 @@ const price_of_overrun = 0.3
 
 // If it `stays_joined`, a group that starts in one piece stays in one piece.
 pub fn anneal(goal: Goal, start: Sketch, stays_joined: Bool = false) -> Sketch {
-  tries = tries_per_word * goal.words.size
+  tries = min(tries_per_word * goal.words.size, most_tries)
   cooling = (last_temperature / first_temperature).pow(1.0 / F64(tries))
   var rng = random.new(1), temperature = first_temperature
   var current = start, current_score = goal.score(start)

@@ -8,7 +8,7 @@ import ./word { Word }
 pub fn with_grid(board: Board, grid: Grid) -> Board {
   claim result.grid == grid
 
-  known = List.filled_by(grid.squares.size, square => inherited_paint(board, grid, square))
+  known = inherited_paints(board, grid)
   var spare = Paint.all.filter(paint => not known.has(paint)).reversed()
   var paints = List<Paint>()
   for row in known.chunks(grid.columns) {
@@ -29,7 +29,7 @@ pub fn with_word(board: Board, word: Word) -> Board? {
     }
   }
 
-  if board.grid.find(word) is not none { return none }
+  if board.grid.index().has(word.key()) { return none }
   var squares = copy board.grid.squares
   gap = squares.find(none) else squares.size
   if gap == squares.size {
@@ -43,21 +43,28 @@ pub fn with_word(board: Board, word: Word) -> Board? {
 
 // The words that the child would have to find again.
 pub fn moved_words(before: Grid, after: Grid) -> List<Text> {
+  old_squares = before.index()
   after.filled().filter_map(square => {
     word = after.word(square)
-    has_moved = before.find(word) is some(was) and before.position(was) != after.position(square)
+    has_moved =
+      old_squares.get(word.key()) is some(was) and before.position(was) != after.position(square)
     if has_moved { some(word.text) } else { none }
   })
 }
 
-fn inherited_paint(board: Board, grid: Grid, square: Int) -> Paint? {
-  if not grid.has_word(square) { return none }
-  if board.grid.find(grid.word(square)) is some(was) { return board.paints[was] }
+fn inherited_paints(board: Board, grid: Grid) -> List<Paint?> {
+  var paints = List<Paint?>.filled(grid.squares.size, none)
+  new_squares = grid.index()
+  for key, was in board.grid.index() {
+    (row, column) = board.grid.position(was)
+    if new_squares.get(key) is some(square) {
+      paints[square] = board.paints[was]
+    } else if grid.step_from(0, row, column) is some(square) and grid.has_word(square) {
+      paints[square] = paints[square] else board.paints[was]
+    }
+  }
 
-  (row, column) = grid.position(square)
-  replaced = try board.grid.step_from(0, row, column)
-  is_gone = board.grid.has_word(replaced) and grid.find(board.grid.word(replaced)) is none
-  if is_gone { board.paints[replaced] } else { none }
+  paints
 }
 
 fn nearest_paint(row: [Paint?], column: Int) -> Paint? {

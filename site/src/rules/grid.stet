@@ -40,9 +40,9 @@ pub fn Grid.word(self, square: Int) -> read Word {
   @squares[square] else panic("this square is a gap")
 }
 
-pub fn Grid.find(self, word: Word) -> Int? {
-  key = word.key()
-  @squares.find_where(square => square?.key() == key)
+// The square for each word's key.
+pub fn Grid.index(self) -> Map<List<Text>, Int> {
+  Map.of(@filled(), square => (@word(square).key(), square))
 }
 
 // A square's row and column.
@@ -65,8 +65,9 @@ pub fn first_repeat(squares: [Word?]) -> Word? {
   var seen = Set<List<Text>>()
   for square in squares {
     word = square else continue
-    if seen.has(word.key()) { return word }
-    seen.add(word.key())
+    key = word.key()
+    if seen.has(key) { return word }
+    seen.add(key)
   }
 
   none

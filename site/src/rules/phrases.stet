@@ -61,7 +61,7 @@ fn split_times(line: Str) -> (Str, Int) {
 type Vocabulary { squares: Map<List<Text>, Int>, longest: Int }
 
 fn Vocabulary.new(grid: Grid) -> Vocabulary {
-  squares = Map.of(grid.filled(), square => (grid.word(square).key(), square))
+  squares = grid.index()
   Vocabulary { squares, longest: squares.keys().map(key => key.size).max() else 1 }
 }
 

@@ -48,7 +48,8 @@ view ScanningBoard() {
       if @board.grid.has_word(square) {
         <div
           class="tile"
-          class.in-play={@in_play.has(square)} class.lit={@lit.has(square)}
+          class.in-play={@in_play.has(square)}
+          class.lit={@lit.has(square)}
           class.wanted={@trial.wanted.get(@trial.done) == square}
         >
           <Face word={@board.grid.word(square)}/>
