@@ -5,5 +5,6 @@
 @import "./styles/painting.css";
 @import "./styles/suggestions.css";
 @import "./styles/trial.css";
+@import "./styles/paper.css";
 
 @palette { color: #2f4f8f; gray: warm }

@@ -7,6 +7,7 @@ import ./screens
 import ./views/easel { Easel }
 import ./views/findings { Findings }
 import ./views/masthead { Masthead }
+import ./views/print_screen { BoardPaper, PrintScreen }
 import ./views/try_screen { TryScreen }
 
 view Page() {
@@ -17,9 +18,12 @@ view Page() {
         match screens.current {
           :planning => <div class="workbench"><Easel/><Findings/></div>
           :trying => <TryScreen/>
+          :printing => <PrintScreen/>
         }
       </tabs.Panel>
     </main>
+    // The browser's own Print command works from any screen.
+    if screens.current != :printing { <div class="paper-only"><BoardPaper/></div> }
     <dialog.ConfirmDialog/>
     <toasts.ToastList/>
   </div>

@@ -4,6 +4,7 @@ import ./practice
 pub table Screen | label: Str {
   planning       | "Plan"
   trying         | "Try it"
+  printing       | "Print"
 }
 
 pub var current = Screen.planning

@@ -1,0 +1,28 @@
+import test_tabs { css }
+import ./page_helpers { open_small }
+
+with test_tabs
+
+test "the printout has the board, its order and the phrases' times" {
+  tab = open_small()
+  tab.click("Columns")
+  tab.click("Print")
+  expect tab.texts(css(".paper .word")) == ["I", "want", "go", "more", "stop", "help"]
+  expect tab.texts(css(".scan-order")) == ["Scan in this order: 1 Yellow 2 Green 3 Blue"]
+  expect tab.texts(css(".group-list li"))
+    == ["1 Yellow I, more, help", "2 Green want", "3 Blue go, stop"]
+  expect tab.texts(css(".phrase-list li")) == ["want more 7.0 s", "stop help 14.0 s"]
+  expect tab.texts(css(".how li"))[0] == "Point to each group in turn, for 2.0 s each."
+
+  tab.click("With a guide for helpers")
+  expect not tab.is_visible(css(".guide"))
+}
+
+test "printing from any screen gives the board, and none of the controls" {
+  set_time_limit(120s)
+  tab = open_small()
+  expect not tab.is_visible(css(".paper"))
+  tab.set_printing(true)
+  expect tab.texts(css(".word")) == ["I", "want", "go", "more", "stop", "help"]
+  expect not tab.is_visible(css("button"))
+}
