@@ -9,6 +9,9 @@ import ./views/findings { Findings }
 import ./views/masthead { Masthead }
 import ./views/print_screen { BoardPaper, PrintScreen }
 import ./views/try_screen { TryScreen }
+import ./voice { BrowserVoice, Voice }
+
+with Voice = BrowserVoice {}
 
 view Page() {
   <div class="app" on.keydown={keys.key_down(event)} on.keyup={keys.key_up(event)}>

@@ -2,6 +2,7 @@
 import ./plan
 import ./rules/board { Board }
 import ./rules/trial { Trial }
+import ./voice { Voice }
 
 // Who presses the switch. The page can do it, to show what the counts mean.
 pub type Player = child | page | page_with_a_miss
@@ -17,6 +18,7 @@ pub data Run {
 
 var chosen: Int? = 0
 var started: Run? = none
+pub var speaks = true
 var step_began = Clock.monotonic()
 
 // The position of the phrase to say, or none for talking freely.
@@ -46,6 +48,8 @@ pub fn start(player: Player) {
 
 pub fn stop() { @started = none }
 
+pub fn set_speaks(speaks: Bool) { @speaks = speaks }
+
 pub fn set_paused(is_paused: Bool) {
   if edit @started is some(run) and not run.trial.is_finished() { run.is_paused = is_paused }
 }
@@ -65,7 +69,8 @@ pub fn press_switch() {
 fn press() {
   if edit @started is some(run) {
     run.elapsed += Clock.monotonic() - @step_began
-    _ = run.trial.press()
+    square = run.trial.press() else return
+    if @speaks { Voice.say(run.board.grid.word(square).text) }
   }
 }
 

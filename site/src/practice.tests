@@ -1,7 +1,13 @@
 import test_tabs { BrowserTab, css, open_tab, wait }
 import ./page_helpers { open_small }
 
-with test_tabs
+with test_tabs, Voice = Listener {}
+
+data Listener { heard: List<Text> = [] }
+
+Listener is Voice {
+  fn say(edit self, text: Str) { @heard.push(text) }
+}
 
 // "stop help" is counted as 4 waits and 3 presses, and each step takes 2 seconds.
 fn open_trial() -> BrowserTab {
@@ -141,4 +147,13 @@ test "with no phrases, the child can say anything" {
   for waits in [0, 0, 2] { press_after(tab, waits) }
 
   expect tab.texts(css(".spoken")) == ["I", "help"] and score(tab) == ["2 waits and 3 presses"]
+}
+
+test "each chosen word is said aloud, unless that's turned off" {
+  tab = open_trial()
+  tab.click("Watch it")
+  wait(7s)
+  tab.click("Say the words aloud")
+  wait(30s)
+  expect tab.texts(css(".spoken")) == ["stop", "help"] and Voice.heard == ["stop"]
 }

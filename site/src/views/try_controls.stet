@@ -17,6 +17,10 @@ pub view TryControls() {
     </select>
   </label>
   <StepSlider/>
+  <label>
+    <input type="checkbox" role="switch" checked={practice.speaks} on.change={practice.set_speaks(checked)}/>
+    "Say the words aloud"
+  </label>
 }
 
 pub view Switch() {
