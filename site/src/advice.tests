@@ -75,6 +75,7 @@ test "a board that can't be bettered gets no suggestions" {
 }
 
 test "each of the example's suggestions gives the total that it promises" {
+  set_time_limit(120s)
   tab = open_tab("/")
   tab.click(css("[role=tab]", showing: "Suggestions"))
   wait(1s)

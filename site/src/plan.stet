@@ -17,26 +17,31 @@ import ./rules/tally { daily_tally }
 pub data Plan { board: Board, phrases: Text, pace: Pace = Pace {} }
 pub Plan is Json
 
+pub fn example_plan() -> Plan { Plan { board: example.board(), phrases: example.phrases } }
+
 var history = History<Plan>.new(max_steps: 200)
 
 // A slider makes many changes as it's dragged, which are undone together.
 var is_setting_pace = false
 
-live saved = storage.slot(
-  "plan",
-  Plan { board: example.board(), phrases: example.phrases },
-  on.outside_change: forget_history(),
-)
+live saved =
+  storage.slot("plan", example_plan(), shows_notice: false, on.outside_change: forget_history())
 
+pub live whole = @saved.value
+pub live is_unreadable = @saved.is_unreadable
+pub live has_save_failed = @saved.has_failed
 pub live board = @saved.value.board
 pub live pace = @saved.value.pace
 pub live typed_phrases = @saved.value.phrases
 pub live grid = @board.grid
+pub live is_example = @grid == example.board().grid
 pub live layout = Layout(@board)
 pub live phrases = read_phrases(@typed_phrases, @grid)
 pub live day = daily_tally(@layout, @phrases)
 pub live can_undo = @history.can_undo()
 pub live can_redo = @history.can_redo()
+
+pub fn start_from(other: Plan) { change(plan => plan = copy other) }
 
 pub fn set_board(board: Board) { change(plan => plan.board = copy board) }
 

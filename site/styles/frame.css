@@ -63,6 +63,8 @@ body { background: var(--desk); }
 
 .tools { display: flex; flex: 1; justify-content: end; gap: 2px; }
 
+.app > .alert { margin-bottom: 12px; }
+
 .panel {
   display: grid;
   grid-template-columns: minmax(0, 1fr);

@@ -14,6 +14,8 @@
   line-height: 1.25;
 }
 
+.welcome { margin: -4px 0 0; font-size: 0.9rem; }
+
 .groups { display: grid; gap: 8px; }
 .groups ul { gap: 6px; }
 .groups li { gap: 0; padding: 2px 2px 2px 0; border-radius: 999px; }

@@ -56,7 +56,7 @@
 @media print {
   html, body { background: white; }
   .app { max-width: none; padding: 0; }
-  .masthead, .print-bar, .workbench, .stage { display: none; }
+  .masthead, .alert, .print-bar, .workbench, .stage { display: none; }
   .papers, [role="tabpanel"] { display: block; }
   .guide { break-before: page; }
 }

@@ -1,5 +1,6 @@
 // The board, with all that's needed to change it.
 import icons { Icon }
+import ../plan
 import ../rules/board { Paint }
 import ./groups { Groups }
 import ./painter { Painter }
@@ -20,6 +21,12 @@ pub view Easel() {
         "Edit words"
       </button>
     </header>
+    if plan.is_example {
+      <p class="welcome">
+        "A highlight steps through the colored groups, and then through the words in the one "
+        "that’s chosen. Try repainting this example, or type a new board of your own."
+      </p>
+    }
     <Painter brush={@brush}/>
     <Groups brush={edit @brush}/>
   </section>

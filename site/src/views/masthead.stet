@@ -3,6 +3,7 @@ import icons { Icon }
 import widgets/tabs
 import ../plan
 import ../screens { Screen }
+import ./plan_menu { PlanMenu }
 
 pub view Masthead() {
   <header class="masthead">
@@ -29,6 +30,14 @@ pub view Masthead() {
         <Icon name={icons.redo_2}/>
         "Redo"
       </button>
+      <PlanMenu/>
     </div>
   </header>
+  if plan.has_save_failed {
+    <p class="alert danger" role="alert">"This browser couldn’t save your last change."</p>
+  } else if plan.is_unreadable {
+    <p class="alert warning" role="alert">
+      "The plan that was saved here can’t be read, so this is the example."
+    </p>
+  }
 }

@@ -18,7 +18,12 @@ pub view TryControls() {
   </label>
   <StepSlider/>
   <label>
-    <input type="checkbox" role="switch" checked={practice.speaks} on.change={practice.set_speaks(checked)}/>
+    <input
+      type="checkbox"
+      role="switch"
+      checked={practice.speaks}
+      on.change={practice.set_speaks(checked)}
+    />
     "Say the words aloud"
   </label>
 }
