@@ -1,4 +1,4 @@
-import test_tabs { css }
+import test_tabs { css, open_tab }
 import ./page_helpers { open_small, totals, words_in }
 
 with test_tabs
@@ -80,4 +80,20 @@ test "with no phrases, the page asks for some" {
   tab = open_small("")
   expect tab.is_visible("Add a few things that your child often says, to see how long they take.")
   expect totals(tab) == ["0.0 s", "0", "0", "0.0 s"]
+}
+
+test "a new board leaves the example's phrases behind" {
+  tab = open_tab("/")
+  tab.click("New board")
+  tab.type("Words", "no yes")
+  tab.click("Save")
+  expect totals(tab)[1..3] == ["0", "0"] and not tab.is_visible(css(".welcome"))
+}
+
+test "a phrase with none of its words on the board has no time, and can't be tried" {
+  tab = open_small("Grandma")
+  expect tab.texts(css(".phrases tbody tr")) == ["Grandma not on board ×1 – – – –"]
+  expect tab.is_disabled("Try “Grandma”") and tab.is_visible("Add “Grandma”")
+  tab.click("Try it")
+  expect tab.value("Phrase to try") == "free"
 }

@@ -45,6 +45,14 @@ pub fn start_from(other: Plan) { change(plan => plan = copy other) }
 
 pub fn set_board(board: Board) { change(plan => plan.board = copy board) }
 
+// The example's phrases go with its board, since they aren't what this child says.
+pub fn start_new_board(board: Board) {
+  change(plan => {
+    plan.board = copy board
+    if plan.phrases == example.phrases { plan.phrases = "" }
+  })
+}
+
 pub fn set_phrases(text: Text) { change(plan => plan.phrases = copy text) }
 
 pub fn add_word(word: Word) {

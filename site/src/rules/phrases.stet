@@ -6,6 +6,7 @@ import ./word { is_spoken, terms }
 
 pub const max_times = 999
 
+// A word that has no square is kept as it was typed.
 pub type Part = square(Int) | missing(Text)
 
 // `times` is how often the phrase is said in a day.
@@ -28,7 +29,13 @@ pub fn read_phrases(text: Str, grid: Grid) -> List<Phrase> {
     (said, times) = split_times(unicode.trim(line))
     parts = vocabulary.spell(said)
     if parts.is_empty() { continue }
-    phrases.get_or_insert(parts, Phrase { text: said, times: 0, parts }).times += times
+    key = parts.map(part => if part is :missing(term) {
+      :missing(unicode.lower(term))
+    } else {
+      part
+    })
+
+    phrases.get_or_insert(key, Phrase { text: said, times: 0, parts }).times += times
   }
 
   phrases.values()
@@ -36,12 +43,12 @@ pub fn read_phrases(text: Str, grid: Grid) -> List<Phrase> {
 
 // The words that phrases need and the board lacks, each once.
 pub fn missing_words(phrases: [Phrase]) -> List<Text> {
-  var found = Set<Text>()
+  var found = Map<Text, Text>()
   for phrase in phrases {
-    for term in phrase.missing() { found.add(term) }
+    for term in phrase.missing() { _ = found.get_or_insert(unicode.lower(term), term) }
   }
 
-  found.keys()
+  found.values()
 }
 
 fn split_times(line: Str) -> (Str, Int) {
@@ -71,7 +78,7 @@ data Reading { part: Part, term_count: Int, missing: Int, squares: Int }
 // Leaves as few words unsaid as it can, and then uses as few squares as it can. Taking the longest
 // match each time wouldn't do: with "I", "I want" and "want more", it would strand "more".
 fn Vocabulary.spell(self, text: Str) -> List<Part> {
-  wanted = terms(text).filter(term => is_spoken(term) or @squares.has([term]))
+  wanted = terms(text).filter(term => is_spoken(term) or @squares.has([unicode.lower(term)]))
   end = Reading { part: :missing(""), term_count: 0, missing: 0, squares: 0 }
   var best = List.filled(wanted.size + 1, end)
   for at in reverse 0..wanted.size { best[at] = @best_reading(wanted[at..], best[at..]) }
@@ -95,7 +102,7 @@ fn Vocabulary.best_reading(self, wanted: [Text], later: [Reading]) -> Reading {
   }
 
   for term_count in 1..=min(@longest, wanted.size) {
-    square = @squares.get(wanted[..term_count].list()) else continue
+    square = @squares.get(wanted[..term_count].map(term => unicode.lower(term))) else continue
     (missing, squares) = (later[term_count].missing, later[term_count].squares + 1)
     if (missing, squares) <= (best.missing, best.squares) {
       best = Reading { part: :square(square), term_count, missing, squares }

@@ -28,7 +28,7 @@ test "a symbol counts only if it has a square" {
 test "a word that isn't on the board is reported once, and the rest still count" {
   phrases = read_phrases("more Juice\njuice now", grid_of(["more"]))
   expect phrases.map(phrase => phrase.squares()) == [[0], []]
-  expect missing_words(phrases) == ["juice", "now"]
+  expect missing_words(phrases) == ["Juice", "now"]
 }
 
 test "a line can say how often it's used" {
@@ -43,6 +43,10 @@ test "a line can say how often it's used" {
 test "repeated lines add up, and blank ones are skipped" {
   phrases = read_phrases("More! x2\r\n\n  ...\ngo\nmore", grid_of(["more", "go"]))
   expect phrases.map(phrase => (phrase.text, phrase.times)) == [("More!", 3), ("go", 1)]
+}
+
+test "lines are the same phrase even if a missing word's case differs" {
+  expect read_phrases("Juice\njuice x2", grid_of(["more"])).map(phrase => phrase.times) == [3]
 }
 
 test "any text can be pasted" (text: Text) {

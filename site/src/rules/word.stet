@@ -23,14 +23,14 @@ pub fn Word.typed(self) -> Text {
 // Two words with the same key are the same word. Punctuation only counts in a word that has
 // nothing else, so "Help!" is "help", while "?" can still have a square of its own.
 pub fn Word.key(self) -> List<Text> {
-  all = terms(@text)
+  all = terms(@text).map(term => unicode.lower(term))
   if all.any(term => is_spoken(term)) { all.filter(term => is_spoken(term)) } else { all }
 }
 
-// Splits text into lowercase words and single symbols. An apostrophe inside a word is part of it,
+// Splits text into words and single symbols. An apostrophe inside a word is part of it,
 // since "we're" and "were" are different words.
 pub fn terms(text: Str) -> List<Text> {
-  plain = unicode.nfc(unicode.lower(text)).replace("’", "'")
+  plain = unicode.nfc(text).replace("’", "'")
   var found = List<Text>(), word = ""
   for grapheme in unicode.graphemes("{plain} ") {
     if is_spoken(grapheme) or (grapheme == "'" and not word.is_empty()) {

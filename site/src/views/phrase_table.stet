@@ -49,12 +49,14 @@ pub view PhraseTable() {
           }
         }
         "times" => "×{row.times}"
+        "waits" | "presses" | "ms" | "miss" if row.presses == 0 => "–"
         "ms" => <b>{wording.time(row.ms)}</b>
         "miss" => "+{wording.time(row.miss)}"
         "actions" => {
           <button
             class="ghost icon small"
             aria-label="Try “{row.phrase}”"
+            disabled={row.presses == 0}
             on.click={screens.try_phrase(row.index)}
           >
             <Icon name={icons.play}/>

@@ -46,7 +46,7 @@ pub view MissingWords() {
 
   if not @missing.is_empty() {
     <div class="missing-words">
-      <p>"The board doesn’t have {wording.some_of(@missing)}, so the counts leave that out."</p>
+      <p>"Not on the board, and so not counted: {wording.some_of(@missing)}."</p>
       if @has_room {
         for text in @missing[..min(@missing.size, most_missing_shown)] {
           <button class="small" on.click={plan.add_word(Word { text })}>

@@ -12,7 +12,9 @@ pub view TryControls() {
   <label>
     "Phrase to try"
     <select value={@choice} on.change={practice.choose(value.to_int())}>
-      for index, phrase in plan.phrases key index { <option value="{index}">{phrase.text}</option> }
+      for index, phrase in plan.phrases key index {
+        <option value="{index}" disabled={phrase.squares().is_empty()}>{phrase.text}</option>
+      }
       <option value="free">"Anything at all"</option>
     </select>
   </label>

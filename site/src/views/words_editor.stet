@@ -17,11 +17,16 @@ pub view WordsEditor(is_new: Bool, on.close) {
   var text = @original
   live draft = read_draft(@text, is_new)
 
+  fn save() {
+    :ready(board) = @draft else return
+    if is_new { plan.start_new_board(board) } else { plan.set_board(board) }
+  }
+
   <Editor
     title={if is_new { "A new board" } else { "The board’s words" }}
     is_changed={@text != @original}
     can_save={@draft is :ready(_)}
-    on.save={if @draft is :ready(board) { plan.set_board(board) }}
+    on.save={save()}
     on.close={on.close()}
   >
     <label>
