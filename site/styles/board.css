@@ -14,7 +14,7 @@
 
 .board {
   --shape: calc(var(--columns) * 1.12 / var(--rows));
-  --gutter: 6px;
+  --gutter: clamp(3px, 0.5vw, 6px);
   container-type: inline-size;
   isolation: isolate;
   display: grid;
@@ -81,12 +81,12 @@
 }
 
 .word {
-  font: 700 min(26cqh, 155cqw / var(--letters)) / 1.1 var(--font-heading);
+  font: 700 min(max(26cqh, 11px), 34cqh, 155cqw / var(--letters)) / 1.1 var(--font-heading);
   text-align: center;
   white-space: normal;
 }
 
-.picture + .word { font-size: min(20cqh, 155cqw / var(--letters)); }
+.picture + .word { font-size: min(max(20cqh, 10px), 30cqh, 155cqw / var(--letters)); }
 
 .turn {
   display: inline-grid;

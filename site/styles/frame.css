@@ -2,7 +2,7 @@
 :root {
   --radius: 10px;
   --font-heading: ui-rounded, "Nunito", "Varela Round", var(--font-sans);
-  --desk: light-dark(#faf6ee, #191817);
+  --desk: light-dark(#faf6ee, #0f0e0d);
   --note: light-dark(#fff4d6, #3a3016);
   --good: light-dark(#17703a, #7fd69a);
   --ink: #27303f;
@@ -89,3 +89,15 @@ body { background: var(--desk); }
 
 .wide-dialog form { grid-template-columns: minmax(0, 1fr); max-width: none; }
 .wide-dialog textarea { min-height: 9lh; max-height: 40vh; width: 100%; }
+
+@media (max-width: 900px) {
+  .masthead { column-gap: 4px; }
+  .masthead hgroup { flex-basis: 100%; }
+}
+
+/* On a phone the tools are just their icons, so that they share a row with the tabs. */
+@media (max-width: 560px) {
+  .masthead [role="tab"] { padding-inline: 15px; }
+  .tools > button { gap: 0; padding-inline: 11px; font-size: 0; }
+  .tools > button > svg { width: 18px; height: 18px; }
+}

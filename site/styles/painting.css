@@ -21,7 +21,8 @@
 .groups li { gap: 0; padding: 2px 2px 2px 0; border-radius: 999px; }
 .groups li > button:not(.brush) { margin-inline: -2px -5px; scale: 0.8; }
 .groups .row { --gap: 2px; font-size: 0.85rem; }
-.groups .row .end { margin-inline-end: 6px; }
+.groups .muted { margin-inline-end: 6px; }
+.groups .row .row { margin-inline-start: auto; }
 
 .brush {
   display: flex;
@@ -38,6 +39,6 @@
 
 .hint { margin: 0; color: var(--muted-foreground); font-size: 0.85rem; }
 
-@media (min-width: 1001px) and (min-height: 700px) {
+@media (min-width: 1101px) and (min-height: 700px) {
   .easel { position: sticky; top: 12px; }
 }

@@ -1,7 +1,7 @@
 /* The planning screen: the board on one side, and its costs on the other. */
 .workbench {
   display: grid;
-  grid-template-columns: minmax(0, 1fr) minmax(0, 1fr);
+  grid-template-columns: minmax(0, 1fr) minmax(580px, 1fr);
   align-items: start;
   gap: 16px;
 }
@@ -55,6 +55,8 @@
 
 .phrases { --row-background: var(--card); }
 .phrases :is(td, th) { padding-inline: 6px; }
+.phrases th { padding-inline: 0 6px; }
+.phrases th:first-child { padding-inline-start: 6px; }
 .phrases td:not(:first-child) { white-space: nowrap; }
 
 .beads {
@@ -105,6 +107,24 @@
 .legend i { margin-inline-end: 6px; }
 .legend .wait { margin-inline: 2px 9px; vertical-align: 1px; }
 
-@media (max-width: 1000px) {
+@media (max-width: 1100px) {
   .workbench { grid-template-columns: minmax(0, 1fr); }
+}
+
+/* On a phone each phrase has a line to itself, with its figures under their headings. */
+@media (max-width: 640px) {
+  .summary .headline { flex-basis: 100%; }
+  .phrases :is(table, thead, tbody) { display: block; min-width: 0; }
+
+  .phrases tr {
+    display: grid;
+    grid-template-columns: 1fr 1fr 1.2fr 1.4fr 1.5fr;
+    position: relative;
+    border-bottom: 1px solid var(--border);
+  }
+
+  .phrases :is(td, th) { display: block; width: auto; height: auto; padding: 3px 0; border: 0; }
+  .phrases td:first-child { grid-column: 1 / -1; padding: 8px 44px 0 0; }
+  .phrases td:last-child { position: absolute; top: 2px; right: 0; }
+  .phrases th:is(:first-child, :last-child) { position: absolute; clip-path: inset(50%); }
 }

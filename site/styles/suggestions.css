@@ -36,3 +36,10 @@
 .sides figure { margin: 0; }
 .sides figcaption { display: grid; margin-bottom: 8px; text-align: center; }
 .sides figcaption b { color: var(--foreground); font-size: 1rem; }
+
+@media (max-width: 640px) {
+  .saving b { display: block; }
+  .comparison :is(td, th) { padding-inline: 4px; }
+  .comparison td:is(:first-child, :last-child) { min-width: 0; white-space: normal; }
+  .comparison td b { display: block; white-space: nowrap; }
+}

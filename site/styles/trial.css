@@ -42,7 +42,7 @@
 
 .tile.lit {
   background: white;
-  outline: max(3px, var(--cell) * 0.045) solid var(--foreground);
+  outline: max(3px, var(--cell) * 0.045) solid var(--ink);
 }
 
 .tile.wanted .word { text-decoration: underline dotted 0.12em; text-underline-offset: 0.2em; }
@@ -87,7 +87,7 @@
 
 .verdict { margin: 0; color: var(--good); font-weight: 600; text-align: center; }
 
-@media (max-width: 800px) {
+@media (max-width: 640px), (orientation: portrait) {
   .stage { --board-height: 50vh; grid-template-columns: minmax(0, 1fr); }
   .switch { order: -1; width: 140px; height: 140px; }
 }

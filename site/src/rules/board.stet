@@ -26,6 +26,7 @@ pub type Board {
 }
   claim @paints.size == @grid.squares.size
   // Every word's group has a turn, and only one.
+  // allow(slow-guard): a grid has at most 120 squares.
   claim every square in 0..@paints.size {
     if @grid.has_word(square) { @order.has(@paints[square]) }
   }

@@ -15,7 +15,7 @@ pub fn improve_order(goal: Goal, start: Sketch) -> Sketch {
 pub fn improve_one_word(goal: Goal, start: Sketch) -> Sketch {
   used = start.order.filter(paint => goal.words.any(square => start.paints[square] == paint))
   spare = start.order.first_where(paint => not used.has(paint))
-  var best = start
+  var best = copy start
   for square in goal.words {
     best = best_of(goal, best, used.map(paint => repainted(start, square, paint)))
     if spare is some(paint) {
@@ -38,7 +38,7 @@ fn best_of(goal: Goal, holder: Sketch, rivals: [Sketch]) -> Sketch {
 }
 
 fn repainted(sketch: Sketch, square: Int, paint: Int) -> Sketch {
-  var changed = sketch
+  var changed = copy sketch
   changed.paints[square] = paint
   changed
 }

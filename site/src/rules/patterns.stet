@@ -6,7 +6,7 @@ pub table Pattern | label: Str {
   rows            | "Rows"
   columns         | "Columns"
   quarters        | "Quarters"
-  blocks          | "Small blocks"
+  blocks          | "Blocks"
 }
 
 pub fn Pattern.apply(self, grid: Grid) -> Board {

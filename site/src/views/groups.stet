@@ -44,10 +44,12 @@ pub view Groups(edit brush: Paint) {
         <Icon name={icons.plus}/>
         "New group"
       </button>
-      <span class="end muted">"Start from"</span>
-      for pattern in Pattern.all {
-        <button class="small ghost" on.click={plan.use_pattern(pattern)}>{pattern.label}</button>
-      }
+      <div class="row">
+        <span class="muted">"Start from"</span>
+        for pattern in Pattern.all {
+          <button class="small ghost" on.click={plan.use_pattern(pattern)}>{pattern.label}</button>
+        }
+      </div>
     </div>
   </div>
 }

@@ -40,7 +40,7 @@ pub view PhraseTable() {
   ]
   live table = data_table.table(@rows, row => "{row.index}", @columns)
 
-  <data_table.Table table={@table} label="Phrases" class="phrases">
+  <data_table.Table table={@table} label="Phrases" class="phrases" cards={false}>
     view cell(row, field) {
       match field {
         "phrase" => {
