@@ -20,7 +20,7 @@ test "a suggestion saves just what it says, moves no word, and can be undone" {
   tab = open_suggestions("yes x5\nno x4\nI")
   expect totals(tab)[..2] == ["46.0 s", "13"]
   expect tab.texts(css(".saving"))[0] == "Saves 16.0 s a day 13 → 5 waits"
-  expect tab.texts(css(".suggestion .hint"))[0] == "Scans green, yellow. 1 phrase gets slower."
+  expect tab.texts(css(".suggestion .hint"))[0] == "Scans green, yellow. Slows down “I”."
 
   tab.click("Use this: Change only the order")
   expect totals(tab)[..2] == ["30.0 s", "5"]

@@ -24,10 +24,10 @@ pub fn steps(taken: Steps) -> Text { "{waits(taken.waits)} and {presses(taken.pr
 // Names a few of the words, and counts the rest.
 pub fn some_of(words: [Text]) -> Text {
   var names = words.map(word => "“{word}”")
-  if names.size > 4 { names = names[..3] + ["{names.size - 3} other words"] }
+  if names.size > 4 { names = names[..3] + ["{names.size - 3} others"] }
   last = names.pop() else return ""
   if names.is_empty() { last } else { "{names.join(", ")} and {last}" }
 }
 
 expect some_of(["a"]) == "“a”" and some_of(["a", "b", "c"]) == "“a”, “b” and “c”"
-expect some_of(["a", "b", "c", "d", "e"]) == "“a”, “b”, “c” and 2 other words"
+expect some_of(["a", "b", "c", "d", "e"]) == "“a”, “b”, “c” and 2 others"

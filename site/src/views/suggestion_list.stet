@@ -67,10 +67,9 @@ fn describe(offer: Offer) -> Text {
   "Repaints {wording.some_of(repainted)}{reordering}."
 }
 
+// A rare phrase may be the one that matters most, so those that lose are named.
 fn drawback(offer: Offer) -> Text {
-  match offer.changes().count(change => change.ms_after > change.ms_before) {
-    0 => "No phrase gets slower."
-    1 => "1 phrase gets slower."
-    count => "{count} phrases get slower."
-  }
+  slower = offer.changes().filter(change => change.ms_after > change.ms_before)
+  if slower.is_empty() { return "No phrase gets slower." }
+  "Slows down {wording.some_of(slower.map(change => change.phrase))}."
 }
