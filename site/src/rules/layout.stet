@@ -13,14 +13,9 @@ pub data Route { group: Size, group_count: Size, place: Size, group_size: Size }
 pub type Layout { pub readonly groups: List<Group> }
   claim @groups.size > 0
   claim every group in @groups { group.squares.size > 0 }
-
-pub fn Layout.new(board: Board) -> Layout {
-  // Every word is in a group, and nothing else is.
-  claim every square: Int { result.has(square) == board.grid.has_word(square) }
-
   // No word is in two groups, or in one group twice.
-  claim every i, first in result.groups {
-    every j, second in result.groups {
+  claim every i, first in @groups {
+    every j, second in @groups {
       every a, one in first.squares {
         every b, other in second.squares {
           if one == other { i == j and a == b }
@@ -28,6 +23,10 @@ pub fn Layout.new(board: Board) -> Layout {
       }
     }
   }
+
+pub fn Layout.new(board: Board) -> Layout {
+  // Every word is in a group, and nothing else is.
+  claim every square: Int { result.has(square) == board.grid.has_word(square) }
 
   // The groups are those that were painted, in the order that was chosen.
   claim result.groups.size == board.order.size

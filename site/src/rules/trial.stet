@@ -64,6 +64,9 @@ pub fn Trial.is_finished(self) -> Bool { 0 < @done == @wanted.size }
 
 // Whether this is the moment to press.
 pub fn Trial.is_turn(self) -> Bool {
+  // It's a turn just when the next word is lit, by itself or with its group.
+  claim result == (@done < @wanted.size and @scanner.lit().has(@wanted[@done]))
+
   route = @routes.get(@done) else return false
   match @scanner.highlight {
     :group(group) => group == route.group
@@ -76,6 +79,16 @@ pub fn Trial.wait(edit self) {
   claim @taken.waits == old @taken.waits + if (old self).is_finished() { 0 } else { 1 }
   claim @misses == old @misses + if (old self).is_turn() { 1 } else { 0 }
   claim @strays == old @strays
+
+  // A miss costs what the plan says for that kind of turn.
+  claim @lost
+    == if not (old self).is_turn() {
+      old @lost
+    } else if old @scanner.highlight is :group(_) {
+      (old @lost).plus(@routes[@done].group_miss())
+    } else {
+      (old @lost).plus(@routes[@done].word_miss())
+    }
 
   if @is_finished() { return }
   if @is_turn() {
