@@ -49,6 +49,22 @@ test "a stroke that's interrupted paints nothing" {
   expect words_in(tab, :blue) == ["help"] and tab.is_disabled("Undo")
 }
 
+test "Escape or a context menu lifts the brush" {
+  tab = open_small()
+  tab.click("Paint with blue")
+  point_at_square(tab, 0.0, 0.0)
+  tab.pointer_down()
+  if each(true, false) {
+    tab.press("escape")
+  } else {
+    tab.fire_event(css(".easel .board"), "contextmenu")
+  }
+
+  point_at_square(tab, 0.0, 2.0)
+  tab.pointer_up()
+  expect words_in(tab, :blue) == ["help"]
+}
+
 test "painting a gap, or a word in its own color, is no change" {
   tab = open_small()
   point_at_square(tab, 1.0, 0.0)

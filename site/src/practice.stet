@@ -22,7 +22,12 @@ pub var speaks = true
 var step_began = Clock.monotonic()
 
 // The position of the phrase to say, or none for talking freely.
-pub live phrase_index = if @chosen is some(index) and can_be_said(index) { @chosen } else { none }
+pub live phrase_index = if @chosen is some(index)
+    and plan.phrases.get(index)?.can_be_said() == true {
+  @chosen
+} else {
+  none
+}
 
 live wanted = if @phrase_index is some(index) { plan.phrases[index].squares() } else { List<Int>() }
 
@@ -32,10 +37,6 @@ pub live run = @started
 
 pub live has_started = @started is not none
 pub live is_running = @has_started and not @run.is_paused and not @run.trial.is_finished()
-
-fn can_be_said(index: Int) -> Bool {
-  plan.phrases.get(index) is some(phrase) and not phrase.squares().is_empty()
-}
 
 pub fn choose(index: Int?) {
   @chosen = index

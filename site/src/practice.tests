@@ -89,6 +89,14 @@ test "a wrong word is said, and is owned up to" {
   expect tab.is_visible("That took 16.0 s, with 1 stray press that the count can’t foresee.")
 }
 
+test "a tap on the switch is one press" {
+  set_time_limit(120s)
+  tab = open_trial()
+  tab.tap("Switch")
+  tab.tap("Switch")
+  expect score(tab)[1] == "0 waits and 1 press"
+}
+
 test "resting on the switch is one press" {
   tab = open_trial()
   tab.press("space")

@@ -4,7 +4,7 @@ import ./page_helpers { open_small }
 with test_tabs
 
 test "the printout has the board, its order and the phrases' times" {
-  tab = open_small()
+  tab = open_small("want more x3\njuice\nstop help")
   tab.click("Columns")
   tab.click("Print")
   expect tab.texts(css(".paper .word")) == ["I", "want", "go", "more", "stop", "help"]

@@ -81,7 +81,10 @@ body { background: var(--desk); }
 
 .panel h2 { margin: 0; font-size: 1.05rem; }
 
+/* It hangs from the top, so that the text box stays still as the preview below it changes. */
 .wide-dialog {
+  margin-top: 4vh;
+  max-height: 92vh;
   --board-height: 34vh;
   width: min(820px, 100vw - 24px);
   max-width: none;

@@ -16,6 +16,9 @@ pub fn Phrase.squares(self) -> List<Int> {
   @parts.filter_map(part => if part is :square(square) { some(square) } else { none })
 }
 
+// Whether any of its words are on the board.
+pub fn Phrase.can_be_said(self) -> Bool { not @squares().is_empty() }
+
 pub fn Phrase.missing(self) -> List<Text> {
   @parts.filter_map(part => if part is :missing(term) { some(term) } else { none })
 }

@@ -50,6 +50,8 @@ pub view Painter(brush: Paint) {
     on.pointermove={follow(event)}
     on.pointerup={finish(event)}
     on.pointercancel={@stroke = none}
+    // A context menu swallows the release, which would leave the brush down.
+    on.contextmenu={@stroke = none}
     on.keydown={if event.key == "Escape" { @stroke = none } else { move_focus(event) }}
   >
     view tile(square) {

@@ -58,14 +58,17 @@ view GuidePaper() {
         </li>
       }
     </ul>
-    if not plan.phrases.is_empty() { <UsualPhrases/> }
+    <UsualPhrases/>
   </section>
 }
 
 view UsualPhrases() {
+  phrases = plan.phrases.filter(phrase => phrase.can_be_said())
+
+  if phrases.is_empty() { return }
   <h3>"Things I often say, and about how long they take"</h3>
   <ul class="phrase-list">
-    for i, phrase in plan.phrases key i {
+    for i, phrase in phrases key i {
       <li>
         <Beads phrase={phrase} board={plan.board} layout={plan.layout}/>
         " "

@@ -13,7 +13,7 @@ pub view TryControls() {
     "Phrase to try"
     <select value={@choice} on.change={practice.choose(value.to_int())}>
       for index, phrase in plan.phrases key index {
-        <option value="{index}" disabled={phrase.squares().is_empty()}>{phrase.text}</option>
+        <option value="{index}" disabled={not phrase.can_be_said()}>{phrase.text}</option>
       }
       <option value="free">"Anything at all"</option>
     </select>
