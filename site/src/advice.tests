@@ -21,6 +21,7 @@ test "a suggestion saves just what it says, moves no word, and can be undone" {
   expect totals(tab)[..2] == ["46.0 s", "13"]
   expect tab.texts(css(".saving"))[0] == "Saves 16.0 s a day 13 → 5 waits"
   expect tab.texts(css(".suggestion .hint"))[0] == "Scans green, yellow. Slows down “I”."
+  expect tab.texts(css(".suggestion:first-of-type .turn")) == ["2", "1"]
 
   tab.click("Use this: Change only the order")
   expect totals(tab)[..2] == ["30.0 s", "5"]
@@ -49,6 +50,23 @@ test "a comparison shows each phrase before and after" {
   tab.click(role(:button, "Use this"))
   wait(1s)
   expect totals(tab)[1] == "5" and not tab.is_visible(css("dialog"))
+}
+
+// The rows are used 20, 27, 9, 1 and 46 times a day. Going from turns 0, 1, 2, 3 and 4 to turns 2,
+// 1, 3, 4 and 0 takes their waits from 232 to 98, which saves 134.
+test "a comparison gives the day's steps and the slowest word, and the tab the best saving" {
+  set_time_limit(120s)
+  tab = open_tab("/")
+  tab.click(css("[role=tab]", showing: "Suggestions"))
+  wait(1s)
+  best = tab.texts(css(".saving b"))[3].replace("Saves", "save").replace(" a day", "")
+  expect tab.texts(css("[role=tab] .badge")) == [best]
+
+  tab.click("Compare: Change only the order")
+  expect tab.texts(css("figcaption small")) == [
+    "389 waits and 206 presses. The slowest word takes 9 waits.",
+    "255 waits and 206 presses. The slowest word takes 9 waits.",
+  ]
 }
 
 test "old suggestions go as soon as the board changes" {

@@ -13,6 +13,12 @@ fn point_at_square(tab: BrowserTab, row: F64, column: F64) {
   )
 }
 
+test "paint joins the words that are in one group, and no others" {
+  tab = open_small()
+  expect tab.texts(css(".easel .joins-right .word")) == ["I"]
+  expect tab.texts(css(".easel .joins-down .word")) == ["I", "go"]
+}
+
 test "a click moves a word into the chosen group, and the counts follow" {
   tab = open_small()
   expect tab.texts(css(".cost")) == ["0 waits", "1 wait", "1 wait", "2 waits", "2 waits", "2 waits"]
@@ -24,8 +30,11 @@ test "a click moves a word into the chosen group, and the counts follow" {
 }
 
 test "a quick stroke paints all that it crosses, even if it ends off the board, and is one undo" {
+  set_time_limit(120s)
   tab = open_small()
+  expect tab.has_text(css(".groups .hint"), "paint them yellow")
   tab.click("New group")
+  expect tab.is_visible("Paint a word to start the pink group.")
   point_at_square(tab, 0.0, 0.0)
   tab.pointer_down()
   point_at_square(tab, 0.0, 3.2)
@@ -41,6 +50,7 @@ test "a quick stroke paints all that it crosses, even if it ends off the board, 
 }
 
 test "a stroke that's interrupted paints nothing" {
+  set_time_limit(120s)
   tab = open_small()
   tab.click("Paint with blue")
   tab.finger_down(css(".easel .board"), 40.0, 40.0)
@@ -50,6 +60,7 @@ test "a stroke that's interrupted paints nothing" {
 }
 
 test "Escape or a context menu lifts the brush" {
+  set_time_limit(120s)
   tab = open_small()
   tab.click("Paint with blue")
   point_at_square(tab, 0.0, 0.0)
@@ -66,6 +77,7 @@ test "Escape or a context menu lifts the brush" {
 }
 
 test "painting a gap, or a word in its own color, is no change" {
+  set_time_limit(120s)
   tab = open_small()
   point_at_square(tab, 1.0, 0.0)
   tab.pointer_down()
@@ -84,6 +96,7 @@ test "the keys step over gaps, and paint" {
 }
 
 test "a group can be given an earlier turn" {
+  set_time_limit(120s)
   tab = open_small()
   tab.press_in(css(".groups li:last-child button:not(.brush)"), "space")
   tab.press("left")

@@ -46,6 +46,16 @@ test "the highlight steps through the groups, and then through a group's words" 
   expect lit(tab) == ["I", "want", "more"]
 }
 
+test "the message and the board show which word comes next" {
+  tab = open_trial()
+  expect tab.texts(css(".wanted .word")) == ["stop"]
+  tab.press("space")
+  for waits in [1, 1] { press_after(tab, waits) }
+
+  expect tab.texts(css(".wanted .word")) == ["help"]
+  expect (tab.texts(css(".spoken")), tab.texts(css(".unspoken"))) == (["stop"], ["help"])
+}
+
 test "a try with no misses takes the steps and the time that the plan shows" {
   tab = open_trial()
   tab.press("space")
