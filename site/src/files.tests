@@ -12,7 +12,8 @@ fn saved_copy() -> Text {
 
 fn open_copy(tab: BrowserTab, text: Str) {
   tab.add_file("plan.json", "application/json", text.bytes)
-  tab.type("Plan to open", "plan.json")
+  tab.click("File")
+  tab.type("Open a copy", "plan.json")
 }
 
 test "a copy opens in another browser, as often as it's chosen, and can be undone" {

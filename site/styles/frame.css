@@ -63,6 +63,9 @@ body { background: var(--desk); }
 
 .tools { display: flex; flex: 1; justify-content: end; gap: 2px; }
 
+.plan-menu { display: grid; gap: 8px; }
+.plan-menu button { width: 100%; }
+
 .app > .alert { margin-bottom: 12px; }
 
 .panel {
