@@ -11,6 +11,9 @@ const commands: List<Command<Shortcut>> = [
   Command { id: :redo, label: "Redo", keys: "mod+shift+z" },
 ]
 
+// A focused control that has its own use for Space or Enter.
+const other_control = ":is(button, input[type=checkbox]):focus:not(#switch, [role=tab])"
+
 var listener = shortcuts.Listener()
 
 // Whether the switch's key is down. Some browsers click the focused button when it comes up.
@@ -46,5 +49,3 @@ fn is_switch(event: KeyEvent) -> Bool {
   is_held = event.repeat and @is_switch_down
   practice.is_running or is_held or Window.find(other_control, "id").is_empty()
 }
-
-const other_control = ":is(button, input[type=checkbox]):focus:not(#switch, [role=tab])"

@@ -5,13 +5,13 @@ import extra/undo { History }
 import ./example
 import ./rules/board { Board, Paint }
 import ./rules/editing { with_word }
-import ./rules/word { Word }
 import ./rules/layout { Layout }
 import ./rules/offer { Offer }
 import ./rules/patterns { Pattern }
 import ./rules/phrases { read_phrases }
 import ./rules/steps { Pace }
 import ./rules/tally { daily_tally }
+import ./rules/word { Word }
 
 // `phrases` is kept as it was typed, since what its words mean depends on the board.
 pub data Plan { board: Board, phrases: Text, pace: Pace = Pace {} }

@@ -4,9 +4,9 @@ import widgets/tabs
 import ../advice
 import ../plan
 import ../wording
-import ./suggestion_list { SuggestionList }
 import ./phrase_table { PhraseTable }
 import ./phrases_editor { MissingWords, PhrasesEditor }
+import ./suggestion_list { SuggestionList }
 import ./summary { MissSlider, StepSlider, Summary }
 
 type Topic = phrases | suggestions

@@ -2,10 +2,10 @@
 import fields
 import icons { Icon }
 import extra/data_table
-import ../screens
 import ../plan
 import ../rules/phrases { Phrase }
 import ../rules/tally { tally_of, worst_miss }
+import ../screens
 import ../wording
 import ./beads { Beads }
 

@@ -11,9 +11,15 @@ pub view PlanMenu() {
   <menus.Popover class="ghost" popup_label="Your plan">
     view label() { <Icon name={icons.folder}/>"File" }
     <div class="plan-menu">
-      <p class="hint">"Your plan is kept in this browser. Save a copy to back it up or share it."</p>
+      <p class="hint">
+        "Your plan is kept in this browser. Save a copy to back it up or share it."
+      </p>
       <button on.click={download()}><Icon name={icons.download}/>"Save a copy"</button>
-      <FileButton accept=".json,application/json" multiple={false} on.files={for file in value { open(file) }}>
+      <FileButton
+        accept=".json,application/json"
+        multiple={false}
+        on.files={for file in value { open(file) }}
+      >
         <Icon name={icons.folder_open}/>
         "Open a copy"
       </FileButton>
