@@ -33,7 +33,7 @@ The brief leaves these open. Devices differ, so check them against the child's o
 - After the last group, or a group's last word, the scan starts over. So a missed group costs a lap
   of the groups, and a missed word costs the rest of its group and opening that group again.
 - A phrase's time is a step for each wait, half a step for each press, and the child's usual share
-  of misses. A try with no misses is therefore quicker than the time in the plan.
+  of misses. A try with no misses is therefore usually quicker than the time in the plan.
 - A word that isn't on the board is flagged and not counted, though the rest of its phrase is.
 - A board has up to 10 rows of 12 squares, in up to 12 groups. No word can be on it twice.
 
