@@ -1,6 +1,6 @@
 import json
 import test_tabs { BrowserTab, css, open_blank_tab }
-import ./plan { Plan }
+import ./plan { Plan, example_plan }
 import ./rules/board { Paint }
 import ./rules/helpers { small_board }
 import ./rules/steps { Pace }
@@ -14,6 +14,9 @@ pub fn open_small(phrases: Str = "want more x3\nstop help") -> BrowserTab {
   })
 }
 
+// Opens the page on the example's board and pace.
+pub fn open_example(phrases: Str) -> BrowserTab { open_with(Plan { ..example_plan(), phrases }) }
+
 pub fn open_with(plan: Plan) -> BrowserTab {
   tab = open_blank_tab()
   tab.store(:local, "plan", json.encode(plan))
@@ -26,4 +29,11 @@ pub fn totals(tab: BrowserTab) -> List<Text> { tab.texts(css(".summary dd")) }
 
 pub fn words_in(tab: BrowserTab, paint: Paint) -> List<Text> {
   tab.texts(css(".easel .square[data-paint={paint.name}] .word"))
+}
+
+// The words inside `place` that are struck through, each of which has to say why.
+pub fn marked(tab: BrowserTab, place: Str) -> List<Text> {
+  words = tab.texts(css("{place} s"))
+  expect tab.texts(css("{place} s + small")) == List<Text>.filled(words.size, "not on board")
+  words
 }

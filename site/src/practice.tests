@@ -1,5 +1,5 @@
 import test_tabs { BrowserTab, css, open_tab, wait }
-import ./page_helpers { open_small }
+import ./page_helpers { marked, open_example, open_small }
 
 with test_tabs, Voice = Listener {}
 
@@ -19,6 +19,14 @@ fn open_trial() -> BrowserTab {
 fn lit(tab: BrowserTab) -> List<Text> { tab.texts(css(".lit .word")) }
 
 fn score(tab: BrowserTab) -> List<Text> { tab.texts(css(".score dd")) }
+
+// Every word in the message, whether it's said, still to say or missing.
+fn message(tab: BrowserTab) -> List<Text> {
+  tab.texts(css(".message .spoken, .message .unspoken, .message s"))
+}
+
+// What the switch reads, and the verdict.
+fn ending(tab: BrowserTab) -> List<Text> { tab.texts(css("#switch, .verdict")) }
 
 // Lets this many steps go by, and presses halfway through the next.
 fn press_after(tab: BrowserTab, waits: Int) {
@@ -174,4 +182,62 @@ test "each chosen word is said aloud, unless that's turned off" {
   tab.click("Say the words aloud")
   wait(30s)
   expect tab.texts(css(".spoken")) == ["stop", "help"] and Voice.heard == ["stop"]
+}
+
+test "a word that isn't on the board keeps its place in the message, and isn't said" {
+  tab = open_example("I don't want more")
+  tab.click("Try it")
+  expect message(tab) == ["I", "don't", "want", "more"] and marked(tab, ".message") == ["don't"]
+
+  tab.click("Watch it")
+  wait(30s)
+  expect Voice.heard == ["I", "want", "more"]
+  expect message(tab) == ["I", "don't", "want", "more"] and marked(tab, ".message") == ["don't"]
+  expect ending(tab) == [
+    "Said part of it",
+    "That took 15.0 s, in exactly the counted steps. Not on the board, and so not said: “don't”.",
+  ]
+}
+
+test "a child says the rest of a phrase in the counted steps" {
+  tab = open_example("I don't want more")
+  tab.click("Try it")
+  tab.click("Switch")
+  for waits in [0, 0, 1, 0, 4, 2] {
+    wait(1500ms * waits + 750ms)
+    tab.press("space")
+  }
+
+  expect score(tab) == ["7 waits and 6 presses", "7 waits and 6 presses"]
+  expect ending(tab)[0] == "Said part of it"
+}
+
+test "a missing word is marked each time that it comes, and named once" {
+  tab = open_example("please help me please")
+  tab.click("Try it")
+  tab.click("Watch a miss")
+  wait(1m)
+  expect message(tab) == ["please", "help", "me", "please"]
+  expect marked(tab, ".message") == ["please", "me", "please"]
+  expect score(tab)[2] == "18 waits and 3 presses"
+  expect ending(tab)[1].ends_with("missing. Not on the board, and so not said: “please” and “me”.")
+}
+
+test "the verdict shortens a long list of missing words" {
+  tab = open_small("One two one help three four five")
+  tab.click("Try it")
+  tab.click("Watch it")
+  wait(30s)
+  expect ending(tab)[1].ends_with(" not said: “One”, “two”, “three” and 2 others.")
+}
+
+test "once its missing word has been added, a phrase is said in full" {
+  tab = open_example("I don't want more")
+  tab.click("Add “don't”")
+  tab.click("Try it")
+  tab.click("Watch it")
+  wait(30s)
+  expect message(tab) == ["I", "don't", "want", "more"] and marked(tab, ".message") == []
+  expect score(tab)[1] == "12 waits and 7 presses"
+  expect ending(tab) == ["Said it!", "That took 23.3 s, in exactly the counted steps."]
 }
