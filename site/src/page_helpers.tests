@@ -1,5 +1,5 @@
 import json
-import test_tabs { BrowserTab, css, open_blank_tab }
+import test_tabs { BoundingBox, BrowserTab, css, open_blank_tab }
 import ./plan { Plan, example_plan }
 import ./rules/board { Paint }
 import ./rules/helpers { small_board }
@@ -36,4 +36,9 @@ pub fn marked(tab: BrowserTab, place: Str) -> List<Text> {
   words = tab.texts(css("{place} s"))
   expect tab.texts(css("{place} s + small")) == List<Text>.filled(words.size, "not on board")
   words
+}
+
+pub fn is_inside(box: BoundingBox, frame: BoundingBox) -> Bool {
+  frame.x <= box.x and box.x + box.width <= frame.x + frame.width
+    and frame.y <= box.y and box.y + box.height <= frame.y + frame.height
 }

@@ -1,5 +1,5 @@
 import test_tabs { BrowserTab, css, open_tab, wait }
-import ./page_helpers { marked, open_example, open_small }
+import ./page_helpers { is_inside, marked, open_example, open_small }
 
 with test_tabs, Voice = Listener {}
 
@@ -240,4 +240,74 @@ test "once its missing word has been added, a phrase is said in full" {
   expect message(tab) == ["I", "don't", "want", "more"] and marked(tab, ".message") == []
   expect score(tab)[1] == "12 waits and 7 presses"
   expect ending(tab) == ["Said it!", "That took 23.3 s, in exactly the counted steps."]
+}
+
+// The small board has the first three.
+type Term = want | stop | help | juice | now
+type Terms = List<Term> where it.size <= 6
+type Fumbles = List<Bool> where it.size <= 12
+
+// The child presses or waits at random for a while, and then presses whenever her word is lit.
+test "any try shows the whole phrase, and takes credit only for what was said" (
+  before: Terms,
+  after: Terms,
+  fumbles: Fumbles,
+) {
+  set_time_limit(120s)
+  words: List<Text> = (before + [Term.stop] + after).map(term => copy term.name)
+  missing = words.filter(word => word is "juice" | "now")
+  var to_say = words.filter(word => not missing.has(word)), steps = 0
+
+  tab = open_small(words.join(" "))
+  tab.click("Try it")
+  expect message(tab) == words and marked(tab, ".message") == missing
+  tab.click("Switch")
+  while not to_say.is_empty() {
+    heard = Voice.heard.size
+    is_pressing = fumbles.get(steps) else lit(tab).has(to_say[0])
+    if is_pressing { tab.press("space") } else { wait(2s) }
+    if Voice.heard.get(heard) == to_say[0] { _ = to_say.remove(0) }
+    steps += 1
+
+    expect comes_in_order(words, message(tab)) and marked(tab, ".message") == missing
+    expect tab.texts(css(".spoken")) == Voice.heard and tab.texts(css(".unspoken")) == to_say
+    expect (ending(tab)[0] == "Said it!") == comes_in_order(words, Voice.heard)
+  }
+
+  for word in words {
+    expect ending(tab)[1].contains("“{word}”") == missing.has(word)
+  }
+}
+
+// Whether all of the words are there, perhaps with others between them.
+fn comes_in_order(words: [Text], among: [Text]) -> Bool {
+  var found = 0
+  for word in among {
+    if words.get(found) == word { found += 1 }
+  }
+
+  found == words.size
+}
+
+// In each round the child says "help", and then the wrong word six times.
+test "on a phone, no word of a long phrase is pushed out of sight, and the board stays still" {
+  set_time_limit(120s)
+  tab = open_small("juice help now help please help today help outside help stop")
+  tab.resize(390, 800)
+  tab.click("Try it")
+  board = tab.bounding_box(css(".stage .board"))
+  tab.press_in("Switch", "space")
+  for _ in 0..5 {
+    frame = tab.bounding_box(css(".message"))
+    for box in tab.bounding_boxes(css(".message .missing, .message .unspoken")) {
+      expect is_inside(box, frame)
+    }
+
+    press_after(tab, 2)
+    for _ in 0..12 { tab.press("space") }
+
+    expect tab.bounding_box(css(".stage .board")) == board
+  }
+
+  expect marked(tab, ".message").size == 5 and tab.count(css(".spoken")) == 35
 }
