@@ -34,7 +34,10 @@ The brief leaves these open. Devices differ, so check them against the child's o
   of the groups, and a missed word costs the rest of its group and opening that group again.
 - A phrase's time is a step for each wait, half a step for each press, and the child's usual share
   of misses. A try with no misses is therefore usually quicker than the time in the plan.
-- A word that isn't on the board is flagged and not counted, though the rest of its phrase is.
+- A word that isn't on the board is flagged and not counted, though the rest of its phrase is, and
+  can be tried. Such a try ends with "Said part of it", and names the words that weren't said.
+- A wrong word appears in the trial's message just before the word that the child was after. It gets
+  only the room that the phrase leaves on that line, so the phrase stays in sight and the board still.
 - A board has up to 10 rows of 12 squares, in up to 12 groups. No word can be on it twice.
 
 ## The rules, and how they're kept
@@ -50,6 +53,12 @@ loaded. Deciding whether two spellings are the same word is only tested.
 only pressed while the next word was lit, has said the phrase in exactly the counted waits and
 presses, plus the counted cost of each turn that was missed (trial.stet). That a child who presses
 on each turn does finish is only tested, on generated boards.
+
+**"Said it!" appears only when every word of the phrase was said.** It's proved that a phrase counts
+as said only if each of its words is on the board and was said, and that it does count if it was said
+word for word. It's also proved that the trial's message has every word of the phrase in order, and
+never has a missing word, or one that wasn't said, down as said (message.stet). That the page draws
+these answers is only tested, on generated tries.
 
 **Suggestions never move a word, and are offered only if they lower the total wait.** The search
 isn't proved, and may not find the best grouping. Instead, each thing that it proposes is checked,

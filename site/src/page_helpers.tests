@@ -39,6 +39,8 @@ pub fn marked(tab: BrowserTab, place: Str) -> List<Text> {
 }
 
 pub fn is_inside(box: BoundingBox, frame: BoundingBox) -> Bool {
-  frame.x <= box.x and box.x + box.width <= frame.x + frame.width
-    and frame.y <= box.y and box.y + box.height <= frame.y + frame.height
+  frame.x <= box.x
+    and box.x + box.width <= frame.x + frame.width
+    and frame.y <= box.y
+    and box.y + box.height <= frame.y + frame.height
 }

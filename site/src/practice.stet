@@ -1,15 +1,17 @@
 // Runs a trial scan against the clock.
 import ./plan
 import ./rules/board { Board }
+import ./rules/phrases { Phrase }
 import ./rules/trial { Trial }
 import ./voice { Voice }
 
 // Who presses the switch. The page can do it, to show what the counts mean.
 pub type Player = child | page | page_with_a_miss
 
-// `elapsed` leaves out the time that it was paused for.
+// `phrase` is none for talking freely. `elapsed` leaves out the time that it was paused for.
 pub data Run {
   board: Board,
+  phrase: Phrase?,
   trial: Trial,
   player: Player,
   is_paused: Bool = false,
@@ -29,11 +31,17 @@ pub live phrase_index = if @chosen is some(index)
   none
 }
 
-live wanted = if @phrase_index is some(index) { plan.phrases[index].squares() } else { List<Int>() }
+live phrase = @phrase_index.map(index => plan.phrases[index])
+
+live ready = Run {
+  board: plan.board,
+  phrase: @phrase,
+  trial: Trial(plan.layout, @phrase?.squares() else []),
+  player: :child,
+}
 
 // Until one has been started, this is a run that's standing ready.
-pub live run = @started
-  else Run { board: plan.board, trial: Trial(plan.layout, @wanted), player: :child }
+pub live run = @started else @ready
 
 pub live has_started = @started is not none
 pub live is_running = @has_started and not @run.is_paused and not @run.trial.is_finished()
@@ -43,9 +51,7 @@ pub fn choose(index: Int?) {
   stop()
 }
 
-pub fn start(player: Player) {
-  @started = Run { board: plan.board, trial: Trial(plan.layout, @wanted), player }
-}
+pub fn start(player: Player) { @started = Run { ..@ready, player } }
 
 pub fn stop() { @started = none }
 

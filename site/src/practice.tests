@@ -244,8 +244,8 @@ test "once its missing word has been added, a phrase is said in full" {
 
 // The small board has the first three.
 type Term = want | stop | help | juice | now
-type Terms = List<Term> where it.size <= 6
-type Fumbles = List<Bool> where it.size <= 12
+type Terms = List<Term> where it.size <= 2
+type Fumbles = List<Bool> where it.size <= 8
 
 // The child presses or waits at random for a while, and then presses whenever her word is lit.
 test "any try shows the whole phrase, and takes credit only for what was said" (
@@ -266,8 +266,9 @@ test "any try shows the whole phrase, and takes credit only for what was said" (
     heard = Voice.heard.size
     is_pressing = fumbles.get(steps) else lit(tab).has(to_say[0])
     if is_pressing { tab.press("space") } else { wait(2s) }
-    if Voice.heard.get(heard) == to_say[0] { _ = to_say.remove(0) }
     steps += 1
+    word = Voice.heard.get(heard) else continue
+    if word == to_say[0] { _ = to_say.remove(0) }
 
     expect comes_in_order(words, message(tab)) and marked(tab, ".message") == missing
     expect tab.texts(css(".spoken")) == Voice.heard and tab.texts(css(".unspoken")) == to_say

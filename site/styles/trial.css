@@ -7,23 +7,50 @@
   gap: 16px;
 }
 
-/* It keeps one height, so that the board never shifts under the child's eyes. The reversed column
-   keeps the newest line in view. */
+/* It has as many lines as the phrase needs, and keeps that height through a try, so that the board
+   never shifts under the child's eyes. */
 .message {
   display: flex;
-  flex-direction: column-reverse;
-  height: 2.1em;
-  margin: 0;
-  padding: 0 0.6em;
+  flex-wrap: wrap;
+  align-content: center;
+  align-items: baseline;
+  min-height: 2.1em;
+  padding: 0.3em 0.6em;
   border-radius: 14px;
   background: var(--desk);
-  font: 700 clamp(1.1rem, 2.2vw, 1.7rem) / 2.1 var(--font-heading);
-  overflow: hidden;
+  font: 700 clamp(1.1rem, 2.2vw, 1.7rem) / 1.5 var(--font-heading);
+  overflow-wrap: anywhere;
 }
 
-.message p { margin: 0; }
-.message small { font-size: 1rem; font-weight: 400; line-height: 1; }
-.message :is(.spoken, .unspoken) { margin-inline-end: 0.2em; }
+.message > small { font-size: 1rem; font-weight: 400; }
+.message :is(.spoken, .unspoken, .missing) { margin-inline-end: 0.48em; }
+.message .missing { gap: 0; }
+.message .missing > * { font-weight: 400; }
+
+/* These take only the room that the phrase leaves on their line, so they never push a word of it
+   out of sight. The reversed column keeps the newest of them in view. */
+.strays {
+  display: flex;
+  flex: 1 0 0;
+  flex-direction: column-reverse;
+  align-self: start;
+  max-width: max-content;
+  height: 1lh;
+  overflow: hidden;
+  overflow-wrap: normal;
+}
+
+.strays p { flex: none; margin: 0; overflow: hidden; text-overflow: ellipsis; }
+
+/* A word is as wide now as it will be once it's said, so that the lines break in the same places. */
+.unspoken::after {
+  content: attr(data-text);
+  display: block;
+  height: 0;
+  font-weight: 700;
+  visibility: hidden;
+  overflow: hidden;
+}
 
 .unspoken {
   color: var(--muted-foreground);

@@ -2,6 +2,7 @@
 import ../rules/board { Board, Paint }
 import ../rules/layout { Layout, Route }
 import ../rules/phrases { Phrase }
+import ./missing_mark { MissingMark }
 
 pub view Beads(phrase: Phrase, board: Board, layout: Layout) {
   <span class="beads">
@@ -14,11 +15,7 @@ pub view Beads(phrase: Phrase, board: Board, layout: Layout) {
             <Strand route={layout.route(square)} order={board.order}/>
           </span>
         }
-        :missing(term) => {
-          <span class="strand missing">
-            <s class="said">{term}</s><small>"not on board"</small>
-          </span>
-        }
+        :missing(term) => <MissingMark term={term}/>
       }
     }
   </span>

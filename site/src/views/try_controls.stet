@@ -3,6 +3,8 @@ import icons { Icon }
 import ../plan
 import ../practice { Player }
 import ../rules/layout { count }
+import ../rules/message { is_all_said }
+import ../rules/phrases { missing_words }
 import ../wording
 import ./summary { StepSlider }
 
@@ -76,7 +78,14 @@ pub view Switch() {
 
 fn switch_label() -> Str {
   if not practice.has_started { return "Press to start" }
-  if practice.run.trial.is_finished() { return "Said it!" }
+  if practice.run.trial.is_finished() and practice.run.phrase is some(phrase) {
+    return if is_all_said(phrase.parts, practice.run.trial.said) {
+      "Said it!"
+    } else {
+      "Said part of it"
+    }
+  }
+
   if practice.run.is_paused { return "Press to go on" }
   if practice.run.player == :child { return "Press" }
   if practice.run.presses_itself() { "Now!" } else { "Wait…" }
@@ -98,7 +107,7 @@ pub view Scoreboard() {
     <div class="taken"><dt>"This try"</dt><dd>{wording.steps(trial.taken)}</dd></div>
   </dl>
   <p class="verdict" role="status">
-    if trial.is_finished() { {verdict()} }
+    if trial.is_finished() { "{verdict()}{left_unsaid()}" }
   </p>
 }
 
@@ -112,4 +121,11 @@ fn verdict() -> Text {
   } else {
     "{took}, in exactly the counted steps."
   }
+}
+
+fn left_unsaid() -> Text {
+  phrase = practice.run.phrase else return ""
+  missing = missing_words([phrase])
+  if missing.is_empty() { return "" }
+  " Not on the board, and so not said: {wording.some_of(missing)}."
 }

@@ -1,6 +1,9 @@
 // The board as the child would use it.
 import ../practice
+import ../rules/grid { Grid }
+import ../rules/message { places }
 import ./board_view { BoardView, Face }
+import ./missing_mark { MissingMark }
 import ./try_controls { Scoreboard, Switch, TryControls }
 
 pub view TryScreen() {
@@ -17,21 +20,41 @@ pub view TryScreen() {
   </div>
 }
 
-// What has been said, and then faintly what's still to say.
+// The whole phrase, which is faint until it's said. A screen reader announces only the said words.
 view Message() {
-  (grid, trial) = (practice.run.board.grid, practice.run.trial)
+  (grid, said) = (practice.run.board.grid, practice.run.trial.said)
 
-  <div class="message">
+  <div class="message" aria-live="polite">
+    if practice.run.phrase is some(phrase) {
+      for i, place in places(phrase.parts, said) key i {
+        if not place.strays.is_empty() { <Strays squares={place.strays} grid={grid}/> }
+        match place.part {
+          :missing(term) => <MissingMark term={term} aria-live="off"/>
+          :square(square) => <PhraseWord text={grid.word(square).text} is_said={place.is_said}/>
+        }
+        " "
+      }
+    } else if said.is_empty() {
+      <small aria-live="off">"The words will appear here."</small>
+    } else {
+      <Strays squares={said} grid={grid}/>
+    }
+  </div>
+}
+
+view PhraseWord(text: Str, is_said: Bool) {
+  if is_said {
+    <b class="spoken">{text}</b>
+  } else {
+    <span class="unspoken" aria-live="off" data-text={text}>{text}</span>
+  }
+}
+
+// Words that were said, and that no phrase asked for.
+view Strays(squares: List<Int>, grid: Grid) {
+  <div class="strays">
     <p>
-      <span aria-live="polite">
-        for i, square in trial.said key i { <b class="spoken">{grid.word(square).text}</b>" " }
-      </span>
-      for i, square in trial.wanted[trial.done..] key i {
-        <span class="unspoken">{grid.word(square).text}</span>" "
-      }
-      if trial.wanted.is_empty() and trial.said.is_empty() {
-        <small>"The words will appear here."</small>
-      }
+      for i, square in squares key i { <b class="spoken">{grid.word(square).text}</b>" " }
     </p>
   </div>
 }
