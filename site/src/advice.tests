@@ -1,5 +1,5 @@
 import test_tabs { BrowserTab, css, open_tab, role, wait }
-import ./page_helpers { open_with, totals }
+import ./page_helpers { marked, open_example, open_with, totals }
 import ./plan { Plan }
 import ./rules/patterns { Pattern }
 import ./rules/steps { Pace }
@@ -50,6 +50,18 @@ test "a comparison shows each phrase before and after" {
   tab.click(role(:button, "Use this"))
   wait(1s)
   expect totals(tab)[1] == "5" and not tab.is_visible(css("dialog"))
+}
+
+test "a comparison marks missing words, and gives no time for a phrase that can't be said" {
+  set_time_limit(120s)
+  tab = open_example("I don't want more\nzebra\nyes x10")
+  tab.click(css("[role=tab]", showing: "Suggestions"))
+  wait(1s)
+  tab.click("Compare: Change only the order")
+  expect [1, 2, 3].map(row => marked(tab, "dialog tr:nth-child({row})"))
+    == [["don't"], ["zebra"], []]
+  expect tab.texts(css("dialog tbody tr > :nth-child(3)")) == ["20.9 s", "–", "9.8 s"]
+  expect tab.texts(css("dialog tbody tr > :nth-child(4)")) == ["17.6 s", "–", "3.2 s"]
 }
 
 // The rows are used 20, 27, 9, 1 and 46 times a day. Going from turns 0, 1, 2, 3 and 4 to turns 2,
