@@ -119,3 +119,30 @@ test "each of the example's suggestions gives the total that it promises" {
     wait(1s)
   }
 }
+
+test "wherever a phrase has a time, its missing words are marked, and saying nothing has no time" {
+  set_time_limit(120s)
+  words: List<Text> = [each("I", "juice"), each("", "no", "now"), each("", "want", "juice")]
+  typed = words.filter(word => not word.is_empty())
+  missing = typed.filter(word => word is "juice" | "now")
+
+  tab = open_suggestions("{typed.join(" ")}\nyes x99")
+  tab.click("Compare: Change only the order")
+  expect_honest(tab, "dialog tbody tr:first-child", typed, missing)
+  tab.click("Close")
+  tab.click("Phrases")
+  expect_honest(tab, ".phrases tbody tr:first-child", typed, missing)
+  tab.click("Print")
+  if missing == typed {
+    expect tab.texts(css(".phrase-list li")) == ["yes 4.0 s"]
+  } else {
+    expect_honest(tab, ".phrase-list li:first-child", typed, missing)
+  }
+}
+
+fn expect_honest(tab: BrowserTab, row: Str, typed: [Text], missing: [Text]) {
+  text = tab.texts(css(row))[0]
+  expect text.replace(" not on board", "").starts_with("{typed.join(" ")} ")
+  expect marked(tab, row) == missing
+  expect text.contains(".0 s") == (missing != typed)
+}
