@@ -35,7 +35,9 @@ The brief leaves these open. Devices differ, so check them against the child's o
 - A phrase's time is a step for each wait, half a step for each press, and the child's usual share
   of misses. A try with no misses is therefore usually quicker than the time in the plan.
 - A word that isn't on the board is flagged and not counted, though the rest of its phrase is, and
-  can be tried. Such a try ends with "Said part of it", and names the words that weren't said.
+  can be tried. Such a try ends with "Said part of it", and names the words that weren't said. The
+  word is marked wherever its phrase is tried or has a time. A phrase with no word on the board has
+  no time.
 - A wrong word appears in the trial's message just before the word that the child was after. It gets
   only the room that the phrase leaves on that line, so the phrase stays in sight and the board still.
 - A board has up to 10 rows of 12 squares, in up to 12 groups. No word can be on it twice.

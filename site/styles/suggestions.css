@@ -27,6 +27,9 @@
 .comparison > header { display: flex; flex-wrap: wrap; align-items: center; gap: 8px; }
 .comparison h2 { margin: 0 auto 0 0; }
 
+.marked-phrase { display: flex; flex-wrap: wrap; align-items: baseline; gap: 2px 0.4em; }
+.marked-phrase .said { font-weight: inherit; }
+
 .sides {
   display: grid;
   grid-template-columns: repeat(auto-fit, minmax(260px, 1fr));

@@ -57,16 +57,30 @@ pub fn Offer.is_reordered(self) -> Bool {
   })
 }
 
-// How long one phrase takes to say, before a regrouping and after it.
-pub data Change { phrase: Text, times: Int, ms_before: Int, ms_after: Int }
+// How long one phrase takes to say, before a regrouping and after it. `index` is its position in
+// the offer's phrases.
+pub data Change { index: Int, phrase: Text, times: Int, ms_before: Int?, ms_after: Int? }
 pub Change is fields.Fields
+
+pub fn Change.is_slower(self) -> Bool {
+  @ms_before is some(before) and @ms_after is some(after) and after > before
+}
 
 pub fn Offer.changes(self) -> List<Change> {
   (before, after) = (Layout(@before), Layout(@after))
-  @phrases.map(phrase => Change {
-    phrase: phrase.text,
-    times: phrase.times,
-    ms_before: tally_of(before.routes(phrase.squares())).ms(@pace),
-    ms_after: tally_of(after.routes(phrase.squares())).ms(@pace),
+  List.filled_by(@phrases.size, index => Change {
+    index,
+    phrase: @phrases[index].text,
+    times: @phrases[index].times,
+    ms_before: ms_to_say(@phrases[index], before, @pace),
+    ms_after: ms_to_say(@phrases[index], after, @pace),
   })
+}
+
+fn ms_to_say(phrase: Phrase, layout: Layout, pace: Pace) -> Int? {
+  // A phrase has a time just when one of its words is on the board.
+  claim (result is not none) == any part in phrase.parts { part is :square(_) }
+
+  if not phrase.can_be_said() { return none }
+  tally_of(layout.routes(phrase.squares())).ms(pace)
 }

@@ -2,12 +2,15 @@
 import extra/data_table
 import widgets/dialog
 import ../rules/board { Board }
+import ../rules/grid { Grid }
 import ../rules/layout { Layout }
 import ../rules/offer { Offer }
+import ../rules/phrases { Phrase }
 import ../rules/suggestions { Suggestion }
 import ../rules/tally { Tally }
 import ../wording
 import ./board_view { PlainBoard }
+import ./missing_mark { MissingMark }
 
 pub view Comparison(suggestion: Suggestion, on.accept, on.close) {
   offer = suggestion.offer
@@ -66,14 +69,37 @@ view Changes(offer: Offer) {
     view cell(change, field) {
       match field {
         "times" => "×{change.times}"
-        "ms_before" => "{wording.time(change.ms_before)}"
+        "ms_before" => "{time_or_dash(change.ms_before)}"
         "ms_after" => {
-          if change.ms_after > change.ms_before { <span class="badge warning">"slower"</span>" " }
-          <b>{wording.time(change.ms_after)}</b>
+          if change.is_slower() { <span class="badge warning">"slower"</span>" " }
+          <b>{time_or_dash(change.ms_after)}</b>
         }
-        else => "{change.phrase}"
+        else => {
+          if offer.phrases.get(change.index) is some(phrase) {
+            <MarkedPhrase phrase={phrase} grid={offer.before.grid}/>
+          }
+        }
       }
     }
   </data_table.Table>
   if @table.page_count > 1 { <data_table.Footer table={@table}/> }
 }
+
+// A phrase as it was typed, or word by word if there's something to mark.
+view MarkedPhrase(phrase: Phrase, grid: Grid) {
+  if phrase.missing().is_empty() {
+    {phrase.text}
+  } else {
+    <span class="marked-phrase">
+      for i, part in phrase.parts key i {
+        match part {
+          :square(square) => <span>{grid.word(square).text}</span>
+          :missing(term) => <MissingMark term={term}/>
+        }
+        " "
+      }
+    </span>
+  }
+}
+
+fn time_or_dash(ms: Int?) -> Text { ms.map(known => wording.time(known)) else "–" }
