@@ -1,5 +1,5 @@
-import test_tabs { css, wait }
-import ./page_helpers { open_with, totals }
+import test_tabs { BrowserTab, css, wait }
+import ./page_helpers { is_inside, open_with, totals }
 import ./plan { Plan }
 import ./rules/grid { Grid }
 import ./rules/patterns { Pattern }
@@ -24,4 +24,33 @@ test "the largest board is counted and improved" {
   tab.click("Columns")
   wait(1s)
   expect tab.is_visible(css(".suggestion"))
+}
+
+fn open_crowded() -> BrowserTab {
+  var grid = largest_plan().board.grid
+  grid.squares[12] = Word.parse("want")
+  grid.squares[17] = Word.parse("uncomfortable")
+  open_with(Plan { board: Pattern.rows.apply(grid), phrases: "want" })
+}
+
+test "a long word on the largest board can be read on every screen" {
+  set_time_limit(120s)
+  tab = open_crowded()
+  tab.resize(1366, 850)
+  for screen in ["Plan", "Try it", "Print"] {
+    tab.click(screen)
+    word = css(".word", text: "uncomfortable")
+    box = tab.bounding_box(word)
+    expect box.height >= 8.0 and not tab.overflows_horizontally(word)
+    expect is_inside(box, tab.bounding_box(css(".tile", showing: "uncomfortable")))
+  }
+}
+
+test "on a phone, a group's number doesn't cover the word under it" {
+  set_time_limit(120s)
+  tab = open_crowded()
+  tab.resize(390, 800)
+  tab.click("Try it")
+  word = tab.bounding_box(css(".word", text: "want"))
+  expect not tab.bounding_boxes(css(".board .turn")).any(number => number.overlaps(word))
 }
