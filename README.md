@@ -75,6 +75,12 @@ The last two go beyond the brief, so a regrouping that saves waits may still be 
 proved that adding a missing word moves no other. Retyping the board can move words, and the page
 warns before it does.
 
+**Words can be read.** In a window of 1366 by 850, a word of up to 16 letters has type of at least 8
+pixels on Plan, Try it and Print. It breaks over lines if it must, and its picture shrinks to make
+room. Longer words, a phone's board and the small boards in dialogs may have smaller type. A group's
+number covers no letter, there or on a phone. This is only tested, by site/test/lettering.mjs, which
+measures every letter in Chromium. A word's width is estimated, so an unusually wide font may not fit.
+
 **Only tested:** reading the typed board and phrases, turning steps into seconds, that the search
 finds anything, the timer, undo, saving, and all that's drawn or printed. Speech is only tested
 against a fake voice.

@@ -54,3 +54,13 @@ test "on a phone, a group's number doesn't cover the word under it" {
   word = tab.bounding_box(css(".word", text: "want"))
   expect not tab.bounding_boxes(css(".board .turn")).any(number => number.overlaps(word))
 }
+
+test "on paper, every group's number is on the sheet" {
+  set_time_limit(120s)
+  tab = open_crowded()
+  tab.resize(1047, 718)
+  tab.set_printing(true)
+  sheet = tab.bounding_box(css(".paper"))
+  expect tab.bounding_boxes(css(".board .turn")).all(number => is_inside(number, sheet))
+  expect sheet.height <= 718.0
+}

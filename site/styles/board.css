@@ -27,12 +27,31 @@
   user-select: none;
 }
 
+/* This makes it a length, so that it's still the board's cell inside a square or a tile. */
+@property --cell { syntax: "<length>"; inherits: true; initial-value: 0px; }
+
 .board > * {
   --cell: calc(100cqw / var(--columns));
   --corner: calc(var(--cell) * 0.15);
 }
 
-.square { position: relative; }
+.square { container: square / inline-size; position: relative; }
+
+.square > * {
+  --number-type: max(7px, var(--cell) * 0.14);
+  --number-top: calc(var(--cell) * 0.018);
+  --number-height: calc(var(--number-type) * 1.7);
+}
+
+/* A small square has no room to spare, so its number is a tab that rises into the gutter. */
+@container square (width < 68px) {
+  .square > * {
+    --number-top: calc(-1 * var(--gutter));
+    --number-height: calc(var(--number-type) * 1.25);
+  }
+
+  .word.packed { word-break: break-all; }
+}
 
 /* A square's paint reaches under each neighbor in its group, so that they make one patch. */
 .square::before,
@@ -63,7 +82,6 @@
   display: flex;
   flex-direction: column;
   align-items: center;
-  justify-content: center;
   gap: 0;
   height: auto;
   min-height: 0;
@@ -75,18 +93,40 @@
   overflow: hidden;
 }
 
+/* A word stays below its group's number, which reaches `--covered` into the tile. That leaves out
+   the tile's inset of 6.8cqh. The pixel is for a line that the browser rounds upward. */
+.tile { --covered: 1px; }
+.tile:has(+ .turn) { --covered: calc(var(--number-top) + var(--number-height) - 6.8cqh + 1px); }
+.tile::before, .tile::after { content: ""; flex: 1; }
+.tile:not(:has(.picture))::before { min-height: var(--covered); }
+
+/* The picture gives way to a word that needs its room. */
 .picture {
-  font-size: 36cqh;
-  line-height: 1.25;
-}
-
-.word {
-  font: 700 min(max(26cqh, 11px), 34cqh, 155cqw / var(--letters)) / 1.1 var(--font-heading);
+  container-type: size;
+  flex: 0 1 45cqh;
+  width: 100%;
+  min-height: var(--covered);
   text-align: center;
-  white-space: normal;
 }
 
-.picture + .word { font-size: min(max(20cqh, 10px), 30cqh, 155cqw / var(--letters)); }
+.picture > span { display: block; font-size: 80cqh; line-height: 1.25; }
+
+/* A word shrinks so that it needn't be broken, but only down to 8px. It goes below that if it has
+   over 16 letters, or if its tile is too small for four such lines, which 16 wide letters need. */
+.word {
+  --usual: min(max(26cqh, 11px), 34cqh);
+  --room: calc(100cqh - var(--covered));
+  --unbroken: min(1550cqw / var(--width), (var(--room) - var(--caption, 0px)) / var(--lines) / 1.1);
+  --least: calc(min(8px, var(--room) / 4) * min(1, 16 / var(--letters)));
+  flex: none;
+  max-width: 100%;
+  font: 700 max(var(--least), min(var(--usual), var(--unbroken))) var(--font-heading);
+  line-height: clamp(1em, 2em - 8px, 1.1em); /* The smallest type has no space between its lines. */
+  text-align: center;
+  overflow-wrap: anywhere;
+}
+
+.picture + .word { --usual: min(max(20cqh, 10px), 30cqh); }
 
 .turn {
   display: inline-grid;
@@ -104,8 +144,10 @@
 
 .square > .turn {
   position: absolute;
-  top: 2%;
+  top: var(--number-top);
   left: 2%;
-  font-size: max(7px, var(--cell) * 0.14);
+  height: var(--number-height);
+  border-radius: 1em;
+  font-size: var(--number-type);
   pointer-events: none;
 }

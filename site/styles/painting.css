@@ -3,7 +3,7 @@
 
 /* A finger that moves sideways paints, and one that moves up or down still scrolls. */
 .easel .board { touch-action: pan-y; }
-.easel .tile { cursor: crosshair; }
+.easel .tile { --caption: 19cqh; cursor: crosshair; }
 .easel .tile:focus-visible { outline: 3px solid var(--ink); outline-offset: 1px; }
 
 /* This shrinks to nothing on a tile that's under 54px high, where it couldn't be read. */

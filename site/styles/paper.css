@@ -59,4 +59,7 @@
   .masthead, .alert, .print-bar, .workbench, .stage { display: none; }
   .papers, [role="tabpanel"] { display: block; }
   .guide { break-before: page; }
+
+  /* The first row's numbers may rise above the board, and have to stay on the sheet. */
+  .paper:not(.guide) { padding-top: 6px; }
 }

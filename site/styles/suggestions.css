@@ -21,7 +21,7 @@
 .thumbnail { --board-height: 130px; }
 .thumbnail .board { --gutter: 2px; }
 .thumbnail .tile { display: none; }
-.thumbnail .square > .turn { inset: 0; margin: auto; background: none; font-size: calc(var(--cell) * 0.45); }
+.thumbnail .square > .turn { inset: 0; height: auto; margin: auto; background: none; font-size: calc(var(--cell) * 0.45); }
 
 .comparison { --board-height: 40vh; width: min(1040px, 100vw - 24px); }
 .comparison > header { display: flex; flex-wrap: wrap; align-items: center; gap: 8px; }

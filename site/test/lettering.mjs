@@ -8,15 +8,15 @@ import { createServer } from "node:http";
 import { tmpdir } from "node:os";
 import { extname, join } from "node:path";
 
-const shapes = [[10, 12], [10, 11], [10, 10], [10, 9], [8, 8], [10, 3], [5, 6], [3, 12], [2, 2]];
+const shapes = [[10, 12], [10, 11], [10, 10], [9, 9], [8, 8], [10, 1], [5, 6], [3, 12], [2, 2]];
 const windows = [{ width: 1366, height: 850, leastType: 8 }, { width: 390, height: 800, leastType: 0 }];
 const paints = "yellow green blue pink orange purple teal red lime brown indigo gray".split(" ");
 
 const hardWords = [
   "uncomfortable", "WWWWWWWWWWWWWWWW", "I need the bathroom", "want", "misunderstanding", "I",
   "mmmmmmmmmmmmmmmm", "HOMEWORK", "WARM MILK NOW", "my tummy hurts a lot", "great-grandmother's",
-  "a hamburger bun", "Überraschungsei", "достопримечать", "I would like something different to eat",
-  "pneumonoultramicroscopicsilicovolcanoconiosis",
+  "T RPWGTPK GKLTDBAE", "a hamburger bun", "Überraschungsei", "достопримечать",
+  "I would like something different to eat", "pneumonoultramicroscopicsilicovolcanoconiosis",
 ];
 
 let seed = 1;

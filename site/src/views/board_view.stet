@@ -1,5 +1,6 @@
 // Draws a board as patches of paint with words on top. Every screen and the printout use this, so
 // a word is in the same place on all of them.
+import ../lettering { Lettering }
 import ../rules/board { Board }
 import ../rules/word { Word }
 
@@ -39,18 +40,23 @@ pub view PlainBoard(board: Board) {
 }
 
 pub view Face(word: Word) {
+  lettering = Lettering.of(word.text)
+
   if not word.picture.is_empty() {
-    <span class="picture" aria-hidden="true">{word.picture}</span>
+    <span class="picture" aria-hidden="true"><span>{word.picture}</span></span>
   }
-  <span class="word" style.--letters={longest_run(word.text)}>{word.text}</span>
+  <span
+    class="word"
+    class.packed={lettering.is_packed}
+    style.--width={lettering.width}
+    style.--lines={lettering.lines}
+    style.--letters={lettering.letters}
+  >
+    {word.text}
+  </span>
 }
 
 fn joins(board: Board, square: Int, down: Int, across: Int) -> Bool {
   other = board.grid.step_from(square, down, across) else return false
   board.grid.has_word(other) and board.paints[other] == board.paints[square]
-}
-
-// The style sheet shrinks a word by this, so that it doesn't have to be broken.
-fn longest_run(text: Str) -> Int {
-  max(text.words().map(word => word.char_count()).max() else 1, text.char_count().ceil_div(2))
 }
