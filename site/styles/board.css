@@ -123,6 +123,7 @@
   font: 700 max(var(--least), min(var(--usual), var(--unbroken))) var(--font-heading);
   line-height: clamp(1em, 2em - 8px, 1.1em); /* The smallest type has no space between its lines. */
   text-align: center;
+  white-space: normal;
   overflow-wrap: anywhere;
 }
 

@@ -91,7 +91,7 @@ function serveSite() {
     } catch {
       response.writeHead(404).end();
     }
-  }).listen(process.env.PORT, "127.0.0.1");
+  }).listen(0, "127.0.0.1");
 }
 
 // Returns a function that sends Chromium a command of its DevTools protocol, and awaits the answer.
@@ -119,7 +119,7 @@ async function faultsOf(send, plan) {
   const source = `localStorage.setItem("plan", ${JSON.stringify(JSON.stringify(plan))})`;
   await send("Page.enable", {}, sessionId);
   await send("Page.addScriptToEvaluateOnNewDocument", { source }, sessionId);
-  await send("Page.navigate", { url: `http://127.0.0.1:${process.env.PORT}/` }, sessionId);
+  await send("Page.navigate", { url: `http://127.0.0.1:${server.address().port}/` }, sessionId);
 
   const faults = [];
   for (const { width, height, leastType } of windows) {
@@ -136,6 +136,7 @@ async function faultsOf(send, plan) {
 }
 
 const server = serveSite();
+await once(server, "listening");
 const profile = mkdtempSync(join(tmpdir(), "lettering-"));
 
 // It only opens this site, and its own sandbox can't start in a container.
