@@ -312,3 +312,13 @@ test "on a phone, no word of a long phrase is pushed out of sight, and the board
 
   expect marked(tab, ".message").size == 5 and tab.count(css(".spoken")) == 35
 }
+
+test "a very long missing word doesn't make the page too wide for a phone" {
+  set_time_limit(120s)
+  tab = open_small("help {"no".repeat(40)}")
+  tab.resize(390, 800)
+  tab.click("Try it")
+  tab.click("Watch it")
+  wait(10s)
+  expect ending(tab)[0] == "Said part of it" and not tab.overflows_horizontally(css("html"))
+}

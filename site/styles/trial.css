@@ -112,7 +112,7 @@
 .score dd { margin: 0; }
 .score .taken { border-top: 1px solid var(--border); font-weight: 700; }
 
-.verdict { margin: 0; color: var(--good); font-weight: 600; text-align: center; }
+.verdict { margin: 0; color: var(--good); font-weight: 600; text-align: center; overflow-wrap: anywhere; }
 
 @media (max-width: 640px), (orientation: portrait) {
   .stage { --board-height: 50vh; grid-template-columns: minmax(0, 1fr); }
