@@ -22,6 +22,18 @@ pub fn tally_of(routes: [Route]) -> Tally {
 
 // The most that one missed turn can add to a phrase.
 pub fn worst_miss(routes: [Route]) -> Steps {
+  // No miss takes longer, whichever word it's in.
+  claim every route in routes {
+    route.group_miss().halves() <= result.halves() and route.word_miss().halves() <= result.halves()
+  }
+
+  // It's a miss that can really happen.
+  claim if routes.is_empty() {
+    result == Steps {}
+  } else {
+    any route in routes { result == route.group_miss() or result == route.word_miss() }
+  }
+
   misses = routes.flat_map(route => [route.group_miss(), route.word_miss()])
   misses.max_by(miss => (miss.waits, miss.presses)) else Steps {}
 }

@@ -21,3 +21,10 @@ test "the worst miss may be a group's or a word's" {
   expect worst_miss(layout.routes([6, 0, 2])) == Steps { waits: 5, presses: 1 }
   expect worst_miss([]) == Steps {}
 }
+
+test "the worst miss may be in any word of a phrase" {
+  layout = Layout(small_board().reordered([:blue, :green]))
+  var squares = List<Int>.filled(5, 6)
+  squares[each(0..5)] = 0
+  expect worst_miss(layout.routes(squares)) == Steps { waits: 5, presses: 1 }
+}
