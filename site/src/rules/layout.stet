@@ -115,7 +115,7 @@ pub fn Route.if_missed(self) -> Steps { @group_miss().plus(@word_miss()) }
 pub fn Layout.routes(self, squares: [Int]) -> List<Route> {
   require every square in squares { @has(square) }
   claim result.size == squares.size
-  claim every i, square in squares { @leads_to(result[i], square) }
+  claim every i, square in squares { @leads_to(result[i], square) and result[i] == @route(square) }
 
   var routes = List<Route>()
   for square in squares { routes.push(@route(square)) }

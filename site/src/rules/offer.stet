@@ -5,7 +5,7 @@ import ./board { Board }
 import ./layout { Layout }
 import ./phrases { Phrase }
 import ./steps { Pace }
-import ./tally { Tally, daily_tally, tally_of }
+import ./tally { Tally, daily_tally, ms_in_a_day, over_a_day, phrase_tally }
 
 pub type Offer {
   pub readonly before: Board,
@@ -17,12 +17,12 @@ pub type Offer {
 }
   // No word moves from its learned position.
   claim @after.grid == @before.grid
-  claim @day_before == daily_tally(Layout(@before), @phrases)
-  claim @day_after == daily_tally(Layout(@after), @phrases)
+  claim @day_before.is_day_of(Layout(@before), @phrases)
+  claim @day_after.is_day_of(Layout(@after), @phrases)
   // The total wait for the phrases is lower.
-  claim @day_after.planned.waits < @day_before.planned.waits
+  claim over_a_day(Layout(@after), @phrases, :waits) < over_a_day(Layout(@before), @phrases, :waits)
   // The saving isn't eaten up by extra presses, or by misses that cost more.
-  claim @day_after.ms(@pace) < @day_before.ms(@pace)
+  claim ms_in_a_day(Layout(@after), @phrases, @pace) < ms_in_a_day(Layout(@before), @phrases, @pace)
   // A word that's in no phrase may still be urgent one day, so none is buried to speed up the rest.
   claim Layout(@after).longest_wait() <= Layout(@before).longest_wait()
 
@@ -34,6 +34,14 @@ pub fn Offer.check(before: Board, after: Board, phrases: List<Phrase>, pace: Pac
       and offer.pace == pace
   }
 
+  // Nothing is refused without a reason.
+  claim if after.grid == before.grid
+      and over_a_day(Layout(after), phrases, :waits) < over_a_day(Layout(before), phrases, :waits)
+      and ms_in_a_day(Layout(after), phrases, pace) < ms_in_a_day(Layout(before), phrases, pace)
+      and Layout(after).longest_wait() <= Layout(before).longest_wait() {
+    result is not none
+  }
+
   if after.grid != before.grid { return none }
   (day_before, day_after) =
     (daily_tally(Layout(before), phrases), daily_tally(Layout(after), phrases))
@@ -43,7 +51,12 @@ pub fn Offer.check(before: Board, after: Board, phrases: List<Phrase>, pace: Pac
   Offer { before, after, phrases, pace, day_before, day_after }
 }
 
-pub fn Offer.ms_saved(self) -> Int { @day_before.ms(@pace) - @day_after.ms(@pace) }
+pub fn Offer.ms_saved(self) -> Int {
+  claim result
+    == ms_in_a_day(Layout(@before), @phrases, @pace) - ms_in_a_day(Layout(@after), @phrases, @pace)
+
+  @day_before.ms(@pace) - @day_after.ms(@pace)
+}
 
 // The squares whose words change color.
 pub fn Offer.repainted(self) -> List<Int> {
@@ -82,5 +95,5 @@ fn ms_to_say(phrase: Phrase, layout: Layout, pace: Pace) -> Int? {
   claim (result is not none) == any part in phrase.parts { part is :square(_) }
 
   if not phrase.can_be_said() { return none }
-  tally_of(layout.routes(phrase.squares())).ms(pace)
+  phrase_tally(layout, phrase).ms(pace)
 }

@@ -12,7 +12,13 @@ pub type Part = square(Int) | missing(Text)
 // `times` is how often the phrase is said in a day.
 pub data Phrase { text: Text, times: Int, parts: List<Part> }
 
+pub spec fn squares_of(parts: [Part]) -> [Int] {
+  parts.flat_map(part => if part is :square(square) { [square] } else { [] })
+}
+
 pub fn Phrase.squares(self) -> List<Int> {
+  claim result == squares_of(@parts)
+
   @parts.filter_map(part => if part is :square(square) { some(square) } else { none })
 }
 

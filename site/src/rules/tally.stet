@@ -1,15 +1,19 @@
 // Adds up what phrases cost on a board.
 import ./layout { Layout, Route, count }
-import ./phrases { Phrase }
+import ./phrases { Part, Phrase, squares_of }
 import ./steps { Pace, Steps }
 
 // `if_missed` is what it would add to miss every one of the `planned` turns once.
 pub data Tally { planned: Steps = Steps {}, if_missed: Steps = Steps {} }
 
-pub fn Tally.ms(self, pace: Pace) -> Int { pace.ms_for(@planned, if_missed: @if_missed) }
+pub fn Tally.ms(self, pace: Pace) -> Int {
+  claim result == pace.exact_ms(@planned.halves(), @if_missed.halves())
 
-// The cost of saying a phrase once.
-pub fn tally_of(routes: [Route]) -> Tally {
+  pace.ms_for(@planned, if_missed: @if_missed)
+}
+
+// The cost of taking each of these routes once.
+fn tally_of(routes: [Route]) -> Tally {
   claim result.planned == count(routes)
   claim result.if_missed.waits == routes.sum(route => route.if_missed().waits)
   claim result.if_missed.presses == routes.sum(route => route.if_missed().presses)
@@ -38,13 +42,30 @@ pub fn worst_miss(routes: [Route]) -> Steps {
   misses.max_by(miss => (miss.waits, miss.presses)) else Steps {}
 }
 
+// The cost of saying a phrase once.
+pub fn phrase_tally(layout: Layout, phrase: Phrase) -> Tally {
+  claim result.planned.waits == over_a_phrase(layout, phrase, :waits)
+  claim result.planned.presses == over_a_phrase(layout, phrase, :presses)
+  claim result.if_missed.waits == over_a_phrase(layout, phrase, :missed_waits)
+  claim result.if_missed.presses == over_a_phrase(layout, phrase, :missed_presses)
+
+  routes = layout.routes(phrase.squares())
+  prove every figure: Figure {
+    routes.sum(route => figure.of(route)) == over_a_phrase(layout, phrase, figure)
+  } by {
+    only_squares_count(layout, phrase.parts, routes, figure)
+  }
+
+  tally_of(routes)
+}
+
 // The cost of a day, in which each phrase is said as often as it says.
 pub fn daily_tally(layout: Layout, phrases: [Phrase]) -> Tally {
-  claim result.planned.waits == phrases.sum(phrase => phrase.times * waits_for(layout, phrase))
+  claim result.is_day_of(layout, phrases)
 
   var total = Tally {}
   for phrase in phrases {
-    once = tally_of(layout.routes(phrase.squares()))
+    once = phrase_tally(layout, phrase)
     total.planned = total.planned.plus(once.planned.times(phrase.times))
     total.if_missed = total.if_missed.plus(once.if_missed.times(phrase.times))
   }
@@ -52,6 +73,67 @@ pub fn daily_tally(layout: Layout, phrases: [Phrase]) -> Tally {
   total
 }
 
-pub fn waits_for(layout: Layout, phrase: Phrase) -> Int {
-  count(layout.routes(phrase.squares())).waits
+// The four numbers that a time is made of.
+pub type Figure = waits | presses | missed_waits | missed_presses
+
+spec fn Figure.of(self, route: Route) -> Int {
+  match self {
+    :waits => route.steps().waits
+    :presses => route.steps().presses
+    :missed_waits => route.if_missed().waits
+    :missed_presses => route.if_missed().presses
+  }
+}
+
+spec fn for_square(layout: Layout, square: Int, figure: Figure) -> Int {
+  if layout.has(square) { figure.of(layout.route(square)) } else { 0 }
+}
+
+// A word that isn't on the board counts for nothing.
+spec fn over_a_phrase(layout: Layout, phrase: Phrase, figure: Figure) -> Int {
+  phrase.parts.sum(part => if part is :square(square) {
+    for_square(layout, square, figure)
+  } else {
+    0
+  })
+}
+
+pub spec fn over_a_day(layout: Layout, phrases: [Phrase], figure: Figure) -> Int {
+  phrases.sum(phrase => phrase.times * over_a_phrase(layout, phrase, figure))
+}
+
+pub spec fn Tally.is_day_of(self, layout: Layout, phrases: [Phrase]) -> Bool {
+  @planned.waits == over_a_day(layout, phrases, :waits)
+    and @planned.presses == over_a_day(layout, phrases, :presses)
+    and @if_missed.waits == over_a_day(layout, phrases, :missed_waits)
+    and @if_missed.presses == over_a_day(layout, phrases, :missed_presses)
+}
+
+// A wait is two half steps, and a press is one.
+pub spec fn ms_in_a_day(layout: Layout, phrases: [Phrase], pace: Pace) -> Int {
+  pace.exact_ms(
+    2 * over_a_day(layout, phrases, :waits) + over_a_day(layout, phrases, :presses),
+    2 * over_a_day(layout, phrases, :missed_waits) + over_a_day(layout, phrases, :missed_presses),
+  )
+}
+
+proof fn only_squares_count(layout: Layout, parts: [Part], routes: [Route], figure: Figure) {
+  spec squares = squares_of(parts)
+
+  require routes.size == squares.size
+  require every i, square in squares { layout.has(square) and routes[i] == layout.route(square) }
+
+  claim routes.sum(route => figure.of(route)) == parts.sum(part => if part is :square(square) {
+    for_square(layout, square, figure)
+  } else {
+    0
+  })
+
+  last = parts.last() else return
+  only_squares_count(
+    layout,
+    parts[..parts.size - 1],
+    if last is :square(_) { routes[..routes.size - 1] } else { routes },
+    figure,
+  )
 }

@@ -4,7 +4,7 @@ import icons { Icon }
 import extra/data_table
 import ../plan
 import ../rules/phrases { Phrase }
-import ../rules/tally { tally_of, worst_miss }
+import ../rules/tally { phrase_tally, worst_miss }
 import ../screens
 import ../wording
 import ./beads { Beads }
@@ -15,7 +15,7 @@ Row is fields.Fields
 
 fn row_for(index: Int, phrase: Phrase) -> Row {
   routes = plan.layout.routes(phrase.squares())
-  tally = tally_of(routes)
+  tally = phrase_tally(plan.layout, phrase)
   Row {
     index,
     phrase: phrase.text,

@@ -1,7 +1,7 @@
 // The board on paper, and a guide for whoever does the scanning by hand.
 import icons { Icon }
 import ../plan
-import ../rules/tally { tally_of }
+import ../rules/tally { phrase_tally }
 import ../wording
 import ./beads { Beads }
 import ./board_view { PlainBoard }
@@ -72,7 +72,7 @@ view UsualPhrases() {
       <li>
         <Beads phrase={phrase} board={plan.board} layout={plan.layout}/>
         " "
-        <small>{wording.time(tally_of(plan.layout.routes(phrase.squares())).ms(plan.pace))}</small>
+        <small>{wording.time(phrase_tally(plan.layout, phrase).ms(plan.pace))}</small>
       </li>
     }
   </ul>
