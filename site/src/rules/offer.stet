@@ -5,7 +5,7 @@ import ./board { Board }
 import ./layout { Layout }
 import ./phrases { Phrase }
 import ./steps { Pace }
-import ./tally { Tally, daily_tally, ms_in_a_day, over_a_day, phrase_tally }
+import ./tally { Tally, daily_tally, ms_for_once, ms_in_a_day, over_a_day, phrase_tally }
 
 pub type Offer {
   pub readonly before: Board,
@@ -60,6 +60,11 @@ pub fn Offer.ms_saved(self) -> Int {
 
 // The squares whose words change color.
 pub fn Offer.repainted(self) -> List<Int> {
+  claim every square: Int {
+    result.has(square)
+      == (@before.grid.has_word(square) and @before.paints[square] != @after.paints[square])
+  }
+
   @before.grid.filled().filter(square => @before.paints[square] != @after.paints[square])
 }
 
@@ -76,10 +81,40 @@ pub data Change { index: Int, phrase: Text, times: Int, ms_before: Int?, ms_afte
 pub Change is fields.Fields
 
 pub fn Change.is_slower(self) -> Bool {
+  // Any loss counts, however small.
+  claim result == (@ms_before is some(before) and @ms_after is some(after) and after - before >= 1)
+
   @ms_before is some(before) and @ms_after is some(after) and after > before
 }
 
+// The phrases that take longer after the regrouping. If there are none, the page says so.
+pub fn Offer.slowed_phrases(self) -> List<Text> {
+  claim every phrase in @phrases {
+    if @slows(phrase) { result.has(phrase.text) }
+  }
+
+  claim every text in result {
+    any phrase in @phrases { phrase.text == text and @slows(phrase) }
+  }
+
+  @changes().filter(change => change.is_slower()).map(change => change.phrase)
+}
+
+spec fn Offer.slows(self, phrase: Phrase) -> Bool {
+  ms_for_once(Layout(@after), phrase, @pace) > ms_for_once(Layout(@before), phrase, @pace)
+}
+
 pub fn Offer.changes(self) -> List<Change> {
+  claim result.size == @phrases.size
+  claim every i, phrase in @phrases {
+    result[i].index == i
+      and result[i].phrase == phrase.text
+      and result[i].times == phrase.times
+      and (result[i].ms_before else 0) == ms_for_once(Layout(@before), phrase, @pace)
+      and (result[i].ms_after else 0) == ms_for_once(Layout(@after), phrase, @pace)
+      and result[i].is_slower() == @slows(phrase)
+  }
+
   (before, after) = (Layout(@before), Layout(@after))
   List.filled_by(@phrases.size, index => Change {
     index,
@@ -93,6 +128,7 @@ pub fn Offer.changes(self) -> List<Change> {
 fn ms_to_say(phrase: Phrase, layout: Layout, pace: Pace) -> Int? {
   // A phrase has a time just when one of its words is on the board.
   claim (result is not none) == any part in phrase.parts { part is :square(_) }
+  claim (result else 0) == ms_for_once(layout, phrase, pace)
 
   if not phrase.can_be_said() { return none }
   phrase_tally(layout, phrase).ms(pace)

@@ -36,3 +36,15 @@ test "fewer waits aren't offered if misses would then cost more than they save" 
 test "no word is left waiting longer than the slowest one does now" {
   expect not is_offered(small_board(), small_board().reordered([:blue]), "help")
 }
+
+// Giving "f" a group of its own saves it a wait, and makes every lap a step longer.
+test "a phrase that's slower by only a few milliseconds is named" {
+  before = Pattern.rows.apply(read_grid("a b c\nd e f"))
+  after = before.painted([5], :blue)
+  phrases = read_phrases("a\nf x9\njuice", before.grid)
+  offer = Offer.check(before, after, phrases, Pace { step_tenths: 3, misses_in_ten: 1 })
+    else panic("it wasn't offered")
+  expect offer.changes().map(change => (change.ms_before, change.ms_after))
+    == [(some(465), some(495)), (some(1395), some(840)), (none, none)]
+  expect offer.slowed_phrases() == ["a"]
+}

@@ -110,6 +110,14 @@ pub spec fn Tally.is_day_of(self, layout: Layout, phrases: [Phrase]) -> Bool {
 }
 
 // A wait is two half steps, and a press is one.
+pub spec fn ms_for_once(layout: Layout, phrase: Phrase, pace: Pace) -> Int {
+  pace.exact_ms(
+    2 * over_a_phrase(layout, phrase, :waits) + over_a_phrase(layout, phrase, :presses),
+    2 * over_a_phrase(layout, phrase, :missed_waits)
+      + over_a_phrase(layout, phrase, :missed_presses),
+  )
+}
+
 pub spec fn ms_in_a_day(layout: Layout, phrases: [Phrase], pace: Pace) -> Int {
   pace.exact_ms(
     2 * over_a_day(layout, phrases, :waits) + over_a_day(layout, phrases, :presses),

@@ -69,7 +69,7 @@ fn describe(offer: Offer) -> Text {
 
 // A rare phrase may be the one that matters most, so those that lose are named.
 fn drawback(offer: Offer) -> Text {
-  slower = offer.changes().filter(change => change.is_slower())
+  slower = offer.slowed_phrases()
   if slower.is_empty() { return "No phrase gets slower." }
-  "Slows down {wording.some_of(slower.map(change => change.phrase))}."
+  "Slows down {wording.some_of(slower)}."
 }
