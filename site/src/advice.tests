@@ -1,3 +1,4 @@
+import json
 import test_tabs { BrowserTab, css, open_tab, role, wait }
 import ./page_helpers { marked, open_example, open_with, totals }
 import ./plan { Plan }
@@ -96,6 +97,35 @@ test "a comparison closes for good if another tab changes the plan" {
   open_tab("/").type("Misses for every 10 presses", "1")
   wait(1s)
   expect not tab.is_visible(css("dialog"))
+}
+
+// A tab that's frozen in the background doesn't hear of another tab's change.
+test "a suggestion isn't used if another tab has changed the board, the phrases or the pace" {
+  tab = open_suggestions("yes x5\nno x4\nI")
+  saved = json.decode<Plan>(tab.stored(:local, "plan") else "")
+  changed = json.encode(
+    each(
+      Plan { ..saved, board: Pattern.rows.apply(read_grid("yes no\nI want")) },
+      Plan { ..saved, board: saved.board.painted([1], :red) },
+      Plan { ..saved, phrases: "I x99" },
+      Plan { ..saved, pace: Pace { step_tenths: 20, misses_in_ten: 5 } },
+    )
+  )
+
+  tab.store(:local, "plan", changed, is_heard: false)
+  tab.click("Use this: Change only the order")
+  expect tab.stored(:local, "plan") == changed
+  expect tab.is_visible("The plan has just changed, so that suggestion wasn’t used.")
+  expect not tab.has_text(css("body"), "Regrouped") and tab.is_disabled("Undo")
+}
+
+test "a suggestion is still used if another tab has only retyped the same phrases" {
+  tab = open_suggestions("yes x5\nno x4\nI")
+  saved = json.decode<Plan>(tab.stored(:local, "plan") else "")
+  retyped = Plan { ..saved, phrases: "yes x5\n\nno x4\nI x1" }
+  tab.store(:local, "plan", json.encode(retyped), is_heard: false)
+  tab.click("Use this: Change only the order")
+  expect tab.is_visible("Regrouped, which saves 16.0 s a day.") and totals(tab)[1] == "5"
 }
 
 test "a board that can't be bettered gets no suggestions" {

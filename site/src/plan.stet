@@ -10,12 +10,35 @@ import ./rules/offer { Offer }
 import ./rules/patterns { Pattern }
 import ./rules/phrases { read_phrases }
 import ./rules/steps { Pace }
-import ./rules/tally { daily_tally }
+import ./rules/tally { daily_tally, ms_in_a_day, over_a_day }
 import ./rules/word { Word }
 
 // `phrases` is kept as it was typed, since what its words mean depends on the board.
 pub data Plan { board: Board, phrases: Text, pace: Pace = Pace {} }
 pub Plan is Json
+
+// An offer only holds for the board, the phrases and the pace that it was made for, and another tab
+// may have changed any of them since it was drawn.
+pub fn Plan.accept(edit self, offer: Offer) -> Bool {
+  spec phrases = read_phrases(old @phrases, old @board.grid)
+  claim result
+    == (offer.before == old @board and offer.phrases == phrases and offer.pace == old @pace)
+  claim identical(self, Plan { ..old self, board: @board })
+  claim @board == if result { offer.after } else { old @board }
+
+  // Whatever it's offered, no word moves, and the plan's own phrases only ever get quicker.
+  claim @board.grid == old @board.grid
+  claim if result {
+    over_a_day(Layout(@board), phrases, :waits) < over_a_day(Layout(old @board), phrases, :waits)
+      and ms_in_a_day(Layout(@board), phrases, @pace)
+        < ms_in_a_day(Layout(old @board), phrases, @pace)
+  }
+
+  if offer.phrases != read_phrases(@phrases, @board.grid) { return false }
+  if offer.before != @board or offer.pace != @pace { return false }
+  @board = copy offer.after
+  true
+}
 
 pub fn example_plan() -> Plan { Plan { board: example.board(), phrases: example.phrases } }
 
@@ -67,10 +90,8 @@ pub fn reorder(order: [Paint]) { change(plan => plan.board = plan.board.reordere
 
 pub fn use_pattern(pattern: Pattern) { change(plan => plan.board = pattern.apply(plan.board.grid)) }
 
-// An offer only holds for the board that it was made for.
-pub fn accept(offer: Offer) {
-  change(plan => if plan.board == offer.before { plan.board = copy offer.after })
-}
+// Returns false if the offer is out of date.
+pub fn accept(offer: Offer) -> Bool { change(plan => plan.accept(offer)) }
 
 pub fn set_pace(pace: Pace) {
   if @is_setting_pace {
@@ -97,15 +118,12 @@ fn restore(plan: Plan) {
 }
 
 // Saves a change as one step to undo.
-fn change(make_change: pure fn(edit Plan)) {
-  before = @saved.change(plan => {
-    before = copy plan
-    make_change(edit plan)
-    before
-  })
+fn change<R: Owned>(make_change: pure fn(edit Plan) -> R) -> R {
+  (before, answer) = @saved.change(plan => (copy plan, make_change(edit plan)))
 
   if before != @saved.value { @history.record(before) }
   @is_setting_pace = false
+  answer
 }
 
 // Undoing now would erase what another tab has done.

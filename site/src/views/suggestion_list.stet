@@ -28,8 +28,11 @@ view Card(suggestion: Suggestion) {
 
   fn accept() {
     saving = wording.time(suggestion.offer.ms_saved())
-    plan.accept(suggestion.offer)
-    toasts.show("Regrouped, which saves {saving} a day.", kind: :success)
+    if plan.accept(suggestion.offer) {
+      toasts.show("Regrouped, which saves {saving} a day.", kind: :success)
+    } else {
+      toasts.show("The plan has just changed, so that suggestion wasn’t used.", kind: :error)
+    }
   }
 
   offer = suggestion.offer
