@@ -42,6 +42,16 @@ pub fn Grid.word(self, square: Int) -> read Word {
 
 // The square for each word's key.
 pub fn Grid.index(self) -> Map<List<Text>, Int> {
+  claim every key, square in result {
+    0 <= square < @squares.size and has_key(@squares[square], key)
+  }
+
+  claim if first_repeat(@squares) returns _ {
+    every square, held in @squares {
+      if held is some(word) and word.key() returns key { result.get(key) == square }
+    }
+  }
+
   Map.of(@filled(), square => (@word(square).key(), square))
 }
 
@@ -62,8 +72,30 @@ pub fn Grid.next_word(self, square: Int, down: Int, across: Int) -> Int? {
 
 // A word that was on two squares could be in two groups, so a grid never has one.
 pub fn first_repeat(squares: [Word?]) -> Word? {
+  claim (result is none) == every later in 0..squares.size {
+    every earlier in 0..later { not is_same_word(squares[earlier], squares[later]) }
+  }
+
+  claim if result is not none {
+    any later in 0..squares.size {
+      squares[later] == result
+        and any earlier in 0..later { is_same_word(squares[earlier], result) }
+    }
+  }
+
   var seen = Set<List<Text>>()
+  spec var at = 0
   for square in squares {
+    invariant 0 <= at <= squares.size
+    invariant every key in seen {
+      any earlier in 0..at { squares[earlier] is some(word) and word.key() == key }
+    }
+
+    invariant every earlier in 0..at {
+      if squares[earlier] is some(word) { seen.has(word.key()) }
+    }
+
+    spec at += 1
     word = square else continue
     key = word.key()
     if seen.has(key) { return word }
@@ -71,4 +103,20 @@ pub fn first_repeat(squares: [Word?]) -> Word? {
   }
 
   none
+}
+
+pub spec fn is_same_word(one: Word?, other: Word?) -> Bool {
+  one is some(first) and other is some(second) and first.key() == second.key()
+}
+
+pub proof fn no_word_is_on_two_squares(grid: Grid, one: Int, other: Int) {
+  require 0 <= one < grid.squares.size and 0 <= other < grid.squares.size
+  claim if first_repeat(grid.squares) returns _
+      and is_same_word(grid.squares[one], grid.squares[other]) {
+    one == other
+  }
+}
+
+pub spec fn has_key(square: Word?, key: [Text]) -> Bool {
+  square is some(word) and word.key() == key
 }

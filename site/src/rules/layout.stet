@@ -3,7 +3,6 @@
 import ./board { Board, Paint }
 import ./steps { Steps }
 
-// A group's squares are scanned in reading order.
 pub data Group { paint: Paint, squares: List<Int> }
 
 // A word is at `place` in its `group`, and both count from 0.
@@ -13,6 +12,12 @@ pub data Route { group: Size, group_count: Size, place: Size, group_size: Size }
 pub type Layout { pub readonly groups: List<Group> }
   claim @groups.size > 0
   claim every group in @groups { group.squares.size > 0 }
+  // A group's words are scanned in reading order.
+  claim every group in @groups {
+    every later in 0..group.squares.size {
+      every earlier in 0..later { group.squares[earlier] < group.squares[later] }
+    }
+  }
   // No word is in two groups, or in one group twice.
   claim every i, first in @groups {
     every j, second in @groups {

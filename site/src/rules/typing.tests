@@ -35,3 +35,16 @@ test "any text is either refused or read for good" (text: Text) {
   grid = read_grid(text) catch _ { return }
   expect read_grid(write_grid(grid)) == grid
 }
+
+test "a repeat is found wherever the two squares are" {
+  (one, other) = (each(0..6), each(0..6))
+  var words: List<Text> = ["a", "-", "b", "c", "-", "d"]
+  words[one] = "More"
+  words[other] = "more!"
+  text = words.chunks(3).map(row => row.join(", ")).join("\n")
+  if one == other {
+    expect read_grid(text) succeeds
+  } else {
+    expect read_grid(text) fails Mistake.repeated(_)
+  }
+}
