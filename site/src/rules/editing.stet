@@ -1,19 +1,35 @@
 // Changing a board's words, which only the parent ever does.
-import ./board { Board, Paint }
-import ./grid { Grid, max_rows }
+import ./board { Board, Paint, follows }
+import ./grid { Grid, first_repeat, has_key, is_same_word, max_rows }
 import ./word { Word }
 
 // A word that was on the old board keeps its group. A new one joins the group of the word that it
 // replaces, or else of the nearest word in its row. A row that's all new gets a group of its own.
 pub fn with_grid(board: Board, grid: Grid) -> Board {
-  claim result.grid == grid
+  claim result.grid == grid and follows(result.order, board.order)
+  claim every was in 0..board.grid.squares.size {
+    every square in 0..grid.squares.size {
+      if is_match(board.grid, was, grid, square) { result.paints[square] == board.paints[was] }
+    }
+  }
 
   known = inherited_paints(board, grid)
   var spare = Paint.all.filter(paint => not known.has(paint)).reversed()
   var paints = List<Paint>()
   for row in known.chunks(grid.columns) {
+    invariant paints.size <= known.size
+      and _rest.remaining().flat_map(rest => rest) == known[paints.size..]
+    invariant every square, paint in paints { known[square] is none or known[square] == paint }
+
+    spec start = paints.size
+    prove row == known[start..start + row.size]
     fallback = row.filter_map(paint => paint).first() else spare.pop() else Paint.gray
-    for column in 0..row.size { paints.push(nearest_paint(row, column) else fallback) }
+    for column in 0..row.size {
+      invariant paints.size == start + column
+      invariant every square, paint in paints { known[square] is none or known[square] == paint }
+
+      paints.push(nearest_paint(row, column) else fallback)
+    }
   }
 
   Board(grid, paints, wished: board.order)
@@ -22,6 +38,28 @@ pub fn with_grid(board: Board, grid: Grid) -> Board {
 // Puts a word in the first gap, or in a new row. Returns none if there's no room, or if the word
 // is there already.
 pub fn with_word(board: Board, word: Word) -> Board? {
+  // The word is added, and nothing else is.
+  claim if result is some(after) {
+    after.grid.squares.has(word) and every square, now in after.grid.squares {
+      now is none
+        or now == word
+        or (square < board.grid.squares.size and now == board.grid.squares[square])
+    }
+  }
+
+  // The other words keep their groups, and the groups their order.
+  claim if result is some(after) and first_repeat(board.grid.squares) returns _ {
+    follows(after.order, board.order) and every square, was in board.grid.squares {
+      was is none or after.paints[square] == board.paints[square]
+    }
+  }
+
+  // It's refused only if it's there already, or if there's no room.
+  claim if result is none {
+    (any square in board.grid.squares { is_same_word(square, word) })
+      or (board.grid.rows() == max_rows and not board.grid.squares.has(none))
+  }
+
   // No other word moves.
   claim if result is some(after) {
     after.grid.columns == board.grid.columns and every square, was in board.grid.squares {
@@ -43,6 +81,15 @@ pub fn with_word(board: Board, word: Word) -> Board? {
 
 // The words that the child would have to find again.
 pub fn moved_words(before: Grid, after: Grid) -> List<Text> {
+  // The parent is warned of every word that's in another row or column.
+  claim every was in 0..before.squares.size {
+    every square, held in after.squares {
+      if is_match(before, was, after, square) and before.position(was) != after.position(square) {
+        held is some(word) and result.has(word.text)
+      }
+    }
+  }
+
   old_squares = before.index()
   after.filled().filter_map(square => {
     word = after.word(square)
@@ -53,9 +100,23 @@ pub fn moved_words(before: Grid, after: Grid) -> List<Text> {
 }
 
 fn inherited_paints(board: Board, grid: Grid) -> List<Paint?> {
+  claim result.size == grid.squares.size
+  claim every was in 0..board.grid.squares.size {
+    every square in 0..grid.squares.size {
+      if is_match(board.grid, was, grid, square) { result[square] == board.paints[was] }
+    }
+  }
+
   var paints = List<Paint?>.filled(grid.squares.size, none)
-  new_squares = grid.index()
-  for key, was in board.grid.index() {
+  (old_squares, new_squares) = (board.grid.index(), grid.index())
+  for key, was in old_squares {
+    invariant paints.size == grid.squares.size
+    invariant every done, from in old_squares {
+      if not _rest.has(done) and new_squares.get(done) is some(to) {
+        paints[to] == board.paints[from]
+      }
+    }
+
     (row, column) = board.grid.position(was)
     if new_squares.get(key) is some(square) {
       paints[square] = board.paints[was]
@@ -68,6 +129,22 @@ fn inherited_paints(board: Board, grid: Grid) -> List<Paint?> {
 }
 
 fn nearest_paint(row: [Paint?], column: Int) -> Paint? {
+  require 0 <= column < row.size
+  claim if row[column] is not none { result == row[column] }
+
   painted = List.filled_by(row.size, at => at).filter(at => row[at] is not none)
   row[try painted.min_by(at => (at - column).abs())]
+}
+
+// Whether a square of one grid and a square of another have the same word.
+spec fn is_match(before: Grid, was: Int, after: Grid, square: Int) -> Bool {
+  first_repeat(before.squares) returns _
+    and first_repeat(after.squares) returns _
+    and 0 <= was < before.squares.size
+    and 0 <= square < after.squares.size
+    and before.squares[was] is some(one)
+    and after.squares[square] is some(other)
+    and one.key() returns _
+    and other.key() returns _
+    and one.key() == other.key()
 }

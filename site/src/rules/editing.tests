@@ -1,4 +1,5 @@
-import ./helpers { small_board }
+import ./grid { Columns }
+import ./helpers { board_from, small_board }
 import ./typing { read_grid }
 
 fn paints_after(text: Str) -> List<Paint> {
@@ -38,4 +39,21 @@ test "a full board grows by a row, until it has ten" {
 
   tall = with_grid(board, read_grid("a\nb\nc\nd\ne\nf\ng\nh\ni\nj"))
   expect with_word(tall, Word { text: "go" }) is none
+}
+
+test "a new word goes in the first gap, and the other words stay in their groups" (
+  columns: Columns,
+  squares: List<Paint?>,
+  order: List<Paint>,
+) {
+  board = board_from(columns, squares, order)
+  words = board.grid.filled()
+  expect with_word(board, Word { text: "W{words[words.size - 1]}!" }) is none
+
+  added = with_word(board, Word { text: "new" })
+  expect (added is none) == (words.size == columns * 10)
+  after = added else return
+  gap = words.find_where(square => not board.grid.has_word(square + 1)) else panic("it has no end")
+  expect after.grid.word(gap + 1).text == "new" and after.order.starts_with(board.order)
+  expect words.all(square => after.paints[square] == board.paints[square])
 }

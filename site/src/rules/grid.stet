@@ -83,6 +83,12 @@ pub fn first_repeat(squares: [Word?]) -> Word? {
     }
   }
 
+  claim if result is none {
+    every square in squares {
+      if square is some(word) { word.key() returns _ }
+    }
+  }
+
   var seen = Set<List<Text>>()
   spec var at = 0
   for square in squares {
