@@ -14,6 +14,20 @@ spec fn is_word_for_word(parts: [Part], said: [Int]) -> Bool {
   parts.size == said.size and every i, square in said { parts[i] == :square(square) }
 }
 
+// Whether each word was said in its turn, perhaps with wrong words in between.
+spec fn is_said_in_order(parts: [Part], said: [Int]) -> Bool {
+  // Each time that a word comes in the phrase, it has to be said again.
+  claim if result {
+    every square: Int {
+      parts.count(part => part == :square(square)) <= said.count(word => word == square)
+    }
+  }
+
+  wanted = parts.first() else return true
+  word = said.first() else return false
+  is_said_in_order(if wanted == :square(word) { parts[1..] } else { parts }, said[1..])
+}
+
 pub fn places(parts: [Part], said: [Int]) -> List<Place> {
   // Every word of the phrase is there, in order.
   claim result.size == parts.size and every i, part in parts { result[i].part == part }
@@ -31,6 +45,8 @@ pub fn places(parts: [Part], said: [Int]) -> List<Place> {
     every place in result { place.is_said }
   }
 
+  claim result.all(place => place.is_said) == is_said_in_order(parts, said)
+
   var found = List<Place>(), at = 0
   for i, part in parts {
     invariant 0 <= at <= said.size and found.flat_map(place => place.spoken()) == said[..at]
@@ -38,6 +54,10 @@ pub fn places(parts: [Part], said: [Int]) -> List<Place> {
       at == i and every place in found { place.is_said }
     }
 
+    invariant is_said_in_order(parts, said)
+      == (found.all(place => place.is_said) and is_said_in_order(parts[i..], said[at..]))
+
+    proof strays_are_skipped(parts[i..], said[at..])
     var place = Place { part }
     if part is :square(square) {
       end = at + (said[at..].find(square) else said.size - at)
@@ -52,6 +72,8 @@ pub fn places(parts: [Part], said: [Int]) -> List<Place> {
 }
 
 pub fn is_all_said(parts: [Part], said: [Int]) -> Bool {
+  claim result == is_said_in_order(parts, said)
+
   // Nobody is told that a phrase was said if one of its words wasn't.
   claim if result {
     every part in parts { part is :square(square) and said.has(square) }
@@ -62,5 +84,16 @@ pub fn is_all_said(parts: [Part], said: [Int]) -> Bool {
   places(parts, said).all(place => place.is_said)
 }
 
+proof fn strays_are_skipped(parts: [Part], said: [Int]) {
+  require parts.size > 0
+  claim is_said_in_order(parts, said)
+    == (parts[0] is :square(square)
+      and said.find(square) is some(at)
+      and is_said_in_order(parts[1..], said[at + 1..]))
+
+  if said.size > 0 { strays_are_skipped(parts, said[1..]) }
+}
+
 expect is_all_said([:square(1), :square(1)], [0, 1, 2, 1])
 expect not is_all_said([:square(1), :square(1)], [1, 2])
+expect not is_all_said([:square(1), :square(2)], [2, 1])
