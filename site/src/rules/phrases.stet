@@ -87,7 +87,7 @@ data Reading { part: Part, term_count: Int, missing: Int, squares: Int }
 // Leaves as few words unsaid as it can, and then uses as few squares as it can. Taking the longest
 // match each time wouldn't do: with "I", "I want" and "want more", it would strand "more".
 fn Vocabulary.spell(self, text: Str) -> List<Part> {
-  wanted = terms(text).filter(term => is_spoken(term) or @squares.has([unicode.lower(term)]))
+  wanted = @terms_to_say(terms(text))
   end = Reading { part: :missing(""), term_count: 0, missing: 0, squares: 0 }
   var best = List.filled(wanted.size + 1, end)
   for at in reverse 0..wanted.size { best[at] = @best_reading(wanted[at..], best[at..]) }
@@ -101,6 +101,31 @@ fn Vocabulary.spell(self, text: Str) -> List<Part> {
   parts
 }
 
+// Leaves out punctuation and other symbols, apart from those that have a square, as "?" or ":)"
+// may.
+fn Vocabulary.terms_to_say(self, typed: [Text]) -> List<Text> {
+  var kept = List<Text>(), kept_until = 0
+  for at, term in typed {
+    if at >= kept_until and not is_spoken(term) { kept_until = at + @longest_match(typed[at..]) }
+    if at < kept_until or is_spoken(term) { kept.push(term) }
+  }
+
+  kept
+}
+
+// The most terms at the start of `typed` that have one square between them.
+fn Vocabulary.longest_match(self, typed: [Text]) -> Int {
+  for term_count in reverse 1..=min(@longest, typed.size) {
+    if @square_for(typed[..term_count]) is not none { return term_count }
+  }
+
+  0
+}
+
+fn Vocabulary.square_for(self, typed: [Text]) -> Int? {
+  @squares.get(typed.map(term => unicode.lower(term)))
+}
+
 // `later[n]` is the best reading of what's left after `n` of the terms.
 fn Vocabulary.best_reading(self, wanted: [Text], later: [Reading]) -> Reading {
   var best = Reading {
@@ -111,7 +136,7 @@ fn Vocabulary.best_reading(self, wanted: [Text], later: [Reading]) -> Reading {
   }
 
   for term_count in 1..=min(@longest, wanted.size) {
-    square = @squares.get(wanted[..term_count].map(term => unicode.lower(term))) else continue
+    square = @square_for(wanted[..term_count]) else continue
     (missing, squares) = (later[term_count].missing, later[term_count].squares + 1)
     if (missing, squares) <= (best.missing, best.squares) {
       best = Reading { part: :square(square), term_count, missing, squares }

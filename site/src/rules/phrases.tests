@@ -25,6 +25,13 @@ test "a symbol counts only if it has a square" {
   expect parts_of("what?!", ["what", "?"]) == [:square(0), :square(1)]
 }
 
+test "a square of several symbols is found, and other punctuation is still left out" {
+  expect parts_of("I :)", ["I", ":)"]) == [:square(0), :square(1)]
+  expect parts_of("(I): I", ["I", ":)"]) == [:square(0), :square(0)]
+  expect parts_of("no!!! no!", ["no", "!!"]) == [:square(0), :square(1), :square(0)]
+  expect parts_of("what?!?", ["what", "?", "?!"]) == [:square(0), :square(2), :square(1)]
+}
+
 test "a word that isn't on the board is reported once, and the rest still count" {
   phrases = read_phrases("more Juice\njuice now", grid_of(["more"]))
   expect phrases.map(phrase => phrase.squares()) == [[0], []]
