@@ -46,6 +46,10 @@ pub fn Grid.index(self) -> Map<List<Text>, Int> {
     0 <= square < @squares.size and has_key(@squares[square], key)
   }
 
+  claim every square in @squares {
+    if square is some(word) and word.key() returns key { result.has(key) }
+  }
+
   claim if first_repeat(@squares) returns _ {
     every square, held in @squares {
       if held is some(word) and word.key() returns key { result.get(key) == square }

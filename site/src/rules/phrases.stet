@@ -2,7 +2,8 @@
 // at the grid, so a phrase is said with the same squares however they're grouped.
 import unicode
 import ./grid { Grid }
-import ./word { is_spoken, terms }
+import ./vocabulary { Vocabulary, is_reading_of, is_true_to, lowered, spelled }
+import ./word { Word, is_spoken, terms }
 
 pub const max_times = 999
 
@@ -32,11 +33,35 @@ pub fn Phrase.missing(self) -> List<Text> {
 // Each line is a phrase, and may end with how often it's said, as in "more juice x5". Lines that
 // have the same words are added together.
 pub fn read_phrases(text: Str, grid: Grid) -> List<Phrase> {
+  claim every phrase in result { phrase.is_as_typed(grid.squares) }
+
+  // No line is lost, or is added to one that has other words.
+  claim every line in text.lines() {
+    if split_times(unicode.trim(line)) returns (said, _)
+        and terms(said) returns typed
+        and typed.any(term => is_spoken(term)) {
+      any phrase in result { is_reading_of(phrase.parts, typed, grid.squares) }
+    }
+  }
+
   vocabulary = Vocabulary(grid)
   var phrases = Map<List<Part>, Phrase>()
-  for line in text.lines() {
+  lines = text.lines()
+  for at, line in lines {
+    invariant every key, phrase in phrases {
+      key == phrase.parts.map(part => folded(part)) and phrase.is_as_typed(grid.squares)
+    }
+
+    invariant every done in lines[..at] {
+      if split_times(unicode.trim(done)) returns (said, _)
+          and terms(said) returns typed
+          and typed.any(term => is_spoken(term)) {
+        any _, phrase in phrases { is_reading_of(phrase.parts, typed, grid.squares) }
+      }
+    }
+
     (said, times) = split_times(unicode.trim(line))
-    parts = vocabulary.spell(said)
+    parts = vocabulary.spell(terms(said))
     if parts.is_empty() { continue }
     key = parts.map(part => if part is :missing(term) {
       :missing(unicode.lower(term))
@@ -44,10 +69,24 @@ pub fn read_phrases(text: Str, grid: Grid) -> List<Phrase> {
       part
     })
 
+    prove key == parts.map(part => folded(part))
+    prove if phrases.get(key) is some(same) {
+      spelled(same.parts, grid.squares) == spelled(parts, grid.squares)
+    } by {
+      if phrases.get(key) is some(same) { case_is_ignored(same.parts, parts, grid.squares) }
+    }
+
     phrases.get_or_insert(key, Phrase { text: said, times: 0, parts }).times += times
   }
 
   phrases.values()
+}
+
+// A phrase has all the words of its text, in order, each as its own square or as missing.
+spec fn Phrase.is_as_typed(self, words: [Word?]) -> Bool {
+  @times >= 1
+    and (every part in @parts { is_true_to(part, words) })
+    and if terms(@text) returns typed { is_reading_of(@parts, typed, words) }
 }
 
 // The words that phrases need and the board lacks, each once.
@@ -61,6 +100,8 @@ pub fn missing_words(phrases: [Phrase]) -> List<Text> {
 }
 
 fn split_times(line: Str) -> (Str, Int) {
+  claim 1 <= result.1 <= max_times
+
   before_number = unicode.split_suffix_where(line, c => c.is_digit()).0
   times = line[before_number.size..].to_int() else return (line, 1)
   if not 1 <= times <= max_times { return (line, 1) }
@@ -73,75 +114,15 @@ fn split_times(line: Str) -> (Str, Int) {
   (line, 1)
 }
 
-// The square for each word's key, and the most terms in any key.
-type Vocabulary { squares: Map<List<Text>, Int>, longest: Int }
-
-fn Vocabulary.new(grid: Grid) -> Vocabulary {
-  squares = grid.index()
-  Vocabulary { squares, longest: squares.keys().map(key => key.size).max() else 1 }
+spec fn folded(part: Part) -> Part {
+  if part is :missing(term) { :missing(lowered(term)) } else { part }
 }
 
-// The best way to say a phrase from some term to its end, which begins with `part`.
-data Reading { part: Part, term_count: Int, missing: Int, squares: Int }
+proof fn case_is_ignored(one: [Part], other: [Part], words: [Word?]) {
+  require one.map(part => folded(part)) == other.map(part => folded(part))
+  claim spelled(one, words) == spelled(other, words)
 
-// Leaves as few words unsaid as it can, and then uses as few squares as it can. Taking the longest
-// match each time wouldn't do: with "I", "I want" and "want more", it would strand "more".
-fn Vocabulary.spell(self, text: Str) -> List<Part> {
-  wanted = @terms_to_say(terms(text))
-  end = Reading { part: :missing(""), term_count: 0, missing: 0, squares: 0 }
-  var best = List.filled(wanted.size + 1, end)
-  for at in reverse 0..wanted.size { best[at] = @best_reading(wanted[at..], best[at..]) }
-
-  var parts = List<Part>(), at = 0
-  while at < wanted.size {
-    parts.push(best[at].part)
-    at += best[at].term_count
+  if one.size > 0 {
+    case_is_ignored(one[..one.size - 1], other[..other.size - 1], words)
   }
-
-  parts
-}
-
-// Leaves out punctuation and other symbols, apart from those that have a square, as "?" or ":)"
-// may.
-fn Vocabulary.terms_to_say(self, typed: [Text]) -> List<Text> {
-  var kept = List<Text>(), kept_until = 0
-  for at, term in typed {
-    if at >= kept_until and not is_spoken(term) { kept_until = at + @longest_match(typed[at..]) }
-    if at < kept_until or is_spoken(term) { kept.push(term) }
-  }
-
-  kept
-}
-
-// The most terms at the start of `typed` that have one square between them.
-fn Vocabulary.longest_match(self, typed: [Text]) -> Int {
-  for term_count in reverse 1..=min(@longest, typed.size) {
-    if @square_for(typed[..term_count]) is not none { return term_count }
-  }
-
-  0
-}
-
-fn Vocabulary.square_for(self, typed: [Text]) -> Int? {
-  @squares.get(typed.map(term => unicode.lower(term)))
-}
-
-// `later[n]` is the best reading of what's left after `n` of the terms.
-fn Vocabulary.best_reading(self, wanted: [Text], later: [Reading]) -> Reading {
-  var best = Reading {
-    part: :missing(wanted[0]),
-    term_count: 1,
-    missing: later[1].missing + 1,
-    squares: later[1].squares,
-  }
-
-  for term_count in 1..=min(@longest, wanted.size) {
-    square = @square_for(wanted[..term_count]) else continue
-    (missing, squares) = (later[term_count].missing, later[term_count].squares + 1)
-    if (missing, squares) <= (best.missing, best.squares) {
-      best = Reading { part: :square(square), term_count, missing, squares }
-    }
-  }
-
-  best
 }

@@ -62,3 +62,42 @@ test "any text can be pasted" (text: Text) {
     expect phrase.times >= 1 and phrase.squares().all(square => grid.has_word(square))
   }
 }
+
+// The board has "I", "want", "I want" and "want more", so "more" can only be said after "want".
+type Spoken = i | want | more | juice
+type Gap = space | comma | dash | quote
+type FewTimes = Int where 1 <= it <= 3
+type Typed = List<(Spoken, Bool, Gap)> where 1 <= it.size <= 6
+
+table Gap.text(self) -> Str {
+  :space => " "
+  :comma => ", "
+  :dash  => "-"
+  :quote => "’ ‘"
+}
+
+test "pasted lines agree with a plain count of their words" (lines: List<(Typed, FewTimes)>) {
+  var text = "", model = Map<Text, Int>()
+  for (typed, times) in lines {
+    for (word, is_shouted, gap) in typed {
+      text.add("{if is_shouted { word.name.upper_ascii() } else { word.name }}{gap.text()}")
+    }
+
+    text.add(if times == 1 { "\n" } else { " x{times}\r\n" })
+    model.get_or_insert(typed.map(word => word.0.name).join(" "), 0) += times
+  }
+
+  words = ["i", "want", "i want", "want more"]
+  phrases = read_phrases(text, grid_of(words))
+  expect phrases.map(phrase => phrase.times) == model.values()
+  for index, said in model.keys() {
+    read_back = phrases[index].parts.map(part => match part {
+      :square(square) => "{words[square]}"
+      :missing(term) => term.lower_ascii()
+    })
+
+    unsaid = said.replace("want more", "").words().filter(word => word is "more" | "juice")
+    expect read_back.join(" ") == said
+    expect phrases[index].missing().map(term => term.lower_ascii()).join(" ") == unsaid.join(" ")
+  }
+}

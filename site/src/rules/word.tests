@@ -17,3 +17,12 @@ test "case, punctuation and the shape of an apostrophe don't make a different wo
   expect key_of("we're") != key_of("were")
   expect key_of("?") == ["?"]
 }
+
+fn letters_of(text: Str) -> List<Char> {
+  text.chars.list().filter(c => unicode.is_letter(c) or unicode.is_digit(c))
+}
+
+// What's proved of a phrase starts from its terms, so they mustn't lose anything.
+test "splitting any text keeps each of its letters and digits, in order" (text: Text) {
+  expect letters_of(terms(text).join(" ")) == letters_of(unicode.nfc(text))
+}
