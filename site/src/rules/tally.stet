@@ -44,6 +44,8 @@ pub fn worst_miss(routes: [Route]) -> Steps {
 
 // The cost of saying a phrase once.
 pub fn phrase_tally(layout: Layout, phrase: Phrase) -> Tally {
+  // This is the count that a trial is held to.
+  claim result.planned == count(layout.routes(phrase.squares()))
   claim result.planned.waits == over_a_phrase(layout, phrase, :waits)
   claim result.planned.presses == over_a_phrase(layout, phrase, :presses)
   claim result.if_missed.waits == over_a_phrase(layout, phrase, :missed_waits)

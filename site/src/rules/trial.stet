@@ -1,6 +1,6 @@
 // One try at saying a phrase with the switch. It tallies what really happens, and its claims tie
 // that to the count that was made beforehand.
-import ./layout { Layout, Route }
+import ./layout { Layout, Route, count }
 import ./scanner { Highlight, Scanner }
 import ./steps { Steps }
 
@@ -18,6 +18,10 @@ pub type Trial {
   pub readonly misses: Size = 0,
   pub readonly strays: Size = 0,
 }
+  // A try never changes its phrase, its board or its count.
+  claim every method {
+    @wanted == old @wanted and @routes == old @routes and @scanner.layout == old @scanner.layout
+  }
   claim @done <= @wanted.size and @routes.size == @wanted.size
   claim every i, square in @wanted { @scanner.layout.leads_to(@routes[i], square) }
   claim if @misses == 0 { @lost == Steps {} }
@@ -56,6 +60,11 @@ spec fn presses_to_go(highlight: Highlight, route: Route) -> Int {
 pub fn Trial.new(layout: Layout, wanted: [Int]) -> Trial {
   require every square in wanted { layout.has(square) }
   claim result.wanted == wanted and result.routes == layout.routes(wanted)
+  claim result.scanner.layout == layout and result.scanner.highlight == :group(0)
+  claim result.taken == Steps {}
+    and result.said.is_empty()
+    and result.misses == 0
+    and result.strays == 0
 
   Trial { scanner: Scanner(layout), wanted, routes: layout.routes(wanted) }
 }
@@ -79,6 +88,7 @@ pub fn Trial.wait(edit self) {
   claim @taken.waits == old @taken.waits + if (old self).is_finished() { 0 } else { 1 }
   claim @misses == old @misses + if (old self).is_turn() { 1 } else { 0 }
   claim @strays == old @strays
+  claim @said == old @said and @done == old @done and @taken.presses == old @taken.presses
 
   // A miss costs what the plan says for that kind of turn.
   claim @lost
@@ -107,6 +117,14 @@ pub fn Trial.press(edit self) -> Int? {
   claim @taken.presses == old @taken.presses + if (old self).is_finished() { 0 } else { 1 }
   claim if (old self).is_turn() { @strays == old @strays }
   claim @misses == old @misses
+  claim @lost == old @lost and @taken.waits == old @taken.waits
+
+  // A word is only ever said by a press while it alone is lit, even after a stray.
+  claim if result is some(square) {
+    (old @scanner).lit() == [square] and @said == old @said + [square]
+  } else {
+    @said == old @said
+  }
 
   if @is_finished() { return none }
   is_turn = @is_turn()
@@ -117,4 +135,30 @@ pub fn Trial.press(edit self) -> Int? {
   @said.push(square)
   if is_turn { @done += 1 }
   square
+}
+
+// A child who sees only the light, and presses whenever her next word is in it, does finish, and in
+// the counted steps. The page never calls this.
+pub fn said_attentively(layout: Layout, wanted: [Int]) -> Trial {
+  require not wanted.is_empty() and every square in wanted { layout.has(square) }
+  claim terminates
+  claim result.is_finished() and result.said == wanted
+  claim result.taken == count(layout.routes(wanted))
+
+  var trial = Trial(layout, wanted)
+  spec routes = trial.routes
+  while not trial.is_finished() {
+    invariant trial.wanted == wanted and trial.routes == routes
+    invariant trial.misses == 0 and trial.strays == 0
+    decreases (wanted.size - trial.done, trial.steps_to_go())
+
+    if trial.scanner.lit().has(wanted[trial.done]) { _ = trial.press() } else { trial.wait() }
+  }
+
+  trial
+}
+
+spec fn Trial.steps_to_go(self) -> Int {
+  route = @routes.get(@done) else return 0
+  waits_to_go(@scanner.highlight, route) + presses_to_go(@scanner.highlight, route)
 }

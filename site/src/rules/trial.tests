@@ -1,7 +1,6 @@
 import ./board { Paint }
 import ./grid { Columns }
 import ./helpers { board_from, small_board }
-import ./layout { count }
 
 // Plays "w" as a wait, and "p" as a press.
 fn played(wanted: [Int], moves: Str) -> Trial {
