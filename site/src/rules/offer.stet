@@ -52,6 +52,7 @@ pub fn Offer.check(before: Board, after: Board, phrases: List<Phrase>, pace: Pac
 }
 
 pub fn Offer.ms_saved(self) -> Int {
+  claim result > 0
   claim result
     == ms_in_a_day(Layout(@before), @phrases, @pace) - ms_in_a_day(Layout(@after), @phrases, @pace)
 

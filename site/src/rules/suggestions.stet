@@ -44,8 +44,25 @@ pub fn worth_showing(
     shown.offer.before == board and shown.offer.phrases == phrases and shown.offer.pace == pace
   }
 
+  // Each is shown under the title that it was proposed for.
+  claim every shown in result {
+    any proposal in proposals {
+      shown.idea == proposal.idea and shown.offer.after == proposal.board
+    }
+  }
+
+  // The page says that nothing was found only if nothing passed the check.
+  claim if result.is_empty() {
+    every proposal in proposals { Offer.check(board, proposal.board, phrases, pace) is none }
+  }
+
   var shown = List<Suggestion>(), most_saved = 0
-  for proposal in proposals {
+  for at, proposal in proposals {
+    invariant if shown.is_empty() {
+      most_saved == 0
+        and every done in proposals[..at] { Offer.check(board, done.board, phrases, pace) is none }
+    }
+
     offer = Offer.check(board, proposal.board, phrases, pace) else continue
     if offer.ms_saved() <= most_saved { continue }
     most_saved = offer.ms_saved()
