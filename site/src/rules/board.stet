@@ -53,7 +53,6 @@ pub fn Board.new(grid: Grid, paints: [Paint], wished: [Paint] = []) -> Board {
 
   var order = List<Paint>()
   for at, paint in wished {
-    invariant is_ranked(order, grid, paints, wished)
     invariant every other in order { rank(grid, paints, wished, other) < at }
     invariant every other in wished[..at] {
       if is_in_use(grid, paints, other) { order.has(other) }
@@ -63,7 +62,6 @@ pub fn Board.new(grid: Grid, paints: [Paint], wished: [Paint] = []) -> Board {
   }
 
   for square, paint in paints {
-    invariant is_ranked(order, grid, paints, wished)
     invariant every other in order { rank(grid, paints, wished, other) < wished.size + square }
     invariant every other in wished {
       if is_in_use(grid, paints, other) { order.has(other) }

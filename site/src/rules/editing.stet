@@ -22,11 +22,9 @@ pub fn with_grid(board: Board, grid: Grid) -> Board {
     invariant every square, paint in paints { known[square] is none or known[square] == paint }
 
     spec start = paints.size
-    prove row == known[start..start + row.size]
     fallback = row.filter_map(paint => paint).first() else spare.pop() else Paint.gray
     for column in 0..row.size {
       invariant paints.size == start + column
-      invariant every square, paint in paints { known[square] is none or known[square] == paint }
 
       paints.push(nearest_paint(row, column) else fallback)
     }
@@ -110,7 +108,6 @@ fn inherited_paints(board: Board, grid: Grid) -> List<Paint?> {
   var paints = List<Paint?>.filled(grid.squares.size, none)
   (old_squares, new_squares) = (board.grid.index(), grid.index())
   for key, was in old_squares {
-    invariant paints.size == grid.squares.size
     invariant every done, from in old_squares {
       if not _rest.has(done) and new_squares.get(done) is some(to) {
         paints[to] == board.paints[from]

@@ -96,7 +96,6 @@ pub fn first_repeat(squares: [Word?]) -> Word? {
   var seen = Set<List<Text>>()
   spec var at = 0
   for square in squares {
-    invariant 0 <= at <= squares.size
     invariant every key in seen {
       any earlier in 0..at { squares[earlier] is some(word) and word.key() == key }
     }

@@ -146,9 +146,7 @@ pub fn said_attentively(layout: Layout, wanted: [Int]) -> Trial {
   claim result.taken == count(layout.routes(wanted))
 
   var trial = Trial(layout, wanted)
-  spec routes = trial.routes
   while not trial.is_finished() {
-    invariant trial.wanted == wanted and trial.routes == routes
     invariant trial.misses == 0 and trial.strays == 0
     decreases (wanted.size - trial.done, trial.steps_to_go())
 

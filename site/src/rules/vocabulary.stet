@@ -44,7 +44,6 @@ pub fn Vocabulary.spell(self, typed: [Text]) -> List<Part> {
   end = Reading { part: :missing(""), term_count: 0, missing: 0, squares: 0 }
   var best = List.filled(wanted.size + 1, end)
   for at in reverse 0..wanted.size {
-    invariant best.size == wanted.size + 1
     invariant every later in at..wanted.size {
       @begins(best[later], wanted[later..]) and is_true_to(best[later].part, @words)
     }
