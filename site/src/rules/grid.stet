@@ -60,7 +60,13 @@ pub fn Grid.index(self) -> Map<List<Text>, Int> {
 }
 
 // A square's row and column.
-pub fn Grid.position(self, square: Int) -> (Int, Int) { (square / @columns, square % @columns) }
+pub fn Grid.position(self, square: Int) -> (Int, Int) {
+  claim if square >= 0 {
+    result.0 * @columns + result.1 == square and 0 <= result.1 < @columns
+  }
+
+  (square / @columns, square % @columns)
+}
 
 // The square that's so many rows down and columns across, unless that's off the board.
 pub fn Grid.step_from(self, square: Int, down: Int, across: Int) -> Int? {

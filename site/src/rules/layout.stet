@@ -113,7 +113,16 @@ pub fn Route.word_miss(self) -> Steps {
 }
 
 // What it adds to miss each of the word's turns once.
-pub fn Route.if_missed(self) -> Steps { @group_miss().plus(@word_miss()) }
+pub fn Route.if_missed(self) -> Steps {
+  // That's a lap of the groups. Unless the word is alone, it's also the rest of its group, the way
+  // back to it, and a press to open the group again.
+  spec rest_of_group = @group_size - @place
+  claim result.waits
+    == @group_count + if @group_size > 1 { rest_of_group + @group + @place } else { 0 }
+  claim result.presses == if @group_size > 1 { 1 } else { 0 }
+
+  @group_miss().plus(@word_miss())
+}
 
 // The way to each word of a phrase. The scan starts over after every word, so they don't affect
 // each other.
