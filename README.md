@@ -38,33 +38,56 @@ The brief leaves these open. Devices differ, so check them against the child's o
   can be tried. Such a try ends with "Said part of it", and names the words that weren't said. The
   word is marked wherever its phrase is tried or has a time. A phrase with no word on the board has
   no time.
+- Punctuation, emoji and other symbols in a phrase count only if they have a square of their own, as
+  "?" or ":)" may. Otherwise they're left out and not marked, so "I 🚫 want more" is tried as "I want
+  more", and ends with "Said it!". *Open question: should an emoji be a missing word instead?*
 - A wrong word appears in the trial's message just before the word that the child was after. It gets
   only the room that the phrase leaves on that line, so the phrase stays in sight and the board still.
+- A suggestion holds for one board, one list of phrases and one pace. If another tab has changed any
+  of them, "Use this" changes nothing, and says so.
 - A board has up to 10 rows of 12 squares, in up to 12 groups. No word can be on it twice.
 
 ## The rules, and how they're kept
 
-The rules are in site/src/rules, which has no vars or views.
+The rules are in site/src/rules, which has no vars or views. Only `Plan.accept` is in
+site/src/plan.stet. A proof says nothing about a call that panics or runs out of memory, and nothing
+about what's drawn. That the page hands the rules the right values, and shows their answers, is only
+tested. figures.tests does that on random plans, against a count of its own.
 
 **Every word belongs to exactly one group.** It's proved that the scan reaches every square that has
-a word, in just one group, which is the one that it was painted, and that no group is empty
-(board.stet, layout.stet). That no word is on two squares is checked whenever a board is typed or
-loaded. Deciding whether two spellings are the same word is only tested.
+a word, in just one group, which is the one that it was painted, and that no group is empty. Groups
+are scanned in the order that was chosen, then any others by their first word, and a group's words
+in reading order (board.stet, layout.stet). That no word is on two squares is checked whenever a
+board is typed or loaded, and it's proved that this check refuses a board just when it has a repeat
+(grid.stet). Deciding whether two spellings are the same word is only tested.
 
 **The counted steps match the trial scan.** It's proved that a finished try, in which the switch was
 only pressed while the next word was lit, has said the phrase in exactly the counted waits and
-presses, plus the counted cost of each turn that was missed (trial.stet). That a child who presses
-on each turn does finish is only tested, on generated boards.
+presses, plus the counted cost of each turn that was missed. A child who presses on every turn does
+finish (trial.stet). It's also proved that a phrase's figures are the sum of its words', that a
+day's are the sum of its phrases', and that "One miss" is the costliest miss of any word in the
+phrase (tally.stet). Their times follow "How it counts" to the millisecond (steps.stet). Rounding
+them for the screen, and the trial's timer, are only tested.
 
-**"Said it!" appears only when every word of the phrase was said.** It's proved that a phrase counts
-as said only if each of its words is on the board and was said, and that it does count if it was said
-word for word. It's also proved that the trial's message has every word of the phrase in order, and
-never has a missing word, or one that wasn't said, down as said (message.stet). That the page draws
-these answers is only tested, on generated tries.
+**"Said it!" appears only when every word of the phrase was said.** These are proved:
+
+- Every pasted line that has a word gets a phrase, with each of its words in order. A word is on a
+  square that spells it, alone or with its neighbors, or else it's missing and has no square of its
+  own (phrases.stet, vocabulary.stet).
+- A try only says a word that was lit by itself when the switch was pressed (trial.stet).
+- A phrase counts as said just when all of its words are on the board and were said in order, each
+  as often as it comes. Wrong words may come in between (message.stet).
+- The trial's message has every word of the phrase in order, and never has a missing word, or one
+  that wasn't said, down as said.
+
+The first starts from a line that has had its "x5" taken off and been split into words. Those two
+steps are only tested. So are telling a word from a symbol, which symbols count, how often a
+repeated line is said, and that squares of several words are chosen so as to leave the fewest words
+out.
 
 **Suggestions never move a word, and are offered only if they lower the total wait.** The search
 isn't proved, and may not find the best grouping. Instead, each thing that it proposes is checked,
-and it's proved that none gets through that check unless (offer.stet):
+and it's proved that one gets through that check just when (offer.stet):
 
 - every word is where it was;
 - the day's waits are fewer, with each phrase counted as often as it's said;
@@ -72,8 +95,16 @@ and it's proved that none gets through that check unless (offer.stet):
 - no word waits longer than the slowest word did before, even one that's in no phrase.
 
 The last two go beyond the brief, so a regrouping that saves waits may still be held back. It's also
-proved that adding a missing word moves no other. Retyping the board can move words, and the page
-warns before it does.
+proved that something is suggested if anything gets through, that a suggestion's saving is right,
+and that its lists of repainted words and of slower phrases are exact, down to a millisecond. A plan
+takes a suggestion just when it was made for that plan's board, phrases and pace (plan.stet). That a
+suggestion fits its title, as "Repaint a few words" should, is only tested.
+
+**Changing the words keeps what the child has learned.** It's proved that adding a missing word puts
+it on the board and moves no other, and is refused only if the word is there already or the board is
+full. After adding or retyping, each word that stays keeps its group, and the groups keep their
+order. Retyping can move words, and it's proved that the list for the warning has every word that
+moves (editing.stet). Which gap and which group a new word gets is only tested.
 
 **Words can be read.** In a window of 1366 by 850, a word of up to 16 letters has type of at least 8
 pixels on Plan, Try it and Print. It breaks over lines if it must, and its picture shrinks to make
@@ -81,9 +112,8 @@ room. Longer words, a phone's board and the small boards in dialogs may have sma
 number covers no letter, there or on a phone. This is only tested, by site/test/lettering.mjs, which
 measures every letter in Chromium. A word's width is estimated, so an unusually wide font may not fit.
 
-**Only tested:** reading the typed board and phrases, turning steps into seconds, that the search
-finds anything, the timer, undo, saving, and all that's drawn or printed. Speech is only tested
-against a fake voice.
+**Also only tested:** reading the typed board, that the search finds anything, undo, saving, and all
+that's drawn or printed. Speech is only tested against a fake voice.
 
 ## Stet's parts
 
