@@ -2,6 +2,9 @@ import json
 import test_tabs { BrowserTab, css, open_tab }
 import ./page_helpers { open_small }
 import ./plan { Plan }
+import ./rules/editing { with_word }
+import ./rules/steps { Pace }
+import ./rules/word { Word }
 
 with test_tabs
 
@@ -43,4 +46,67 @@ test "Undo keeps a change that this tab didn't hear of" {
   tab.store(:local, "plan", json.encode(changed), is_heard: false)
   tab.click("Undo")
   expect saved_plan(tab) == changed and tab.is_disabled("Undo")
+}
+
+// Every way to change a part of the plan.
+type Act = undo | redo | paint | pattern | add_word | step | misses | words | phrases
+
+fn Act.begin(self, tab: BrowserTab) {
+  if self == :words {
+    tab.click("Edit words")
+    tab.type("Words", "I, want, go\nmore, -, stop\nhelp, please")
+  } else if self == :phrases {
+    tab.click("Edit phrases")
+    tab.type(phrases_field, "go")
+  }
+}
+
+// This leaves any question unanswered.
+fn Act.finish(self, tab: BrowserTab) {
+  match self {
+    :undo => tab.press("ctrl+z")
+    :redo => tab.press("ctrl+shift+z")
+    :paint => tab.press_in(css("#square-2"), "enter")
+    :pattern => tab.click("Rows")
+    :add_word => tab.click("Add “now”")
+    :step => tab.type("Length of a step", "50")
+    :misses => tab.type("Misses for every 10 presses", "5")
+    :words | :phrases => tab.click("Save")
+  }
+}
+
+test "whatever a tab does, it keeps the rest of another's work, and so does its Undo" {
+  set_time_limit(120s)
+  (act, is_heard, has_typed) = (each(Act.all), each(true, false), each(true, false))
+
+  // This leaves a step to undo, and one to redo.
+  tab = open_small("help now")
+  for label in ["Columns", "Quarters", "Undo"] { tab.click(label) }
+
+  act.begin(tab)
+  var other = saved_plan(tab)
+  other.board = other.board.painted([6], :gray)
+  other.pace = Pace { step_tenths: 7, misses_in_ten: 3 }
+  if has_typed {
+    other.board = with_word(other.board, Word { text: "juice" }) else panic("there's a gap")
+    other.phrases += "\nI want juice"
+  }
+
+  tab.store(:local, "plan", json.encode(other), is_heard: is_heard)
+  act.finish(tab)
+  after = saved_plan(tab)
+  expect act == :pattern or after.board.paints[6] == :gray
+  expect act == :step or after.pace.step_tenths == 7
+  expect act == :misses or after.pace.misses_in_ten == 3
+  if has_typed {
+    expect after.board.grid.index().has(["juice"]) and after.phrases == other.phrases
+  }
+
+  // The parent is asked just when two lots of typing clash. Other changes go through.
+  is_clash = has_typed and act is :words | :phrases
+  expect tab.is_visible("Replace it") == is_clash
+  expect (after == other) == (is_clash or act is :undo | :redo)
+  for _ in 0..3 { tab.press("ctrl+z") }
+
+  expect saved_plan(tab) == other
 }
