@@ -45,6 +45,8 @@ The brief leaves these open. Devices differ, so check them against the child's o
   only the room that the phrase leaves on that line, so the phrase stays in sight and the board still.
 - A suggestion holds for one board, one list of phrases and one pace. If another tab has changed any
   of them, "Use this" changes nothing, and says so.
+- If another tab changes the words or the phrases while they're being retyped, Save asks before it
+  replaces them. Undo never goes back past another tab's change.
 - A board has up to 10 rows of 12 squares, in up to 12 groups. No word can be on it twice.
 
 ## The rules, and how they're kept

@@ -69,3 +69,14 @@ test "the parent is told if a change can't be saved" {
   tab.click("Columns")
   expect tab.has_text(css(".alert"), "couldn’t save")
 }
+
+test "changes that couldn't be saved stay on the page, and can be undone one at a time" {
+  tab = open_small()
+  tab.set_storage_full(true)
+  tab.click("Columns")
+  repainted = totals(tab)
+  tab.type("Length of a step", "40")
+  expect totals(tab)[1] == repainted[1] and totals(tab)[0] != repainted[0]
+  tab.click("Undo")
+  expect totals(tab) == repainted
+}

@@ -4,7 +4,8 @@ import storage
 import extra/undo { History }
 import ./example
 import ./rules/board { Board, Paint }
-import ./rules/editing { with_word }
+import ./rules/editing { with_grid, with_word }
+import ./rules/grid { Grid }
 import ./rules/layout { Layout }
 import ./rules/offer { Offer }
 import ./rules/patterns { Pattern }
@@ -64,9 +65,12 @@ pub live day = daily_tally(@layout, @phrases)
 pub live can_undo = @history.can_undo()
 pub live can_redo = @history.can_redo()
 
+// A tab that was frozen in the background hasn't heard of what other tabs have saved.
+pub fn catch_up() { @saved.read_again() }
+
 pub fn start_from(other: Plan) { change(plan => plan = copy other) }
 
-pub fn set_board(board: Board) { change(plan => plan.board = copy board) }
+pub fn set_words(grid: Grid) { change(plan => plan.board = with_grid(plan.board, grid)) }
 
 // The example's phrases go with its board, since they aren't what this child says.
 pub fn start_new_board(board: Board) {
@@ -93,21 +97,25 @@ pub fn use_pattern(pattern: Pattern) { change(plan => plan.board = pattern.apply
 // Returns false if the offer is out of date.
 pub fn accept(offer: Offer) -> Bool { change(plan => plan.accept(offer)) }
 
-pub fn set_pace(pace: Pace) {
+pub fn change_pace(adjust: pure fn(edit Pace)) {
+  catch_up()
   if @is_setting_pace {
-    @saved.change(plan => plan.pace = pace)
-  } else if pace != @pace {
-    change(plan => plan.pace = pace)
-    @is_setting_pace = true
+    @saved.change(plan => adjust(edit plan.pace))
+  } else {
+    before = copy @pace
+    change(plan => adjust(edit plan.pace))
+    @is_setting_pace = @pace != before
   }
 }
 
 pub fn undo() {
+  catch_up()
   var plan = copy @saved.value
   if @history.undo(edit plan) { restore(plan) }
 }
 
 pub fn redo() {
+  catch_up()
   var plan = copy @saved.value
   if @history.redo(edit plan) { restore(plan) }
 }

@@ -1,18 +1,25 @@
-// A dialog for typing, which doesn't throw the typing away without asking.
+// A dialog for typing, which doesn't throw its own typing or another tab's away without asking.
 import widgets/dialog
+import ../plan { Plan }
 
+// `text_of` gives the part of a plan that `typed` began as.
 pub view Editor(
   title: Str,
-  is_changed: Bool,
+  text_of: fn(Plan) -> Text,
+  typed: Text,
   can_save: Bool = true,
   on.save,
   on.close,
   children: view(),
 ) {
+  var original = text_of(plan.whole)
+  live is_changed = typed != @original
+  live is_outdated = text_of(plan.whole) != @original
+
   action leave() {
     skip if running
 
-    if is_changed {
+    if @is_changed {
       question = "Discard what you’ve typed?"
       if not await dialog.confirm(question, accept: "Discard", decline: "Keep typing") { return }
     }
@@ -20,9 +27,16 @@ pub view Editor(
     await on.close()
   }
 
-  fn save() {
-    on.save()
-    on.close()
+  action save() {
+    skip if running
+
+    plan.catch_up()
+    if @is_changed {
+      if @is_outdated and not await may_replace() { return }
+      await on.save()
+    }
+
+    await on.close()
   }
 
   <dialog.AlertDialog class="wide-dialog" aria-label={title} on.close={leave()}>
@@ -35,4 +49,13 @@ pub view Editor(
       </footer>
     </form>
   </dialog.AlertDialog>
+}
+
+fn may_replace() -> Bool {
+  await dialog.confirm(
+    "Replace what another tab has saved?",
+    detail: "This was changed in another tab while you were typing.",
+    accept: "Replace it",
+    decline: "Keep typing",
+  )
 }

@@ -16,7 +16,8 @@ pub view PhrasesEditor(on.close) {
 
   <Editor
     title="Everyday phrases"
-    is_changed={@text != plan.typed_phrases}
+    text_of={saved => copy saved.phrases}
+    typed={@text}
     on.save={plan.set_phrases(@text)}
     on.close={on.close()}
   >

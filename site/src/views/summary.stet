@@ -1,6 +1,6 @@
 // What a day's phrases cost, and the pace that it's worked out for.
 import ../plan
-import ../rules/steps { MissRate, Pace, StepTenths }
+import ../rules/steps { MissRate, StepTenths }
 import ../wording
 
 pub view Summary() {
@@ -20,7 +20,7 @@ pub view Summary() {
 pub view StepSlider() {
   fn set(tenths: Int) {
     step_tenths = StepTenths.of(tenths) else return
-    plan.set_pace(Pace { ..plan.pace, step_tenths })
+    plan.change_pace(pace => pace.step_tenths = step_tenths)
   }
 
   live step = wording.time(plan.pace.step().ms())
@@ -42,7 +42,7 @@ pub view StepSlider() {
 pub view MissSlider() {
   fn set(misses: Int) {
     misses_in_ten = MissRate.of(misses) else return
-    plan.set_pace(Pace { ..plan.pace, misses_in_ten })
+    plan.change_pace(pace => pace.misses_in_ten = misses_in_ten)
   }
 
   <label class="slider">

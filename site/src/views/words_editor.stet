@@ -1,5 +1,5 @@
 // Typing the board's words, with a preview of where they'll be.
-import ../plan
+import ../plan { Plan }
 import ../rules/board { Board }
 import ../rules/editing { moved_words, with_grid }
 import ../rules/grid { max_columns, max_rows }
@@ -13,18 +13,18 @@ type Draft = ready(Board) | refused(Mistake)
 
 // A board that `is_new` owes nothing to the one that it replaces.
 pub view WordsEditor(is_new: Bool, on.close) {
-  live original = if is_new { "" } else { write_grid(plan.grid) }
-  var text = @original
+  var text = words_of(plan.whole, is_new)
   live draft = read_draft(@text, is_new)
 
   fn save() {
     :ready(board) = @draft else return
-    if is_new { plan.start_new_board(board) } else { plan.set_board(board) }
+    if is_new { plan.start_new_board(board) } else { plan.set_words(board.grid) }
   }
 
   <Editor
     title={if is_new { "A new board" } else { "The board’s words" }}
-    is_changed={@text != @original}
+    text_of={saved => words_of(saved, is_new)}
+    typed={@text}
     can_save={@draft is :ready(_)}
     on.save={save()}
     on.close={on.close()}
@@ -61,6 +61,10 @@ view MovedWords(moved: List<Text>) {
       "This moves {wording.some_of(moved)} from where your child has learned to look."
     </p>
   }
+}
+
+fn words_of(saved: Plan, is_new: Bool) -> Text {
+  if is_new { "" } else { write_grid(saved.board.grid) }
 }
 
 fn read_draft(text: Str, is_new: Bool) -> Draft {
