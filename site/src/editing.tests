@@ -49,6 +49,28 @@ test "Escape asks before it throws typing away" {
   expect not tab.is_visible(css("dialog")) and totals(tab)[1] == "13"
 }
 
+test "a reload asks before it throws typing away, and only then" {
+  (button, field) = each(
+    ("New board", "Words"),
+    ("Edit words", "Words"),
+    ("Edit phrases", "Phrases, one to a line"),
+  )
+
+  tab = open_small()
+  tab.click(button)
+  tab.reload()
+  tab.click(button)
+  tab.type(field, "saved")
+  tab.click("Save")
+  tab.reload()
+  expect tab.browser_messages() == []
+
+  tab.click(button)
+  tab.type(field, "not saved")
+  tab.reload()
+  expect tab.browser_messages() == ["Leave site?"]
+}
+
 test "a new board starts empty, is grouped by rows, and can be undone" {
   tab = open_small()
   tab.click("New board")
