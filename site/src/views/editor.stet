@@ -1,6 +1,9 @@
 // A dialog for typing, which doesn't throw its own typing or another tab's away without asking.
+import router
 import widgets/dialog
 import ../plan { Plan }
+
+const discard_question = "Discard what you’ve typed?"
 
 // `text_of` gives the part of a plan that `typed` began as.
 pub view Editor(
@@ -16,12 +19,19 @@ pub view Editor(
   live is_changed = typed != @original
   live is_outdated = text_of(plan.whole) != @original
 
+  task ask_before_unloading {
+    run while @is_changed
+
+    await router.ask_before_leaving(discard_question)
+  }
+
   action leave() {
     skip if running
 
     if @is_changed {
-      question = "Discard what you’ve typed?"
-      if not await dialog.confirm(question, accept: "Discard", decline: "Keep typing") { return }
+      if not await dialog.confirm(discard_question, accept: "Discard", decline: "Keep typing") {
+        return
+      }
     }
 
     await on.close()
