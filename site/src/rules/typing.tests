@@ -10,6 +10,15 @@ test "commas, tabs or spaces separate the words" {
   expect tidied(" I  want\ngo stop") == "I, want\ngo, stop"
 }
 
+test "a row from a spreadsheet can be pasted among rows that have commas" {
+  expect tidied("I, want\nyes\tno\nmore, all done") == "I, want\nyes, no\nmore, all done"
+}
+
+test "a picture stays with its word where there are no commas" {
+  expect tidied("🧸 teddy\n🍪 cookie") == "🧸 teddy,\n🍪 cookie,"
+  expect tidied("👍 👎 🧸 teddy ❓ 🍪cookie") == "👍, 👎, 🧸 teddy, ❓, 🍪 cookie"
+}
+
 test "gaps keep their places, and short rows are filled out" {
   expect tidied("a,,b,-\nc\n-") == "a, -, b, -\nc, -, -, -\n-, -, -, -"
 }
