@@ -40,6 +40,38 @@ test "a grid reads back as it was written" (columns: Columns, squares: List<Pain
   expect read_grid(write_grid(grid)) == grid
 }
 
+// A row's `has_tabs` says whether it comes from a spreadsheet.
+data TypedRow { cells: Cells, has_tabs: Bool }
+type Cell = blank | plain | pictured | two_words
+type Cells = List<Cell> where 1 <= it.size <= 11
+type TypedRows = List<TypedRow> where 1 <= it.size <= 10
+
+table Cell.typed(self, name: Str) -> Text {
+  :blank     | _ => "-"
+  :plain     | _ => name
+  :pictured  | _ => "🧸 {name}"
+  :two_words | _ => "all {name}"
+}
+
+test "each square is read as it was typed, whatever separates the rest" (rows: TypedRows) {
+  is_hurried = each(false, true) and not rows.any(row => row.cells.has(:two_words))
+  typed = List.filled_by(rows.size, row => {
+    cells = rows[row].cells + [Cell.pictured]
+    List.filled_by(cells.size, column => cells[column].typed("r{row}c{column}"))
+  })
+
+  lines = List.filled_by(rows.size, row => {
+    typed[row].join(if is_hurried { " " } else if rows[row].has_tabs { "\t" } else { ", " })
+  })
+
+  grid = read_grid(lines.join("\n"))
+  expect grid.rows() == rows.size
+  for square, word in grid.squares {
+    (row, column) = grid.position(square)
+    expect (word?.typed() else "-") == (typed[row].get(column) else "-")
+  }
+}
+
 test "any text is either refused or read for good" (text: Text) {
   grid = read_grid(text) catch _ { return }
   expect read_grid(write_grid(grid)) == grid
