@@ -47,6 +47,8 @@ The brief leaves these open. Devices differ, so check them against the child's o
   of them, "Use this" changes nothing, and says so.
 - If another tab changes the words or the phrases while they're being retyped, Save asks before it
   replaces them. Undo never goes back past another tab's change.
+- Commas separate a board's words, or tabs on a row from a spreadsheet. On a board that has neither,
+  spaces do, so "all done" is then two squares.
 - A board has up to 10 rows of 12 squares, in up to 12 groups. No word can be on it twice.
 
 ## The rules, and how they're kept

@@ -1,7 +1,7 @@
 // A grid as a parent types it: a line for each row, with commas between the words.
 import unicode
 import ./grid { Grid, first_repeat, max_columns, max_rows }
-import ./word { Word }
+import ./word { Word, is_spoken }
 
 const gap = "-"
 
@@ -18,7 +18,8 @@ pub fn Mistake.explanation(self) -> Text {
 
 // A short row is filled out with gaps.
 pub fn read_grid(text: Str) -> Grid fails Mistake {
-  rows = with_commas(text).lines().map(line => read_row(line)).filter(row => not row.is_empty())
+  has_separators = text.has(',') or text.has('\t')
+  rows = text.lines().map(line => read_row(line, has_separators)).filter(row => not row.is_empty())
   if rows.size > max_rows { fail Mistake.too_many_rows(rows.size) }
   if rows.find_where(row => row.size > max_columns) is some(index) {
     fail Mistake.too_wide(index + 1, rows[index].size)
@@ -38,16 +39,35 @@ pub fn write_grid(grid: Grid) -> Text {
   typed.chunks(grid.columns).map(row => row.join(", ") + ending).join("\n")
 }
 
-// Rows that come from a spreadsheet have tabs, and a hurried typist uses only spaces.
-fn with_commas(text: Str) -> Text {
-  if text.has('\t') { return text.replace(",", " ").replace("\t", ",") }
-  if text.has(',') { return text }
-  text.lines().map(line => unicode.words(line).join(",")).join("\n")
-}
-
-fn read_row(line: Str) -> List<Word?> {
-  var cells = line.split(',').map(cell => unicode.trim(cell))
+// A row that comes from a spreadsheet has tabs, and a hurried typist uses only spaces.
+fn read_row(line: Str, has_separators: Bool) -> List<Word?> {
+  var cells = if has_separators { separated_cells(line) } else { spaced_cells(line) }
   while cells.last() == "" { _ = cells.pop() }
 
   cells.map(cell => if cell == gap { none } else { Word.parse(cell) })
+}
+
+// A comma in a spreadsheet's cell has to go, since `write_grid` couldn't write it.
+fn separated_cells(line: Str) -> List<Text> {
+  with_commas = if line.has('\t') { line.replace(",", " ").replace("\t", ",") } else { copy line }
+  with_commas.split(',').map(cell => copy unicode.trim(cell))
+}
+
+fn spaced_cells(line: Str) -> List<Text> {
+  var cells = List<Text>()
+  for typed in unicode.words(line) {
+    if edit cells.last() is some(before) and is_picture_for(before, typed) {
+      before.add(" {typed}")
+    } else {
+      cells.push(typed)
+    }
+  }
+
+  cells
+}
+
+fn is_picture_for(picture: Str, text: Str) -> Bool {
+  is_spoken(text)
+    and Word.parse(text) == Word { text }
+    and Word.parse("{picture} {text}") == Word { text, picture }
 }
