@@ -47,6 +47,12 @@ test "a line can say how often it's used" {
   }
 }
 
+test "any kind of space may come before the x, and after it" {
+  (space, sign) = (each(" ", "\t", "\u{a0}", "\u{202f}", "\u{3000}"), each("x", "X", "×"))
+  expect split_times("more{space}{sign}5") == ("more", 5)
+  expect split_times("more{space}{sign}{space}5") == ("more", 5)
+}
+
 test "repeated lines add up, and blank ones are skipped" {
   phrases = read_phrases("More! x2\r\n\n  ...\ngo\nmore", grid_of(["more", "go"]))
   expect phrases.map(phrase => (phrase.text, phrase.times)) == [("More!", 3), ("go", 1)]
