@@ -106,9 +106,12 @@ fn split_times(line: Str) -> (Str, Int) {
   times = line[before_number.size..].to_int() else return (line, 1)
   if not 1 <= times <= max_times { return (line, 1) }
 
-  // An x needs a space before it, or "box 2" would be "bo" said twice.
-  for sign in [" x", " X", "\tx", "×"] {
-    if before_number.trim().strip_suffix(sign) is some(said) { return (said.trim(), times) }
+  for sign in ["x", "X", "×"] {
+    before_sign = unicode.trim(before_number).strip_suffix(sign) else continue
+    said = unicode.trim(before_sign)
+
+    // An x needs a space before it, or "box 2" would be "bo" said twice.
+    if sign == "×" or said.size < before_sign.size { return (said, times) }
   }
 
   (line, 1)
