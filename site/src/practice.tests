@@ -135,6 +135,15 @@ test "the switch works wherever the focus is, but a resting page's buttons keep 
   expect tab.is_visible("Press to start")
 }
 
+test "after the parent has clicked Undo, the child's switch starts the scan and undoes nothing" {
+  tab = open_small()
+  for label in ["Columns", "Rows", "Try it", "Undo"] { tab.click(label) }
+
+  saved = tab.stored(:local, "plan")
+  tab.press("space")
+  expect tab.stored(:local, "plan") == saved and tab.is_visible("Pause")
+}
+
 test "Escape or leaving the tab pauses, and going on costs no press" {
   tab = open_trial()
   tab.press("space")
