@@ -41,6 +41,8 @@ The brief leaves these open. Devices differ, so check them against the child's o
 - Punctuation, emoji and other symbols in a phrase count only if they have a square of their own, as
   "?" or ":)" may. Otherwise they're left out and not marked, so "I 🚫 want more" is tried as "I want
   more", and ends with "Said it!". *Open question: should an emoji be a missing word instead?*
+- While a scan runs, Space and Enter are always the switch. On a resting "Try it" they are too, unless
+  the parent has moved to a button with the keys.
 - A wrong word appears in the trial's message just before the word that the child was after. It gets
   only the room that the phrase leaves on that line, so the phrase stays in sight and the board still.
 - A suggestion holds for one board, one list of phrases and one pace. If another tab has changed any

@@ -14,7 +14,12 @@ import ./voice { BrowserVoice, Voice }
 with Voice = BrowserVoice {}
 
 view Page() {
-  <div class="app" on.keydown={keys.key_down(event)} on.keyup={keys.key_up(event)}>
+  <div
+    class="app"
+    on.keydown={keys.key_down(event)}
+    on.keyup={keys.key_up(event)}
+    on.pointerdown={keys.pointer_down()}
+  >
     <Masthead/>
     <main>
       <tabs.Panel id="screens">

@@ -19,6 +19,12 @@ var listener = shortcuts.Listener()
 // Whether the switch's key is down. Some browsers click the focused button when it comes up.
 var is_switch_down = false
 
+// Whether the parent last used the pointer, and not the keys. A click leaves the focus on its
+// control, which mustn't then take the child's press.
+var is_pointing = false
+
+pub fn pointer_down() { @is_pointing = true }
+
 pub fn key_down(event: KeyEvent) {
   if is_switch(event) {
     event.prevent_default()
@@ -29,7 +35,12 @@ pub fn key_down(event: KeyEvent) {
     return
   }
 
-  if event.key == "Escape" { practice.set_paused(true) }
+  @is_pointing = false
+  if event.key == "Escape" and practice.is_running {
+    practice.set_paused(true)
+    Window.focus("switch")
+  }
+
   match @listener.press(event, commands) {
     some(:undo) => plan.undo()
     some(:redo) => plan.redo()
@@ -43,9 +54,9 @@ pub fn key_up(event: KeyEvent) {
 }
 
 // Switch interfaces send Space or Enter. While the scan runs, those are the switch wherever the
-// focus is. At other times, the page's other buttons and menus keep them.
+// focus is. At other times, a button or a menu keeps them if it was reached by the keys.
 fn is_switch(event: KeyEvent) -> Bool {
   if screens.current != :trying or event.key is not " " | "Enter" { return false }
   is_held = event.repeat and @is_switch_down
-  practice.is_running or is_held or Window.find(other_control, "id").is_empty()
+  practice.is_running or is_held or @is_pointing or Window.find(other_control, "id").is_empty()
 }

@@ -171,8 +171,18 @@ test "whatever the parent last clicked, the child's press is the switch" {
 
 test "a control that's worked from the keyboard keeps the focus" {
   tab = open_trial()
-  tab.press_in("Say the words aloud", "space")
+  tab.press("shift+tab")
+  tab.press("space")
   expect tab.is_focused("Say the words aloud") and not tab.is_checked("Say the words aloud")
+}
+
+test "after Escape, the child's press goes on with the scan wherever the focus was" {
+  tab = open_trial()
+  for label in ["Switch", "Say the words aloud"] { tab.click(label) }
+
+  tab.press("escape")
+  tab.press("space")
+  expect tab.is_visible("Pause") and not tab.is_checked("Say the words aloud")
 }
 
 test "Escape or leaving the tab pauses, and going on costs no press" {
