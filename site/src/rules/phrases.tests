@@ -32,6 +32,12 @@ test "a square of several symbols is found, and other punctuation is still left 
   expect parts_of("what?!?", ["what", "?", "?!"]) == [:square(0), :square(2), :square(1)]
 }
 
+test "a square is found even if the punctuation in it has a square too" {
+  expect parts_of("I want Mr. Bean.", ["I", "want", "Mr. Bean", "."])
+    == [:square(0), :square(1), :square(2), :square(3)]
+  expect parts_of("what?", ["what?", "?"]) == [:square(0)]
+}
+
 test "a word that isn't on the board is reported once, and the rest still count" {
   phrases = read_phrases("more Juice\njuice now", grid_of(["more"]))
   expect phrases.map(phrase => phrase.squares()) == [[0], []]
