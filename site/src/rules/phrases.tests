@@ -1,3 +1,4 @@
+import ./grid { first_repeat }
 import ./word { Word }
 
 fn grid_of(words: [Str]) -> Grid {
@@ -111,5 +112,42 @@ test "pasted lines agree with a plain count of their words" (lines: List<(Typed,
     unsaid = said.replace("want more", "").words().filter(word => word is "more" | "juice")
     expect read_back.join(" ") == said
     expect phrases[index].missing().map(term => term.lower_ascii()).join(" ") == unsaid.join(" ")
+  }
+}
+
+table Piece | text: Str {
+  go        | "go"
+  on        | "On"
+  space     | " "
+  stop      | "."
+  question  | "?"
+  bracket   | ")"
+  plus      | "+"
+  heart     | "❤️"
+  ban       | "🚫"
+}
+
+type Pieces = List<Piece> where 1 <= it.size <= 5
+type Labels = List<Pieces> where it.size <= 10
+
+fn joined(pieces: [Piece]) -> Text { pieces.map(piece => copy piece.text).join("") }
+
+// Leaves out any label that's blank, or that the board has already.
+fn grid_with(labels: [Pieces]) -> Grid {
+  var squares: List<Word?> = [Word { text: "I" }]
+  for label in labels {
+    word = Word.parse(joined(label)) else continue
+    if first_repeat(squares + [some(word)]) is none { squares.push(word) }
+  }
+
+  Grid { columns: squares.size, squares }
+}
+
+test "what's written on a square is said by that square, whatever the others have" (
+  labels: Labels,
+) {
+  grid = grid_with(labels)
+  for square in grid.filled() {
+    expect read_phrases(grid.word(square).text, grid)[0].parts == [:square(square)]
   }
 }
