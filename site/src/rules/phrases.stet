@@ -2,7 +2,7 @@
 // at the grid, so a phrase is said with the same squares however they're grouped.
 import unicode
 import ./grid { Grid }
-import ./vocabulary { Vocabulary, is_reading_of, is_true_to, lowered, spelled }
+import ./vocabulary { Vocabulary, is_reading_of, is_true_to, lowered, spells }
 import ./word { Word, is_spoken, terms }
 
 pub const max_times = 999
@@ -70,10 +70,12 @@ pub fn read_phrases(text: Str, grid: Grid) -> List<Phrase> {
     })
 
     prove key == parts.map(part => folded(part))
-    prove if phrases.get(key) is some(same) {
-      spelled(same.parts, grid.squares) == spelled(parts, grid.squares)
+    prove every spoken: List<Text> {
+      if phrases.get(key) is some(same) and spells(parts, spoken, grid.squares) {
+        spells(same.parts, spoken, grid.squares)
+      }
     } by {
-      if phrases.get(key) is some(same) { case_is_ignored(same.parts, parts, grid.squares) }
+      if phrases.get(key) is some(same) { case_is_ignored(parts, same.parts, spoken, grid.squares) }
     }
 
     phrases.get_or_insert(key, Phrase { text: said, times: 0, parts }).times += times
@@ -121,11 +123,15 @@ spec fn folded(part: Part) -> Part {
   if part is :missing(term) { :missing(lowered(term)) } else { part }
 }
 
-proof fn case_is_ignored(one: [Part], other: [Part], words: [Word?]) {
+proof fn case_is_ignored(one: [Part], other: [Part], said: [Text], words: [Word?]) {
   require one.map(part => folded(part)) == other.map(part => folded(part))
-  claim spelled(one, words) == spelled(other, words)
+  claim if spells(one, said, words) { spells(other, said, words) }
 
-  if one.size > 0 {
-    case_is_ignored(one[..one.size - 1], other[..other.size - 1], words)
+  if one.is_empty() { return }
+  (start, other_start) = (one[..one.size - 1], other[..other.size - 1])
+  prove every cut in 0..said.size {
+    if spells(start, said[..cut], words) { spells(other_start, said[..cut], words) }
+  } by {
+    case_is_ignored(start, other_start, said[..cut], words)
   }
 }

@@ -4,16 +4,19 @@ import ./grid { Grid }
 import ./phrases { Part }
 import ./word { Word, is_spoken }
 
-// The square for each word's key, and the most terms in any key.
+// `squares` has the square for each word's key. `copied` has it for the word as it's written, with
+// those of its symbols that count in a phrase. No key of either has more than `longest` terms.
 pub type Vocabulary {
   squares: Map<List<Text>, Int>,
+  copied: Map<List<Text>, Int> = Map(),
   longest: Int,
   pub readonly words: ProofOnly<List<Word?>>,
 }
   claim every key, square in @squares {
-    key.size <= @longest
-      and spelling(:square(square), @words) == key
-      and is_true_to(:square(square), @words)
+    key.size <= @longest and is_spelling(key, :square(square), @words)
+  }
+  claim every key, square in @copied {
+    key.size <= @longest and is_spelling(key, :square(square), @words)
   }
   claim every square in @words {
     if square is some(word) and word.key() returns key { @squares.has(key) }
@@ -23,10 +26,27 @@ pub fn Vocabulary.new(grid: Grid) -> Vocabulary {
   claim result.words == grid.squares
 
   squares = grid.index()
-  Vocabulary {
+  prove every key, square in squares { grid.squares[square] is some(word) and is_key(key, word) }
+  var vocabulary = Vocabulary {
     squares,
     longest: squares.keys().map(key => key.size).max() else 1,
     words: proof_only(grid.squares),
+  }
+
+  for square in grid.filled() { vocabulary.learn_copies(grid.word(square), square) }
+
+  vocabulary
+}
+
+fn Vocabulary.learn_copies(edit self, word: Word, square: Int) {
+  proved require @words.get(square) == some(some(word))
+  claim @words == old @words
+
+  for written in word.copies() {
+    kept = @terms_to_say(written)
+    prove is_spelling(kept, :square(square), @words)
+    @longest = max(@longest, kept.size)
+    @copied[kept] = square
   }
 }
 
@@ -54,9 +74,14 @@ pub fn Vocabulary.spell(self, typed: [Text]) -> List<Part> {
   var parts = List<Part>(), at = 0
   while at < wanted.size {
     invariant 0 <= at <= wanted.size
-      and spelled(parts, @words) == wanted[..at].map(term => lowered(term))
+      and spells(parts, wanted[..at].map(term => lowered(term)), @words)
 
+    spec before = parts
+    spec said = wanted[..at + best[at].term_count].map(term => lowered(term))
+    prove said[..at] == wanted[..at].map(term => lowered(term))
+    prove said[at..] == wanted[at..][..best[at].term_count].map(term => lowered(term))
     parts.push(best[at].part)
+    proof spells_one_more(before, best[at].part, said, at, @words)
     at += best[at].term_count
   }
 
@@ -80,16 +105,22 @@ fn Vocabulary.terms_to_say(self, typed: [Text]) -> List<Text> {
 // The most terms at the start of `typed` that have one square between them.
 fn Vocabulary.longest_match(self, typed: [Text]) -> Int {
   for term_count in reverse 1..=min(@longest, typed.size) {
-    if @square_for(typed[..term_count]) is not none { return term_count }
+    if @squares.has(typed[..term_count].map(term => unicode.lower(term))) { return term_count }
   }
 
   0
 }
 
 fn Vocabulary.square_for(self, typed: [Text]) -> Int? {
-  claim result == @squares.get(typed.map(term => lowered(term)))
+  spec said = typed.map(term => lowered(term))
+  claim if result is some(square) {
+    is_spelling(said, :square(square), @words)
+  } else {
+    not @squares.has(said)
+  }
 
-  @squares.get(typed.map(term => unicode.lower(term)))
+  key = typed.map(term => unicode.lower(term))
+  @squares.get(key) else try @copied.get(key)
 }
 
 // `later[n]` is the best reading of what's left after `n` of the terms.
@@ -120,13 +151,13 @@ fn Vocabulary.best_reading(self, wanted: [Text], later: [Reading]) -> Reading {
 // Whether a reading's first part says just the terms that it uses up.
 spec fn Vocabulary.begins(self, reading: Reading, wanted: [Text]) -> Bool {
   1 <= reading.term_count <= wanted.size
-    and spelling(reading.part, @words) == wanted[..reading.term_count].map(term => lowered(term))
+    and is_spelling(wanted[..reading.term_count].map(term => lowered(term)), reading.part, @words)
 }
 
 // The parts spell out every word that was typed, in order, and nothing else but symbols from it.
 pub spec fn is_reading_of(parts: [Part], typed: [Text], words: [Word?]) -> Bool {
   any kept: List<Text> {
-    keeps_every_word(kept, typed) and spelled(parts, words) == kept.map(term => lowered(term))
+    keeps_every_word(kept, typed) and spells(parts, kept.map(term => lowered(term)), words)
   }
 }
 
@@ -141,25 +172,53 @@ pub spec fn is_true_to(part: Part, words: [Word?]) -> Bool {
 }
 
 spec fn keeps_every_word(kept: [Text], typed: [Text]) -> Bool {
-  kept.filter(term => is_spoken(term)) == typed.filter(term => is_spoken(term))
+  kept.filter(term => must_be_kept(term)) == typed.filter(term => must_be_kept(term))
     and every term in kept { typed.has(term) }
 }
 
-pub spec fn spelled(parts: [Part], words: [Word?]) -> [Text] {
-  parts.flat_map(part => spelling(part, words))
+// A proof's text may be of any size, and code's may not.
+spec fn must_be_kept(term: Text) -> Bool { term.size <= Size.max_items() and is_spoken(term) }
+
+// Whether these terms can be cut into a spelling of each part in turn.
+pub spec fn spells(parts: [Part], said: [Text], words: [Word?]) -> Bool {
+  last = parts.last() else return said.is_empty()
+  any cut in 0..said.size {
+    spells(parts[..parts.size - 1], said[..cut], words) and is_spelling(said[cut..], last, words)
+  }
 }
 
-// A proof can't take it that code returns, so this and `lowered` have an answer even if it doesn't.
-spec fn spelling(part: Part, words: [Word?]) -> [Text] {
+proof fn spells_one_more(parts: [Part], part: Part, said: [Text], cut: Int, words: [Word?]) {
+  require 0 <= cut < said.size
+  require spells(parts, said[..cut], words) and is_spelling(said[cut..], part, words)
+  claim spells(parts + [part], said, words)
+
+  prove (parts + [part])[..parts.size] == parts
+}
+
+// A square is spelled by its key, or by a copy of it that may leave out symbols.
+spec fn is_spelling(said: [Text], part: Part, words: [Word?]) -> Bool {
+  match part {
+    :missing(term) => said == [lowered(term)]
+    :square(square) =>
+      words.get(square) is some(some(word)) and (is_key(said, word) or is_copy(said, word))
+  }
+}
+
+spec fn is_key(said: [Text], word: Word) -> Bool {
+  if word.key() returns key { return said == key }
+  false
+}
+
+spec fn is_copy(said: [Text], word: Word) -> Bool {
   opaque
-  if part is :missing(term) { return [lowered(term)] }
-  if part is :square(square) and words.get(square) is some(some(word)) and word.key() returns key {
-    return key
+  if word.copies() returns copies {
+    return copies.any(written => keeps_every_word(said, written))
   }
 
-  []
+  false
 }
 
+// A proof can't take it that code returns, so this has an answer even if it doesn't.
 pub spec fn lowered(term: Text) -> Text {
   opaque
   if term.size <= Size.max_items() and unicode.lower(term) returns lower { return lower }
