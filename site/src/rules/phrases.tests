@@ -22,7 +22,19 @@ test "a long match is passed over if it would strand a word" {
   expect parts_of("I want more", ["I", "I want", "want more"]) == [:square(0), :square(2)]
 }
 
-test "a symbol counts only if it has a square" {
+test "a sign that's read aloud is a word, and a list's bullet isn't" {
+  sign = each("&", "+", "=", "$", "%", "½", "❤", "❤️", "▶️", "👍🏽", "🇫🇷")
+  bullet = each("", "-", "*", "•", "●", "▪", "\u{f0b7}")
+  expect parts_of("{bullet} Mom {sign} Dad", ["Mom", "Dad"])
+    == [:square(0), :missing(sign), :square(1)]
+}
+
+test "a square's picture may be copied with its word, but says nothing by itself" {
+  expect parts_of("more 🍪 cookie", ["more", "🍪 cookie"]) == [:square(0), :square(1)]
+  expect parts_of("more 🍪", ["more", "🍪 cookie"]) == [:square(0), :missing("🍪")]
+}
+
+test "punctuation counts only if it has a square" {
   expect parts_of("what?!", ["what", "?"]) == [:square(0), :square(1)]
 }
 
