@@ -3,7 +3,7 @@
 import unicode
 import ./grid { Grid }
 import ./vocabulary { Vocabulary, is_reading_of, is_true_to, lowered, spells }
-import ./word { Word, is_spoken, terms }
+import ./word { Word, is_word, terms }
 
 pub const max_times = 999
 
@@ -39,7 +39,7 @@ pub fn read_phrases(text: Str, grid: Grid) -> List<Phrase> {
   claim every line in text.lines() {
     if split_times(unicode.trim(line)) returns (said, _)
         and terms(said) returns typed
-        and typed.any(term => is_spoken(term)) {
+        and typed.any(term => is_word(term)) {
       any phrase in result { is_reading_of(phrase.parts, typed, grid.squares) }
     }
   }
@@ -55,7 +55,7 @@ pub fn read_phrases(text: Str, grid: Grid) -> List<Phrase> {
     invariant every done in lines[..at] {
       if split_times(unicode.trim(done)) returns (said, _)
           and terms(said) returns typed
-          and typed.any(term => is_spoken(term)) {
+          and typed.any(term => is_word(term)) {
         any _, phrase in phrases { is_reading_of(phrase.parts, typed, grid.squares) }
       }
     }

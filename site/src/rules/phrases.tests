@@ -1,5 +1,5 @@
 import ./grid { first_repeat }
-import ./word { Word }
+import ./word { Word, is_spoken }
 
 fn grid_of(words: [Str]) -> Grid {
   Grid { columns: words.size, squares: words.map(text => Word.parse(text)) }
@@ -31,6 +31,7 @@ test "a sign that's read aloud is a word, and a list's bullet isn't" {
 
 test "a square's picture may be copied with its word, but says nothing by itself" {
   expect parts_of("more 🍪 cookie", ["more", "🍪 cookie"]) == [:square(0), :square(1)]
+  expect parts_of("more ❓ ?", ["more", "❓ ?"]) == [:square(0), :square(1)]
   expect parts_of("more 🍪", ["more", "🍪 cookie"]) == [:square(0), :missing("🍪")]
 }
 
@@ -160,6 +161,28 @@ test "what's written on a square is said by that square, whatever the others hav
 ) {
   grid = grid_with(labels)
   for square in grid.filled() {
-    expect read_phrases(grid.word(square).text, grid)[0].parts == [:square(square)]
+    word = grid.word(square)
+    expect read_phrases(word.text, grid)[0].parts == [:square(square)]
+
+    // A picture and a symbol together could be just what's written on another square.
+    if is_spoken(word.text) {
+      expect read_phrases(word.typed(), grid)[0].parts == [:square(square)]
+    }
+  }
+}
+
+test "a phrase's emoji and signs are each on a square that says it, or marked" (
+  labels: Labels,
+  line: Pieces,
+) {
+  grid = grid_with(labels)
+  parts = read_phrases(joined(line), grid).flat_map(phrase => copy phrase.parts)
+  shown = parts.map(part => match part {
+    :square(square) => grid.word(square).typed()
+    :missing(term) => copy term
+  })
+
+  for sign in [Piece.plus, Piece.heart, Piece.ban] {
+    expect shown.join("").split_text(sign.text).size - 1 >= line.count(piece => piece == sign)
   }
 }

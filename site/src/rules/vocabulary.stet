@@ -2,7 +2,7 @@
 import unicode
 import ./grid { Grid }
 import ./phrases { Part }
-import ./word { Word, is_spoken }
+import ./word { Word, is_spoken, is_word }
 
 // `squares` has the square for each word's key. `copied` has it for the word as it's written, with
 // those of its symbols that count in a phrase. No key of either has more than `longest` terms.
@@ -57,7 +57,7 @@ data Reading { part: Part, term_count: Int, missing: Int, squares: Int }
 // match each time wouldn't do: with "I", "I want" and "want more", it would strand "more".
 pub fn Vocabulary.spell(self, typed: [Text]) -> List<Part> {
   claim is_reading_of(result, typed, @words)
-  claim if typed.any(term => is_spoken(term)) { not result.is_empty() }
+  claim if typed.any(term => is_word(term)) { not result.is_empty() }
   claim every part in result { is_true_to(part, @words) }
 
   wanted = @terms_to_say(typed)
@@ -154,7 +154,7 @@ spec fn Vocabulary.begins(self, reading: Reading, wanted: [Text]) -> Bool {
     and is_spelling(wanted[..reading.term_count].map(term => lowered(term)), reading.part, @words)
 }
 
-// The parts spell out every word that was typed, in order, and nothing else but symbols from it.
+// The parts spell out every word that was typed, in order, and nothing else but its punctuation.
 pub spec fn is_reading_of(parts: [Part], typed: [Text], words: [Word?]) -> Bool {
   any kept: List<Text> {
     keeps_every_word(kept, typed) and spells(parts, kept.map(term => lowered(term)), words)
@@ -177,7 +177,7 @@ spec fn keeps_every_word(kept: [Text], typed: [Text]) -> Bool {
 }
 
 // A proof's text may be of any size, and code's may not.
-spec fn must_be_kept(term: Text) -> Bool { term.size <= Size.max_items() and is_spoken(term) }
+spec fn must_be_kept(term: Text) -> Bool { term.size <= Size.max_items() and is_word(term) }
 
 // Whether these terms can be cut into a spelling of each part in turn.
 pub spec fn spells(parts: [Part], said: [Text], words: [Word?]) -> Bool {
@@ -195,7 +195,7 @@ proof fn spells_one_more(parts: [Part], part: Part, said: [Text], cut: Int, word
   prove (parts + [part])[..parts.size] == parts
 }
 
-// A square is spelled by its key, or by a copy of it that may leave out symbols.
+// A square is spelled by its key, or by a copy of it that may leave out punctuation.
 spec fn is_spelling(said: [Text], part: Part, words: [Word?]) -> Bool {
   match part {
     :missing(term) => said == [lowered(term)]

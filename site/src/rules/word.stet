@@ -54,6 +54,19 @@ pub fn is_spoken(term: Str) -> Bool {
   term.chars.any(c => unicode.is_letter(c) or unicode.is_digit(c))
 }
 
+// Whether leaving a term out of a phrase would change what it says, as with "not", "🚫" or "&".
+pub fn is_word(term: Str) -> Bool { is_spoken(term) or term.chars.any(c => is_sign(c)) }
+
+fn is_sign(c: Char) -> Bool {
+  if c is '&' | '%' | '@' | '#' | '\u{fe0f}' { return true }
+
+  // Plain shapes are the bullets of a pasted list, unless a selector makes one an emoji.
+  if c is '■'..='◿' { return false }
+
+  // These are symbols, numbers such as "½", and any emoji that's newer than the tables.
+  unicode.category(c).label is "So" | "Sm" | "Sc" | "No" | "Nl" | "Cn"
+}
+
 // Symbols begin at the arrows, and one before that is an emoji only if a selector follows it.
 fn is_picture(grapheme: Str) -> Bool {
   grapheme.contains("\u{fe0f}") or (not is_spoken(grapheme) and grapheme >= "←")
