@@ -38,9 +38,9 @@ The brief leaves these open. Devices differ, so check them against the child's o
   can be tried. Such a try ends with "Said part of it", and names the words that weren't said. The
   word is marked wherever its phrase is tried or has a time. A phrase with no word on the board has
   no time.
-- Punctuation, emoji and other symbols in a phrase count only if they have a square of their own, as
-  "?" or ":)" may. Otherwise they're left out and not marked, so "I 🚫 want more" is tried as "I want
-  more", and ends with "Said it!". *Open question: should an emoji be a missing word instead?*
+- An emoji, or a sign such as "&" or "+", is a word, so it's marked if it has no square. Punctuation
+  and a list's bullets are left out, unless they have a square of their own, as "?" or ":)" may.
+  What's copied from one square, such as "Mr. Bean" or "🍪 cookie", is said by that square alone.
 - While a scan runs, Space and Enter are always the switch. On a resting "Try it" they are too, unless
   the parent has moved to a button with the keys.
 - A wrong word appears in the trial's message just before the word that the child was after. It gets

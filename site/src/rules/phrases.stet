@@ -79,6 +79,8 @@ pub fn read_phrases(text: Str, grid: Grid) -> List<Phrase> {
     }
 
     phrases.get_or_insert(key, Phrase { text: said, times: 0, parts }).times += times
+    prove phrases.get(key) is some(phrase)
+      and if terms(said) returns typed { is_reading_of(phrase.parts, typed, grid.squares) }
   }
 
   phrases.values()

@@ -88,15 +88,14 @@ pub fn Vocabulary.spell(self, typed: [Text]) -> List<Part> {
   parts
 }
 
-// Leaves out punctuation and other symbols, apart from those that have a square, as "?" or ":)"
-// may.
+// Leaves out punctuation, unless it has a square, as "?" or ":)" may.
 fn Vocabulary.terms_to_say(self, typed: [Text]) -> List<Text> {
   claim keeps_every_word(result, typed)
 
   var kept = List<Text>(), kept_until = 0
   for at, term in typed {
     if at >= kept_until and not is_spoken(term) { kept_until = at + @longest_match(typed[at..]) }
-    if at < kept_until or is_spoken(term) { kept.push(term) }
+    if at < kept_until or is_word(term) { kept.push(term) }
   }
 
   kept

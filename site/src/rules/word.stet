@@ -27,8 +27,10 @@ pub fn Word.key(self) -> List<Text> {
   if all.any(term => is_spoken(term)) { all.filter(term => is_spoken(term)) } else { all }
 }
 
-// The ways that a phrase may copy this word, with its symbols.
-pub fn Word.copies(self) -> List<List<Text>> { [terms(@text).map(term => unicode.lower(term))] }
+// The ways that a phrase may copy this word, with its symbols and perhaps its picture.
+pub fn Word.copies(self) -> List<List<Text>> {
+  [copy @text, @typed()].map(text => terms(text).map(term => unicode.lower(term)))
+}
 
 // Splits text into words and single symbols. An apostrophe inside a word is part of it,
 // since "we're" and "were" are different words.
