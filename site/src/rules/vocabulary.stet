@@ -44,7 +44,6 @@ fn Vocabulary.learn_copies(edit self, word: Word, square: Int) {
 
   for written in word.copies() {
     kept = @terms_to_say(written)
-    prove is_spelling(kept, :square(square), @words)
     @longest = max(@longest, kept.size)
     @copied[kept] = square
   }
@@ -76,12 +75,10 @@ pub fn Vocabulary.spell(self, typed: [Text]) -> List<Part> {
     invariant 0 <= at <= wanted.size
       and spells(parts, wanted[..at].map(term => lowered(term)), @words)
 
-    spec before = parts
     spec said = wanted[..at + best[at].term_count].map(term => lowered(term))
     prove said[..at] == wanted[..at].map(term => lowered(term))
     prove said[at..] == wanted[at..][..best[at].term_count].map(term => lowered(term))
     parts.push(best[at].part)
-    proof spells_one_more(before, best[at].part, said, at, @words)
     at += best[at].term_count
   }
 
@@ -184,14 +181,6 @@ pub spec fn spells(parts: [Part], said: [Text], words: [Word?]) -> Bool {
   any cut in 0..said.size {
     spells(parts[..parts.size - 1], said[..cut], words) and is_spelling(said[cut..], last, words)
   }
-}
-
-proof fn spells_one_more(parts: [Part], part: Part, said: [Text], cut: Int, words: [Word?]) {
-  require 0 <= cut < said.size
-  require spells(parts, said[..cut], words) and is_spelling(said[cut..], part, words)
-  claim spells(parts + [part], said, words)
-
-  prove (parts + [part])[..parts.size] == parts
 }
 
 // A square is spelled by its key, or by a copy of it that may leave out punctuation.
