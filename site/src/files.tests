@@ -52,6 +52,7 @@ test "going back to the example can be undone" {
   tab.click("File")
   tab.click("Go back to the example")
   expect totals(tab)[1] == "389" and tab.is_visible(css(".welcome"))
+  expect tab.has_text(css("body"), "until you close or reload this page")
   tab.click("Undo")
   expect totals(tab)[1] == "13"
 }

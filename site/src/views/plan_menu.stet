@@ -7,6 +7,8 @@ import widgets/menus
 import widgets/toasts
 import ../plan { Plan }
 
+const way_back = "Undo brings back the plan that you had, until you close or reload this page."
+
 pub view PlanMenu() {
   <menus.Popover class="ghost" popup_label="Your plan">
     view label() { <Icon name={icons.folder}/>"File" }
@@ -40,7 +42,7 @@ action open(file: File) {
   text = await Files.read_text(file)
   if json.try_decode<Plan>(text else "") is some(opened) {
     plan.start_from(opened)
-    toasts.show("Opened. Undo brings back the plan that you had.", kind: :success)
+    toasts.show("Opened. {way_back}", kind: :success)
   } else {
     toasts.show("That file isn’t a plan from this page, so nothing has changed.", kind: :error)
   }
@@ -49,5 +51,5 @@ action open(file: File) {
 fn show_example() {
   menus.close_popover()
   plan.start_from(plan.example_plan())
-  toasts.show("This is the example. Undo brings back the plan that you had.")
+  toasts.show("This is the example. {way_back}")
 }
