@@ -23,6 +23,21 @@ stet release                      # writes the site to site/dist
 It's written in Stet, whose pages are experimental. It has only been tried in Chromium, and not with
 a real switch, a screen reader or a child.
 
+## Questions for the owner
+
+1. **Should a replaced plan be kept?** After "Go back to the example", "Open a copy" or "New board",
+   only Undo has the old plan. A reload, or a change in another tab, loses it for good. The page
+   could ask first, or keep a few earlier plans.
+2. **Should a comma part the words of a square?** On a board with "no", "more" and "no more", the
+   phrase "No, more!" is counted and tried as "no more", and ends with "Said it!". Parting them would
+   stop "yes, please" from finding a "yes please" square.
+3. **Should a picture stand for its word?** "I want 🍪" has "🍪" marked as missing, even if it's the
+   picture on "cookie". So has an emoji that's only decoration, or that differs from its square's in
+   skin tone. That's the cautious choice, since "🚫" can reverse a phrase. A face made of punctuation,
+   such as ":(", is still left out unmarked if it has no square.
+4. **Does the largest board have to be readable on a phone?** With 10 rows of 12, at 390 wide, its
+   type is 4 to 6 pixels.
+
 ## How it counts
 
 The brief leaves these open. Devices differ, so check them against the child's own.
@@ -49,6 +64,7 @@ The brief leaves these open. Devices differ, so check them against the child's o
   of them, "Use this" changes nothing, and says so.
 - If another tab changes the words or the phrases while they're being retyped, Save asks before it
   replaces them. Undo never goes back past another tab's change.
+- The browser asks before a reload loses typing that hasn't been saved, though a phone's may not.
 - Commas separate a board's words, or tabs on a row from a spreadsheet. On a board that has neither,
   spaces do, so "all done" is then two squares.
 - A board has up to 10 rows of 12 squares, in up to 12 groups. No word can be on it twice.
@@ -77,9 +93,9 @@ them for the screen, and the trial's timer, are only tested.
 
 **"Said it!" appears only when every word of the phrase was said.** These are proved:
 
-- Every pasted line that has a word gets a phrase, with each of its words in order. A word is on a
-  square that spells it, alone or with its neighbors, or else it's missing and has no square of its
-  own (phrases.stet, vocabulary.stet).
+- Every pasted line that has a word gets a phrase, with each of its words in order, including emoji
+  and signs. A word is on a square that has it, alone or with its neighbors, or else it's missing and
+  has no square of its own (phrases.stet, vocabulary.stet).
 - A try only says a word that was lit by itself when the switch was pressed (trial.stet).
 - A phrase counts as said just when all of its words are on the board and were said in order, each
   as often as it comes. Wrong words may come in between (message.stet).
@@ -87,9 +103,8 @@ them for the screen, and the trial's timer, are only tested.
   that wasn't said, down as said.
 
 The first starts from a line that has had its "x5" taken off and been split into words. Those two
-steps are only tested. So are telling a word from a symbol, which symbols count, how often a
-repeated line is said, and that squares of several words are chosen so as to leave the fewest words
-out.
+steps are only tested. So are telling a word from punctuation, which punctuation counts, how often a
+repeated line is said, and that a square of several words is found where it fits.
 
 **Suggestions never move a word, and are offered only if they lower the total wait.** The search
 isn't proved, and may not find the best grouping. Instead, each thing that it proposes is checked,
@@ -118,8 +133,9 @@ room. Longer words, a phone's board and the small boards in dialogs may have sma
 number covers no letter, there or on a phone. This is only tested, by site/test/lettering.mjs, which
 measures every letter in Chromium. A word's width is estimated, so an unusually wide font may not fit.
 
-**Also only tested:** reading the typed board, that the search finds anything, undo, saving, and all
-that's drawn or printed. Speech is only tested against a fake voice.
+**Also only tested:** reading the typed board, that the search finds anything, undo, saving, keeping
+another tab's work, the switch's keys, and all that's drawn or printed. Speech is only tested against
+a fake voice.
 
 ## Stet's parts
 
