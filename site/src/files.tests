@@ -1,5 +1,5 @@
-import test_tabs { BrowserTab, css, open_blank_tab, open_tab }
-import ./page_helpers { open_small, totals }
+import test_tabs { css, open_blank_tab, open_tab }
+import ./page_helpers { open_copy, open_small, totals }
 
 with test_tabs
 
@@ -8,12 +8,6 @@ fn saved_copy() -> Text {
   tab.click("File")
   tab.click("Save a copy")
   tab.downloads()[0].text()
-}
-
-fn open_copy(tab: BrowserTab, text: Str) {
-  tab.add_file("plan.json", "application/json", text.bytes)
-  tab.click("File")
-  tab.type("Open a copy", "plan.json")
 }
 
 test "a copy opens in another browser, as often as it's chosen, and can be undone" {

@@ -5,6 +5,9 @@ import ./rules/board { Paint }
 import ./rules/helpers { small_board }
 import ./rules/steps { Pace }
 
+pub const board_a = "no, more, no more\nyes please, Mr. Bean, ice cream"
+pub const board_b = "😊 happy, 😊 good\nI, 🎉"
+
 // Opens the page on `small_board`, at 2 seconds a step and with no misses.
 pub fn open_small(phrases: Str = "want more x3\nstop help") -> BrowserTab {
   open_with(Plan {
@@ -22,6 +25,25 @@ pub fn open_with(plan: Plan) -> BrowserTab {
   tab.store(:local, "plan", json.encode(plan))
   tab.visit("/")
   tab
+}
+
+pub fn saved_plan(tab: BrowserTab) -> Plan { json.decode<Plan>(tab.stored(:local, "plan") else "") }
+
+pub fn save_new_board(tab: BrowserTab, words: Str) {
+  tab.click("New board")
+  tab.type("Words", words)
+  tab.click("Save")
+}
+
+pub fn choose_example(tab: BrowserTab) {
+  tab.click("File")
+  tab.click("Go back to the example")
+}
+
+pub fn open_copy(tab: BrowserTab, text: Str) {
+  tab.add_file("plan.json", "application/json", text.bytes)
+  tab.click("File")
+  tab.type("Open a copy", "plan.json")
 }
 
 // The day's time, its waits, its presses and the time that's lost to misses.

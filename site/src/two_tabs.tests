@@ -1,6 +1,6 @@
 import json
 import test_tabs { BrowserTab, css, open_tab }
-import ./page_helpers { open_small }
+import ./page_helpers { open_small, saved_plan }
 import ./plan { Plan }
 import ./rules/editing { with_word }
 import ./rules/steps { Pace }
@@ -9,8 +9,6 @@ import ./rules/word { Word }
 with test_tabs
 
 const phrases_field = "Phrases, one to a line"
-
-fn saved_plan(tab: BrowserTab) -> Plan { json.decode<Plan>(tab.stored(:local, "plan") else "") }
 
 test "phrases that another tab has saved are replaced only if the parent says so" {
   first = open_small("go")
