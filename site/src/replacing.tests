@@ -2,6 +2,9 @@ import json
 import test_tabs { BrowserTab, css, open_tab }
 import ./page_helpers { board_a, board_b, choose_example, open_copy, save_new_board, saved_plan }
 import ./plan { Plan, example_plan }
+import ./rules/patterns { Pattern }
+import ./rules/steps { Pace }
+import ./rules/typing { read_grid }
 
 with test_tabs
 
@@ -50,4 +53,125 @@ test "a tab asks about what another has painted, even if it slept through that" 
   tab.store(:local, "plan", json.encode(painted), is_heard: each(true, false))
   choose_example(tab)
   expect is_asking(tab) and saved_plan(tab) == painted
+}
+
+// Every way to replace a plan.
+type Way = example | file | new_board
+
+fn plan_with(words: Str, phrases: Str) -> Plan {
+  Plan { board: Pattern.rows.apply(read_grid(words)), phrases }
+}
+
+fn Way.take_in(self, tab: BrowserTab) {
+  match self {
+    :example => choose_example(tab)
+    :file => open_copy(tab, json.encode(plan_with(board_b, "I")))
+    :new_board => save_new_board(tab, board_b)
+  }
+}
+
+fn Way.leaves(self, before: Plan) -> Plan {
+  phrases = if before.phrases == example_plan().phrases { "" } else { copy before.phrases }
+  match self {
+    :example => example_plan()
+    :file => plan_with(board_b, "I")
+    :new_board => Plan { ..plan_with(board_b, phrases), pace: before.pace }
+  }
+}
+
+// The example, the least change to each of its parts, and the plan that's in the file.
+fn saved_plans() -> List<Plan> {
+  example = example_plan()
+  [
+    example_plan(),
+    Plan { ..example, board: example.board.painted([0], :blue) },
+    Plan { ..example, phrases: "{example.phrases}\nhug" },
+    Plan { ..example, pace: Pace { step_tenths: 31 } },
+    plan_with(board_b, "I"),
+  ]
+}
+
+type Answer = escape | default | keep | replace | copy_first
+
+fn Answer.give(self, tab: BrowserTab) {
+  match self {
+    :escape => tab.press("escape")
+    :default => tab.press("enter")
+    :keep => tab.click("Keep my plan")
+    :replace => tab.click("Replace it")
+    :copy_first => tab.click("Save a copy and replace it")
+  }
+}
+
+fn copies(tab: BrowserTab) -> List<Plan> {
+  tab.downloads().map(file => json.decode<Plan>(file.text()))
+}
+
+test "the page asks just when a parent's own plan would be lost, whoever saved it" {
+  set_time_limit(120s)
+  (way, before, is_heard) = (each(Way.all), each(saved_plans()), each(true, false))
+  tab = open_tab("/")
+  tab.store(:local, "plan", json.encode(before), is_heard: is_heard)
+  way.take_in(tab)
+
+  is_at_risk = before != example_plan() and before != way.leaves(before)
+  expect is_asking(tab) == is_at_risk and tab.is_visible(css("dialog")) == is_at_risk
+  expect saved_plan(tab) == if is_at_risk { copy before } else { way.leaves(before) }
+}
+
+test "each answer does what it says, and nothing else" {
+  set_time_limit(120s)
+  (way, answer, before) = (each(Way.all), each(Answer.all), plan_with(board_a, "no"))
+  tab = open_tab("/")
+  tab.store(:local, "plan", json.encode(before))
+  way.take_in(tab)
+  answer.give(tab)
+
+  expect not is_asking(tab) and copies(tab) == if answer == :copy_first { [before] } else { [] }
+  if answer is :replace | :copy_first {
+    expect saved_plan(tab) == way.leaves(before) and not tab.is_visible(css("dialog"))
+    tab.click("Undo")
+  } else if way == :new_board {
+    expect tab.value("Words") == board_b
+  }
+
+  expect saved_plan(tab) == before and tab.is_disabled("Undo")
+}
+
+test "what another tab saves during the question is copied, or is asked about again" {
+  set_time_limit(120s)
+  (way, answer) = (each(Way.all), each<Answer>(:replace, :copy_first))
+  tab = open_tab("/")
+  tab.store(:local, "plan", json.encode(plan_with(board_a, "no")))
+  way.take_in(tab)
+  newer = plan_with("stop, go", "go x9")
+  tab.store(:local, "plan", json.encode(newer), is_heard: each(true, false))
+  answer.give(tab)
+
+  if answer == :replace {
+    expect saved_plan(tab) == newer and tab.has_text(css(".question"), "“stop” and “go”")
+    answer.give(tab)
+  } else {
+    expect copies(tab) == [newer]
+  }
+
+  expect saved_plan(tab) == way.leaves(newer) and not is_asking(tab)
+}
+
+test "a saved plan that can't be read isn't taken for the example" {
+  tab = open_tab("/")
+  tab.store(:local, "plan", "scribble", is_heard: each(true, false))
+  way = each(Way.all)
+  way.take_in(tab)
+  expect is_asking(tab) and not tab.is_visible("Save a copy and replace it")
+  expect tab.stored(:local, "plan") == "scribble"
+  tab.click("Replace it")
+  expect saved_plan(tab) == way.leaves(example_plan())
+}
+
+test "a file that isn't a plan asks nothing" {
+  tab = open_tab("/")
+  save_new_board(tab, board_a)
+  open_copy(tab, "scribble")
+  expect not is_asking(tab) and words(tab) == words_of_a
 }
