@@ -25,17 +25,14 @@ a real switch, a screen reader or a child.
 
 ## Questions for the owner
 
-1. **Should a replaced plan be kept?** After "Go back to the example", "Open a copy" or "New board",
-   only Undo has the old plan. A reload, or a change in another tab, loses it for good. The page
-   could ask first, or keep a few earlier plans.
-2. **Should a comma part the words of a square?** On a board with "no", "more" and "no more", the
+1. **Should a comma part the words of a square?** On a board with "no", "more" and "no more", the
    phrase "No, more!" is counted and tried as "no more", and ends with "Said it!". Parting them would
    stop "yes, please" from finding a "yes please" square.
-3. **Should a picture stand for its word?** "I want 🍪" has "🍪" marked as missing, even if it's the
+2. **Should a picture stand for its word?** "I want 🍪" has "🍪" marked as missing, even if it's the
    picture on "cookie". So has an emoji that's only decoration, or that differs from its square's in
    skin tone. That's the cautious choice, since "🚫" can reverse a phrase. A face made of punctuation,
    such as ":(", is still left out unmarked if it has no square.
-4. **Does the largest board have to be readable on a phone?** With 10 rows of 12, at 390 wide, its
+3. **Does the largest board have to be readable on a phone?** With 10 rows of 12, at 390 wide, its
    type is 4 to 6 pixels.
 
 ## How it counts
@@ -64,6 +61,13 @@ The brief leaves these open. Devices differ, so check them against the child's o
   of them, "Use this" changes nothing, and says so.
 - If another tab changes the words or the phrases while they're being retyped, Save asks before it
   replaces them. Undo never goes back past another tab's change.
+- "Go back to the example", "Open a copy" and saving a "New board" ask before they replace a plan.
+  The parent can keep it, which is the default, replace it, or save a copy and then replace it. They
+  aren't asked if the saved plan is the untouched example, if nothing would change, or if the file
+  isn't a plan. The question pauses a scan.
+- That goes by what's saved at that moment, in any tab. If another tab saves during the question, the
+  copy has its work, and "Replace it" asks again. A saved plan that can't be read is asked about too,
+  though there's no copy to offer.
 - The browser asks before a reload loses typing that hasn't been saved, though a phone's may not.
 - Commas separate a board's words, or tabs on a row from a spreadsheet. On a board that has neither,
   spaces do, so "all done" is then two squares.
@@ -71,10 +75,10 @@ The brief leaves these open. Devices differ, so check them against the child's o
 
 ## The rules, and how they're kept
 
-The rules are in site/src/rules, which has no vars or views. Only `Plan.accept` is in
-site/src/plan.stet. A proof says nothing about a call that panics or runs out of memory, and nothing
-about what's drawn. That the page hands the rules the right values, and shows their answers, is only
-tested. figures.tests does that on random plans, against a count of its own.
+The rules are in site/src/rules, which has no vars or views. Only `Plan.accept` and
+`Plan.replace` are in site/src/plan.stet. A proof says nothing about a call that panics or runs out of
+memory, and nothing about what's drawn. That the page hands the rules the right values, and shows
+their answers, is only tested. figures.tests does that on random plans, against a count of its own.
 
 **Every word belongs to exactly one group.** It's proved that the scan reaches every square that has
 a word, in just one group, which is the one that it was painted, and that no group is empty. Groups
@@ -126,6 +130,12 @@ it on the board and moves no other, and is refused only if the word is there alr
 full. After adding or retyping, each word that stays keeps its group, and the groups keep their
 order. Retyping can move words, and it's proved that the list for the warning has every word that
 moves (editing.stet). Which gap and which group a new word gets is only tested.
+
+**A parent's own plan is never replaced unless they agreed.** It's proved that the example, an opened
+file or a new board goes through just when the plan is the untouched example, would stay the same, or
+is the very one that was agreed to, and that otherwise nothing changes (plan.stet). That all three
+use this rule, that only the parent's answer counts as agreeing, and what's in the copy are only
+tested.
 
 **Words can be read.** In a window of 1366 by 850, a word of up to 16 letters has type of at least 8
 pixels on Plan, Try it and Print. It breaks over lines if it must, and its picture shrinks to make

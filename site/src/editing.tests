@@ -62,6 +62,7 @@ test "a reload asks before it throws typing away, and only then" {
   tab.click(button)
   tab.type(field, "saved")
   tab.click("Save")
+  if button == "New board" { tab.click("Replace it") }
   tab.reload()
   expect tab.browser_messages() == []
 
@@ -77,6 +78,7 @@ test "a new board starts empty, is grouped by rows, and can be undone" {
   expect tab.value("Words") == ""
   tab.type("Words", "stop help\nwant more")
   tab.click("Save")
+  tab.click("Replace it")
   expect words_in(tab, :yellow) == ["stop", "help"] and totals(tab)[1] == "10"
   tab.click("Undo")
   expect totals(tab)[1] == "13"

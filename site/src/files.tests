@@ -45,6 +45,7 @@ test "going back to the example can be undone" {
   expect not tab.is_visible(css(".welcome"))
   tab.click("File")
   tab.click("Go back to the example")
+  tab.click("Replace it")
   expect totals(tab)[1] == "389" and tab.is_visible(css(".welcome"))
   expect tab.has_text(css("body"), "until you close or reload this page")
   tab.click("Undo")

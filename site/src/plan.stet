@@ -43,6 +43,37 @@ pub fn Plan.accept(edit self, offer: Offer) -> Bool {
 
 pub fn example_plan() -> Plan { Plan { board: example.board(), phrases: example.phrases } }
 
+// What can take the place of a parent's plan.
+pub type Replacement = example | file(Plan) | new_board(Board)
+
+// The example's phrases go with its board, since they aren't what this child says.
+pub fn Plan.replaced_by(self, replacement: Replacement) -> Plan {
+  match replacement {
+    :example => example_plan()
+    :file(opened) => copy opened
+    :new_board(board) => Plan {
+      board,
+      phrases: if @phrases == example.phrases { "" } else { @phrases },
+      pace: @pace,
+    }
+  }
+}
+
+// `agreed` is the plan that the parent has agreed to lose. Returns false if they have to be asked.
+fn Plan.replace(edit self, replacement: Replacement, agreed: Plan?) -> Bool {
+  spec after = (old self).replaced_by(replacement)
+  claim result == (old self == example_plan() or old self == after or agreed == old self)
+  claim self == if result { after } else { old self }
+
+  // Whatever replaces it, a parent's own plan is lost only if they agreed to lose that very plan.
+  claim self == old self or old self == example_plan() or agreed == old self
+
+  replaced = @replaced_by(replacement)
+  if self != example_plan() and self != replaced and agreed != self { return false }
+  self = replaced
+  true
+}
+
 var history = History<Plan>.new(max_steps: 200)
 
 // A slider makes many changes as it's dragged, which are undone together.
@@ -68,17 +99,19 @@ pub live can_redo = @history.can_redo()
 // A tab that was frozen in the background hasn't heard of what other tabs have saved.
 pub fn catch_up() { @saved.read_again() }
 
-pub fn start_from(other: Plan) { change(plan => plan = copy other) }
+// Returns false, and changes nothing, if the parent has to be asked.
+pub fn replace(replacement: Replacement, agreed: Plan? = none) -> Bool {
+  catch_up()
+
+  // The example only stands in for a plan that can't be read.
+  if @is_unreadable and agreed != @whole and @whole.replaced_by(replacement) != @whole {
+    return false
+  }
+
+  change(plan => plan.replace(replacement, agreed))
+}
 
 pub fn set_words(grid: Grid) { change(plan => plan.board = with_grid(plan.board, grid)) }
-
-// The example's phrases go with its board, since they aren't what this child says.
-pub fn start_new_board(board: Board) {
-  change(plan => {
-    plan.board = copy board
-    if plan.phrases == example.phrases { plan.phrases = "" }
-  })
-}
 
 pub fn set_phrases(text: Text) { change(plan => plan.phrases = copy text) }
 

@@ -152,7 +152,9 @@ test "whatever the parent last clicked, the child's press is the switch" {
     ["Undo", "Undo", "Redo"],
     ["File", "File"],
     ["File", "Save a copy"],
-    ["File", "Go back to the example"],
+    ["File", "Go back to the example", "Replace it"],
+    ["File", "Go back to the example", "Keep my plan"],
+    ["Switch", "File", "Go back to the example", "Keep my plan"],
     ["Switch", "Pause"],
     ["Switch", "Pause", "Say the words aloud"],
     ["Switch", "Start over"],
@@ -197,6 +199,15 @@ test "Escape or leaving the tab pauses, and going on costs no press" {
   wait(1m)
   tab.show()
   expect score(tab)[2] == "2 waits and 0 presses" and tab.is_visible("Press to go on")
+}
+
+test "a scan doesn't go on behind the question about replacing the plan" {
+  tab = open_trial()
+  for label in ["Switch", "File", "Go back to the example"] { tab.click(label) }
+
+  wait(1m)
+  tab.press("escape")
+  expect score(tab)[1] == "0 waits and 0 presses" and tab.is_visible("Press to go on")
 }
 
 test "a try ends when its screen is left, its phrase is changed or the board is repainted" {

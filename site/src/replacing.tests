@@ -163,10 +163,14 @@ test "a saved plan that can't be read isn't taken for the example" {
   tab.store(:local, "plan", "scribble", is_heard: each(true, false))
   way = each(Way.all)
   way.take_in(tab)
-  expect is_asking(tab) and not tab.is_visible("Save a copy and replace it")
   expect tab.stored(:local, "plan") == "scribble"
-  tab.click("Replace it")
-  expect saved_plan(tab) == way.leaves(example_plan())
+
+  // The example is showing already, so choosing it changes nothing.
+  expect is_asking(tab) == (way != :example) and not tab.is_visible("Save a copy and replace it")
+  if way != :example {
+    tab.click("Replace it")
+    expect saved_plan(tab) == way.leaves(example_plan())
+  }
 }
 
 test "a file that isn't a plan asks nothing" {
@@ -174,4 +178,26 @@ test "a file that isn't a plan asks nothing" {
   save_new_board(tab, board_a)
   open_copy(tab, "scribble")
   expect not is_asking(tab) and words(tab) == words_of_a
+}
+
+test "the question says what will be replaced" {
+  (way, says) = each<(Way, Text)>(
+    (:example, "The example will replace your board, your phrases and your pace."),
+    (:file, "The copy that you chose will replace your board, your phrases and your pace."),
+    (:new_board, "The new board will replace your board."),
+  )
+
+  tab = open_tab("/")
+  slow = Plan { ..plan_with(board_a, "no"), pace: Pace { step_tenths: 31 } }
+  tab.store(:local, "plan", json.encode(slow))
+  way.take_in(tab)
+  expect tab.texts(css(".question p"))
+    == ["{says} Your board has “no”, “more”, “no more” and 3 others."]
+}
+
+test "the question leaves out what will stay the same" {
+  tab = open_tab("/")
+  tab.store(:local, "plan", json.encode(Plan { ..example_plan(), phrases: "hug" }))
+  choose_example(tab)
+  expect tab.texts(css(".question p")) == ["The example will replace your phrases."]
 }

@@ -25,8 +25,12 @@ pub fn steps(taken: Steps) -> Text { "{waits(taken.waits)} and {presses(taken.pr
 pub fn some_of(words: [Text]) -> Text {
   var names = words.map(word => "“{word}”")
   if names.size > 4 { names = names[..3] + ["{names.size - 3} others"] }
-  last = names.pop() else return ""
-  if names.is_empty() { last } else { "{names.join(", ")} and {last}" }
+  listed(names)
+}
+
+pub fn listed(names: [Text]) -> Text {
+  last = names.last() else return ""
+  if names.size == 1 { copy last } else { "{names[..names.size - 1].join(", ")} and {last}" }
 }
 
 expect some_of(["a"]) == "“a”" and some_of(["a", "b", "c"]) == "“a”, “b” and “c”"

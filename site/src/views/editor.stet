@@ -5,7 +5,8 @@ import ../plan { Plan }
 
 const discard_question = "Discard what you’ve typed?"
 
-// `text_of` gives the part of a plan that `typed` began as.
+// `text_of` gives the part of a plan that `typed` began as. Closing after a save is up to
+// `on.save`, which may have a question of its own.
 pub view Editor(
   title: Str,
   text_of: fn(Plan) -> Text,
@@ -41,12 +42,11 @@ pub view Editor(
     skip if running
 
     plan.catch_up()
-    if @is_changed {
-      if @is_outdated and not await may_replace() { return }
+    if not @is_changed {
+      await on.close()
+    } else if not @is_outdated or await may_replace() {
       await on.save()
     }
-
-    await on.close()
   }
 
   <dialog.AlertDialog class="wide-dialog" aria-label={title} on.close={leave()}>

@@ -18,7 +18,10 @@ pub view PhrasesEditor(on.close) {
     title="Everyday phrases"
     text_of={saved => copy saved.phrases}
     typed={@text}
-    on.save={plan.set_phrases(@text)}
+    on.save={
+      plan.set_phrases(@text)
+      on.close()
+    }
     on.close={on.close()}
   >
     <label>

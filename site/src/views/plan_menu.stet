@@ -5,9 +5,12 @@ import json
 import uploads { FileButton }
 import widgets/menus
 import widgets/toasts
-import ../plan { Plan }
+import ../plan { Plan, Replacement }
+import ./replace_question { ReplaceQuestion, save_a_copy }
 
 const way_back = "Undo brings back the plan that you had, until you close or reload this page."
+
+var asking_about: Replacement? = none
 
 pub view PlanMenu() {
   <menus.Popover class="ghost" popup_label="Your plan">
@@ -16,7 +19,15 @@ pub view PlanMenu() {
       <p class="hint">
         "Your plan is kept in this browser. Save a copy to back it up or share it."
       </p>
-      <button on.click={download()}><Icon name={icons.download}/>"Save a copy"</button>
+      <button
+        on.click={
+          menus.close_popover()
+          save_a_copy()
+        }
+      >
+        <Icon name={icons.download}/>
+        "Save a copy"
+      </button>
       <FileButton
         accept=".json,application/json"
         multiple={false}
@@ -28,11 +39,13 @@ pub view PlanMenu() {
       <button class="ghost" on.click={show_example()}>"Go back to the example"</button>
     </div>
   </menus.Popover>
-}
-
-fn download() {
-  menus.close_popover()
-  Files.download(File([json.encode(plan.whole)], "scanning-board.json"))
+  if @asking_about is some(replacement) {
+    <ReplaceQuestion
+      replacement={replacement}
+      on.keep={@asking_about = none}
+      on.replaced={announce(replacement)}
+    />
+  }
 }
 
 action open(file: File) {
@@ -41,8 +54,7 @@ action open(file: File) {
   menus.close_popover()
   text = await Files.read_text(file)
   if json.try_decode<Plan>(text else "") is some(opened) {
-    plan.start_from(opened)
-    toasts.show("Opened. {way_back}", kind: :success)
+    replace_or_ask(:file(opened))
   } else {
     toasts.show("That file isn’t a plan from this page, so nothing has changed.", kind: :error)
   }
@@ -50,6 +62,18 @@ action open(file: File) {
 
 fn show_example() {
   menus.close_popover()
-  plan.start_from(plan.example_plan())
-  toasts.show("This is the example. {way_back}")
+  replace_or_ask(:example)
+}
+
+fn replace_or_ask(replacement: Replacement) {
+  if plan.replace(replacement) { announce(replacement) } else { @asking_about = replacement }
+}
+
+fn announce(replacement: Replacement) {
+  @asking_about = none
+  if replacement is :example {
+    toasts.show("This is the example. {way_back}")
+  } else {
+    toasts.show("Opened. {way_back}", kind: :success)
+  }
 }

@@ -1,5 +1,5 @@
 // Typing the board's words, with a preview of where they'll be.
-import ../plan { Plan }
+import ../plan { Plan, Replacement }
 import ../rules/board { Board }
 import ../rules/editing { moved_words, with_grid }
 import ../rules/grid { max_columns, max_rows }
@@ -8,17 +8,26 @@ import ../rules/typing { Mistake, read_grid, write_grid }
 import ../wording
 import ./board_view { PlainBoard }
 import ./editor { Editor }
+import ./replace_question { ReplaceQuestion }
 
 type Draft = ready(Board) | refused(Mistake)
 
 // A board that `is_new` owes nothing to the one that it replaces.
 pub view WordsEditor(is_new: Bool, on.close) {
   var text = words_of(plan.whole, is_new)
+  var asking_about: Replacement? = none
   live draft = read_draft(@text, is_new)
 
   fn save() {
     :ready(board) = @draft else return
-    if is_new { plan.start_new_board(board) } else { plan.set_words(board.grid) }
+    if not is_new {
+      plan.set_words(board.grid)
+      on.close()
+    } else if plan.replace(:new_board(board)) {
+      on.close()
+    } else {
+      @asking_about = :new_board(board)
+    }
   }
 
   <Editor
@@ -53,6 +62,13 @@ pub view WordsEditor(is_new: Bool, on.close) {
       :refused(mistake) => <p class="alert danger" role="alert">{mistake.explanation()}</p>
     }
   </Editor>
+  if @asking_about is some(replacement) {
+    <ReplaceQuestion
+      replacement={replacement}
+      on.keep={@asking_about = none}
+      on.replaced={on.close()}
+    />
+  }
 }
 
 view MovedWords(moved: List<Text>) {

@@ -1,0 +1,79 @@
+// Asks before a parent's own plan is replaced, and replaces it if they agree.
+import browser
+import json
+import widgets/dialog
+import ../plan { Plan, Replacement }
+import ../practice
+import ../wording
+
+pub view ReplaceQuestion(replacement: Replacement, on.keep, on.replaced) {
+  // An answer is about the plan that the parent was told of, whatever another tab does meanwhile.
+  var at_stake = plan.whole
+  var is_asking_again = false
+
+  // The switch can't reach a scan that's behind a dialog.
+  task pause_the_scan { practice.set_paused(true) }
+
+  fn replace(agreed: Plan) {
+    if plan.replace(replacement, agreed: agreed) {
+      on.replaced()
+    } else {
+      @at_stake = plan.whole
+      @is_asking_again = true
+    }
+  }
+
+  <dialog.AlertDialog
+    class="question"
+    aria-label="Replace your plan?"
+    aria-describedby="at-stake"
+    on.close={on.keep()}
+  >
+    <h2>"Replace your plan?"</h2>
+    if @is_asking_again {
+      <p class="alert warning" role="alert">
+        "Another tab has just changed your plan, so it hasn’t been replaced."
+      </p>
+    }
+    <p id="at-stake">"{subject(replacement)} will replace {losses(@at_stake, replacement)}"</p>
+    <footer>
+      <button class="primary" autofocus on.click={on.keep()}>"Keep my plan"</button>
+      <button on.click={replace(@at_stake)}>"Replace it"</button>
+      if not plan.is_unreadable {
+        <button
+          on.click={
+            save_a_copy()
+            replace(plan.whole)
+          }
+        >
+          "Save a copy and replace it"
+        </button>
+      }
+    </footer>
+  </dialog.AlertDialog>
+}
+
+pub fn save_a_copy() {
+  plan.catch_up()
+  Files.download(File([json.encode(plan.whole)], "scanning-board.json"))
+}
+
+table subject(replacement: Replacement) -> Str {
+  :example      => "The example"
+  :file(_)      => "The copy that you chose"
+  :new_board(_) => "The new board"
+}
+
+fn losses(before: Plan, replacement: Replacement) -> Text {
+  if plan.is_unreadable { return "the plan that’s saved here, which can’t be read." }
+
+  after = before.replaced_by(replacement)
+  var parts = List<Text>()
+  if after.board != before.board { parts.push("your board") }
+  if after.phrases != before.phrases { parts.push("your phrases") }
+  if after.pace != before.pace { parts.push("your pace") }
+  if after.board == before.board { return "{wording.listed(parts)}." }
+
+  words = before.board.grid.squares.filter_map(square => square?.text)
+  "{wording.listed(parts)}. Your board has {wording.some_of(words)}."
+}
