@@ -186,3 +186,51 @@ test "a phrase's emoji and signs are each on a square that says it, or marked" (
     expect shown.join("").split_text(sign.text).size - 1 >= line.count(piece => piece == sign)
   }
 }
+
+// What may come between two words, and the marks in it that part them.
+table Between | text: Str | marks: Str {
+  space       | " "       | ""
+  hyphen      | "-"       | ""
+  quotes      | "” “"     | ""
+  apostrophes | "’ ‘"     | ""
+  comma       | ", "      | ","
+  wide_comma  | "，"      | ","
+  period      | "."       | "."
+  semicolon   | "; "      | ";"
+  colon       | " : "     | ":"
+  question    | "?” "     | "?"
+  exclamation | "!! "     | "!"
+  both        | "?! "     | "?!"
+  ellipsis    | "… "      | "…"
+  dots        | "... "    | "…"
+}
+
+test "a square says its words just when each mark between them is written there on it" (
+  written: (Between, Between),
+  typed: (Between, Between),
+  outside: (Between, Between),
+) {
+  label = "no{written.0.text}more{written.1.text}now"
+  line = "{outside.0.text}No{typed.0.text}more{typed.1.text}now{outside.1.text}"
+  is_whole = typed.0.marks.chars.all(mark => written.0.marks.chars.any(c => c == mark))
+    and typed.1.marks.chars.all(mark => written.1.marks.chars.any(c => c == mark))
+
+  expect read_phrases(line, grid_of(["no", "more", label]))[0].parts
+    == if is_whole { [:square(2)] } else { [:square(0), :square(1), :missing("now")] }
+}
+
+test "every mark parts two words, unless their square has that very mark" {
+  (written, typed) = (each(Between.all), each(Between.all))
+  is_whole = typed.marks.chars.all(mark => written.marks.chars.any(c => c == mark))
+  expect parts_of("no{typed.text}more", ["no{written.text}more"])
+    == if is_whole { [:square(0)] } else { [:missing("no"), :missing("more")] }
+}
+
+test "a mark parts emoji and signs too, and parts words when it has a square itself" {
+  expect parts_of("Mom, & Dad", ["Mom & Dad", "Mom", "Dad"])
+    == [:square(1), :missing("&"), :square(2)]
+  expect parts_of("+, +", ["+ +", "+"]) == [:square(1), :square(1)]
+  expect parts_of("Mr., Bean", ["Mr. Bean", "."]) == [:missing("Mr"), :square(1), :missing("Bean")]
+  expect parts_of("Mr. Mrs. Bean", ["Mr. & Mrs. Bean"]) == [:square(0)]
+  expect parts_of("no, ¿qué?", ["no", "¿qué?", "¿"]) == [:square(0), :square(1)]
+}
