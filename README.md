@@ -25,14 +25,11 @@ a real switch, a screen reader or a child.
 
 ## Questions for the owner
 
-1. **Should a comma part the words of a square?** On a board with "no", "more" and "no more", the
-   phrase "No, more!" is counted and tried as "no more", and ends with "Said it!". Parting them would
-   stop "yes, please" from finding a "yes please" square.
-2. **Should a picture stand for its word?** "I want 🍪" has "🍪" marked as missing, even if it's the
+1. **Should a picture stand for its word?** "I want 🍪" has "🍪" marked as missing, even if it's the
    picture on "cookie". So has an emoji that's only decoration, or that differs from its square's in
    skin tone. That's the cautious choice, since "🚫" can reverse a phrase. A face made of punctuation,
    such as ":(", is still left out unmarked if it has no square.
-3. **Does the largest board have to be readable on a phone?** With 10 rows of 12, at 390 wide, its
+2. **Does the largest board have to be readable on a phone?** With 10 rows of 12, at 390 wide, its
    type is 4 to 6 pixels.
 
 ## How it counts
@@ -53,6 +50,11 @@ The brief leaves these open. Devices differ, so check them against the child's o
 - An emoji, or a sign such as "&" or "+", is a word, so it's marked if it has no square. Punctuation
   and a list's bullets are left out, unless they have a square of their own, as "?" or ":)" may.
   What's copied from one square, such as "Mr. Bean" or "🍪 cookie", is said by that square alone.
+- A comma, period, semicolon, colon, question mark, exclamation mark or ellipsis between two words
+  parts them, so no one square says both, unless it's written with that mark in that place, as
+  "Mr. Bean" is. Three periods are an ellipsis. Hyphens and quotation marks part nothing. The limit of
+  this rule is that "yes, please" doesn't find a "yes please" square, and its words are marked if they
+  have none of their own.
 - While a scan runs, Space and Enter are always the switch. On a resting "Try it" they are too, unless
   the parent has moved to a button with the keys.
 - A wrong word appears in the trial's message just before the word that the child was after. It gets
@@ -109,6 +111,11 @@ them for the screen, and the trial's timer, are only tested.
 The first starts from a line that has had its "x5" taken off and been split into words. Those two
 steps are only tested. So are telling a word from punctuation, which punctuation counts, how often a
 repeated line is said, and that a square of several words is found where it fits.
+
+**No square says two words that the parent parted, unless it's written that way itself.** It's proved
+that wherever a square says several of a line's words, each mark between two of them is between the
+same two on the square (vocabulary.stet). Finding the marks, in a line and on a square, is only tested
+(marks.stet).
 
 **Suggestions never move a word, and are offered only if they lower the total wait.** The search
 isn't proved, and may not find the best grouping. Instead, each thing that it proposes is checked,

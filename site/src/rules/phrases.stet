@@ -2,6 +2,7 @@
 // at the grid, so a phrase is said with the same squares however they're grouped.
 import unicode
 import ./grid { Grid }
+import ./marks { Term, with_marks }
 import ./vocabulary { Vocabulary, is_reading_of, is_true_to, lowered, spells }
 import ./word { Word, is_word, terms }
 
@@ -38,8 +39,8 @@ pub fn read_phrases(text: Str, grid: Grid) -> List<Phrase> {
   // No line is lost, or is added to one that has other words.
   claim every line in text.lines() {
     if split_times(unicode.trim(line)) returns (said, _)
-        and terms(said) returns typed
-        and typed.any(term => is_word(term)) {
+        and with_marks(terms(said)) returns typed
+        and typed.any(term => is_word(term.text)) {
       any phrase in result { is_reading_of(phrase.parts, typed, grid.squares) }
     }
   }
@@ -54,14 +55,14 @@ pub fn read_phrases(text: Str, grid: Grid) -> List<Phrase> {
 
     invariant every done in lines[..at] {
       if split_times(unicode.trim(done)) returns (said, _)
-          and terms(said) returns typed
-          and typed.any(term => is_word(term)) {
+          and with_marks(terms(said)) returns typed
+          and typed.any(term => is_word(term.text)) {
         any _, phrase in phrases { is_reading_of(phrase.parts, typed, grid.squares) }
       }
     }
 
     (said, times) = split_times(unicode.trim(line))
-    parts = vocabulary.spell(terms(said))
+    parts = vocabulary.spell(with_marks(terms(said)))
     if parts.is_empty() { continue }
     key = parts.map(part => if part is :missing(term) {
       :missing(unicode.lower(term))
@@ -70,7 +71,7 @@ pub fn read_phrases(text: Str, grid: Grid) -> List<Phrase> {
     })
 
     prove key == parts.map(part => folded(part))
-    prove every spoken: List<Text> {
+    prove every spoken: List<Term> {
       if phrases.get(key) is some(same) and spells(parts, spoken, grid.squares) {
         spells(same.parts, spoken, grid.squares)
       }
@@ -80,7 +81,9 @@ pub fn read_phrases(text: Str, grid: Grid) -> List<Phrase> {
 
     phrases.get_or_insert(key, Phrase { text: said, times: 0, parts }).times += times
     prove phrases.get(key) is some(phrase)
-      and if terms(said) returns typed { is_reading_of(phrase.parts, typed, grid.squares) }
+      and if with_marks(terms(said)) returns typed {
+        is_reading_of(phrase.parts, typed, grid.squares)
+      }
   }
 
   phrases.values()
@@ -90,7 +93,7 @@ pub fn read_phrases(text: Str, grid: Grid) -> List<Phrase> {
 spec fn Phrase.is_as_typed(self, words: [Word?]) -> Bool {
   @times >= 1
     and (every part in @parts { is_true_to(part, words) })
-    and if terms(@text) returns typed { is_reading_of(@parts, typed, words) }
+    and if with_marks(terms(@text)) returns typed { is_reading_of(@parts, typed, words) }
 }
 
 // The words that phrases need and the board lacks, each once.
@@ -125,7 +128,7 @@ spec fn folded(part: Part) -> Part {
   if part is :missing(term) { :missing(lowered(term)) } else { part }
 }
 
-proof fn case_is_ignored(one: [Part], other: [Part], said: [Text], words: [Word?]) {
+proof fn case_is_ignored(one: [Part], other: [Part], said: [Term], words: [Word?]) {
   require one.map(part => folded(part)) == other.map(part => folded(part))
   claim if spells(one, said, words) { spells(other, said, words) }
 

@@ -110,7 +110,11 @@ test "pasted lines agree with a plain count of their words" (lines: List<(Typed,
     }
 
     text.add(if times == 1 { "\n" } else { " x{times}\r\n" })
-    model.get_or_insert(typed.map(word => word.0.name).join(" "), 0) += times
+
+    // A plus joins the words of one square.
+    plain = typed.map(word => "{word.0.name}{if word.2 == :comma { ", " } else { " " }}").join("")
+    squares = plain.replace("want more", "WANT+MORE").replace("i want", "i+want")
+    model.get_or_insert(squares.replace(",", "").trim().lower_ascii(), 0) += times
   }
 
   words = ["i", "want", "i want", "want more"]
@@ -118,11 +122,11 @@ test "pasted lines agree with a plain count of their words" (lines: List<(Typed,
   expect phrases.map(phrase => phrase.times) == model.values()
   for index, said in model.keys() {
     read_back = phrases[index].parts.map(part => match part {
-      :square(square) => "{words[square]}"
+      :square(square) => words[square].replace(" ", "+")
       :missing(term) => term.lower_ascii()
     })
 
-    unsaid = said.replace("want more", "").words().filter(word => word is "more" | "juice")
+    unsaid = said.words().filter(word => word is "more" | "juice")
     expect read_back.join(" ") == said
     expect phrases[index].missing().map(term => term.lower_ascii()).join(" ") == unsaid.join(" ")
   }

@@ -1,5 +1,6 @@
 // A word on the board, and how it's recognized in a phrase.
 import unicode
+import ./marks { Term, with_marks }
 
 // `text` may be several words that are said together, such as "all done". `picture` is an emoji,
 // or is empty.
@@ -27,10 +28,19 @@ pub fn Word.key(self) -> List<Text> {
   if all.any(term => is_spoken(term)) { all.filter(term => is_spoken(term)) } else { all }
 }
 
-// The ways that a phrase may copy this word, with its symbols and perhaps its picture.
-pub fn Word.copies(self) -> List<List<Text>> {
-  [copy @text, @typed()].map(text => terms(text).map(term => unicode.lower(term)))
+// The ways that a phrase may copy this word: with its symbols and perhaps its picture, or as its
+// key. Each has the marks that are written between its words.
+pub fn Word.copies(self) -> List<List<Term>> {
+  var copies = [copy @text, @typed()].map(text => with_marks(lower_terms(text)))
+  if is_spoken(@text) {
+    unsigned = lower_terms(@text).filter(term => is_spoken(term) or not is_word(term))
+    copies.push(with_marks(unsigned).filter(term => is_word(term.text)))
+  }
+
+  copies
 }
+
+fn lower_terms(text: Str) -> List<Text> { terms(text).map(term => unicode.lower(term)) }
 
 // Splits text into words and single symbols. An apostrophe inside a word is part of it,
 // since "we're" and "were" are different words.
