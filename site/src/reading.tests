@@ -1,6 +1,6 @@
 // How phrases are read, as it shows on the page.
 import test_tabs { BrowserTab, css, wait }
-import ./page_helpers { board_a, marked, open_with }
+import ./page_helpers { board_a, board_b, marked, open_example, open_with }
 import ./plan { Plan }
 import ./rules/patterns { Pattern }
 import ./rules/typing { read_grid }
@@ -20,6 +20,7 @@ fn counts(tab: BrowserTab) -> List<Text> {
 // Has the page say a phrase, and returns the words that it said.
 fn watch(tab: BrowserTab, phrase: Str) -> List<Text> {
   tab.click("Try “{phrase}”")
+  tab.click("Say the words aloud")
   tab.click("Watch it")
   wait(1m)
   tab.texts(css(".spoken"))
@@ -36,4 +37,23 @@ test "a mark parts a square's words unless the square has it, and a hyphen doesn
   expect counts(tab) == ["×1 1 2", "×1 – –", "×2 2 2", "×1 3 2"]
   expect marked(tab, ".phrases") == ["yes", "please"]
   expect tab.texts(css(".phrases tbody tr"))[1].ends_with("×1 – – – –")
+}
+
+test "a picture stands for its square's word, where it's counted, tried and printed" {
+  tab = open_example("I 🚫 want more")
+  expect counts(tab) == ["×1 15 8"] and marked(tab, ".phrases") == []
+  expect watch(tab, "I 🚫 want more") == ["I", "not", "want", "more"] and tab.is_visible("Said it!")
+  tab.click("Print")
+  expect tab.texts(css(".phrase-list .said")) == ["I", "not", "want", "more"]
+}
+
+test "a picture, its word and the two together are the same phrase" {
+  tab = open_example("I want 🍪\nI want 🍪 cookie\nI want cookie 🍪\n➕ 🎵 x4\nmore music x2")
+  expect counts(tab) == ["×3 7 6", "×6 9 4"] and marked(tab, ".phrases") == []
+}
+
+test "a picture that two squares share is missing, unless it's beside its word" {
+  tab = open_board(board_b, "I 😊 good\nI good 😊\n🎉\nI 😊")
+  expect counts(tab) == ["×2 2 4", "×1 2 2", "×1 1 2"] and marked(tab, ".phrases") == ["😊"]
+  expect watch(tab, "I 😊") == ["I"] and tab.is_visible("Said part of it")
 }
