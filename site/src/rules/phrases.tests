@@ -238,3 +238,97 @@ test "a mark parts emoji and signs too, and parts words when it has a square its
   expect parts_of("Mr. Mrs. Bean", ["Mr. & Mrs. Bean"]) == [:square(0)]
   expect parts_of("no, ¿qué?", ["no", "¿qué?", "¿"]) == [:square(0), :square(1)]
 }
+
+table Emoji | text: Str {
+  cookie    | "🍪"
+  thumb     | "👍"
+  tan_thumb | "👍🏽"
+}
+
+// Each square has one of three words and perhaps a picture, or has an emoji as its whole text.
+type Noun = cat | dog | fox
+type Token = word(Noun) | emoji(Emoji)
+type Tokens = List<(Token, Bool)> where 1 <= it.size <= 6
+
+fn Token.text(self) -> Text {
+  match self {
+    :word(noun) => copy noun.name
+    :emoji(emoji) => copy emoji.text
+  }
+}
+
+// A token's Bool is whether a comma comes after it.
+test "emoji are read as a plain model of the rules for pictures reads them" (
+  pictures: (Emoji?, Emoji?, Emoji?),
+  whole: Emoji?,
+  line: Tokens,
+) {
+  on: List<Emoji?> = [pictures.0, pictures.1, pictures.2]
+  var squares = Noun.all.map(noun => {
+    some(Word { text: noun.name, picture: on[Int(noun)]?.text else "" })
+  })
+
+  if whole is some(emoji) { squares.push(Word { text: emoji.text }) }
+
+  var expected = List<Part>()
+  for at, (token, is_parted) in line {
+    match token {
+      :word(noun) => expected.push(:square(Int(noun)))
+      :emoji(emoji) => {
+        var beside = List<Token>()
+        if at > 0 and not line[at - 1].1 { beside.push(line[at - 1].0) }
+        if at + 1 < line.size and not is_parted { beside.push(line[at + 1].0) }
+        if beside.any(other => other is :word(noun) and on[Int(noun)] == emoji) { continue }
+
+        expected.push(
+          if whole == emoji {
+            :square(3)
+          } else if on.count(picture => picture == emoji) == 1 and on.find(emoji) is some(square) {
+            :square(square)
+          } else {
+            :missing(emoji.text)
+          }
+        )
+      }
+    }
+  }
+
+  text = line.map(((token, is_parted)) => "{token.text()}{if is_parted { "," } else { "" }}")
+  expect read_phrases(text.join(" "), Grid { columns: squares.size, squares })[0].parts == expected
+}
+
+test "a picture joins its word however the word is spelled, on either side or both" {
+  (before, after) = each(("🧸 ", ""), ("", " 🧸"), ("🧸", "🧸"))
+  (label, word) = each(
+    ("Mr. Bean", "Mr. Bean"),
+    ("Mr. Bean", "mr bean"),
+    ("Mom & Dad", "Mom & Dad"),
+    ("Mom & Dad", "Mom Dad"),
+    ("¡hola!", "¡hola!"),
+    ("+", "+"),
+  )
+
+  expect parts_of("{before}{word}{after}", ["🧸 {label}", "🧸 teddy", "."]) == [:square(0)]
+}
+
+test "a picture stays with its word, even if a longer square could have that word" {
+  board = ["👎 no", "➕ more", "no more", "more juice", "I ➕ more"]
+  expect parts_of("no more ➕", board) == [:square(0), :square(1)]
+  expect parts_of("👎 no more", board) == [:square(0), :square(1)]
+  expect parts_of("➕ more juice", board) == [:square(1), :missing("juice")]
+  expect parts_of("I ➕ more", board) == [:square(4)]
+}
+
+// Keyboards differ in whether they put a selector after an emoji, and it looks the same.
+test "a picture is found with or without its selector" {
+  (picture, typed) = (each("⚽", "⚽\u{fe0f}"), each("⚽", "⚽\u{fe0f}"))
+  expect parts_of("{typed} go play {typed}", ["go", "{picture} play"])
+    == [:square(1), :square(0), :square(1)]
+  expect parts_of(typed, ["⚽ play", "⚽\u{fe0f} ball"]) == [:missing(typed)]
+  expect parts_of(typed, ["{typed} play", picture]) == [:square(1)]
+}
+
+test "a bullet or a face made of punctuation isn't a picture" {
+  expect parts_of("▶ go :(", ["go", "▶️ play", "😢 sad"]) == [:square(0)]
+  expect parts_of("「go」", ["go", "「stop」"]) == [:square(0)]
+}
