@@ -25,11 +25,7 @@ a real switch, a screen reader or a child.
 
 ## Questions for the owner
 
-1. **Should a picture stand for its word?** "I want 🍪" has "🍪" marked as missing, even if it's the
-   picture on "cookie". So has an emoji that's only decoration, or that differs from its square's in
-   skin tone. That's the cautious choice, since "🚫" can reverse a phrase. A face made of punctuation,
-   such as ":(", is still left out unmarked if it has no square.
-2. **Does the largest board have to be readable on a phone?** With 10 rows of 12, at 390 wide, its
+1. **Does the largest board have to be readable on a phone?** With 10 rows of 12, at 390 wide, its
    type is 4 to 6 pixels.
 
 ## How it counts
@@ -47,14 +43,22 @@ The brief leaves these open. Devices differ, so check them against the child's o
   can be tried. Such a try ends with "Said part of it", and names the words that weren't said. The
   word is marked wherever its phrase is tried or has a time. A phrase with no word on the board has
   no time.
-- An emoji, or a sign such as "&" or "+", is a word, so it's marked if it has no square. Punctuation
-  and a list's bullets are left out, unless they have a square of their own, as "?" or ":)" may.
-  What's copied from one square, such as "Mr. Bean" or "🍪 cookie", is said by that square alone.
+- An emoji, or a sign such as "&" or "+", is a word. Punctuation, faces made of it and a list's
+  bullets are left out, unless they have a square of their own, as "?" or ":)" may. What's copied
+  from one square, such as "Mr. Bean", is said by that square alone.
 - A comma, period, semicolon, colon, question mark, exclamation mark or ellipsis between two words
   parts them, so no one square says both, unless it's written with that mark in that place, as
   "Mr. Bean" is. Three periods are an ellipsis. Hyphens and quotation marks part nothing. The limit of
   this rule is that "yes, please" doesn't find a "yes please" square, and its words are marked if they
   have none of their own.
+- An emoji in a phrase is read by the first of these that fits:
+  1. Just before or just after its own word, it's part of that square, even if others have the same
+     picture, or a longer square could have had the word. A mark parts the two, as it does any words,
+     so "cookie! 🍪" is "cookie" twice.
+  2. It's the square whose whole text is that emoji.
+  3. If it's the picture on exactly one square, it stands for that square's word.
+  4. It's a missing word. So is one that several squares share, or one in another skin tone. The
+     unseen selector that some keyboards add doesn't make it another emoji.
 - While a scan runs, Space and Enter are always the switch. On a resting "Try it" they are too, unless
   the parent has moved to a button with the keys.
 - A wrong word appears in the trial's message just before the word that the child was after. It gets
@@ -97,11 +101,12 @@ day's are the sum of its phrases', and that "One miss" is the costliest miss of 
 phrase (tally.stet). Their times follow "How it counts" to the millisecond (steps.stet). Rounding
 them for the screen, and the trial's timer, are only tested.
 
-**"Said it!" appears only when every word of the phrase was said.** These are proved:
+**"Said it!" appears only when every word and picture of the phrase was said.** These are proved:
 
 - Every pasted line that has a word gets a phrase, with each of its words in order, including emoji
-  and signs. A word is on a square that has it, alone or with its neighbors, or else it's missing and
-  has no square of its own (phrases.stet, vocabulary.stet).
+  and signs. A word is on a square that has it, alone or with its neighbors. Or else it has no square
+  of its own, and then it stands for the one square that has it as a picture, or is missing if there
+  isn't just one (phrases.stet, vocabulary.stet).
 - A try only says a word that was lit by itself when the switch was pressed (trial.stet).
 - A phrase counts as said just when all of its words are on the board and were said in order, each
   as often as it comes. Wrong words may come in between (message.stet).
@@ -110,7 +115,8 @@ them for the screen, and the trial's timer, are only tested.
 
 The first starts from a line that has had its "x5" taken off and been split into words. Those two
 steps are only tested. So are telling a word from punctuation, which punctuation counts, how often a
-repeated line is said, and that a square of several words is found where it fits.
+repeated line is said, the ways that a square may be copied, and that a square of several words, or a
+word with its picture, is found where it fits.
 
 **No square says two words that the parent parted, unless it's written that way itself.** It's proved
 that wherever a square says several of a line's words, each mark between two of them is between the

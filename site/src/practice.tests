@@ -261,14 +261,14 @@ test "a word that isn't on the board keeps its place in the message, and isn't s
 }
 
 test "an emoji that has no square is a missing word" {
-  tab = open_example("I 🚫 want more x3\nI want more x12\n🧃 x9")
+  tab = open_example("I ⛔ want more x3\nI want more x12\n🧃 x9")
   expect tab.texts(css(".phrases tbody tr > :nth-child(2)")) == ["×3", "×12", "×9"]
-  expect marked(tab, ".phrases") == ["🚫", "🧃"] and tab.is_visible("Add “🧃”")
+  expect marked(tab, ".phrases") == ["⛔", "🧃"] and tab.is_visible("Add “🧃”")
 
-  tab.click("Try “I 🚫 want more”")
+  tab.click("Try “I ⛔ want more”")
   tab.click("Watch it")
   wait(30s)
-  expect message(tab) == ["I", "🚫", "want", "more"] and ending(tab)[0] == "Said part of it"
+  expect message(tab) == ["I", "⛔", "want", "more"] and ending(tab)[0] == "Said part of it"
 }
 
 test "a child says the rest of a phrase in the counted steps" {

@@ -29,10 +29,10 @@ test "a sign that's read aloud is a word, and a list's bullet isn't" {
     == [:square(0), :missing(sign), :square(1)]
 }
 
-test "a square's picture may be copied with its word, but says nothing by itself" {
+test "a square's picture may be copied with its word, or stand for it" {
   expect parts_of("more 🍪 cookie", ["more", "🍪 cookie"]) == [:square(0), :square(1)]
   expect parts_of("more ❓ ?", ["more", "❓ ?"]) == [:square(0), :square(1)]
-  expect parts_of("more 🍪", ["more", "🍪 cookie"]) == [:square(0), :missing("🍪")]
+  expect parts_of("more 🍪", ["more", "🍪 cookie"]) == [:square(0), :square(1)]
 }
 
 test "punctuation counts only if it has a square" {
@@ -50,6 +50,7 @@ test "a square is found even if the punctuation in it has a square too" {
   expect parts_of("I want Mr. Bean.", ["I", "want", "Mr. Bean", "."])
     == [:square(0), :square(1), :square(2), :square(3)]
   expect parts_of("what?", ["what?", "?"]) == [:square(0)]
+  expect parts_of("go?❤️", ["go?❤️", "?❤️"]) == [:square(0)]
 }
 
 test "a word that isn't on the board is reported once, and the rest still count" {
@@ -181,8 +182,10 @@ test "a phrase's emoji and signs are each on a square that says it, or marked" (
 ) {
   grid = grid_with(labels)
   parts = read_phrases(joined(line), grid).flat_map(phrase => copy phrase.parts)
+
+  // A picture may be on both sides of its word.
   shown = parts.map(part => match part {
-    :square(square) => grid.word(square).typed()
+    :square(square) => grid.word(square).typed() + grid.word(square).picture
     :missing(term) => copy term
   })
 

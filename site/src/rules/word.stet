@@ -28,19 +28,33 @@ pub fn Word.key(self) -> List<Text> {
   if all.any(term => is_spoken(term)) { all.filter(term => is_spoken(term)) } else { all }
 }
 
-// The ways that a phrase may copy this word: with its symbols and perhaps its picture, or as its
-// key. Each has the marks that are written between its words.
+// The ways that a phrase may copy this word: with its symbols or as its key, and with its picture
+// on either side, both or neither. Each has the marks that are written between its words.
 pub fn Word.copies(self) -> List<List<Term>> {
-  var copies = [copy @text, @typed()].map(text => with_marks(lower_terms(text)))
-  if is_spoken(@text) {
-    unsigned = lower_terms(@text).filter(term => is_spoken(term) or not is_word(term))
-    copies.push(with_marks(unsigned).filter(term => is_word(term.text)))
+  written = terms(@text)
+  unsigned = written.filter(term => is_spoken(term) or not is_word(term))
+  var sides: List<List<Text>> = [[]], copies = List<List<Term>>()
+  if not @picture.is_empty() { sides.push([@picture]) }
+  for before in sides {
+    for after in sides {
+      copies.push(with_marks(before + written + after))
+      if is_spoken(@text) {
+        copies.push(with_marks(before + unsigned + after).filter(term => is_word(term.text)))
+      }
+    }
   }
 
   copies
 }
 
-fn lower_terms(text: Str) -> List<Text> { terms(text).map(term => unicode.lower(term)) }
+// Leaves out a term's case, and the unseen selector that only some keyboards put after an emoji.
+// That stays if it's all that tells the emoji from a bullet.
+pub fn plain_form(term: Str) -> Text {
+  lower = unicode.lower(term)
+  if not lower.contains("\u{fe0f}") { return lower }
+  bare = lower.replace("\u{fe0f}", "")
+  if is_word(bare) { bare } else { lower }
+}
 
 // Splits text into words and single symbols. An apostrophe inside a word is part of it,
 // since "we're" and "were" are different words.
