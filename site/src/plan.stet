@@ -60,7 +60,7 @@ pub fn Plan.replaced_by(self, replacement: Replacement) -> Plan {
 }
 
 // `agreed` is the plan that the parent has agreed to lose. Returns false if they have to be asked.
-fn Plan.replace(edit self, replacement: Replacement, agreed: Plan?) -> Bool {
+fn Plan.replace(edit self, replacement: Replacement, agreed: read Plan?) -> Bool {
   spec after = (old self).replaced_by(replacement)
   claim result == (old self == example_plan() or old self == after or agreed == old self)
   claim self == if result { after } else { old self }
@@ -100,7 +100,7 @@ pub live can_redo = @history.can_redo()
 pub fn catch_up() { @saved.read_again() }
 
 // Returns false, and changes nothing, if the parent has to be asked.
-pub fn replace(replacement: Replacement, agreed: Plan? = none) -> Bool {
+pub fn replace(replacement: Replacement, agreed: read Plan? = none) -> Bool {
   catch_up()
 
   // The example only stands in for a plan that can't be read.

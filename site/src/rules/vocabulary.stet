@@ -24,7 +24,7 @@ pub type Vocabulary {
   claim every square in @words {
     if square is some(word) and word.key() returns key { @squares.has(key) }
   }
-  claim @pictures == @words.map(square => picture_on(square))
+  claim @longest >= 1 and @pictures == @words.map(square => picture_on(square))
 
 pub fn Vocabulary.new(grid: Grid) -> Vocabulary {
   claim result.words == grid.squares
@@ -33,7 +33,7 @@ pub fn Vocabulary.new(grid: Grid) -> Vocabulary {
   prove every key, square in squares { grid.squares[square] is some(word) and is_key(key, word) }
   var vocabulary = Vocabulary {
     squares,
-    longest: squares.keys().map(key => key.size).max() else 1,
+    longest: max(1, squares.keys().map(key => key.size).max() else 1),
     pictures: grid.squares.map(square => {
       if square is some(word) and not word.picture.is_empty() {
         plain_form(word.picture)
@@ -54,9 +54,12 @@ fn Vocabulary.learn_copies(edit self, word: Word, square: Int) {
   claim @words == old @words
 
   for written in word.copies() {
-    kept = @terms_to_say(written).map(term => plain_form(term.text))
-    @longest = max(@longest, kept.size)
-    @copied[kept] = square
+    kept = @terms_to_say(written)
+    key = kept.map(term => plain_form(term.text))
+    prove keeps_every_word(kept, written) and key == plain_key_of(kept)
+    prove is_copy(key, word)
+    @longest = max(@longest, key.size)
+    @copied[key] = square
   }
 }
 
@@ -162,6 +165,8 @@ fn may_join(word: Word, typed: [Term]) -> Bool {
     written = copied.filter(term => is_word(term.text))
     if written.map(term => plain_form(term.text)) == said.map(term => plain_form(term.text))
         and every at in 1..said.size { said[at].marks.all(mark => written[at].marks.has(mark)) } {
+      prove plain_key_of(words_in(copied)) == plain_key_of(words_in(typed))
+      prove written == words_in(copied) and said == words_in(typed)
       return true
     }
   }

@@ -37,14 +37,18 @@ pub fn Word.copies(self) -> List<List<Term>> {
   if not @picture.is_empty() { sides.push([@picture]) }
   for before in sides {
     for after in sides {
-      copies.push(with_marks(before + written + after))
+      copies.push(between(before, written, after))
       if is_spoken(@text) {
-        copies.push(with_marks(before + unsigned + after).filter(term => is_word(term.text)))
+        copies.push(between(before, unsigned, after).filter(term => is_word(term.text)))
       }
     }
   }
 
   copies
+}
+
+fn between(before: [Text], middle: [Text], after: [Text]) -> List<Term> {
+  with_marks(before + middle + after)
 }
 
 // Leaves out a term's case, and the unseen selector that only some keyboards put after an emoji.
