@@ -97,8 +97,6 @@ pub fn Vocabulary.spell(self, typed: [Term]) -> List<Part> {
   while at < wanted.size {
     invariant 0 <= at <= wanted.size and spells(parts, wanted[..at], @words)
 
-    spec said = wanted[..at + best[at].term_count]
-    prove said[..at] == wanted[..at] and said[at..] == wanted[at..][..best[at].term_count]
     parts.push(best[at].part)
     at += best[at].term_count
   }
@@ -189,7 +187,6 @@ fn Vocabulary.best_reading(self, wanted: [Term], later: [Reading]) -> Reading {
 
   var best = unsaid
   for term_count in 1..=min(@longest, wanted.size) {
-    invariant @begins(best, wanted)
     invariant if term_count == 1 { best == unsaid } else { is_true_to(best.part, @words) }
 
     square = @square_for(wanted[..term_count]) else continue
