@@ -1,12 +1,7 @@
 #!/usr/bin/env node
 // Draws boards of many shapes in Chromium, and measures every letter on every screen. It's a
 // script because a page test can't ask for the size of type, or for where one letter is.
-import { spawn } from "node:child_process";
-import { once } from "node:events";
-import { mkdtempSync, readFileSync, rmSync } from "node:fs";
-import { createServer } from "node:http";
-import { tmpdir } from "node:os";
-import { extname, join } from "node:path";
+import { finish, openTab } from "./support/chromium.mjs";
 
 const shapes = [[10, 12], [10, 11], [10, 10], [9, 9], [8, 8], [10, 1], [5, 6], [3, 12], [2, 2]];
 const windows = [{ width: 1366, height: 850, leastType: 8 }, { width: 390, height: 800, leastType: 0 }];
@@ -43,13 +38,7 @@ function planFor(rows, columns, picture, isOneGroup) {
 }
 
 // This runs in the page, and returns what's wrong there.
-async function inspect(screen, wordCount, leastType) {
-  const tab = () => [...document.querySelectorAll("[role=tab]")].find((each) => each.textContent === screen);
-  while (tab()?.ariaSelected !== "true") {
-    tab()?.click();
-    await new Promise((resolve) => setTimeout(resolve, 10));
-  }
-
+function inspect(wordCount, leastType) {
   const numbers = [...document.querySelectorAll("main .board .turn")].map((each) => each.getBoundingClientRect());
   const words = document.querySelectorAll("main .word");
   const faults = new Set(words.length === wordCount && numbers.length > 0 ? [] : ["the board isn't drawn"]);
@@ -81,85 +70,30 @@ async function inspect(screen, wordCount, leastType) {
   return [...faults];
 }
 
-function serveSite() {
-  const types = { ".html": "text/html", ".js": "text/javascript", ".css": "text/css" };
-  return createServer((request, response) => {
-    const { pathname } = new URL(request.url, "http://site");
-    const file = join(process.env.SITE, pathname === "/" ? "index.html" : pathname);
-    try {
-      response.setHeader("content-type", types[extname(file)] ?? "application/octet-stream").end(readFileSync(file));
-    } catch {
-      response.writeHead(404).end();
-    }
-  }).listen(0, "127.0.0.1");
-}
-
-// Returns a function that sends Chromium a command of its DevTools protocol, and awaits the answer.
-function connectTo(chromium) {
-  const waiting = [];
-  let unread = "";
-  chromium.stdio[4].setEncoding("utf8").on("data", (chunk) => {
-    const messages = (unread + chunk).split("\0");
-    unread = messages.pop();
-    for (const message of messages.map((each) => JSON.parse(each))) waiting[message.id]?.(message);
-  });
-
-  return async (method, params, sessionId) => {
-    const { result, error } = await new Promise((resolve) => {
-      chromium.stdio[3].write(JSON.stringify({ id: waiting.push(resolve) - 1, method, params, sessionId }) + "\0");
-    });
-    if (error || result.exceptionDetails) throw new Error(`${method}: ${JSON.stringify(error ?? result)}`);
-    return result;
-  };
-}
-
-async function faultsOf(send, plan) {
-  const { targetId } = await send("Target.createTarget", { url: "about:blank" });
-  const { sessionId } = await send("Target.attachToTarget", { targetId, flatten: true });
-  const source = `localStorage.setItem("plan", ${JSON.stringify(JSON.stringify(plan))})`;
-  await send("Page.enable", {}, sessionId);
-  await send("Page.addScriptToEvaluateOnNewDocument", { source }, sessionId);
-  await send("Page.navigate", { url: `http://127.0.0.1:${server.address().port}/` }, sessionId);
-
+async function faultsOf(plan) {
+  const tab = await openTab(plan);
   const faults = [];
   for (const { width, height, leastType } of windows) {
-    await send("Emulation.setDeviceMetricsOverride", { width, height, deviceScaleFactor: 1, mobile: false }, sessionId);
+    await tab.send("Emulation.setDeviceMetricsOverride", { width, height, deviceScaleFactor: 1, mobile: false });
     for (const screen of ["Plan", "Try it", "Print"]) {
-      const expression = `(${inspect})("${screen}", ${plan.board.paints.length}, ${leastType})`;
-      const { result } = await send("Runtime.evaluate", { expression, awaitPromise: true, returnByValue: true }, sessionId);
-      faults.push(...result.value.map((fault) => `${width} wide, on ${screen}: ${fault}`));
+      await tab.show(screen);
+      const found = await tab.run(inspect, plan.board.paints.length, leastType);
+      faults.push(...found.map((fault) => `${width} wide, on ${screen}: ${fault}`));
     }
   }
 
-  await send("Target.closeTarget", { targetId });
+  await tab.close();
   return faults;
 }
 
-const server = serveSite();
-await once(server, "listening");
-const profile = mkdtempSync(join(tmpdir(), "lettering-"));
-
-// It only opens this site, and its own sandbox can't start in a container.
-const flags = ["--headless", "--no-sandbox", "--remote-debugging-pipe", `--user-data-dir=${profile}`];
-const chromium = spawn(process.env.CHROME_PATH ?? process.env.CHROME ?? "chromium", flags, {
-  stdio: ["ignore", "ignore", "ignore", "pipe", "pipe"],
-  timeout: 300_000,
-});
-
-const ended = once(chromium, "exit").then(() => server.close());
-const send = connectTo(chromium);
 const faults = [];
 for (const [rows, columns] of shapes) {
   for (const picture of ["", "🍎"]) {
     for (const isOneGroup of [false, true]) {
-      const found = await faultsOf(send, planFor(rows, columns, picture, isOneGroup));
+      const found = await faultsOf(planFor(rows, columns, picture, isOneGroup));
       faults.push(...found.map((fault) => `${rows} rows of ${columns}${picture}, ${fault}`));
     }
   }
 }
 
-await send("Browser.close");
-await ended;
-rmSync(profile, { recursive: true, maxRetries: 5 });
-console.log([...faults.slice(0, 40), `${faults.length} faults`].join("\n"));
-process.exitCode = faults.length === 0 ? 0 : 1;
+await finish(faults);
