@@ -30,5 +30,17 @@ async function endingOf(phrases, button, scheme) {
   return [label, ...colors.map(nameOf)].join(", ");
 }
 
-const ending = await endingOf("I 😊", "Watch it", "light");
-await finish(ending === "Said part of it, amber, amber" ? [] : [`“I 😊” ends with: ${ending}`]);
+// Each phrase, and whether the board has all of it.
+const phrases = [["I 😊", false], ["not happy", false], ["I 😊 good", true], ["🎉", true]];
+
+const faults = [];
+for (const [phrase, isWhole] of phrases) {
+  for (const [button, scheme] of [["Watch it", "light"], ["Watch a miss", "dark"]]) {
+    const ending = await endingOf(phrase, button, scheme);
+    if (ending !== (isWhole ? "Said it!, green, green" : "Said part of it, amber, amber")) {
+      faults.push(`“${phrase}”, after ${button} in ${scheme} mode, ends with: ${ending}`);
+    }
+  }
+}
+
+await finish(faults);
