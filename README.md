@@ -40,9 +40,9 @@ The brief leaves these open. Devices differ, so check them against the child's o
 - A phrase's time is a step for each wait, half a step for each press, and the child's usual share
   of misses. A try with no misses is therefore usually quicker than the time in the plan.
 - A word that isn't on the board is flagged and not counted, though the rest of its phrase is, and
-  can be tried. Such a try ends with "Said part of it", and names the words that weren't said. The
-  word is marked wherever its phrase is tried or has a time. A phrase with no word on the board has
-  no time.
+  can be tried. Such a try ends with "Said part of it", and names the words that weren't said. Its
+  switch and verdict are amber, and only "Said it!" is green. The word is marked wherever its phrase
+  is tried or has a time. A phrase with no word on the board has no time.
 - An emoji, or a sign such as "&" or "+", is a word. Punctuation, faces made of it and a list's
   bullets are left out, unless they have a square of their own, as "?" or ":)" may. What's copied
   from one square, such as "Mr. Bean", is said by that square alone.

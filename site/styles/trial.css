@@ -93,7 +93,8 @@
   user-select: none;
 }
 
-.switch.done { --cap: #22844a; }
+.switch[data-ending="whole"] { --cap: #22844a; }
+.switch[data-ending="part"] { --cap: #f5b731; color: var(--ink); }
 .switch:focus-visible { outline-offset: 18px; }
 
 .switch:active,
@@ -112,7 +113,15 @@
 .score dd { margin: 0; }
 .score .taken { border-top: 1px solid var(--border); font-weight: 700; }
 
-.verdict { margin: 0; color: var(--good); font-weight: 600; text-align: center; overflow-wrap: anywhere; }
+.verdict { margin: 0; font-weight: 600; text-align: center; overflow-wrap: anywhere; }
+.verdict[data-ending="whole"] { color: var(--good); }
+
+.verdict[data-ending="part"] {
+  padding: 10px 12px;
+  border-radius: var(--radius);
+  background: var(--note);
+  color: light-dark(#8a5a00, #f5c85c);
+}
 
 @media (max-width: 640px), (orientation: portrait) {
   .stage { --board-height: 50vh; grid-template-columns: minmax(0, 1fr); }

@@ -8,6 +8,18 @@ import ../rules/phrases { missing_words }
 import ../wording
 import ./summary { StepSlider }
 
+// The switch's words and the colors both come from this, since a child may only see the colors.
+table Ending | label: Str {
+  whole | "Said it!"
+  part | "Said part of it"
+}
+
+live ending: Ending? = if practice.run.trial.is_finished() and practice.run.phrase is some(phrase) {
+  if is_all_said(phrase.parts, practice.run.trial.said) { :whole } else { :part }
+} else {
+  none
+}
+
 pub view TryControls() {
   live choice = if practice.phrase_index is some(index) { "{index}" } else { "free" }
 
@@ -48,7 +60,7 @@ pub view Switch() {
     aria-label="Switch"
     aria-describedby="switch-state"
     class.down={practice.is_running and @run.presses_itself()}
-    class.done={@run.trial.is_finished()}
+    data-ending={@ending?.name}
     on.pointerdown={if event.button == 0 { practice.press_switch() }}
     on.click={if event.click_count == 0 { practice.press_switch() }}
   >
@@ -78,14 +90,7 @@ pub view Switch() {
 
 fn switch_label() -> Str {
   if not practice.has_started { return "Press to start" }
-  if practice.run.trial.is_finished() and practice.run.phrase is some(phrase) {
-    return if is_all_said(phrase.parts, practice.run.trial.said) {
-      "Said it!"
-    } else {
-      "Said part of it"
-    }
-  }
-
+  if @ending is some(ending) { return ending.label }
   if practice.run.is_paused { return "Press to go on" }
   if practice.run.player == :child { return "Press" }
   if practice.run.presses_itself() { "Now!" } else { "Wait…" }
@@ -106,7 +111,7 @@ pub view Scoreboard() {
     }
     <div class="taken"><dt>"This try"</dt><dd>{wording.steps(trial.taken)}</dd></div>
   </dl>
-  <p class="verdict" role="status">
+  <p class="verdict" role="status" data-ending={@ending?.name}>
     if trial.is_finished() { "{verdict()}{left_unsaid()}" }
   </p>
 }
