@@ -8,7 +8,7 @@ const windows = [{ width: 1366, height: 850, leastType: 8 }, { width: 390, heigh
 const paints = "yellow green blue pink orange purple teal red lime brown indigo gray".split(" ");
 
 const hardWords = [
-  "uncomfortable", "WWWWWWWWWWWWWWWW", "I need the bathroom", "want", "misunderstanding", "I",
+  "uncomfortable", "WWWWWWWWWWWWWWWW", "I need the bathroom", "want", "misunderstanding", "I", "wheelchair",
   "mmmmmmmmmmmmmmmm", "HOMEWORK", "WARM MILK NOW", "my tummy hurts a lot", "great-grandmother's",
   "T RPWGTPK GKLTDBAE", "a hamburger bun", "Überraschungsei", "достопримечать",
   "I would like something different to eat", "pneumonoultramicroscopicsilicovolcanoconiosis",
@@ -39,6 +39,19 @@ function planFor(rows, columns, picture, isOneGroup) {
 
 // This runs in the page, and returns what's wrong there.
 function inspect(wordCount, leastType) {
+  const letterCount = (text) => text.match(/\p{L}/gu)?.length ?? 0;
+
+  // Each character of an element, with the box that it's drawn in.
+  function charactersOf(node) {
+    if (!(node instanceof Text)) return [...node.childNodes].flatMap(charactersOf);
+    return [...node.data.matchAll(/./gu)].map(({ 0: character, index }) => {
+      const range = new Range();
+      range.setStart(node, index);
+      range.setEnd(node, index + character.length);
+      return { character, box: range.getBoundingClientRect() };
+    });
+  }
+
   const numbers = [...document.querySelectorAll("main .board .turn")].map((each) => each.getBoundingClientRect());
   const words = document.querySelectorAll("main .word");
   const faults = new Set(words.length === wordCount && numbers.length > 0 ? [] : ["the board isn't drawn"]);
@@ -46,14 +59,19 @@ function inspect(wordCount, leastType) {
     const text = word.textContent;
     const size = parseFloat(getComputedStyle(word).fontSize);
     const tile = word.closest(".tile").getBoundingClientRect();
-    if (text.match(/\p{L}/gu).length <= 16 && size < leastType) faults.add(`“${text}” is in type of ${size}px`);
+    if (letterCount(text) <= 16 && size < leastType) faults.add(`“${text}” is in type of ${size}px`);
 
-    for (const { index } of text.matchAll(/\S/g)) {
-      const range = new Range();
-      range.setStart(word.firstChild, index);
-      range.setEnd(word.firstChild, index + 1);
-      const { left, right, y, height } = range.getBoundingClientRect();
+    // This is the text with a bar wherever a line ends.
+    let [drawn, lineTop] = ["", Infinity];
+    for (const { character, box: { left, right, y, height } } of charactersOf(word)) {
+      if (character === " ") {
+        drawn += character;
+        continue;
+      }
+
       const [top, bottom] = [y + (height - size) / 2, y + (height + size) / 2];
+      drawn += (top > lineTop + size / 2 ? "|" : "") + character;
+      lineTop = top;
 
       // A line of text is placed to the nearest pixel.
       const slack = 0.5;
@@ -65,6 +83,10 @@ function inspect(wordCount, leastType) {
         faults.add(`“${text}” is under a number`);
       }
     }
+
+    const isPromised = leastType > 0 && ["wheelchair", "uncomfortable"].includes(text);
+    const broken = drawn.split(/ \|?/).filter((run) => run.includes("|")).flatMap((run) => run.split("|"));
+    if (isPromised && broken.some((line) => letterCount(line) < 3)) faults.add(`“${drawn}” leaves too few letters on a line`);
   }
 
   return [...faults];
