@@ -11,6 +11,8 @@ const hardWords = [
   "uncomfortable", "WWWWWWWWWWWWWWWW", "I need the bathroom", "want", "misunderstanding", "I", "wheelchair",
   "mmmmmmmmmmmmmmmm", "HOMEWORK", "WARM MILK NOW", "my tummy hurts a lot", "great-grandmother's",
   "T RPWGTPK GKLTDBAE", "a hamburger bun", "Überraschungsei", "достопримечать",
+  "WWWWW", "MMMMMM", "WWWWWWWWWWWWW", "I WWWW I WWWW I WWWW I", "A WOMANLY MEMORIAL", "WOMAN", "ШИШКИ",
+  "my T-shirt", "merry-go-round", "wheelchair-van", "homework-ok", "grandmother's", "marshmallow?!?!",
   "I would like something different to eat", "pneumonoultramicroscopicsilicovolcanoconiosis",
 ];
 
@@ -59,7 +61,8 @@ function inspect(wordCount, leastType) {
     const text = word.textContent;
     const size = parseFloat(getComputedStyle(word).fontSize);
     const tile = word.closest(".tile").getBoundingClientRect();
-    if (letterCount(text) <= 16 && size < leastType) faults.add(`“${text}” is in type of ${size}px`);
+    const isPromised = leastType > 0 && letterCount(text) <= 16;
+    if (isPromised && size < leastType) faults.add(`“${text}” is in type of ${size}px`);
 
     // This is the text with a bar wherever a line ends.
     let [drawn, lineTop] = ["", Infinity];
@@ -84,7 +87,6 @@ function inspect(wordCount, leastType) {
       }
     }
 
-    const isPromised = leastType > 0 && ["wheelchair", "uncomfortable"].includes(text);
     const broken = drawn.split(/ \|?/).filter((run) => run.includes("|")).flatMap((run) => run.split("|"));
     if (isPromised && broken.some((line) => letterCount(line) < 3)) faults.add(`“${drawn}” leaves too few letters on a line`);
   }
