@@ -23,11 +23,6 @@ stet release                      # writes the site to site/dist
 It's written in Stet, whose pages are experimental. It has only been tried in Chromium, and not with
 a real switch, a screen reader or a child.
 
-## Questions for the owner
-
-1. **Does the largest board have to be readable on a phone?** With 10 rows of 12, at 390 wide, its
-   type is 4 to 6 pixels.
-
 ## How it counts
 
 The brief leaves these open. Devices differ, so check them against the child's own.
@@ -151,10 +146,13 @@ use this rule, that only the parent's answer counts as agreeing, and what's in t
 tested.
 
 **Words can be read.** In a window of 1366 by 850, a word of up to 16 letters has type of at least 8
-pixels on Plan, Try it and Print. It breaks over lines if it must, and its picture shrinks to make
-room. Longer words, a phone's board and the small boards in dialogs may have smaller type. A group's
-number covers no letter, there or on a phone. This is only tested, by site/test/lettering.mjs, which
-measures every letter in Chromium. A word's width is estimated, so an unusually wide font may not fit.
+pixels on Plan, Try it and Print. It breaks over lines if it must, with at least three letters on each
+side of a break, and its picture shrinks to make room. If that isn't enough, as with a long run of
+wide capitals, its letters are narrowed. Longer words, a phone's board and the small boards in dialogs
+may have smaller type. The largest board needn't be readable on a phone, where its type is 4 to 6
+pixels. A group's number covers no letter, in that window or on a phone. This is only tested, by
+site/test/lettering.mjs, which measures every letter in Chromium. A word's width is estimated, so an
+unusually wide font may not fit, or may break with fewer letters.
 
 **Also only tested:** reading the typed board, that the search finds anything, undo, saving, keeping
 another tab's work, the switch's keys, and all that's drawn or printed. Speech is only tested against

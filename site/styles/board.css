@@ -49,8 +49,6 @@
     --number-top: calc(-1 * var(--gutter));
     --number-height: calc(var(--number-type) * 1.25);
   }
-
-  .word.packed { word-break: break-all; }
 }
 
 /* A square's paint reaches under each neighbor in its group, so that they make one patch. */
@@ -125,6 +123,20 @@
   text-align: center;
   white-space: normal;
   overflow-wrap: anywhere;
+}
+
+.tied { white-space: nowrap; }
+
+/* The lines get a tenth to spare. tan(atan2(a, b)) is a / b, which not all browsers have for lengths. */
+@property --line { syntax: "<length>"; inherits: false; initial-value: 0px; }
+@property --tile { syntax: "<length>"; inherits: false; initial-value: 0px; }
+
+.word.condensed {
+  --tile: 100cqw;
+  --line: max(100cqw, var(--condensed-width) * 1em / 14);
+  width: var(--line);
+  max-width: none;
+  scale: tan(atan2(var(--tile), var(--line))) 1;
 }
 
 .picture + .word { --usual: min(max(20cqh, 10px), 30cqh); }

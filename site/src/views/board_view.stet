@@ -1,6 +1,6 @@
 // Draws a board as patches of paint with words on top. Every screen and the printout use this, so
 // a word is in the same place on all of them.
-import ../lettering { Lettering }
+import ../lettering { Lettering, pieces }
 import ../rules/board { Board }
 import ../rules/word { Word }
 
@@ -47,12 +47,15 @@ pub view Face(word: Word) {
   }
   <span
     class="word"
-    class.packed={lettering.is_packed}
+    class.condensed={lettering.condensed_width is not none}
+    style.--condensed-width={lettering.condensed_width else 0}
     style.--width={lettering.width}
     style.--lines={lettering.lines}
     style.--letters={lettering.letters}
   >
-    {word.text}
+    for i, piece in pieces(word.text) key i {
+      if piece.is_tied { <span class="tied">{piece.text}</span> } else { {piece.text} }
+    }
   </span>
 }
 
