@@ -335,3 +335,15 @@ test "a bullet or a face made of punctuation isn't a picture" {
   expect parts_of("▶ go :(", ["go", "▶️ play", "😢 sad"]) == [:square(0)]
   expect parts_of("「go」", ["go", "「stop」"]) == [:square(0)]
 }
+
+test "any symbol that's the picture on just one square is said, even if it could be a bullet" {
+  picture = each("▶", "◾", "■", "▲", "●", "◿", "→", "★", "⌚", "▶️", "‼️", "1️⃣", "🇫🇷", "👩‍🦽")
+  board = ["music", "{picture} play"]
+  expect parts_of("{picture} music", board) == [:square(1), :square(0)]
+  expect parts_of("{picture} play music", board) == [:square(1), :square(0)]
+  expect parts_of("music play {picture}", board) == [:square(0), :square(1)]
+}
+
+test "a bullet that was pasted onto several squares is still a bullet" {
+  expect parts_of("● music", ["music", "● play", "● stop"]) == [:square(0)]
+}
