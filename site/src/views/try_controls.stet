@@ -10,8 +10,8 @@ import ./summary { StepSlider }
 
 // The switch's words and the colors both come from this, since a child may only see the colors.
 table Ending | label: Str {
-  whole | "Said it!"
-  part | "Said part of it"
+  whole      | "Said it!"
+  part       | "Said part of it"
 }
 
 live ending: Ending? = if practice.run.trial.is_finished() and practice.run.phrase is some(phrase) {
