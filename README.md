@@ -39,8 +39,9 @@ The brief leaves these open. Devices differ, so check them against the child's o
   switch and verdict are amber, and only "Said it!" is green. The word is marked wherever its phrase
   is tried or has a time. A phrase with no word on the board has no time.
 - An emoji, or a sign such as "&" or "+", is a word. Punctuation, faces made of it and a list's
-  bullets are left out, unless they have a square of their own, as "?" or ":)" may. What's copied
-  from one square, such as "Mr. Bean", is said by that square alone.
+  bullets are left out, unless they have a square of their own, as "?" or ":)" may. A bullet that's
+  the picture on exactly one square, as "▶" may be, is read as an emoji is. What's copied from one
+  square, such as "Mr. Bean", is said by that square alone.
 - A comma, period, semicolon, colon, question mark, exclamation mark or ellipsis between two words
   parts them, so no one square says both, unless it's written with that mark in that place, as
   "Mr. Bean" is. Three periods are an ellipsis. Hyphens and quotation marks part nothing. The limit of

@@ -3,7 +3,7 @@ import unicode
 import ./grid { Grid }
 import ./marks { Mark, Term }
 import ./phrases { Part }
-import ./word { Word, is_spoken, is_word, plain_form }
+import ./word { Word, is_shape, is_spoken, is_word, plain_form }
 
 // `squares` has the square for each word's key. `copied` has it for the word as it's written, with
 // those of its symbols that count in a phrase. No key of either has more than `longest` terms.
@@ -104,7 +104,8 @@ pub fn Vocabulary.spell(self, typed: [Term]) -> List<Part> {
   parts
 }
 
-// Leaves out punctuation, unless it has a square, as "?" or ":)" may.
+// Leaves out punctuation, unless it has a square, as "?" or ":)" may. Leaves out a bullet too,
+// unless it's one square's picture, as "▶" may be.
 fn Vocabulary.terms_to_say(self, typed: [Term]) -> List<Term> {
   claim keeps_every_word(result, typed)
 
@@ -114,7 +115,9 @@ fn Vocabulary.terms_to_say(self, typed: [Term]) -> List<Term> {
       kept_until = at + @longest_match(typed[at..])
     }
 
-    if at < kept_until or is_word(term.text) { kept.push(term) }
+    is_picture =
+      term.text.chars.all(c => is_shape(c)) and @square_with_picture(term.text) is not none
+    if at < kept_until or is_picture or is_word(term.text) { kept.push(term) }
   }
 
   kept

@@ -91,11 +91,13 @@ fn is_sign(c: Char) -> Bool {
   if c is '&' | '%' | '@' | '#' | '\u{fe0f}' { return true }
 
   // Plain shapes are the bullets of a pasted list, unless a selector makes one an emoji.
-  if c is '■'..='◿' { return false }
+  if is_shape(c) { return false }
 
   // These are symbols, numbers such as "½", and any emoji that's newer than the tables.
   unicode.category(c).label is "So" | "Sm" | "Sc" | "No" | "Nl" | "Cn"
 }
+
+pub fn is_shape(c: Char) -> Bool { c is '■'..='◿' }
 
 // Symbols begin at the arrows, and one before that is an emoji only if a selector follows it.
 fn is_picture(grapheme: Str) -> Bool {
