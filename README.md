@@ -40,7 +40,7 @@ The brief leaves these open. Devices differ, so check them against the child's o
   is tried or has a time. A phrase with no word on the board has no time.
 - An emoji, or a sign such as "&" or "+", is a word. Punctuation, faces made of it and a list's
   bullets are left out, unless they have a square of their own, as "?" or ":)" may. A bullet that's
-  the picture on exactly one square, as "▶" may be, is read as an emoji is. What's copied from one
+  the picture on exactly one square, as "▶" may be, counts as that picture. What's copied from one
   square, such as "Mr. Bean", is said by that square alone.
 - A comma, period, semicolon, colon, question mark, exclamation mark or ellipsis between two words
   parts them, so no one square says both, unless it's written with that mark in that place, as
@@ -110,14 +110,14 @@ them for the screen, and the trial's timer, are only tested.
   that wasn't said, down as said.
 
 The first starts from a line that has had its "x5" taken off and been split into words. Those two
-steps are only tested. So are telling a word from punctuation, which punctuation counts, how often a
-repeated line is said, the ways that a square may be copied, and that a square of several words, or a
-word with its picture, is found where it fits.
+steps are only tested. So are telling a word from punctuation, which punctuation and bullets count,
+how often a repeated line is said, the ways that a square may be copied, and that a square of several
+words, or a word with its picture, is found where it fits.
 
 **No square says two words that the parent parted, unless it's written that way itself.** It's proved
 that wherever a square says several of a line's words, each mark between two of them is between the
 same two on the square (vocabulary.stet). Finding the marks, in a line and on a square, is only tested
-(marks.stet).
+(marks.stet), and so is that a square isn't refused when it does have the mark.
 
 **Suggestions never move a word, and are offered only if they lower the total wait.** The search
 isn't proved, and may not find the best grouping. Instead, each thing that it proposes is checked,
