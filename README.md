@@ -8,7 +8,8 @@ keeps the plan in the browser.
 - **Plan.** Type the board's words, paint them into groups, and paste the child's phrases, with
   "x5" after one that's said five times a day. Each phrase gets its waits, its presses, its time and
   the cost of a missed turn. Suggestions run from a new order to a full repaint, and each names the
-  phrases that it would slow down.
+  phrases that it would slow down. Star the urgent words and lock the groups that the child knows,
+  and no suggestion will slow the one or change the other.
 - **Try it.** Scan at the child's pace, with Space, Enter or the big button as the switch. Or watch
   the page say a phrase, with or without a miss.
 - **Print** the board, with a guide for someone who scans it by hand.
@@ -59,8 +60,8 @@ The brief leaves these open. Devices differ, so check them against the child's o
   the parent has moved to a button with the keys.
 - A wrong word appears in the trial's message just before the word that the child was after. It gets
   only the room that the phrase leaves on that line, so the phrase stays in sight and the board still.
-- A suggestion holds for one board, one list of phrases and one pace. If another tab has changed any
-  of them, "Use this" changes nothing, and says so.
+- A suggestion holds for one board, with its stars and locks, one list of phrases and one pace. If
+  another tab has changed any of them, "Use this" changes nothing, and says so.
 - If another tab changes the words or the phrases while they're being retyped, Save asks before it
   replaces them. Undo never goes back past another tab's change.
 - "Go back to the example", "Open a copy" and saving a "New board" ask before they replace a plan.
@@ -74,6 +75,33 @@ The brief leaves these open. Devices differ, so check them against the child's o
 - Commas separate a board's words, or tabs on a row from a spreadsheet. On a board that has neither,
   spaces do, so "all done" is then two squares.
 - A board has up to 10 rows of 12 squares, in up to 12 groups. No word can be on it twice.
+
+## Stars and locks
+
+- "Star urgent words" is a brush. A click, a tap, Enter or Space stars a word or unstars it, and a
+  drag does to every word what it did to the first. Plan and the printed guide list the urgent words
+  in reading order, each with its waits and its time as a one-word phrase. Stars change no count, and
+  "Try it" doesn't show them.
+- No suggestion gives an urgent word more waits or a longer time, even by a millisecond. In every
+  suggestion, a locked group keeps its color, its turn and exactly its words. If none is found, the
+  page says that the stars or locks may be why.
+- "Repaint in patches" leaves each unlocked group in one piece. A locked one stays as it is, even if
+  it's scattered.
+- Each suggestion says how many words would have more waits. "Compare" gives the urgent words before
+  and after, and then those words, by the largest rise and then in reading order.
+- The parent's own changes are never blocked. If painting, reordering, "Start from", or adding or
+  retyping words gives urgent words more waits, one notice names them all, with their waits before
+  and after.
+- A lock stays with its color until the group has no word. A new word that's typed over one of the
+  group's takes its place, and so keeps the lock. A new row that's only given the same color doesn't.
+  "Start from" clears the locks, and says so.
+- Retyping keeps a star with its word, whatever becomes of its place, case, punctuation or picture.
+  The dialog warns of each urgent word that would be removed.
+- If a missing word's button would put it in a locked group, it joins the group of the nearest word
+  that isn't locked, or else starts a new last one. It joins a locked group only if all twelve are.
+- Stars and locks are part of the plan, so they're saved, copied, shared between tabs and undone as
+  the rest is, and they make the example a parent's own. The example, a new board and older plans
+  have none.
 
 ## The rules, and how they're kept
 
