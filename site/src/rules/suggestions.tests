@@ -81,3 +81,31 @@ test "each suggestion is what its title says, and is quicker when it's really sc
     }
   }
 }
+
+// A proposal as a letter for each word's group, and then the groups in order.
+fn spelled(board: Board) -> Text {
+  paints = board.grid.filled().map(square => board.paints[square])
+  [paints, board.order]
+    .map(part => part.map(paint => "{Char(u8(Int(paint) + 97))}").join(""))
+    .join(" ")
+}
+
+test "a plan with no stars or locks gets the regroupings that it got before there were any" {
+  set_time_limit(120s)
+  rows = Pattern.rows.apply(read_grid("a b c d e\nf g - h i\nj k l m n\no p q r s"))
+  phrases = read_phrases("s x9\nm h x6\ne x4\nq a x3\nk", rows.grid)
+  expect Idea.all.map(idea => spelled(propose(idea, rows, phrases, 1).board)) == [
+    "aaaaabbbbcccccddddd dacb",
+    "aaaaabbdbcccdcdddde deacb",
+    "aaaagfabefccbeccbbd bdgacfe",
+    "aaabcaacbacbedddfbe ecafbd",
+  ]
+
+  scattered = rows.painted([0, 8, 11, 19], :red)
+  expect Idea.all.map(idea => spelled(propose(idea, scattered, phrases, 3).board)) == [
+    "haaaabbhbchcccddddh hcadb",
+    "haaacbbhbcccecddddh hcedab",
+    "aaaaebbcebddceddcch cheadb",
+    "abaacacdbccbdcacdbh dhcab",
+  ]
+}
