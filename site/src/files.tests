@@ -27,6 +27,11 @@ test "a file that breaks a board's rules is refused" {
     (`"order":["yellow",`, `"order":[`),
     (`"order":["yellow",`, `"order":["yellow","yellow",`),
     (`"order":["yellow",`, `"order":["yellow","red",`),
+    (`"stars":[]`, `"stars":[4]`),
+    (`"stars":[]`, `"stars":[-1]`),
+    (`"stars":[]`, `"stars":[1,1]`),
+    (`"locks":[]`, `"locks":["red"]`),
+    (`"locks":[]`, `"locks":["blue","blue"]`),
     (`"text":"go"`, `"text":"Stop"`),
     (`"columns":3`, `"columns":4`),
     (`"step_tenths":20`, `"step_tenths":0`),

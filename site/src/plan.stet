@@ -125,7 +125,7 @@ pub fn paint(squares: [Int], brush: Paint) {
 
 pub fn reorder(order: [Paint]) { change(plan => plan.board = plan.board.reordered(order)) }
 
-pub fn use_pattern(pattern: Pattern) { change(plan => plan.board = pattern.apply(plan.board.grid)) }
+pub fn use_pattern(pattern: Pattern) { change(plan => plan.board = pattern.regroup(plan.board)) }
 
 // Returns false if the offer is out of date.
 pub fn accept(offer: Offer) -> Bool { change(plan => plan.accept(offer)) }

@@ -18,11 +18,14 @@ pub table Paint | label: Str {
   gray          | "Gray"
 }
 
-// `paints` has a color for each square, and `order` has the groups as they're scanned.
+// `paints` has a color for each square, and `order` has the groups as they're scanned. `stars` has
+// the squares of the urgent words, and `locks` has the groups that no suggestion may change.
 pub type Board {
   pub readonly grid: Grid,
   pub readonly paints: List<Paint>,
   pub readonly order: List<Paint>,
+  pub readonly stars: List<Int> = [],
+  pub readonly locks: List<Paint> = [],
 }
   claim @paints.size == @grid.squares.size
   // Every word's group has a turn, and only one.
@@ -37,6 +40,13 @@ pub type Board {
   // Nobody waits for a group that has no words.
   // allow(slow-guard): a grid has at most 120 squares.
   claim every paint in @order { is_in_use(@grid, @paints, paint) }
+  // A star is on a word, and a lock is on a group.
+  claim every square in @stars { @grid.has_word(square) }
+  // allow(slow-guard): there are at most twelve groups.
+  claim every paint in @locks { @order.has(paint) }
+  // Both are sorted, so boards that have the same ones are equal.
+  claim every at in 1..@stars.size { @stars[at - 1] < @stars[at] }
+  claim every at in 1..@locks.size { Int(@locks[at - 1]) < Int(@locks[at]) }
 
 pub Board is Json
 
@@ -48,7 +58,7 @@ fn is_in_use(grid: Grid, paints: [Paint], paint: Paint) -> Bool {
 // reading order, and those with no words are dropped.
 pub fn Board.new(grid: Grid, paints: [Paint], wished: [Paint] = []) -> Board {
   require paints.size == grid.squares.size
-  claim result.grid == grid and result.paints == paints
+  claim result.grid == grid and result.paints == paints and not result.is_protected()
   claim is_ranked(result.order, grid, paints, wished) and follows(result.order, wished)
 
   var order = List<Paint>()
@@ -106,6 +116,57 @@ spec fn first_word(grid: Grid, paints: [Paint], paint: Paint) -> Int {
     else paints.size
 }
 
+pub fn Board.is_protected(self) -> Bool { not @stars.is_empty() or not @locks.is_empty() }
+
+// The board with just these stars and locks, apart from any that have no word or group to be on.
+pub fn Board.protecting(self, stars: [Int], locks: [Paint]) -> Board {
+  claim result.grid == @grid and result.paints == @paints and result.order == @order
+  claim every square: Int {
+    result.stars.has(square) == (stars.has(square) and @grid.has_word(square))
+  }
+
+  claim every paint: Paint {
+    result.locks.has(paint) == (locks.has(paint) and @order.has(paint))
+  }
+
+  Board {
+    ..self,
+    stars: @grid.filled().filter(square => stars.has(square)),
+    locks: Paint.all.filter(paint => locks.has(paint) and @order.has(paint)),
+  }
+}
+
+pub spec fn has_same_stars(one: Board, other: Board) -> Bool {
+  every square: Int { one.stars.has(square) == other.stars.has(square) }
+}
+
+pub spec fn has_same_locks(one: Board, other: Board) -> Bool {
+  every paint: Paint { one.locks.has(paint) == other.locks.has(paint) }
+}
+
+pub fn Board.with_stars(self, squares: [Int], is_urgent: Bool) -> Board {
+  claim result.grid == @grid and result.paints == @paints and result.order == @order
+  claim has_same_locks(result, self)
+  claim every square: Int {
+    result.stars.has(square)
+      == if squares.has(square) and @grid.has_word(square) { is_urgent } else { @stars.has(square) }
+  }
+
+  others = @stars.filter(square => not squares.has(square))
+  @protecting(if is_urgent { others + squares } else { others }, @locks)
+}
+
+pub fn Board.with_lock(self, paint: Paint, is_locked: Bool) -> Board {
+  claim result.grid == @grid and result.paints == @paints and result.order == @order
+  claim has_same_stars(result, self)
+  claim every other in @order {
+    result.locks.has(other) == if other == paint { is_locked } else { @locks.has(other) }
+  }
+
+  locks = @order.filter(other => if other == paint { is_locked } else { @locks.has(other) })
+  @protecting(@stars, locks)
+}
+
 // Moves these squares' words into one group.
 pub fn Board.painted(self, squares: [Int], paint: Paint) -> Board {
   claim result.grid == @grid and follows(result.order, @order)
@@ -114,17 +175,24 @@ pub fn Board.painted(self, squares: [Int], paint: Paint) -> Board {
       == if squares.has(square) and @grid.has_word(square) { paint } else { @paints[square] }
   }
 
+  // Every star stays, and so does the lock of each group that still has a word.
+  claim has_same_stars(result, self)
+  claim every group: Paint {
+    result.locks.has(group) == (@locks.has(group) and result.order.has(group))
+  }
+
   paints = List.filled_by(@paints.size, square => {
     if squares.has(square) and @grid.has_word(square) { paint } else { @paints[square] }
   })
 
-  Board(@grid, paints, wished: @order)
+  Board(@grid, paints, wished: @order).protecting(@stars, @locks)
 }
 
 pub fn Board.reordered(self, order: [Paint]) -> Board {
   claim result.grid == @grid and result.paints == @paints and follows(result.order, order)
+  claim has_same_stars(result, self) and has_same_locks(result, self)
 
-  Board(@grid, @paints, wished: order)
+  Board(@grid, @paints, wished: order).protecting(@stars, @locks)
 }
 
 // Where a group comes in the scan, counting from 1. A new one would come last.

@@ -22,3 +22,19 @@ test "a group that loses its last word loses its turn" {
 test "reordering can't drop, repeat or invent a group" {
   expect small_board().reordered([:red, :green, :green]).order == [:green, :yellow]
 }
+
+test "a star needs a word and a lock needs a group, and their order doesn't matter" {
+  board = small_board().protecting([3, 2, 0, 3, 9], [:green, :blue, :yellow])
+  expect board.stars == [0, 3] and board.locks == [:yellow, :green]
+  expect board.protecting([], []) == small_board()
+}
+
+test "stars and locks stay through painting and reordering" {
+  board = small_board().protecting([1], [:yellow]).painted([0], :pink).reordered([:pink, :green])
+  expect board.stars == [1] and board.locks == [:yellow]
+}
+
+test "a lock goes with its group's last word, and doesn't come back with the color" {
+  emptied = small_board().with_lock(:green, true).painted([1], :yellow)
+  expect emptied.locks == [] and emptied.painted([1], :green).locks == []
+}

@@ -13,6 +13,27 @@ pub fn with_grid(board: Board, grid: Grid) -> Board {
     }
   }
 
+  // A star goes wherever its word does, and no other word gets one.
+  claim every was in board.stars {
+    every square in 0..grid.squares.size {
+      if is_match(board.grid, was, grid, square) { result.stars.has(square) }
+    }
+  }
+
+  claim every square in result.stars {
+    any was in board.stars { is_same_word(board.grid.squares[was], grid.squares[square]) }
+  }
+
+  // No group gains a lock, and one that keeps a word keeps its lock.
+  claim every paint in result.locks { board.locks.has(paint) }
+  claim every was in 0..board.grid.squares.size {
+    every square in 0..grid.squares.size {
+      if is_match(board.grid, was, grid, square) and board.locks.has(board.paints[was]) {
+        result.locks.has(board.paints[was])
+      }
+    }
+  }
+
   known = inherited_paints(board, grid)
   var spare = Paint.all.filter(paint => not known.has(paint)).reversed()
   var paints = List<Paint>()
@@ -30,7 +51,29 @@ pub fn with_grid(board: Board, grid: Grid) -> Board {
     }
   }
 
+  // A new row may get the color of a group that has gone, but not its lock.
+  locks = board.locks.filter(paint => known.has(paint))
   Board(grid, paints, wished: board.order)
+    .protecting(find_again(board.grid, board.stars, grid), locks)
+}
+
+// Where the words on these squares of one grid are on another, if they're there.
+pub fn find_again(before: Grid, squares: [Int], after: Grid) -> List<Int> {
+  require every was in squares { before.has_word(was) }
+  claim every was in squares {
+    every square in 0..after.squares.size {
+      if is_match(before, was, after, square) { result.has(square) }
+    }
+  }
+
+  claim every square in result {
+    after.has_word(square)
+      and any was in squares { is_same_word(before.squares[was], after.squares[square]) }
+  }
+
+  if squares.is_empty() { return [] }
+  new_squares = after.index()
+  squares.filter_map(was => new_squares.get(before.word(was).key()))
 }
 
 // Puts a word in the first gap, or in a new row. Returns none if there's no room, or if the word

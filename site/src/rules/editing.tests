@@ -57,3 +57,23 @@ test "a new word goes in the first gap, and the other words stay in their groups
   expect after.grid.word(gap + 1).text == "new" and after.order.starts_with(board.order)
   expect words.all(square => after.paints[square] == board.paints[square])
 }
+
+test "a star stays with its word wherever it's retyped, and isn't passed on" {
+  before = small_board().protecting([2, 5, 6], [])
+  expect with_grid(before, read_grid("🆘 Help!, I, run\nstop, more, want")).stars == [0, 3]
+}
+
+fn locks_after(text: Str) -> List<Paint> {
+  with_grid(small_board().protecting([], [:green, :blue]), read_grid(text)).locks
+}
+
+test "a lock stays while its group has a word, or one that was typed over it" {
+  expect locks_after("help, stop") == [:green, :blue]
+  expect locks_after("I want go\nmore - stop\nplease") == [:green, :blue]
+  expect locks_after("I want go\nmore - stop") == [:green]
+}
+
+test "a new row that's given the color of a group that has gone doesn't get its lock" {
+  text = "yes no\nI want go\nmore - stop"
+  expect paints_after(text)[0] == :blue and locks_after(text) == [:green]
+}

@@ -1,5 +1,5 @@
 // The usual ways to group a board, which are a place to start painting from.
-import ./board { Board, Paint }
+import ./board { Board, Paint, has_same_stars }
 import ./grid { Grid }
 
 pub table Pattern | label: Str {
@@ -10,13 +10,20 @@ pub table Pattern | label: Str {
 }
 
 pub fn Pattern.apply(self, grid: Grid) -> Board {
-  claim result.grid == grid
+  claim result.grid == grid and not result.is_protected()
 
   paints = List.filled_by(grid.squares.size, square => {
     Paint.all[@group_at(square / grid.columns, square % grid.columns, grid)]
   })
 
   Board(grid, paints)
+}
+
+// This replaces all of a board's groups, so their locks go with them.
+pub fn Pattern.regroup(self, board: Board) -> Board {
+  claim result.grid == board.grid and has_same_stars(result, board) and result.locks.is_empty()
+
+  @apply(board.grid).protecting(board.stars, [])
 }
 
 fn Pattern.group_at(self, row: Int, column: Int, grid: Grid) -> Int {

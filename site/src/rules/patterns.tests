@@ -19,3 +19,8 @@ test "there are enough colors for every pattern at every size" {
   grid = Grid { columns, squares: List.filled_by(columns * rows, at => Word.parse("w{at}")) }
   expect Pattern.all.all(pattern => pattern.apply(grid).paints.size == columns * rows)
 }
+
+test "a pattern clears the locks, even if it leaves the groups as they were, and keeps the stars" {
+  rows = Pattern.rows.apply(read_grid("a b\nc d"))
+  expect Pattern.rows.regroup(rows.protecting([2], [:green])) == rows.protecting([2], [])
+}
