@@ -10,6 +10,7 @@ import ./rules/layout { Layout }
 import ./rules/offer { Offer }
 import ./rules/patterns { Pattern }
 import ./rules/phrases { read_phrases }
+import ./rules/protection { spares_locked_groups, spares_urgent_words }
 import ./rules/steps { Pace }
 import ./rules/tally { daily_tally, ms_in_a_day, over_a_day }
 import ./rules/word { Word }
@@ -34,6 +35,10 @@ pub fn Plan.accept(edit self, offer: Offer) -> Bool {
       and ms_in_a_day(Layout(@board), phrases, @pace)
         < ms_in_a_day(Layout(old @board), phrases, @pace)
   }
+
+  // Nor does it lose a star or a lock, slow an urgent word, or change a locked group.
+  claim @board.stars == old @board.stars and @board.locks == old @board.locks
+  claim spares_urgent_words(old @board, @board, @pace) and spares_locked_groups(old @board, @board)
 
   if offer.phrases != read_phrases(@phrases, @board.grid) { return false }
   if offer.before != @board or offer.pace != @pace { return false }

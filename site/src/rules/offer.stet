@@ -4,6 +4,7 @@ import fields
 import ./board { Board }
 import ./layout { Layout }
 import ./phrases { Phrase }
+import ./protection { honors_protection, is_safe }
 import ./steps { Pace }
 import ./tally { Tally, daily_tally, ms_for_once, ms_in_a_day, over_a_day, phrase_tally }
 
@@ -25,6 +26,8 @@ pub type Offer {
   claim ms_in_a_day(Layout(@after), @phrases, @pace) < ms_in_a_day(Layout(@before), @phrases, @pace)
   // A word that's in no phrase may still be urgent one day, so none is buried to speed up the rest.
   claim Layout(@after).longest_wait() <= Layout(@before).longest_wait()
+  // The stars and locks stay. No urgent word is slower, and no locked group has changed.
+  claim honors_protection(@before, @after, @pace)
 
 pub fn Offer.check(before: Board, after: Board, phrases: List<Phrase>, pace: Pace) -> Offer? {
   claim if result is some(offer) {
@@ -38,7 +41,8 @@ pub fn Offer.check(before: Board, after: Board, phrases: List<Phrase>, pace: Pac
   claim if after.grid == before.grid
       and over_a_day(Layout(after), phrases, :waits) < over_a_day(Layout(before), phrases, :waits)
       and ms_in_a_day(Layout(after), phrases, pace) < ms_in_a_day(Layout(before), phrases, pace)
-      and Layout(after).longest_wait() <= Layout(before).longest_wait() {
+      and Layout(after).longest_wait() <= Layout(before).longest_wait()
+      and honors_protection(before, after, pace) {
     result is not none
   }
 
@@ -48,6 +52,7 @@ pub fn Offer.check(before: Board, after: Board, phrases: List<Phrase>, pace: Pac
   if day_after.planned.waits >= day_before.planned.waits { return none }
   if day_after.ms(pace) >= day_before.ms(pace) { return none }
   if Layout(after).longest_wait() > Layout(before).longest_wait() { return none }
+  if not is_safe(before, after, pace) { return none }
   Offer { before, after, phrases, pace, day_before, day_after }
 }
 

@@ -31,7 +31,7 @@ pub fn Sketch.of(board: Board) -> Sketch {
 
 pub fn Sketch.board(self, original: Board) -> Board {
   order = @order.map(paint => Paint.all[paint])
-  Board(original.grid, @paints.map(paint => Paint.all[paint]), wished: order)
+  Board(original.grid, @paints.map(paint => Paint.all[paint]), wished: order).protecting(original.stars, original.locks)
 }
 
 pub fn Sketch.give_turn(edit self, paint: Int, turn: Int) {

@@ -61,6 +61,22 @@ pub fn phrase_tally(layout: Layout, phrase: Phrase) -> Tally {
   tally_of(routes)
 }
 
+pub fn word_waits(layout: Layout, square: Int) -> Int {
+  require layout.has(square)
+  claim result == for_square(layout, square, :waits)
+
+  layout.route(square).steps().waits
+}
+
+// A word's time as a phrase by itself.
+pub fn word_ms(layout: Layout, square: Int, pace: Pace) -> Int {
+  require layout.has(square)
+  claim result == ms_for_word(layout, square, pace)
+
+  route = layout.route(square)
+  pace.ms_for(route.steps(), if_missed: route.if_missed())
+}
+
 // The cost of a day, in which each phrase is said as often as it says.
 pub fn daily_tally(layout: Layout, phrases: [Phrase]) -> Tally {
   claim result.is_day_of(layout, phrases)
@@ -87,7 +103,7 @@ spec fn Figure.of(self, route: Route) -> Int {
   }
 }
 
-spec fn for_square(layout: Layout, square: Int, figure: Figure) -> Int {
+pub spec fn for_square(layout: Layout, square: Int, figure: Figure) -> Int {
   if layout.has(square) { figure.of(layout.route(square)) } else { 0 }
 }
 
@@ -118,6 +134,18 @@ pub spec fn ms_for_once(layout: Layout, phrase: Phrase, pace: Pace) -> Int {
     2 * over_a_phrase(layout, phrase, :missed_waits)
       + over_a_phrase(layout, phrase, :missed_presses),
   )
+}
+
+pub spec fn ms_for_word(layout: Layout, square: Int, pace: Pace) -> Int {
+  pace.exact_ms(
+    2 * for_square(layout, square, :waits) + for_square(layout, square, :presses),
+    2 * for_square(layout, square, :missed_waits) + for_square(layout, square, :missed_presses),
+  )
+}
+
+pub proof fn a_word_is_timed_as_a_phrase(layout: Layout, square: Int, phrase: Phrase, pace: Pace) {
+  require phrase.parts == [:square(square)]
+  claim ms_for_word(layout, square, pace) == ms_for_once(layout, phrase, pace)
 }
 
 pub spec fn ms_in_a_day(layout: Layout, phrases: [Phrase], pace: Pace) -> Int {
