@@ -1,5 +1,6 @@
 import ./board { Board, Paint }
 import ./grid { Grid }
+import ./patterns { Pattern }
 import ./word { Word }
 
 // The groups are {I, want, more}, {go, stop} and {help}, in that order.
@@ -11,6 +12,12 @@ pub fn small_board() -> Board {
   words = ["I", "want", "go", "more", "", "stop", "help", "", ""]
   paints: List<Paint> = [:yellow, :yellow, :green, :yellow, :red, :green, :blue, :red, :red]
   Board(Grid { columns: 3, squares: words.map(text => Word.parse(text)) }, paints)
+}
+
+// Yellow is "stop", and green is "go", "more" and "help".
+pub fn board_s() -> Board {
+  words = ["stop", "", "", "go", "more", "help"]
+  Pattern.rows.apply(Grid { columns: 3, squares: words.map(text => Word.parse(text)) })
 }
 
 // Makes a board out of generated values, where none is a gap. Its first square always has a word,

@@ -1,5 +1,9 @@
 // Small improvements to a grouping, found by trying every change of their kind.
+import ./annealing { energy }
 import ./sketch { Goal, Sketch, paint_count }
+
+// The more words there are to try, the fewer leads are followed.
+const words_times_leads = 480
 
 // Moves one group at a time to a better turn, until none can be.
 pub fn improve_order(goal: Goal, start: Sketch) -> Sketch {
@@ -24,6 +28,46 @@ pub fn improve_one_word(goal: Goal, start: Sketch) -> Sketch {
   }
 
   best
+}
+
+// Within stars and locks, one repainted word may only be allowed once another has made room for it.
+// So this follows several leads at a time, even those that overrun, for up to `count` words.
+pub fn improve_words_together(goal: Goal, count: Int) -> Sketch {
+  var best = goal.original, best_score = goal.score(best)
+  var leads: List<Sketch> = [goal.original]
+  for _ in 0..count {
+    var ranked = List<(F64, Sketch)>()
+    for lead in leads {
+      for next in with_one_repainted(goal, lead) {
+        score = goal.score(next)
+        if score.beats(best_score) { (best, best_score) = (next, score) }
+        ranked.push((energy(goal, score), next))
+      }
+    }
+
+    ranked.sort_with((one, other) => one.0 < other.0)
+    leads = [best]
+    for (_, next) in ranked {
+      if leads.size * goal.free_words.size >= words_times_leads { break }
+      if not leads.has(next) { leads.push(next) }
+    }
+  }
+
+  best
+}
+
+fn with_one_repainted(goal: Goal, start: Sketch) -> List<Sketch> {
+  var paints =
+    goal.free_paints.filter(paint => goal.words.any(square => start.paints[square] == paint))
+  if goal.free_paints.first_where(paint => not paints.has(paint)) is some(spare) {
+    paints.push(spare)
+  }
+
+  goal.free_words.flat_map(square => {
+    paints
+      .filter(paint => paint != start.paints[square])
+      .map(paint => repainted(start, square, paint))
+  })
 }
 
 // The `holder` wins a tie, so that nothing changes without a reason.

@@ -28,3 +28,32 @@ pub fn Neighbors.are_joined(self, words: [Int], paints: [Int], paint: Int) -> Bo
 
   words.all(square => paints[square] != paint or is_reached[square])
 }
+
+// Cuts these words into runs along their rows, and then joins the smallest that touch until there
+// are `most` or fewer. Returns none if too few of them touch.
+pub fn Neighbors.row_pieces(self, words: [Int], columns: Int, most: Int) -> List<List<Int>>? {
+  var pieces = List<List<Int>>()
+  for square in words {
+    if edit pieces.last() is some(run)
+        and run[0] / columns == square / columns
+        and @touch(run, [square]) {
+      run.push(square)
+    } else {
+      pieces.push([square])
+    }
+  }
+
+  while pieces.size > most {
+    pieces.sort_by(piece => piece.size)
+    piece = pieces.remove(
+      try pieces.find_where(one => pieces.any(other => other != one and @touch(one, other)))
+    )
+    pieces[try pieces.find_where(other => @touch(piece, other))].extend(piece)
+  }
+
+  pieces
+}
+
+fn Neighbors.touch(self, one: [Int], other: [Int]) -> Bool {
+  one.any(square => @of[square].any(neighbor => other.has(neighbor)))
+}

@@ -2,6 +2,7 @@
 // of these, so they're plain numbers. Nothing here is trusted, since an Offer checks the result.
 import ./board { Board, Paint }
 import ./layout { Layout }
+import ./limits { Census, Limits }
 import ./patches { Neighbors }
 import ./phrases { Phrase }
 
@@ -31,7 +32,8 @@ pub fn Sketch.of(board: Board) -> Sketch {
 
 pub fn Sketch.board(self, original: Board) -> Board {
   order = @order.map(paint => Paint.all[paint])
-  Board(original.grid, @paints.map(paint => Paint.all[paint]), wished: order).protecting(original.stars, original.locks)
+  Board(original.grid, @paints.map(paint => Paint.all[paint]), wished: order)
+    .protecting(original.stars, original.locks)
 }
 
 pub fn Sketch.give_turn(edit self, paint: Int, turn: Int) {
@@ -39,7 +41,8 @@ pub fn Sketch.give_turn(edit self, paint: Int, turn: Int) {
   @order.insert(turn, paint)
 }
 
-// `shares` has each square's part of all the words that are said.
+// `shares` has each square's part of all the words that are said. Only the `free_words` may be
+// repainted, and only with the `free_paints`. `limits` is none if there are no stars or locks.
 pub data Goal {
   original: Sketch,
   words: List<Int>,
@@ -47,6 +50,9 @@ pub data Goal {
   shares: List<F64>,
   miss_rate: F64,
   longest_wait: Int,
+  free_words: List<Int>,
+  free_paints: List<Int>,
+  limits: Limits?,
 }
 
 pub fn Goal.new(board: Board, phrases: [Phrase], misses_in_ten: Int) -> Goal {
@@ -64,11 +70,14 @@ pub fn Goal.new(board: Board, phrases: [Phrase], misses_in_ten: Int) -> Goal {
     shares: uses.map(used => used / total + unlisted_share / F64(words.size)),
     miss_rate: F64(misses_in_ten) / 10.0,
     longest_wait: Layout(board).longest_wait(),
+    free_words: words.filter(square => not board.locks.has(board.paints[square])),
+    free_paints: Paint.all.filter(paint => not board.locks.has(paint)).map(paint => Int(paint)),
+    limits: if board.is_protected() { Limits(board, misses_in_ten) } else { none },
   }
 }
 
 // `cost` is about the steps that an average word takes, with its waits counted twice since they
-// have to fall. `overrun` is how far the groups reach past the longest wait that's allowed.
+// have to fall. `overrun` is how far the groups reach past the waits that are allowed.
 pub data Score { cost: F64, overrun: Int }
 
 pub fn Score.beats(self, other: Score) -> Bool {
@@ -76,6 +85,7 @@ pub fn Score.beats(self, other: Score) -> Bool {
 }
 
 pub fn Goal.score(self, sketch: Sketch) -> Score {
+  if @limits is some(limits) { return @score_within(limits, sketch) }
   var sizes = [0; paint_count], shares = [0.0; paint_count], cost = 0.0
   for square in @words {
     paint = sketch.paints[square]
@@ -95,6 +105,42 @@ pub fn Goal.score(self, sketch: Sketch) -> Score {
   }
 
   Score { cost, overrun }
+}
+
+// A sketch is scored in the best order that the limits allow, whatever its own is.
+fn Goal.score_within(self, limits: Limits, sketch: Sketch) -> Score {
+  census = @census(sketch)
+  turns = limits.best_turns(sketch.paints, census, @original.order)
+  var cost = 0.0
+  for square in @words {
+    cost += 2.0 * @shares[square] * F64(census.places[square]) + @cost_to_learn(sketch, square)
+  }
+
+  for turn, paint in turns.order {
+    cost += census.shares[paint] * @cost_of_group(turn, turns.order.size, census.sizes[paint])
+  }
+
+  Score { cost, overrun: turns.overrun }
+}
+
+// The sketch in the order that it was scored in.
+pub fn Goal.as_scored(self, sketch: Sketch) -> Sketch {
+  limits = @limits else return sketch
+  order = limits.best_turns(sketch.paints, @census(sketch), @original.order).order
+  Sketch { ..sketch, order: order + sketch.order.filter(paint => not order.has(paint)) }
+}
+
+fn Goal.census(self, sketch: Sketch) -> Census {
+  var sizes = [0; paint_count], shares = [0.0; paint_count]
+  var places = List.filled(sketch.paints.size, 0)
+  for square in @words {
+    paint = sketch.paints[square]
+    places[square] = sizes[paint]
+    sizes[paint] += 1
+    shares[paint] += @shares[square]
+  }
+
+  Census { sizes, shares, places }
 }
 
 fn Goal.cost_to_learn(self, sketch: Sketch, square: Int) -> F64 {

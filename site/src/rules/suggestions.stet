@@ -1,7 +1,7 @@
 // The regroupings to suggest, from the smallest change to the largest.
 import ./annealing { anneal, with_familiar_colors }
 import ./board { Board }
-import ./nudges { improve_one_word, improve_order }
+import ./nudges { improve_one_word, improve_order, improve_words_together }
 import ./offer { Offer }
 import ./patterns { Pattern }
 import ./phrases { Phrase }
@@ -29,7 +29,7 @@ pub fn propose(idea: Idea, board: Board, phrases: [Phrase], misses_in_ten: Int) 
     :anything => with_familiar_colors(goal, anneal(goal, goal.original))
   }
 
-  Proposal { idea, board: sketch.board(board) }
+  Proposal { idea, board: goal.as_scored(sketch).board(board) }
 }
 
 // A larger change is only worth showing if it saves more time than each smaller one.
@@ -73,18 +73,38 @@ pub fn worth_showing(
 }
 
 fn repaint_a_few(goal: Goal) -> Sketch {
+  if goal.limits is not none { return improve_words_together(goal, few_words) }
   var sketch = improve_order(goal, goal.original)
   for _ in 0..few_words { sketch = improve_order(goal, improve_one_word(goal, sketch)) }
 
   sketch
 }
 
-// If the board's own groups are scattered, this starts from its rows.
+// If the board's own groups are scattered, this starts from its rows. A locked group stays as it
+// is.
 fn repaint_in_patches(goal: Goal, board: Board) -> Sketch {
-  is_joined = goal.original.order.all(paint => {
+  is_joined = goal.free_paints.all(paint => {
     goal.neighbors.are_joined(goal.words, goal.original.paints, paint)
   })
 
-  start = if is_joined { goal.original } else { Sketch.of(Pattern.rows.apply(board.grid)) }
+  start = if is_joined {
+    goal.original
+  } else if board.locks.is_empty() {
+    Sketch.of(Pattern.rows.apply(board.grid))
+  } else {
+    rows_around_locks(goal, board) else return goal.original
+  }
+
   with_familiar_colors(goal, anneal(goal, start, stays_joined: true))
+}
+
+// Returns none if the locked groups cut the board into more pieces than there are paints for.
+fn rows_around_locks(goal: Goal, board: Board) -> Sketch? {
+  pieces = try goal.neighbors.row_pieces(goal.free_words, board.grid.columns, goal.free_paints.size)
+  var sketch = goal.original
+  for at, piece in pieces {
+    for square in piece { sketch.paints[square] = goal.free_paints[at] }
+  }
+
+  sketch
 }

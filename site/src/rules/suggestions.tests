@@ -1,8 +1,9 @@
 import ./board { Paint }
-import ./helpers { board_from }
+import ./helpers { board_from, board_s }
 import ./layout { Layout }
 import ./patches { Neighbors }
 import ./phrases { read_phrases }
+import ./tally { phrase_tally }
 import ./trial { Trial }
 import ./typing { read_grid }
 
@@ -29,9 +30,13 @@ fn scanned_waits(board: Board, phrases: [Phrase]) -> Int {
   })
 }
 
+// A locked group may be in any number of pieces.
 fn is_in_patches(board: Board) -> Bool {
   (neighbors, sketch) = (Neighbors(board.grid), Sketch.of(board))
-  sketch.order.all(paint => neighbors.are_joined(board.grid.filled(), sketch.paints, paint))
+  board.order.all(
+    paint => board.locks.has(paint)
+      or neighbors.are_joined(board.grid.filled(), sketch.paints, Int(paint))
+  )
 }
 
 test "a group is in one piece if its words touch, or have only gaps between them" {
@@ -66,7 +71,28 @@ test "each suggestion is what its title says, and is quicker when it's really sc
   pace: Pace,
 ) {
   set_time_limit(120s)
-  board = board_from(columns, squares, [])
+  expect_sound_suggestions(board_from(columns, squares, []), picks, pace)
+}
+
+test "that holds with stars and locks too, and they're kept to" (
+  columns: FewColumns,
+  squares: [Paint?; 9],
+  picks: [(u8, u8); 3],
+  pace: Pace,
+  stars: [u8?; 3],
+  locks: [u8?; 2],
+) {
+  set_time_limit(120s)
+  plain = board_from(columns, squares, [])
+  board = plain.protecting(
+    stars.filter_map(star => star.map(square => Int(square) % 9)),
+    locks.filter_map(lock => lock.map(turn => plain.order[Int(turn) % plain.order.size])),
+  )
+
+  expect_sound_suggestions(board, picks, pace)
+}
+
+fn expect_sound_suggestions(board: Board, picks: [(u8, u8)], pace: Pace) {
   text = picks.map(((square, times)) => "w{square % 9} x{Int(times) + 1}").join("\n")
   phrases = read_phrases(text, board.grid)
   for suggestion in suggest(board, text, pace: pace) {
@@ -78,6 +104,18 @@ test "each suggestion is what its title says, and is quicker when it's really sc
       :few_words => offer.repainted().size <= 3
       :patches => is_in_patches(offer.after)
       :anything => true
+    }
+
+    expect offer.after.stars == board.stars and offer.after.locks == board.locks
+    for square in board.stars {
+      alone = read_phrases("w{square}", board.grid)
+      expect scanned_waits(offer.after, alone) <= scanned_waits(board, alone)
+      expect phrase_tally(Layout(offer.after), alone[0]).ms(pace)
+        <= phrase_tally(Layout(board), alone[0]).ms(pace)
+    }
+
+    for turn, group in Layout(board).groups {
+      if board.locks.has(group.paint) { expect Layout(offer.after).groups[turn] == group }
     }
   }
 }
@@ -108,4 +146,59 @@ test "a plan with no stars or locks gets the regroupings that it got before ther
     "aaaaebbcebddceddcch cheadb",
     "abaacacdbccbdcacdbh dhcab",
   ]
+}
+
+fn best_groups(board: Board, text: Str, pace: Pace) -> List<List<Int>> {
+  best = suggest(board, text, pace: pace).last() else return []
+  Layout(best.offer.after).groups.map(group => group.squares)
+}
+
+test "a group is added behind an urgent word only if the child never misses" {
+  starred = board_s().with_stars([0], true)
+  expect best_groups(board_s(), "more x10", Pace {})[0][0] == 4
+  expect best_groups(starred, "more x10", Pace {}) == []
+  groups = best_groups(starred, "more x10", Pace { misses_in_ten: 0 })
+  expect groups[0] == [0] and groups[1][0] == 4
+}
+
+test "groups change places across a locked one" {
+  board = Pattern.rows.apply(read_grid("a b\nc d\ne f")).with_lock(:green, true)
+  expect suggest(board, "e")[0].offer.after.order == [:blue, :green, :yellow]
+}
+
+// A group for "f" makes the urgent words' misses cost more, unless "c" leaves their group too.
+test "a few words are repainted together, even if none of them could be by itself" {
+  board = Pattern.rows.apply(read_grid("a b c\nd e f")).protecting([0, 1], [])
+  best = suggest(board, "f x9").first() else panic("nothing was suggested")
+  expect best.idea == :few_words and best.offer.repainted() == [2, 5]
+}
+
+test "scattered groups are repainted in patches around a locked one, which stays scattered" {
+  set_time_limit(120s)
+  columns = Pattern.columns.apply(read_grid("a b c d\ne f g h\ni j k l\nm n o p"))
+  board = columns.painted([1, 6, 13], :red).painted([3, 12], :teal).with_lock(:red, true)
+  phrases = read_phrases("p x9\nk x3", board.grid)
+  after = propose(:patches, board, phrases, 1).board
+  expect not is_in_patches(board) and is_in_patches(after)
+  expect Offer.check(board, after, phrases, Pace {}) is not none
+}
+
+test "no patches are proposed if a lock cuts the board into more pieces than there are paints" {
+  grid = board_from(6, List<Paint?>.filled(35, :red), []).grid
+  board =
+    Board(grid, List.filled_by(36, at => Paint.all[(at / 6 + at % 6) % 2])).with_lock(:green, true)
+  expect propose(:patches, board, read_phrases("w33", grid), 1).board.paints == board.paints
+}
+
+test "rows that a lock has cut up are joined until there's a paint for each piece" {
+  grid = read_grid("a b c\nd e f\ng h i")
+  (neighbors, words) = (Neighbors(grid), grid.filled().filter(square => square % 3 != 1))
+  expect neighbors.row_pieces(words, 3, 6) == [[0], [2], [3], [5], [6], [8]]
+  expect neighbors.row_pieces(words, 3, 2)?.map(piece => piece.sorted()).sorted()
+    == [[0, 3, 6], [2, 5, 8]]
+  expect neighbors.row_pieces(words, 3, 1) is none
+}
+
+test "nothing is suggested when every group is locked" {
+  expect suggest(board_s().protecting([], Paint.all), "more").is_empty()
 }
