@@ -66,3 +66,19 @@ pub fn is_inside(box: BoundingBox, frame: BoundingBox) -> Bool {
     and frame.y <= box.y
     and box.y + box.height <= frame.y + frame.height
 }
+
+// A word's button on the board that's being painted.
+pub fn tile(word: Str) -> Text { css(".easel .tile[aria-label^='{word}, ']") }
+
+// Stars each of these words, or unstars it.
+pub fn star(tab: BrowserTab, words: [Str]) {
+  tab.click("Star urgent words")
+  for word in words { tab.click(tile(word)) }
+
+  tab.click("Star urgent words")
+}
+
+// The words that have a star on the board that's inside `place`.
+pub fn starred(tab: BrowserTab, place: Str = ".easel") -> List<Text> {
+  tab.texts(css("{place} .square:has(.star) .word"))
+}

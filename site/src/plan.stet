@@ -4,7 +4,7 @@ import storage
 import extra/undo { History }
 import ./example
 import ./rules/board { Board, Paint }
-import ./rules/editing { with_grid, with_word }
+import ./rules/editing { find_again, with_grid, with_word }
 import ./rules/grid { Grid }
 import ./rules/layout { Layout }
 import ./rules/offer { Offer }
@@ -126,6 +126,15 @@ pub fn add_word(word: Word) {
 
 pub fn paint(squares: [Int], brush: Paint) {
   change(plan => plan.board = plan.board.painted(squares, brush))
+}
+
+// A star is for the word that the parent saw, which another tab may have moved since.
+pub fn set_urgent(squares: [Int], is_urgent: Bool) {
+  seen = copy @grid
+  words = squares.filter(square => seen.has_word(square))
+  change(plan => {
+    plan.board = plan.board.with_stars(find_again(seen, words, plan.board.grid), is_urgent)
+  })
 }
 
 pub fn reorder(order: [Paint]) { change(plan => plan.board = plan.board.reordered(order)) }

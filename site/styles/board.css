@@ -91,10 +91,10 @@
   overflow: hidden;
 }
 
-/* A word stays below its group's number, which reaches `--covered` into the tile. That leaves out
-   the tile's inset of 6.8cqh. The pixel is for a line that the browser rounds upward. */
+/* A word stays below its group's number and its star, which reach `--covered` into the tile. That leaves
+   out the tile's inset of 6.8cqh. The pixel is for a line that the browser rounds upward. */
 .tile { --covered: 1px; }
-.tile:has(+ .turn) { --covered: calc(var(--number-top) + var(--number-height) - 6.8cqh + 1px); }
+.tile:has(+ .turn, + .star) { --covered: calc(var(--number-top) + var(--number-height) - 6.8cqh + 1px); }
 .tile::before, .tile::after { content: ""; flex: 1; }
 .tile:not(:has(.picture))::before { min-height: var(--covered); }
 
@@ -162,5 +162,19 @@
   height: var(--number-height);
   border-radius: 1em;
   font-size: var(--number-type);
+  pointer-events: none;
+}
+
+/* A star is dark on any paint, and from a black-and-white printer. */
+.star { display: inline-grid; flex: none; width: 1em; height: 1em; }
+.star > svg { width: 100%; height: 100%; fill: currentColor; }
+
+.square > .star {
+  position: absolute;
+  top: var(--number-top);
+  right: 6%;
+  width: var(--number-height);
+  height: var(--number-height);
+  filter: drop-shadow(0 0 1px white);
   pointer-events: none;
 }

@@ -4,6 +4,7 @@
 /* A finger that moves sideways paints, and one that moves up or down still scrolls. */
 .easel .board { touch-action: pan-y; }
 .easel .tile { --caption: 19cqh; cursor: crosshair; }
+.easel .starring .tile { cursor: pointer; }
 .easel .tile:focus-visible { outline: 3px solid var(--ink); outline-offset: 1px; }
 
 /* This shrinks to nothing on a tile that's under 54px high, where it couldn't be read. */
@@ -36,6 +37,10 @@
 
 .brush[aria-pressed="true"] { background: var(--paint); color: var(--ink); }
 .brush[aria-pressed="true"] .turn { background: var(--ink); color: white; }
+
+.star-brush { margin-inline-start: 4px; }
+.star-brush[aria-pressed="true"] { background: var(--primary); color: var(--primary-foreground); }
+.star-brush[aria-pressed="true"] > svg { fill: currentColor; }
 
 .hint { margin: 0; color: var(--muted-foreground); font-size: 0.85rem; }
 

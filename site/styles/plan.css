@@ -40,6 +40,20 @@
 .slider { gap: 2px; font-size: 0.9rem; font-weight: 400; }
 .slider input { width: 100%; }
 
+.urgent-words {
+  display: flex;
+  flex-wrap: wrap;
+  gap: 4px 24px;
+  margin: 0;
+  padding: 0;
+  list-style: none;
+}
+
+.urgent-words li { display: flex; align-items: baseline; gap: 6px; margin: 0; break-inside: avoid; }
+.urgent-words .star { align-self: center; }
+.urgent-words b { overflow-wrap: anywhere; }
+.urgent-words b + span { font-size: 0.9rem; white-space: nowrap; }
+
 .missing-words {
   display: flex;
   flex-wrap: wrap;

@@ -20,7 +20,7 @@
 /* At this size the pictures would hide the paint, which is all that has changed. */
 .thumbnail { --board-height: 130px; }
 .thumbnail .board { --gutter: 2px; }
-.thumbnail .tile { display: none; }
+.thumbnail :is(.tile, .star) { display: none; }
 .thumbnail .square > .turn { inset: 0; height: auto; margin: auto; background: none; font-size: calc(var(--cell) * 0.45); }
 
 .comparison { --board-height: 40vh; width: min(1040px, 100vw - 24px); }

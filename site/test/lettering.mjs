@@ -4,6 +4,7 @@
 import { finish, openTab } from "./support/chromium.mjs";
 
 const shapes = [[10, 12], [10, 11], [10, 10], [9, 9], [8, 8], [10, 1], [5, 6], [3, 12], [2, 2]];
+const starredShapes = [[10, 12], [9, 9], [10, 1], [5, 6]];
 const windows = [{ width: 1366, height: 850, leastType: 8 }, { width: 390, height: 800, leastType: 0 }];
 const paints = "yellow green blue pink orange purple teal red lime brown indigo gray".split(" ");
 
@@ -27,7 +28,7 @@ function drawnWord() {
 }
 
 // Unless the board is all one group, no neighbors share one, and so every square has a number.
-function planFor(rows, columns, picture, isOneGroup) {
+function planFor(rows, columns, picture, isOneGroup, isStarred) {
   const words = new Map(hardWords.map((word) => [word.toLowerCase(), word]));
   while (words.size < rows * columns) {
     const word = drawnWord();
@@ -36,11 +37,12 @@ function planFor(rows, columns, picture, isOneGroup) {
 
   const squares = [...words.values()].slice(0, rows * columns).map((text) => ({ text, picture }));
   const painted = squares.map((_, at) => paints[isOneGroup ? 0 : (Math.floor(at / columns) + (at % columns)) % 12]);
-  return { board: { grid: { columns, squares }, paints: painted, order: [...new Set(painted)] }, phrases: "" };
+  const stars = isStarred ? [...squares.keys()] : [];
+  return { board: { grid: { columns, squares }, paints: painted, order: [...new Set(painted)], stars }, phrases: "" };
 }
 
 // This runs in the page, and returns what's wrong there.
-function inspect(wordCount, leastType) {
+function inspect(wordCount, starCount, leastType) {
   const letterCount = (text) => text.match(/\p{L}/gu)?.length ?? 0;
 
   // Each character of an element, with the box that it's drawn in.
@@ -57,6 +59,16 @@ function inspect(wordCount, leastType) {
   const numbers = [...document.querySelectorAll("main .board .turn")].map((each) => each.getBoundingClientRect());
   const words = document.querySelectorAll("main .word");
   const faults = new Set(words.length === wordCount && numbers.length > 0 ? [] : ["the board isn't drawn"]);
+
+  // A line of text is placed to the nearest pixel.
+  const slack = 0.5;
+  const covers = (boxes, { left, right, top, bottom }) =>
+    boxes.some((box) => Math.min(box.right - left, right - box.left, box.bottom - top, bottom - box.top) > slack);
+
+  const stars = [...document.querySelectorAll("main .board .star svg")].map((each) => each.getBoundingClientRect());
+  if (stars.filter((star) => star.width >= 8).length !== starCount) faults.add("the stars aren't drawn");
+  if (numbers.some((number) => covers(stars, number))) faults.add("a number is under a star");
+
   for (const word of words) {
     const text = word.textContent;
     const size = parseFloat(getComputedStyle(word).fontSize);
@@ -76,15 +88,12 @@ function inspect(wordCount, leastType) {
       drawn += (top > lineTop + size / 2 ? "|" : "") + character;
       lineTop = top;
 
-      // A line of text is placed to the nearest pixel.
-      const slack = 0.5;
       if (Math.max(tile.left - left, right - tile.right, tile.top - top, bottom - tile.bottom) > slack) {
         faults.add(`“${text}” is cut off`);
       }
 
-      if (numbers.some((n) => Math.min(n.right - left, right - n.left, n.bottom - top, bottom - n.top) > slack)) {
-        faults.add(`“${text}” is under a number`);
-      }
+      if (covers(numbers, { left, right, top, bottom })) faults.add(`“${text}” is under a number`);
+      if (covers(stars, { left, right, top, bottom })) faults.add(`“${text}” is under a star`);
     }
 
     const broken = drawn.split(/ \|?/).filter((run) => run.includes("|")).flatMap((run) => run.split("|"));
@@ -101,7 +110,8 @@ async function faultsOf(plan) {
     await tab.send("Emulation.setDeviceMetricsOverride", { width, height, deviceScaleFactor: 1, mobile: false });
     for (const screen of ["Plan", "Try it", "Print"]) {
       await tab.show(screen);
-      const found = await tab.run(inspect, plan.board.paints.length, leastType);
+      const starCount = screen === "Try it" ? 0 : plan.board.stars.length;
+      const found = await tab.run(inspect, plan.board.paints.length, starCount, leastType);
       faults.push(...found.map((fault) => `${width} wide, on ${screen}: ${fault}`));
     }
   }
@@ -111,11 +121,13 @@ async function faultsOf(plan) {
 }
 
 const faults = [];
-for (const [rows, columns] of shapes) {
-  for (const picture of ["", "🍎"]) {
-    for (const isOneGroup of [false, true]) {
-      const found = await faultsOf(planFor(rows, columns, picture, isOneGroup));
-      faults.push(...found.map((fault) => `${rows} rows of ${columns}${picture}, ${fault}`));
+for (const isStarred of [false, true]) {
+  for (const [rows, columns] of isStarred ? starredShapes : shapes) {
+    for (const picture of ["", "🍎"]) {
+      for (const isOneGroup of [false, true]) {
+        const found = await faultsOf(planFor(rows, columns, picture, isOneGroup, isStarred));
+        faults.push(...found.map((fault) => `${rows} rows of ${columns}${picture}, ${fault}`));
+      }
     }
   }
 }

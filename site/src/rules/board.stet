@@ -130,7 +130,7 @@ pub fn Board.protecting(self, stars: [Int], locks: [Paint]) -> Board {
   }
 
   Board {
-    ..self,
+    ..copy self,
     stars: @grid.filled().filter(square => stars.has(square)),
     locks: Paint.all.filter(paint => locks.has(paint) and @order.has(paint)),
   }

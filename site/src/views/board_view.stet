@@ -1,11 +1,12 @@
 // Draws a board as patches of paint with words on top. Every screen and the printout use this, so
 // a word is in the same place on all of them.
+import icons { Icon }
 import ../lettering { Lettering, pieces }
 import ../rules/board { Board }
 import ../rules/word { Word }
 
 // `tile` draws the word that's on a square.
-pub view BoardView(board: Board, tile: view(Int), ...div) {
+pub view BoardView(board: Board, tile: view(Int), shows_stars: Bool = true, ...div) {
   <div class="board" style.--columns={board.grid.columns} style.--rows={board.grid.rows()} ...>
     for square, paint in board.paints key square {
       if board.grid.has_word(square) {
@@ -20,6 +21,7 @@ pub view BoardView(board: Board, tile: view(Int), ...div) {
           if not joins(board, square, 0, -1) and not joins(board, square, -1, 0) {
             <span class="turn" aria-hidden="true">{board.turn_of(paint)}</span>
           }
+          if shows_stars and board.stars.has(square) { <Star/> }
         </div>
       } else {
         <div class="gap"></div>
@@ -37,6 +39,10 @@ pub view PlainBoard(board: Board) {
       }
     }
   </BoardView>
+}
+
+pub view Star() {
+  <span class="star" aria-hidden="true"><Icon name={icons.star}/></span>
 }
 
 pub view Face(word: Word) {

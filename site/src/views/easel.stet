@@ -10,6 +10,7 @@ type Typing = nothing | these_words | new_board
 
 pub view Easel() {
   var brush = Paint.yellow
+  var is_starring = false
   var typing = Typing.nothing
 
   <section class="panel easel" aria-label="The board">
@@ -27,8 +28,8 @@ pub view Easel() {
         "that’s chosen. Try repainting this example, or type a new board of your own."
       </p>
     }
-    <Painter brush={@brush}/>
-    <Groups brush={edit @brush}/>
+    <Painter brush={@brush} is_starring={@is_starring}/>
+    <Groups brush={edit @brush} is_starring={edit @is_starring}/>
   </section>
   if @typing != :nothing {
     <WordsEditor is_new={@typing == :new_board} on.close={@typing = :nothing}/>

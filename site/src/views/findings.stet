@@ -8,6 +8,7 @@ import ./phrase_table { PhraseTable }
 import ./phrases_editor { MissingWords, PhrasesEditor }
 import ./suggestion_list { SuggestionList }
 import ./summary { MissSlider, StepSlider, Summary }
+import ./urgent_words { UrgentWords }
 
 type Topic = phrases | suggestions
 
@@ -20,6 +21,11 @@ pub view Findings() {
       <Summary/>
       <div class="pace"><StepSlider/><MissSlider/></div>
     </section>
+    if not plan.board.stars.is_empty() {
+      <section class="panel" aria-label="Urgent words">
+        <h2>"Urgent words"</h2><UrgentWords/>
+      </section>
+    }
     <section class="panel" aria-label="Phrases and suggestions">
       <header>
         <tabs.Tabs

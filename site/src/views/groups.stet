@@ -5,8 +5,10 @@ import ../plan
 import ../rules/board { Paint }
 import ../rules/patterns { Pattern }
 
-pub view Groups(edit brush: Paint) {
-  live is_new = not plan.board.order.has(@brush)
+pub view Groups(edit brush: Paint, edit is_starring: Bool) {
+  live is_new = not @is_starring and not plan.board.order.has(@brush)
+
+  fn pick_up(paint: Paint) { (@brush, @is_starring) = (paint, false) }
 
   fn reorder(move: sortable.Move<Paint>) {
     var order = copy plan.board.order
@@ -24,11 +26,17 @@ pub view Groups(edit brush: Paint) {
       on.move={reorder(value)}
     >
       view row(paint) {
-        <Brush paint={paint} is_held={paint == @brush} on.click={@brush = paint}/>
+        <Brush
+          paint={paint}
+          is_held={paint == @brush and not @is_starring}
+          on.click={pick_up(paint)}
+        />
       }
     </Sortable>
     <p class="hint" role="status">
-      if @is_new {
+      if @is_starring {
+        "Click a word to star it, or to unstar it. No suggestion will make a starred word slower."
+      } else if @is_new {
         "Paint a word to start the {@brush.name} group."
       } else {
         "Click or drag over words to paint them {@brush.name}. Drag a group to change its turn."
@@ -39,10 +47,18 @@ pub view Groups(edit brush: Paint) {
         class="small"
         aria-pressed={@is_new}
         disabled={plan.board.spare_paint() is none}
-        on.click={if plan.board.spare_paint() is some(spare) { @brush = spare }}
+        on.click={if plan.board.spare_paint() is some(spare) { pick_up(spare) }}
       >
         <Icon name={icons.plus}/>
         "New group"
+      </button>
+      <button
+        class="small star-brush"
+        aria-pressed={@is_starring}
+        on.click={@is_starring = not @is_starring}
+      >
+        <Icon name={icons.star}/>
+        "Star urgent words"
       </button>
       <div class="row">
         <span class="muted">"Start from"</span>

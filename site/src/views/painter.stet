@@ -7,14 +7,15 @@ import ./board_view { BoardView, Face }
 // The squares that one pointer has crossed since it went down, and where it is now.
 data Stroke { pointer: Int, squares: List<Int>, x: F64, y: F64 }
 
-// A stroke is shown as it's made, and saved as one change when it ends.
-pub view Painter(brush: Paint) {
+// A stroke is shown as it's made, and saved as one change when it ends. While the parent
+// `is_starring`, it stars or unstars its words in place of painting them.
+pub view Painter(brush: Paint, is_starring: Bool) {
   var stroke: Stroke? = none
   var focused = 0
-  live shown = if @stroke is some(stroke) {
-    plan.board.painted(stroke.squares, brush)
-  } else {
-    plan.board
+  live shown = match @stroke {
+    some(stroke) if is_starring => plan.board.with_stars(stroke.squares, adds_stars(stroke.squares))
+    some(stroke) => plan.board.painted(stroke.squares, brush)
+    none => plan.board
   }
 
   live tab_stop = if plan.grid.has_word(@focused) { @focused } else { plan.grid.filled()[0] }
@@ -31,7 +32,15 @@ pub view Painter(brush: Paint) {
 
   fn finish(event: PointerEvent) {
     if @stroke?.pointer != event.id { return }
-    if @stroke.take() is some(stroke) { plan.paint(stroke.squares, brush) }
+    if @stroke.take() is some(stroke) { apply(stroke.squares) }
+  }
+
+  fn apply(squares: [Int]) {
+    if is_starring {
+      plan.set_urgent(squares, adds_stars(squares))
+    } else {
+      plan.paint(squares, brush)
+    }
   }
 
   fn move_focus(event: KeyEvent) {
@@ -45,7 +54,8 @@ pub view Painter(brush: Paint) {
   <BoardView
     board={@shown}
     role="group"
-    aria-label="Words to paint"
+    aria-label={if is_starring { "Words to star" } else { "Words to paint" }}
+    class={if is_starring { "starring" } else { "painting" }}
     on.pointerdown={begin(event)}
     on.pointermove={follow(event)}
     on.pointerup={finish(event)}
@@ -58,14 +68,17 @@ pub view Painter(brush: Paint) {
       if plan.grid.has_word(square) {
         word = plan.grid.word(square)
         waits = wording.waits(plan.layout.route(square).steps().waits)
+        is_urgent = plan.board.stars.has(square)
+        urgency = if is_urgent { ", urgent" } else { "" }
         <button
           class="tile plain"
           id="square-{square}"
           tabindex={if square == @tab_stop { 0 } else { -1 }}
-          aria-label="{word.text}, {plan.board.paints[square].label} group, {waits}"
+          aria-label="{word.text}, {plan.board.paints[square].label} group, {waits}{urgency}"
+          aria-pressed={if is_starring { some(is_urgent) } else { none }}
           on.focus={@focused = square}
           // A click that came from a key or a screen reader has had no stroke.
-          on.click={if event.click_count == 0 { plan.paint([square], brush) }}
+          on.click={if event.click_count == 0 { apply([square]) }}
         >
           <Face word={word}/>
           <small class="cost">{waits}</small>
@@ -73,6 +86,12 @@ pub view Painter(brush: Paint) {
       }
     }
   </BoardView>
+}
+
+// A stroke stars all of its words, unless the first has a star already.
+fn adds_stars(squares: [Int]) -> Bool {
+  first = squares.first_where(square => plan.grid.has_word(square)) else return true
+  not plan.board.stars.has(first)
 }
 
 // A quick hand jumps over squares between two events, so this looks at points along the way.

@@ -5,6 +5,7 @@ import ../rules/tally { phrase_tally }
 import ../wording
 import ./beads { Beads }
 import ./board_view { PlainBoard }
+import ./urgent_words { UrgentWords }
 
 pub view PrintScreen() {
   var has_guide = true
@@ -46,6 +47,10 @@ view GuidePaper() {
       <li>"When I signal again, say the word. Then start over from group 1."</li>
       <li>"If you reach the end and I haven’t signaled, start over from group 1."</li>
     </ol>
+    if not plan.board.stars.is_empty() {
+      <h3>"My urgent words, and about how long they take"</h3>
+      <UrgentWords/>
+    }
     <h3>"The groups, and their words in order"</h3>
     <ul class="group-list">
       for group in plan.layout.groups key group.paint {

@@ -69,10 +69,17 @@ fn losses(before: Plan, replacement: Replacement) -> Text {
 
   after = before.replaced_by(replacement)
   var parts = List<Text>()
-  if after.board != before.board { parts.push("your board") }
+  keeps_board = after.board.protecting([], []) == before.board.protecting([], [])
+  if not keeps_board {
+    parts.push("your board")
+  } else {
+    if after.board.stars != before.board.stars { parts.push("your stars") }
+    if after.board.locks != before.board.locks { parts.push("your locks") }
+  }
+
   if after.phrases != before.phrases { parts.push("your phrases") }
   if after.pace != before.pace { parts.push("your pace") }
-  if after.board == before.board { return "{wording.listed(parts)}." }
+  if keeps_board { return "{wording.listed(parts)}." }
 
   words = before.board.grid.squares.filter_map(square => square?.text)
   "{wording.listed(parts)}. Your board has {wording.some_of(words)}."

@@ -66,7 +66,11 @@ view ScanningBoard() {
   live lit = if @is_scanning { @trial.scanner.lit() } else { List<Int>() }
   live in_play = @trial.scanner.group().squares
 
-  <BoardView board={@board} class={if @is_scanning { "scanning" } else { "resting" }}>
+  <BoardView
+    board={@board}
+    shows_stars={false}
+    class={if @is_scanning { "scanning" } else { "resting" }}
+  >
     view tile(square) {
       if @board.grid.has_word(square) {
         <div
