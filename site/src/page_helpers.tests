@@ -2,7 +2,7 @@ import json
 import test_tabs { BoundingBox, BrowserTab, css, open_blank_tab }
 import ./plan { Plan, example_plan }
 import ./rules/board { Paint }
-import ./rules/helpers { small_board }
+import ./rules/helpers { board_s, small_board }
 import ./rules/steps { Pace }
 
 pub const board_a = "no, more, no more\nyes please, Mr. Bean, ice cream"
@@ -81,4 +81,12 @@ pub fn star(tab: BrowserTab, words: [Str]) {
 // The words that have a star on the board that's inside `place`.
 pub fn starred(tab: BrowserTab, place: Str = ".easel") -> List<Text> {
   tab.texts(css("{place} .square:has(.star) .word"))
+}
+
+// Opens the page on `board_s`, at the example's pace.
+pub fn open_s(phrases: Str = "more x10") -> BrowserTab { open_with(Plan { board: board_s(), phrases }) }
+
+// The groups that are shown as locked.
+pub fn locked(tab: BrowserTab) -> List<Text> {
+  tab.texts(css(".groups li:has(.lock[aria-pressed=true]) .brush"))
 }

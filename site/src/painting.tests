@@ -98,7 +98,7 @@ test "the keys step over gaps, and paint" {
 test "a group can be given an earlier turn" {
   set_time_limit(120s)
   tab = open_small()
-  tab.press_in(css(".groups li:last-child button:not(.brush)"), "space")
+  tab.press_in("Move Blue", "space")
   tab.press("left")
   tab.press("space")
   expect tab.texts(css(".brush")) == ["1 Yellow", "2 Blue", "3 Green"]

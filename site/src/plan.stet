@@ -137,6 +137,10 @@ pub fn set_urgent(squares: [Int], is_urgent: Bool) {
   })
 }
 
+pub fn set_locked(paint: Paint, is_locked: Bool) {
+  change(plan => plan.board = plan.board.with_lock(paint, is_locked))
+}
+
 pub fn reorder(order: [Paint]) { change(plan => plan.board = plan.board.reordered(order)) }
 
 pub fn use_pattern(pattern: Pattern) { change(plan => plan.board = pattern.regroup(plan.board)) }

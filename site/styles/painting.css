@@ -20,7 +20,7 @@
 .groups { display: grid; gap: 8px; }
 .groups ul { gap: 6px; }
 .groups li { gap: 0; padding: 2px 2px 2px 0; border-radius: 999px; }
-.groups li > button:not(.brush) { margin-inline: -2px -5px; scale: 0.8; }
+.groups li > button:not(.brush, .lock) { margin-inline: -2px -5px; scale: 0.8; }
 .groups .row { --gap: 2px; font-size: 0.85rem; }
 .groups .muted { margin-inline-end: 6px; }
 .groups .row .row { margin-inline-start: auto; }
@@ -29,7 +29,7 @@
   display: flex;
   align-items: center;
   gap: 5px;
-  padding: 3px 10px 3px 3px;
+  padding: 3px 7px 3px 3px;
   border-radius: 999px;
   font-size: 0.85rem;
   font-weight: 600;
@@ -37,6 +37,21 @@
 
 .brush[aria-pressed="true"] { background: var(--paint); color: var(--ink); }
 .brush[aria-pressed="true"] .turn { background: var(--ink); color: white; }
+
+.lock {
+  display: grid;
+  place-items: center;
+  width: 26px;
+  height: 26px;
+  min-height: 0;
+  margin-inline: 1px 3px;
+  padding: 0;
+  border-radius: 50%;
+  color: var(--muted-foreground);
+}
+
+.lock > svg { width: 15px; height: 15px; }
+.lock[aria-pressed="true"] { background: var(--foreground); color: var(--card); }
 
 .star-brush { margin-inline-start: 4px; }
 .star-brush[aria-pressed="true"] { background: var(--primary); color: var(--primary-foreground); }

@@ -1,5 +1,5 @@
 // Changing a board's words, which only the parent ever does.
-import ./board { Board, Paint, follows }
+import ./board { Board, Paint, follows, has_same_locks, has_same_stars }
 import ./grid { Grid, first_repeat, has_key, is_same_word, max_rows }
 import ./word { Word }
 
@@ -108,6 +108,17 @@ pub fn with_word(board: Board, word: Word) -> Board? {
     }
   }
 
+  // The stars and locks stay, and the word joins a locked group only if every paint is locked.
+  claim if result is some(after) and first_repeat(board.grid.squares) returns _ {
+    has_same_stars(after, board) and has_same_locks(after, board)
+  }
+
+  claim if result is some(after) and (any paint: Paint { not board.locks.has(paint) }) {
+    every square, now in after.grid.squares {
+      now is none or board.grid.has_word(square) or not board.locks.has(after.paints[square])
+    }
+  }
+
   if board.grid.index().has(word.key()) { return none }
   var squares = copy board.grid.squares
   gap = squares.find(none) else squares.size
@@ -117,7 +128,27 @@ pub fn with_word(board: Board, word: Word) -> Board? {
   }
 
   squares[gap] = word
-  with_grid(board, Grid { columns: board.grid.columns, squares })
+  added = with_grid(board, Grid { columns: board.grid.columns, squares })
+  if not board.locks.has(added.paints[gap]) { return added }
+  added.painted([gap], unlocked_paint_near(board, gap) else return added)
+}
+
+// The group of the nearest word that isn't locked, or else a color for a new group.
+fn unlocked_paint_near(board: Board, square: Int) -> Paint? {
+  claim if result is some(paint) {
+    not board.locks.has(paint)
+  } else {
+    every paint: Paint { board.locks.has(paint) }
+  }
+
+  (row, column) = board.grid.position(square)
+  unlocked = board.grid.filled().filter(other => not board.locks.has(board.paints[other]))
+  nearest = unlocked.min_by(other => {
+    (other_row, other_column) = board.grid.position(other)
+    (other_row - row).abs() + (other_column - column).abs()
+  })
+
+  if nearest is some(other) { board.paints[other] } else { board.spare_paint() }
 }
 
 // The words that the child would have to find again.

@@ -77,3 +77,22 @@ test "a new row that's given the color of a group that has gone doesn't get its 
   text = "yes no\nI want go\nmore - stop"
   expect paints_after(text)[0] == :blue and locks_after(text) == [:green]
 }
+
+fn paint_of_added(board: Board) -> Paint? {
+  after = try with_word(board, Word { text: "new" })
+  after.paints[try after.grid.index().get(["new"])]
+}
+
+test "a word that's added passes over a locked group, for the nearest that isn't" {
+  expect paint_of_added(small_board().protecting([], [:blue])) == Paint.yellow
+  expect paint_of_added(small_board().protecting([], [:yellow])) == Paint.green
+  expect paint_of_added(small_board().protecting([], [:yellow, :green])) == Paint.blue
+  expect paint_of_added(small_board().protecting([], Paint.all)) == Paint.pink
+}
+
+test "a word that's added joins a locked group only if all twelve are locked" {
+  grid = read_grid("a b c d e f g h i j k l")
+  twelve = Board(grid, Paint.all).protecting([], Paint.all)
+  expect paint_of_added(twelve) == Paint.gray
+  expect paint_of_added(twelve.with_lock(:teal, false)) == Paint.teal
+}

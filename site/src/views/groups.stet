@@ -31,15 +31,18 @@ pub view Groups(edit brush: Paint, edit is_starring: Bool) {
           is_held={paint == @brush and not @is_starring}
           on.click={pick_up(paint)}
         />
+        <Lock paint={paint}/>
       }
     </Sortable>
     <p class="hint" role="status">
       if @is_starring {
-        "Click a word to star it, or to unstar it. No suggestion will make a starred word slower."
+        "Click or drag over words to star them as urgent, or to unstar them. No suggestion will "
+        "make an urgent word slower."
       } else if @is_new {
         "Paint a word to start the {@brush.name} group."
       } else {
-        "Click or drag over words to paint them {@brush.name}. Drag a group to change its turn."
+        "Click or drag over words to paint them {@brush.name}. Drag a group to change its turn, "
+        "or lock it so that no suggestion changes it."
       }
     </p>
     <div class="row">
@@ -80,5 +83,19 @@ view Brush(paint: Paint, is_held: Bool, on.click) {
   >
     <span class="turn">{plan.board.turn_of(paint)}</span>
     <span>{paint.label}</span>
+  </button>
+}
+
+view Lock(paint: Paint) {
+  is_locked = plan.board.locks.has(paint)
+
+  <button
+    class="lock plain"
+    aria-label="Lock {paint.name}"
+    aria-pressed={is_locked}
+    title={if is_locked { "Locked" } else { "Not locked" }}
+    on.click={plan.set_locked(paint, not is_locked)}
+  >
+    <Icon name={if is_locked { icons.lock } else { icons.lock_open }}/>
   </button>
 }
