@@ -84,7 +84,9 @@ pub fn starred(tab: BrowserTab, place: Str = ".easel") -> List<Text> {
 }
 
 // Opens the page on `board_s`, at the example's pace.
-pub fn open_s(phrases: Str = "more x10") -> BrowserTab { open_with(Plan { board: board_s(), phrases }) }
+pub fn open_s(phrases: Str = "more x10") -> BrowserTab {
+  open_with(Plan { board: board_s(), phrases })
+}
 
 // The groups that are shown as locked.
 pub fn locked(tab: BrowserTab) -> List<Text> {

@@ -3,6 +3,7 @@ import json { Json }
 import storage
 import extra/undo { History }
 import ./example
+import ./notices
 import ./rules/board { Board, Paint }
 import ./rules/editing { find_again, with_grid, with_word }
 import ./rules/grid { Grid }
@@ -116,17 +117,15 @@ pub fn replace(replacement: Replacement, agreed: read Plan? = none) -> Bool {
   change(plan => plan.replace(replacement, agreed))
 }
 
-pub fn set_words(grid: Grid) { change(plan => plan.board = with_grid(plan.board, grid)) }
+pub fn set_words(grid: Grid) { change_board(board => with_grid(board, grid)) }
 
 pub fn set_phrases(text: Text) { change(plan => plan.phrases = copy text) }
 
 pub fn add_word(word: Word) {
-  change(plan => if with_word(plan.board, word) is some(board) { plan.board = board })
+  change_board(board => with_word(board, word) else copy board)
 }
 
-pub fn paint(squares: [Int], brush: Paint) {
-  change(plan => plan.board = plan.board.painted(squares, brush))
-}
+pub fn paint(squares: [Int], brush: Paint) { change_board(board => board.painted(squares, brush)) }
 
 // A star is for the word that the parent saw, which another tab may have moved since.
 pub fn set_urgent(squares: [Int], is_urgent: Bool) {
@@ -141,9 +140,11 @@ pub fn set_locked(paint: Paint, is_locked: Bool) {
   change(plan => plan.board = plan.board.with_lock(paint, is_locked))
 }
 
-pub fn reorder(order: [Paint]) { change(plan => plan.board = plan.board.reordered(order)) }
+pub fn reorder(order: [Paint]) { change_board(board => board.reordered(order)) }
 
-pub fn use_pattern(pattern: Pattern) { change(plan => plan.board = pattern.regroup(plan.board)) }
+pub fn use_pattern(pattern: Pattern) {
+  change_board(board => pattern.regroup(board), clears_locks: true)
+}
 
 // Returns false if the offer is out of date.
 pub fn accept(offer: Offer) -> Bool { change(plan => plan.accept(offer)) }
@@ -174,6 +175,21 @@ pub fn redo() {
 fn restore(plan: Plan) {
   @saved.set(plan)
   @is_setting_pace = false
+}
+
+// Saves a parent's own change to the words or the groups, and tells them what it has cost.
+fn change_board(changed: pure fn(Board) -> Board, clears_locks: Bool = false) {
+  before = change(plan => {
+    was = copy plan.board
+    plan.board = changed(was)
+    was
+  })
+
+  notices.tell_of_change(
+    before,
+    @board,
+    cleared_locks: if clears_locks { before.locks } else { [] },
+  )
 }
 
 // Saves a change as one step to undo.

@@ -96,6 +96,9 @@ body { background: var(--desk); }
 .wide-dialog form { grid-template-columns: minmax(0, 1fr); max-width: none; }
 .wide-dialog textarea { min-height: 9lh; max-height: 40vh; width: 100%; }
 
+/* A notice may have to name every word on the board. */
+.toast { max-height: 40vh; overflow-y: auto; align-items: safe center; }
+
 .question { width: min(580px, 100vw - 24px); max-width: none; overflow-wrap: anywhere; }
 
 @media (max-width: 900px) {

@@ -171,6 +171,20 @@ pub fn moved_words(before: Grid, after: Grid) -> List<Text> {
   })
 }
 
+// The urgent words that aren't on the new grid, and so would lose their stars.
+pub fn lost_stars(board: Board, grid: Grid) -> List<Text> {
+  claim every was in board.stars {
+    if not (any square in grid.squares { is_same_word(board.grid.squares[was], square) }) {
+      result.has(board.grid.word(was).text)
+    }
+  }
+
+  if board.stars.is_empty() { return [] }
+  new_squares = grid.index()
+  lost = board.stars.filter(was => not new_squares.has(board.grid.word(was).key()))
+  lost.map(was => board.grid.word(was).text)
+}
+
 fn inherited_paints(board: Board, grid: Grid) -> List<Paint?> {
   claim result.size == grid.squares.size
   claim every was in 0..board.grid.squares.size {
@@ -208,7 +222,7 @@ fn nearest_paint(row: [Paint?], column: Int) -> Paint? {
 }
 
 // Whether a square of one grid and a square of another have the same word.
-spec fn is_match(before: Grid, was: Int, after: Grid, square: Int) -> Bool {
+pub spec fn is_match(before: Grid, was: Int, after: Grid, square: Int) -> Bool {
   first_repeat(before.squares) returns _
     and first_repeat(after.squares) returns _
     and 0 <= was < before.squares.size

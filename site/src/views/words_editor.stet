@@ -1,7 +1,7 @@
 // Typing the board's words, with a preview of where they'll be.
 import ../plan { Plan, Replacement }
 import ../rules/board { Board }
-import ../rules/editing { moved_words, with_grid }
+import ../rules/editing { lost_stars, moved_words, with_grid }
 import ../rules/grid { max_columns, max_rows }
 import ../rules/patterns { Pattern }
 import ../rules/typing { Mistake, read_grid, write_grid }
@@ -18,8 +18,17 @@ pub view WordsEditor(is_new: Bool, on.close) {
   var asking_about: Replacement? = none
   live draft = read_draft(@text, is_new)
 
-  fn save() {
+  live lost = if @draft is :ready(board) and not is_new {
+    lost_stars(plan.board, board.grid)
+  } else {
+    List<Text>()
+  }
+
+  fn save(warned_of: [Text]) {
     :ready(board) = @draft else return
+
+    // If another tab has just starred a word that's being removed, the warning is shown first.
+    if @lost.any(word => not warned_of.has(word)) { return }
     if not is_new {
       plan.set_words(board.grid)
       on.close()
@@ -30,12 +39,14 @@ pub view WordsEditor(is_new: Bool, on.close) {
     }
   }
 
+  shown_as_lost = @lost
+
   <Editor
     title={if is_new { "A new board" } else { "The board’s words" }}
     text_of={saved => words_of(saved, is_new)}
     typed={@text}
     can_save={@draft is :ready(_)}
-    on.save={save()}
+    on.save={save(shown_as_lost)}
     on.close={on.close()}
   >
     <label>
@@ -55,6 +66,7 @@ pub view WordsEditor(is_new: Bool, on.close) {
     </label>
     match @draft {
       :ready(board) => {
+        <LostStars lost={@lost}/>
         if not is_new { <MovedWords moved={moved_words(plan.grid, board.grid)}/> }
         <PlainBoard board={board}/>
       }
@@ -68,6 +80,15 @@ pub view WordsEditor(is_new: Bool, on.close) {
       on.keep={@asking_about = none}
       on.replaced={on.close()}
     />
+  }
+}
+
+view LostStars(lost: List<Text>) {
+  if not lost.is_empty() {
+    subject = if lost.size == 1 { "an urgent word" } else { "urgent words" }
+    <p class="alert danger" role="status">
+      "This removes {subject}: {wording.listed(lost.map(word => "“{word}”"))}."
+    </p>
   }
 }
 

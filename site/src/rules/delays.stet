@@ -1,0 +1,38 @@
+// The words that wait longer after a change.
+import ./board { Board }
+import ./editing { is_match }
+import ./layout { Layout }
+import ./tally { for_square, word_waits }
+
+// The word is on this `square` after the change, and these are its waits.
+pub data Delay { key square: Int, before: Int, after: Int }
+
+// The urgent words that have more waits after a parent's own change, which may have moved them.
+pub fn urgent_delays(before: Board, after: Board) -> List<Delay> {
+  claim every was in before.stars {
+    every square in 0..after.grid.squares.size {
+      spec (from, to) =
+        (for_square(Layout(before), was, :waits), for_square(Layout(after), square, :waits))
+      if is_match(before.grid, was, after.grid, square) and to > from {
+        any delay in result {
+          delay.square == square and delay.before == from and delay.after == to
+        }
+      }
+    }
+  }
+
+  claim every delay in result { delay.after > delay.before }
+
+  if before.stars.is_empty() { return [] }
+  (old_layout, new_layout, new_squares) = (Layout(before), Layout(after), after.grid.index())
+  before.stars.filter_map(was => {
+    square = try new_squares.get(before.grid.word(was).key())
+    delay = Delay {
+      square,
+      before: word_waits(old_layout, was),
+      after: word_waits(new_layout, square),
+    }
+
+    if delay.after > delay.before { some(delay) } else { none }
+  })
+}
