@@ -3,7 +3,7 @@
 import json
 import random
 import test_tabs { BrowserTab, css, wait }
-import ./page_helpers { open_with, totals }
+import ./page_helpers { open_with, saved_plan, totals }
 import ./plan { Plan }
 import ./rules/board { Board, Paint }
 import ./rules/helpers { board_from }
@@ -155,6 +155,42 @@ test "a child who presses by the plain count, without looking, says the phrase" 
 
   expect tab.texts(css(".spoken")).join(" ") == names(line.squares) and tab.is_visible("Said it!")
   expect tab.has_text(css(".verdict"), "in exactly the counted steps")
+}
+
+test "the words that would wait longer, and the urgent ones, agree with a plain count" {
+  set_time_limit(120s)
+  plain = sample_from(each(0..sample_count))
+  words = plain.board.grid.filled()
+  before = Sample { ..plain, board: plain.board.with_stars([words[3], words[8]], true) }
+  tab = before.open()
+  tab.click(css("[role=tab]", showing: "Suggestions"))
+  wait(1s)
+  expect tab.texts(css(".urgent-words li"))
+    == before.board.stars.map(square => "w{square} {before.cost(square)}")
+  title = tab.texts(css(".suggestion h3")).last() else panic("nothing was suggested")
+  count = tab.texts(css(".delay-count")).last()
+  tab.click("Compare: {title}")
+  (urgent, delays) = (tab.texts(css(".urgent-changes tbody tr")), tab.texts(css(".delays li")))
+  tab.click(css("dialog .primary"))
+
+  after = Sample { ..before, board: saved_plan(tab).board }
+  expect urgent
+    == before.board.stars.map(square => "w{square} {before.cost(square)} {after.cost(square)}")
+  var expected = List<Text>()
+  for rise in reverse 1..words.size {
+    for square in words {
+      (from, to) = (before.way_to(square).waits, after.way_to(square).waits)
+      if to - from == rise {
+        expected.push("w{square} +{rise} {from} → {wording.waits(to)}")
+      }
+    }
+  }
+
+  expect delays == expected and count == wording.delayed(expected.size)
+}
+
+fn Sample.cost(self, square: Int) -> Text {
+  "{wording.waits(@way_to(square).waits)}, {wording.time(@ms(Line { squares: [square], times: 1 }))}"
 }
 
 test "all that's said of the best suggestion is true of the plan that it leaves" {

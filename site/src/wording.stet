@@ -21,6 +21,15 @@ pub fn presses(count: Int) -> Text { count.with_noun("press", "presses") }
 
 pub fn steps(taken: Steps) -> Text { "{waits(taken.waits)} and {presses(taken.presses)}" }
 
+pub fn word_cost(wait_count: Int, ms: Int) -> Text { "{waits(wait_count)}, {time(ms)}" }
+
+pub fn delayed(word_count: Int) -> Text {
+  "{if word_count == 0 { "No word" } else { word_count.with_noun("word", "words") }} would have more waits."
+}
+
+expect delayed(0) == "No word would have more waits."
+expect delayed(1) == "1 word would have more waits."
+
 // Names a few of the words, and counts the rest.
 pub fn some_of(words: [Text]) -> Text {
   var names = words.map(word => "“{word}”")

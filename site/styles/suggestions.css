@@ -17,6 +17,8 @@
 .saving { margin: 0; font-size: 0.9rem; font-variant-numeric: tabular-nums; }
 .saving b { margin-inline-end: 8px; color: var(--good); }
 
+.delay-count { margin: 0; font-size: 0.85rem; }
+
 /* At this size the pictures would hide the paint, which is all that has changed. */
 .thumbnail { --board-height: 130px; }
 .thumbnail .board { --gutter: 2px; }
@@ -39,6 +41,24 @@
 .sides figure { margin: 0; }
 .sides figcaption { display: grid; margin-bottom: 8px; text-align: center; }
 .sides figcaption b { color: var(--foreground); font-size: 1rem; }
+
+.urgent-changes .star { vertical-align: -0.1em; }
+.urgent-changes td:first-child { overflow-wrap: anywhere; }
+
+.delays h3 { margin: 0; font-size: 1rem; }
+
+.delays ol {
+  display: grid;
+  grid-template-columns: repeat(auto-fill, minmax(210px, 1fr));
+  gap: 0 28px;
+  margin: 0;
+  padding: 0;
+  list-style: none;
+}
+
+.delays li { display: flex; align-items: baseline; gap: 6px; margin: 6px 0 0; }
+.delays b { margin-inline-end: auto; overflow-wrap: anywhere; }
+.delays small { min-width: 6.5em; text-align: end; white-space: nowrap; }
 
 @media (max-width: 640px) {
   .saving b { display: block; }

@@ -7,6 +7,42 @@ import ./tally { for_square, word_waits }
 // The word is on this `square` after the change, and these are its waits.
 pub data Delay { key square: Int, before: Int, after: Int }
 
+// Every word that has more waits after a regrouping.
+pub fn all_delays(before: Board, after: Board) -> List<Delay> {
+  require after.grid == before.grid
+  claim every square: Int {
+    result.any(delay => delay.square == square)
+      == (for_square(Layout(after), square, :waits) > for_square(Layout(before), square, :waits))
+  }
+
+  claim every delay in result {
+    delay.before == for_square(Layout(before), delay.square, :waits)
+      and delay.after == for_square(Layout(after), delay.square, :waits)
+  }
+
+  // The largest rise is first, and ties are in reading order, so no word is there twice.
+  claim every at in 1..result.size {
+    spec (one, next) = (result[at - 1], result[at])
+    one.after - one.before > next.after - next.before
+      or (one.after - one.before == next.after - next.before and one.square < next.square)
+  }
+
+  (old_layout, new_layout) = (Layout(before), Layout(after))
+  var delays = List<Delay>()
+  for square in before.grid.filled() {
+    delay = Delay {
+      square,
+      before: word_waits(old_layout, square),
+      after: word_waits(new_layout, square),
+    }
+
+    if delay.after > delay.before { delays.push(delay) }
+  }
+
+  delays.sort_by(delay => (delay.before - delay.after, delay.square))
+  delays
+}
+
 // The urgent words that have more waits after a parent's own change, which may have moved them.
 pub fn urgent_delays(before: Board, after: Board) -> List<Delay> {
   claim every was in before.stars {

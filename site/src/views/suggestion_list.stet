@@ -2,6 +2,8 @@
 import widgets/toasts
 import ../advice
 import ../plan
+import ../rules/board { Board }
+import ../rules/delays { all_delays }
 import ../rules/offer { Offer }
 import ../rules/suggestions { Suggestion }
 import ../wording
@@ -13,12 +15,15 @@ pub view SuggestionList() {
     if advice.is_searching {
       <p class="empty" role="status">"Looking for quicker groups…"</p>
     } else if advice.suggestions.is_empty() {
-      <p class="empty" role="status">"No quicker grouping was found for these phrases."</p>
+      <p class="empty" role="status">
+        "No quicker grouping was found for these phrases.{likely_cause(plan.board)}"
+      </p>
     }
     for suggestion in advice.suggestions { <Card suggestion={suggestion}/> }
     <p class="hint">
       "Every word stays where it is. A suggestion always lowers the day’s waits and its time, and "
-      "no word waits longer than the slowest one does now."
+      "no word waits longer than the slowest one does now. It never slows a starred word, or "
+      "changes a locked group."
     </p>
   </div>
 }
@@ -47,6 +52,7 @@ view Card(suggestion: Suggestion) {
         " {offer.day_before.planned.waits.with_commas()} → {wording.waits(offer.day_after.planned.waits)}"
       </p>
       <p class="hint">"{describe(offer)} {drawback(offer)}"</p>
+      <p class="delay-count">{wording.delayed(all_delays(offer.before, offer.after).size)}</p>
       <div class="row">
         <button class="small" aria-label="Use this: {title}" on.click={accept()}>"Use this"</button>
         <button class="small ghost" aria-label="Compare: {title}" on.click={@is_comparing = true}>
@@ -57,6 +63,15 @@ view Card(suggestion: Suggestion) {
   </article>
   if @is_comparing {
     <Comparison suggestion={suggestion} on.accept={accept()} on.close={@is_comparing = false}/>
+  }
+}
+
+fn likely_cause(board: Board) -> Str {
+  match (board.stars.is_empty(), board.locks.is_empty()) {
+    (true, true) => ""
+    (false, true) => " The stars may be why."
+    (true, false) => " The locks may be why."
+    (false, false) => " The stars and locks may be why."
   }
 }
 

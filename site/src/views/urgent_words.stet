@@ -8,9 +8,11 @@ pub view UrgentWords() {
   <ul class="urgent-words">
     for square in plan.board.stars {
       if plan.grid.has_word(square) {
-        waits = wording.waits(word_waits(plan.layout, square))
-        time = wording.time(word_ms(plan.layout, square, plan.pace))
-        <li><Star/><b>{plan.grid.word(square).text}</b>" "<span>"{waits}, {time}"</span></li>
+        cost = wording.word_cost(
+          word_waits(plan.layout, square),
+          word_ms(plan.layout, square, plan.pace),
+        )
+        <li><Star/><b>{plan.grid.word(square).text}</b>" "<span>{cost}</span></li>
       }
     }
   </ul>
