@@ -1,5 +1,5 @@
 import test_tabs { css, open_tab, wait }
-import ./page_helpers { open_small }
+import ./page_helpers { open_small, star }
 
 with test_tabs
 
@@ -32,6 +32,18 @@ test "a comparison fits a phone" {
   tab.click("Compare: Repaint freely")
   (frame, table) = (tab.bounding_box(css("dialog")), tab.bounding_box(css("dialog table")))
   expect table.x + table.width < frame.x + frame.width - 10.0
+}
+
+test "a comparison's urgent words fit a phone too" {
+  set_time_limit(120s)
+  tab = open_tab("/")
+  star(tab, ["hurt", "all done"])
+  tab.resize(360, 740)
+  tab.click(css("[role=tab]", showing: "Suggestions"))
+  wait(1s)
+  tab.click("Compare: Repaint freely")
+  (frame, table) = (tab.bounding_box(css(".sides")), tab.bounding_box(css(".urgent-changes table")))
+  expect table.width <= frame.width and not tab.overflows_horizontally(css("html"))
 }
 
 test "the page survives being used at random" {

@@ -26,6 +26,17 @@ test "the largest board is counted and improved" {
   expect tab.is_visible(css(".suggestion"))
 }
 
+test "the largest board is improved within its stars and locks, and every star is compared" {
+  set_time_limit(120s)
+  large = largest_plan()
+  stars = List.filled_by(30, at => 90 + at)
+  tab = open_with(Plan { ..large, board: large.board.protecting(stars, [:teal]) })
+  tab.click(css("[role=tab]", showing: "Suggestions"))
+  wait(1s)
+  tab.click("Compare: Repaint freely")
+  expect tab.count(css(".urgent-changes tbody tr")) == 30
+}
+
 fn open_crowded() -> BrowserTab {
   var grid = largest_plan().board.grid
   grid.squares[12] = Word.parse("want")

@@ -1,5 +1,5 @@
 import test_tabs { css }
-import ./page_helpers { open_small }
+import ./page_helpers { open_small, star, starred }
 
 with test_tabs
 
@@ -25,4 +25,14 @@ test "printing from any screen gives the board, and none of the controls" {
   tab.set_printing(true)
   expect tab.texts(css(".word")) == ["I", "want", "go", "more", "stop", "help"]
   expect not tab.is_visible(css("button"))
+}
+
+test "printing from Plan has the stars, and leaves out a notice" {
+  set_time_limit(120s)
+  tab = open_small()
+  star(tab, ["stop"])
+  tab.click("Columns")
+  expect tab.is_visible(css(".toast"))
+  tab.set_printing(true)
+  expect starred(tab, place: ".paper") == ["stop"] and not tab.is_visible(css(".toast"))
 }

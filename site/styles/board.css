@@ -165,16 +165,23 @@
   pointer-events: none;
 }
 
-/* A star is dark on any paint, and from a black-and-white printer. */
 .star { display: inline-grid; flex: none; width: 1em; height: 1em; }
 .star > svg { width: 100%; height: 100%; fill: currentColor; }
 
+/* Its dark disc stands out on any paint, and from a black-and-white printer. */
 .square > .star {
   position: absolute;
   top: var(--number-top);
   right: 6%;
   width: var(--number-height);
   height: var(--number-height);
-  filter: drop-shadow(0 0 1px white);
+  border-radius: 50%;
+  background: var(--ink);
+  color: #ffe27a;
   pointer-events: none;
 }
+
+.square > .star > svg { scale: 0.76; }
+
+/* A small square's star is between two rows, so a border shows which word has it. */
+.square:has(> .star) > .tile { box-shadow: 0 0 0 1.5px var(--ink); }

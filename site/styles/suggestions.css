@@ -65,4 +65,5 @@
   .comparison :is(td, th) { padding-inline: 4px; }
   .comparison td:is(:first-child, :last-child) { min-width: 0; white-space: normal; }
   .comparison td b { display: block; white-space: nowrap; }
+  .comparison .urgent-changes :is(td, td b) { white-space: normal; }
 }

@@ -65,7 +65,7 @@ function inspect(wordCount, starCount, leastType) {
   const covers = (boxes, { left, right, top, bottom }) =>
     boxes.some((box) => Math.min(box.right - left, right - box.left, box.bottom - top, bottom - box.top) > slack);
 
-  const stars = [...document.querySelectorAll("main .board .star svg")].map((each) => each.getBoundingClientRect());
+  const stars = [...document.querySelectorAll("main .board .star")].map((each) => each.getBoundingClientRect());
   if (stars.filter((star) => star.width >= 8).length !== starCount) faults.add("the stars aren't drawn");
   if (numbers.some((number) => covers(stars, number))) faults.add("a number is under a star");
 
