@@ -116,6 +116,18 @@ spec fn first_word(grid: Grid, paints: [Paint], paint: Paint) -> Int {
     else paints.size
 }
 
+pub proof fn groups_stay_with_their_words(before: Board, after: Board) {
+  spec words_stay = every square in 0..before.paints.size {
+    if before.grid.has_word(square) {
+      after.grid.has_word(square) and after.paints[square] == before.paints[square]
+    }
+  }
+
+  claim if words_stay {
+    every paint in before.order { after.order.has(paint) }
+  }
+}
+
 pub fn Board.is_protected(self) -> Bool { not @stars.is_empty() or not @locks.is_empty() }
 
 // The board with just these stars and locks, apart from any that have no word or group to be on.

@@ -1,6 +1,7 @@
 // The words that wait longer after a change.
 import ./board { Board }
 import ./editing { is_match }
+import ./grid { is_same_word }
 import ./layout { Layout }
 import ./tally { for_square, word_waits }
 
@@ -29,7 +30,25 @@ pub fn all_delays(before: Board, after: Board) -> List<Delay> {
 
   (old_layout, new_layout) = (Layout(before), Layout(after))
   var delays = List<Delay>()
-  for square in before.grid.filled() {
+  for square in 0..before.paints.size {
+    invariant every delay in delays {
+      0 <= delay.square < square
+        and delay.before == for_square(old_layout, delay.square, :waits)
+        and delay.after == for_square(new_layout, delay.square, :waits)
+        and delay.after > delay.before
+    }
+
+    invariant every done in 0..square {
+      if for_square(new_layout, done, :waits) > for_square(old_layout, done, :waits) {
+        delays.any(delay => delay.square == done)
+      }
+    }
+
+    invariant every later in 0..delays.size {
+      every earlier in 0..later { delays[earlier].square < delays[later].square }
+    }
+
+    if not before.grid.has_word(square) { continue }
     delay = Delay {
       square,
       before: word_waits(old_layout, square),
@@ -57,7 +76,14 @@ pub fn urgent_delays(before: Board, after: Board) -> List<Delay> {
     }
   }
 
-  claim every delay in result { delay.after > delay.before }
+  // No other word is named.
+  claim every delay in result {
+    delay.after > delay.before and any was in before.stars {
+      is_same_word(before.grid.squares[was], after.grid.squares[delay.square])
+        and delay.before == for_square(Layout(before), was, :waits)
+        and delay.after == for_square(Layout(after), delay.square, :waits)
+    }
+  }
 
   if before.stars.is_empty() { return [] }
   (old_layout, new_layout, new_squares) = (Layout(before), Layout(after), after.grid.index())

@@ -1,5 +1,7 @@
 // Changing a board's words, which only the parent ever does.
-import ./board { Board, Paint, follows, has_same_locks, has_same_stars }
+import ./board {
+  Board, Paint, follows, groups_stay_with_their_words, has_same_locks, has_same_stars,
+}
 import ./grid { Grid, first_repeat, has_key, is_same_word, max_rows }
 import ./word { Word }
 
@@ -129,8 +131,22 @@ pub fn with_word(board: Board, word: Word) -> Board? {
 
   squares[gap] = word
   added = with_grid(board, Grid { columns: board.grid.columns, squares })
-  if not board.locks.has(added.paints[gap]) { return added }
-  added.painted([gap], unlocked_paint_near(board, gap) else return added)
+  var paints = copy added.paints
+  if board.locks.has(paints[gap]) and unlocked_paint_near(board, gap) is some(paint) {
+    paints[gap] = paint
+  }
+
+  regrouped = Board(added.grid, paints, wished: board.order)
+  prove if first_repeat(board.grid.squares) returns _ {
+    every square in 0..board.paints.size {
+      if board.grid.has_word(square) {
+        regrouped.grid.has_word(square) and regrouped.paints[square] == board.paints[square]
+      }
+    }
+  }
+
+  proof groups_stay_with_their_words(board, regrouped)
+  regrouped.protecting(board.stars, board.locks)
 }
 
 // The group of the nearest word that isn't locked, or else a color for a new group.
@@ -148,7 +164,8 @@ fn unlocked_paint_near(board: Board, square: Int) -> Paint? {
     (other_row - row).abs() + (other_column - column).abs()
   })
 
-  if nearest is some(other) { board.paints[other] } else { board.spare_paint() }
+  if nearest is some(other) { return board.paints[other] }
+  Paint.all.first_where(paint => not board.locks.has(paint))
 }
 
 // The words that the child would have to find again.

@@ -14,10 +14,12 @@ pub spec fn spares_urgent_words(before: Board, after: Board, pace: Pace) -> Bool
 
 // Each locked group has the same color, the same turn and exactly the same words.
 pub spec fn spares_locked_groups(before: Board, after: Board) -> Bool {
-  every paint in before.locks {
-    after.order.find(paint) == before.order.find(paint) and every square in 0..before.paints.size {
-      is_in_group(after, square, paint) == is_in_group(before, square, paint)
-    }
+  every paint in before.locks { is_same_group(before, after, paint) }
+}
+
+spec fn is_same_group(before: Board, after: Board, paint: Paint) -> Bool {
+  after.order.find(paint) == before.order.find(paint) and every square in 0..before.paints.size {
+    is_in_group(after, square, paint) == is_in_group(before, square, paint)
   }
 }
 
@@ -43,10 +45,18 @@ pub fn is_safe(before: Board, after: Board, pace: Pace) -> Bool {
     if word_ms(now, square, pace) > word_ms(was, square, pace) { return false }
   }
 
-  for square in before.grid.filled() {
-    (from, to) = (before.paints[square], after.paints[square])
-    if from != to and (before.locks.has(from) or before.locks.has(to)) { return false }
+  before.locks.all(paint => keeps_group(before, after, paint))
+}
+
+fn keeps_group(before: Board, after: Board, paint: Paint) -> Bool {
+  require after.grid == before.grid
+  claim result == is_same_group(before, after, paint)
+
+  for square, was in before.paints {
+    if before.grid.has_word(square) and (was == paint) != (after.paints[square] == paint) {
+      return false
+    }
   }
 
-  before.locks.all(paint => after.turn_of(paint) == before.turn_of(paint))
+  after.order.find(paint) == before.order.find(paint)
 }
