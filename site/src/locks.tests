@@ -4,13 +4,13 @@ import ./plan { example_plan }
 
 with test_tabs
 
-test "a group is locked and unlocked by the pointer or the keys, and each is a step of Undo" {
+test "a group is locked and unlocked by mouse, touch or keys, and each is a step of Undo" {
   tab = open_tab("/")
   expect locked(tab) == []
   tab.click("Lock pink")
   tab.press_in("Lock yellow", each("space", "enter"))
   expect locked(tab) == ["1 Yellow", "4 Pink"]
-  tab.click("Lock pink")
+  tab.tap("Lock pink")
   expect locked(tab) == ["1 Yellow"]
   tab.click("Undo")
   expect locked(tab) == ["1 Yellow", "4 Pink"]

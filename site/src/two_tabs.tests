@@ -47,7 +47,7 @@ test "Undo keeps a change that this tab didn't hear of" {
 }
 
 // Every way to change a part of the plan.
-type Act = undo | redo | paint | pattern | add_word | step | misses | words | phrases
+type Act = undo | redo | paint | star | lock | pattern | add_word | step | misses | words | phrases
 
 fn Act.begin(self, tab: BrowserTab) {
   if self == :words {
@@ -56,6 +56,8 @@ fn Act.begin(self, tab: BrowserTab) {
   } else if self == :phrases {
     tab.click("Edit phrases")
     tab.type(phrases_field, "go")
+  } else if self == :star {
+    tab.click("Star urgent words")
   }
 }
 
@@ -64,7 +66,8 @@ fn Act.finish(self, tab: BrowserTab) {
   match self {
     :undo => tab.press("ctrl+z")
     :redo => tab.press("ctrl+shift+z")
-    :paint => tab.press_in(css("#square-2"), "enter")
+    :paint | :star => tab.press_in(css("#square-2"), "enter")
+    :lock => tab.press_in("Lock yellow", "enter")
     :pattern => tab.click("Rows")
     :add_word => tab.click("Add “now”")
     :step => tab.type("Length of a step", "50")
@@ -83,7 +86,7 @@ test "whatever a tab does, it keeps the rest of another's work, and so does its 
 
   act.begin(tab)
   var other = saved_plan(tab)
-  other.board = other.board.painted([6], :gray)
+  other.board = other.board.painted([6], :gray).protecting([5], [:gray])
   other.pace = Pace { step_tenths: 7, misses_in_ten: 3 }
   if has_typed {
     other.board = with_word(other.board, Word { text: "juice" }) else panic("there's a gap")
@@ -94,6 +97,7 @@ test "whatever a tab does, it keeps the rest of another's work, and so does its 
   act.finish(tab)
   after = saved_plan(tab)
   expect act == :pattern or after.board.paints[6] == :gray
+  expect after.board.stars.has(5) and (act == :pattern or after.board.locks.has(:gray))
   expect act == :step or after.pace.step_tenths == 7
   expect act == :misses or after.pace.misses_in_ten == 3
   if has_typed {
