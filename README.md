@@ -86,7 +86,7 @@ The brief leaves these open. Devices differ, so check them against the child's o
   suggestion, a locked group keeps its color, its turn and exactly its words. If none is found, the
   page says that the stars or locks may be why.
 - "Repaint in patches" leaves each unlocked group in one piece. A locked one stays as it is, even if
-  it's scattered.
+  it's scattered. If locks cut the rest into more pieces than there are colors, that kind isn't offered.
 - Each suggestion says how many words would have more waits. "Compare" gives the urgent words before
   and after, and then those words, by the largest rise and then in reading order.
 - The parent's own changes are never blocked. If painting, reordering, "Start from", or adding or
@@ -96,7 +96,8 @@ The brief leaves these open. Devices differ, so check them against the child's o
   group's takes its place, and so keeps the lock. A new row that's only given the same color doesn't.
   "Start from" clears the locks, and says so.
 - Retyping keeps a star with its word, whatever becomes of its place, case, punctuation or picture.
-  The dialog warns of each urgent word that would be removed.
+  The dialog warns of each urgent word that would be removed. If this tab slept while another starred
+  one, the first Save only shows that warning.
 - If a missing word's button would put it in a locked group, it joins the group of the nearest word
   that isn't locked, or else starts a new last one. It joins a locked group only if all twelve are.
 - Stars and locks are part of the plan, so they're saved, copied, shared between tabs and undone as
@@ -154,13 +155,38 @@ and it's proved that one gets through that check just when (offer.stet):
 - every word is where it was;
 - the day's waits are fewer, with each phrase counted as often as it's said;
 - the day's time is shorter too, with presses and misses;
-- no word waits longer than the slowest word did before, even one that's in no phrase.
+- no word waits longer than the slowest word did before, even one that's in no phrase;
+- the stars and locks are kept to, as the next rule says.
 
-The last two go beyond the brief, so a regrouping that saves waits may still be held back. It's also
-proved that something is suggested if anything gets through, that a suggestion's saving is right,
-and that its lists of repainted words and of slower phrases are exact, down to a millisecond. A plan
-takes a suggestion just when it was made for that plan's board, phrases and pace (plan.stet). That a
-suggestion fits its title, as "Repaint a few words" should, is only tested.
+The last three go beyond the brief, so a regrouping that saves waits may still be held back. It's
+also proved that something is suggested if anything gets through, that a suggestion's saving is
+right, and that its lists of repainted words and of slower phrases are exact, down to a millisecond.
+So is its list of the words that would have more waits, with their waits and their order
+(delays.stet). A plan takes a suggestion just when it was made for that plan's board, stars, locks,
+phrases and pace (plan.stet). That a suggestion fits its title, as "Repaint a few words" should, is
+only tested.
+
+**No suggestion makes an urgent word slower, or changes a locked group.** It's proved that in
+whatever passes that check, and in a plan that has taken it, the stars and locks are the same, no
+urgent word has more waits or a longer time as a one-word phrase, and each locked group has its
+color, its turn and exactly its words (protection.stet, plan.stet). That the search looks within them
+is only tested. Its choice of order is compared with every possible one on small boards (limits.tests).
+
+**A star stays with its word, and a lock with its group.** These are proved (board.stet, editing.stet,
+patterns.stet):
+
+- A star is always on a word, and a lock on a group that has one. Setting either changes nothing else.
+- Painting, reordering, "Start from" and adding a word keep just the same stars. After retyping, a
+  word that had a star still has it, and no other has one.
+- Reordering and adding a word keep just the same locks, and painting keeps those whose groups still
+  have a word. "Start from" leaves none. Retyping adds none, and keeps that of each group that keeps
+  a word.
+- An added word joins a locked group only if all twelve are locked.
+- The list for the notice has just the urgent words that have more waits, with the right waits
+  (delays.stet), and the list for the dialog's warning has every urgent word that's removed.
+
+What becomes of a lock when all its group's words are retyped is only tested, against a model
+(protection.tests). So are which changes get a notice, and that the page shows it.
 
 **Changing the words keeps what the child has learned.** It's proved that adding a missing word puts
 it on the board and moves no other, and is refused only if the word is there already or the board is
@@ -179,9 +205,9 @@ pixels on Plan, Try it and Print. It breaks over lines if it must, with at least
 side of a break, and its picture shrinks to make room. If that isn't enough, as with a long run of
 wide capitals, its letters are narrowed. Longer words, a phone's board and the small boards in dialogs
 may have smaller type. The largest board needn't be readable on a phone, where its type is 4 to 6
-pixels. A group's number covers no letter, in that window or on a phone. This is only tested, by
-site/test/lettering.mjs, which measures every letter in Chromium. A word's width is estimated, so an
-unusually wide font may not fit, or may break with fewer letters.
+pixels. A group's number or a star covers no letter, and a star covers no number, in that window or on
+a phone. This is only tested, by site/test/lettering.mjs, which measures every letter in Chromium. A
+word's width is estimated, so an unusually wide font may not fit, or may break with fewer letters.
 
 **Also only tested:** reading the typed board, that the search finds anything, undo, saving, keeping
 another tab's work, the switch's keys, and all that's drawn or printed. Speech is only tested against
@@ -194,7 +220,8 @@ toasts and shortcuts. It leaves these:
 
 - data_table's grid, for typing the board, since its rows are records with fixed columns, and a
   parent changes the board's shape by typing.
-- data_table, for the printed phrases, which flow in columns and have no controls.
+- data_table, for the printed phrases, the list of urgent words and the words that would have more
+  waits, which flow in columns and have no controls.
 - sortable's dragging, for painting, since a stroke carries nothing and has to start at once.
 - list_keys, for the board's arrow keys, since it moves along only one axis.
 - panes, since the two halves stack on a small screen and have nothing worth resizing.
