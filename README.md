@@ -11,7 +11,8 @@ keeps the plan in the browser.
   phrases that it would slow down. Star the urgent words and lock the groups that the child knows,
   and no suggestion will slow the one or change the other.
 - **Try it.** Scan at the child's pace, with Space, Enter or the big button as the switch. Or watch
-  the page say a phrase, with or without a miss.
+  the page say a phrase, with or without a miss. Turn on "Go through a group twice" if the child's
+  own device or helper does.
 - **Print** the board, with a guide for someone who scans it by hand.
 
 ```sh
@@ -32,7 +33,8 @@ The brief leaves these open. Devices differ, so check them against the child's o
 - A *wait* is one move of the highlight. A word takes two *presses*, or one if it's alone in its
   group.
 - After the last group, or a group's last word, the scan starts over. So a missed group costs a lap
-  of the groups, and a missed word costs the rest of its group and opening that group again.
+  of the groups, and a missed word costs the rest of its group and opening that group again. "Going
+  through a group twice", below, changes this for words.
 - A phrase's time is a step for each wait, half a step for each press, and the child's usual share
   of misses. A try with no misses is therefore usually quicker than the time in the plan.
 - A word that isn't on the board is flagged and not counted, though the rest of its phrase is, and
@@ -75,6 +77,26 @@ The brief leaves these open. Devices differ, so check them against the child's o
 - Commas separate a board's words, or tabs on a row from a spreadsheet. On a board that has neither,
   spaces do, so "all done" is then two squares.
 - A board has up to 10 rows of 12 squares, in up to 12 groups. No word can be on it twice.
+
+## Going through a group twice
+
+"Go through a group twice" is on "Try it", under the length of a step. With it on:
+
+- After an opened group's last word, the highlight goes straight back to its first. If the second
+  pass also ends with no press, the scan starts over. Every opening gets both passes, even of the
+  wrong group. A word that's alone in its group is still said by the press that chooses the group.
+- A word that's missed in the first pass costs a wait for each word in its group, and no press.
+  Missing it in the second pass too costs what a missed word does with the setting off.
+- The counts have to match the trial, so the plan follows the setting. No waits or presses change,
+  but "One miss", "Lost to misses" and every time that includes misses do, on Plan, in the
+  suggestions and on paper. They take a missed word to be caught in the second pass. So the
+  suggestions may differ too, and one that was made for the other setting isn't used.
+- The printed guide tells the helper to go through a group's words a second time.
+
+Changing it stops a try, even by Undo or from another tab. It's part of the plan, so it's saved,
+copied and shared between tabs, and it makes the example a parent's own. Each change is one step of
+Undo. A new board keeps it, and the question before a plan is replaced names it if it would change.
+It's off in the example and in older plans.
 
 ## Stars and locks
 
