@@ -36,7 +36,7 @@ live phrase = @phrase_index.map(index => plan.phrases[index])
 live ready = Run {
   board: plan.board,
   phrase: @phrase,
-  trial: Trial(plan.layout, @phrase?.squares() else []),
+  trial: Trial(plan.layout, :once, @phrase?.squares() else []),
   player: :child,
 }
 

@@ -1,7 +1,7 @@
 // A board as the highlight goes through it, and the way to each word. The counts and the trial
 // both read this.
 import ./board { Board, Paint }
-import ./steps { Steps }
+import ./steps { Passes, Steps }
 
 pub data Group { paint: Paint, squares: List<Int> }
 
@@ -107,9 +107,14 @@ pub fn Route.steps(self) -> Steps {
 // A group that was missed comes round again after all the others.
 pub fn Route.group_miss(self) -> Steps { Steps { waits: @group_count } }
 
-// After a group's last word the scan starts over, so a missed word's group has to be chosen again.
-pub fn Route.word_miss(self) -> Steps {
-  if @is_direct() { Steps {} } else { Steps { waits: @group_size + @group, presses: 1 } }
+// A missed word comes round again if its group has another pass. Otherwise the scan starts over,
+// and the group has to be chosen again. `passes_left` includes the one that it's missed in.
+pub fn Route.word_miss(self, passes_left: Passes) -> Steps {
+  if @is_direct() { return Steps {} }
+  match passes_left {
+    :once => Steps { waits: @group_size + @group, presses: 1 }
+    :twice => Steps { waits: @group_size }
+  }
 }
 
 // What it adds to miss each of the word's turns once.
@@ -121,7 +126,7 @@ pub fn Route.if_missed(self) -> Steps {
     == @group_count + if @group_size > 1 { rest_of_group + @group + @place } else { 0 }
   claim result.presses == if @group_size > 1 { 1 } else { 0 }
 
-  @group_miss().plus(@word_miss())
+  @group_miss().plus(@word_miss(:once))
 }
 
 // The way to each word of a phrase. The scan starts over after every word, so they don't affect

@@ -18,7 +18,13 @@ test "a word that's alone in its group takes one press" {
 test "a missed group costs a lap, and a missed word costs choosing its group again" {
   stop = Layout(small_board().reordered([:blue, :yellow])).route(5)
   expect stop.group_miss() == Steps { waits: 3, presses: 0 }
-  expect stop.word_miss() == Steps { waits: 4, presses: 1 }
+  expect stop.word_miss(:once) == Steps { waits: 4, presses: 1 }
+}
+
+test "with another pass to come, a missed word costs only a lap of its group" {
+  layout = Layout(small_board().reordered([:blue, :yellow]))
+  expect layout.route(5).word_miss(:twice) == Steps { waits: 2, presses: 0 }
+  expect layout.route(6).word_miss(:twice) == Steps {}
 }
 
 test "the groups hold each word once" (

@@ -1,21 +1,27 @@
 // The moving highlight. It works as a device does, and knows nothing of routes or counts.
 import ./layout { Group, Layout }
+import ./steps { Passes }
 
-pub type Highlight = group(Size) | word(group: Size, place: Size)
+// `passes_left` includes the one that's under way.
+pub type Highlight = group(Size) | word(group: Size, place: Size, passes_left: Passes)
 
-pub type Scanner { pub readonly layout: Layout, pub readonly highlight: Highlight = :group(0) }
+pub type Scanner {
+  pub readonly layout: Layout,
+  pub readonly passes: Passes,
+  pub readonly highlight: Highlight = :group(0),
+}
   claim match @highlight {
     :group(group) => group < @layout.groups.size
-    :word(group, place) =>
+    :word(group, place, _) =>
       group < @layout.groups.size and place < @layout.groups[group].squares.size
   }
 
-pub fn Scanner.new(layout: Layout) -> Scanner { Scanner { layout } }
+pub fn Scanner.new(layout: Layout, passes: Passes) -> Scanner { Scanner { layout, passes } }
 
 // The group that the highlight is on, or is inside.
 pub fn Scanner.group(self) -> read Group {
   match @highlight {
-    :group(group) | :word(group, _) => @layout.groups[group]
+    :group(group) | :word(group, _, _) => @layout.groups[group]
   }
 }
 
@@ -23,16 +29,18 @@ pub fn Scanner.group(self) -> read Group {
 pub fn Scanner.lit(self) -> List<Int> {
   match @highlight {
     :group(group) => @layout.groups[group].squares
-    :word(group, place) => [@layout.groups[group].squares[place]]
+    :word(group, place, _) => [@layout.groups[group].squares[place]]
   }
 }
 
-// After the last group, or a group's last word, the highlight goes back to the first group. So a
-// child who has chosen the wrong group only has to wait.
+// After the last group, or the last word of a group's last pass, the highlight goes back to the
+// first group. So a child who has chosen the wrong group only has to wait.
 pub fn Scanner.move_on(edit self) {
   @highlight = match @highlight {
     :group(group) if group + 1 < @layout.groups.size => :group(group + 1)
-    :word(group, place) if place + 1 < @layout.groups[group].squares.size => :word(group, place + 1)
+    :word(group, place, passes_left) if place + 1 < @layout.groups[group].squares.size =>
+      :word(group, place + 1, passes_left)
+    :word(group, _, :twice) => :word(group, 0, :once)
     else => :group(0)
   }
 }
@@ -43,7 +51,7 @@ pub fn Scanner.press(edit self) -> Int? {
   claim if result is some(square) { (old self).lit() == [square] }
 
   if @highlight is :group(group) and @layout.groups[group].squares.size > 1 {
-    @highlight = :word(group, 0)
+    @highlight = :word(group, 0, @passes)
     return none
   }
 

@@ -13,6 +13,9 @@ pub fn Steps.times(self, n: Int) -> Steps { Steps { waits: @waits * n, presses: 
 // How long these take, in half steps.
 pub spec fn Steps.halves(self) -> Int { 2 * @waits + @presses }
 
+// How many times the highlight goes through an opened group's words before it gives up on them.
+pub type Passes = once | twice
+
 pub type StepTenths = Int where 3 <= it <= 100
 pub type MissRate = Int where 0 <= it <= 5
 

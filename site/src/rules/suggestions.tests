@@ -17,7 +17,7 @@ fn suggest(board: Board, text: Str, pace: Pace = Pace {}) -> List<Suggestion> {
 fn scanned_waits(board: Board, phrases: [Phrase]) -> Int {
   phrases.sum(phrase => {
     wanted = phrase.squares()
-    var trial = Trial(Layout(board), wanted)
+    var trial = Trial(Layout(board), :once, wanted)
     while trial.said.size < wanted.size {
       if trial.scanner.lit().has(wanted[trial.said.size]) {
         _ = trial.press()

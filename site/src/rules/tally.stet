@@ -28,17 +28,17 @@ fn tally_of(routes: [Route]) -> Tally {
 pub fn worst_miss(routes: [Route]) -> Steps {
   // No miss takes longer, whichever word it's in.
   claim every route in routes {
-    route.group_miss().halves() <= result.halves() and route.word_miss().halves() <= result.halves()
+    route.group_miss().halves() <= result.halves() and route.word_miss(:once).halves() <= result.halves()
   }
 
   // It's a miss that can really happen.
   claim if routes.is_empty() {
     result == Steps {}
   } else {
-    any route in routes { result == route.group_miss() or result == route.word_miss() }
+    any route in routes { result == route.group_miss() or result == route.word_miss(:once) }
   }
 
-  misses = routes.flat_map(route => [route.group_miss(), route.word_miss()])
+  misses = routes.flat_map(route => [route.group_miss(), route.word_miss(:once)])
   misses.max_by(miss => (miss.waits, miss.presses)) else Steps {}
 }
 

@@ -2,7 +2,7 @@
 // that to the count that was made beforehand.
 import ./layout { Layout, Route, count }
 import ./scanner { Highlight, Scanner }
-import ./steps { Steps }
+import ./steps { Passes, Steps }
 
 // `done` of the `wanted` squares have been said. `taken` is every step so far, and `lost` is what
 // the `misses` were expected to cost. A stray is a press on the wrong group or the wrong word.
@@ -18,9 +18,12 @@ pub type Trial {
   pub readonly misses: Size = 0,
   pub readonly strays: Size = 0,
 }
-  // A try never changes its phrase, its board or its count.
+  // A try never changes its phrase, its board, its passes or its count.
   claim every method {
-    @wanted == old @wanted and @routes == old @routes and @scanner.layout == old @scanner.layout
+    @wanted == old @wanted
+      and @routes == old @routes
+      and @scanner.layout == old @scanner.layout
+      and @scanner.passes == old @scanner.passes
   }
   claim @done <= @wanted.size and @routes.size == @wanted.size
   claim every i, square in @wanted { @scanner.layout.leads_to(@routes[i], square) }
@@ -41,32 +44,38 @@ pub type Trial {
   }
 
 spec fn is_on_course(highlight: Highlight, route: Route) -> Bool {
-  if highlight is :word(group, _) { group == route.group and not route.is_direct() }
+  if highlight is :word(group, _, _) { group == route.group and not route.is_direct() }
 }
 
 spec fn waits_to_go(highlight: Highlight, route: Route) -> Int {
   match highlight {
     :group(group) if group <= route.group => route.group - group + route.place
     :group(group) => route.group_count - group + route.group + route.place
-    :word(_, place) if place <= route.place => route.place - place
-    :word(_, place) => route.group_size - place + route.group + route.place
+    :word(_, place, _) if place <= route.place => route.place - place
+    :word(_, place, :twice) => route.group_size - place + route.place
+    :word(_, place, :once) => route.group_size - place + route.group + route.place
   }
 }
 
 spec fn presses_to_go(highlight: Highlight, route: Route) -> Int {
-  if route.is_direct() or (highlight is :word(_, place) and place <= route.place) { 1 } else { 2 }
+  match highlight {
+    :group(_) => if route.is_direct() { 1 } else { 2 }
+    :word(_, place, :once) if place > route.place => 2
+    :word(_, _, _) => 1
+  }
 }
 
-pub fn Trial.new(layout: Layout, wanted: [Int]) -> Trial {
+pub fn Trial.new(layout: Layout, passes: Passes, wanted: [Int]) -> Trial {
   require every square in wanted { layout.has(square) }
   claim result.wanted == wanted and result.routes == layout.routes(wanted)
   claim result.scanner.layout == layout and result.scanner.highlight == :group(0)
+  claim result.scanner.passes == passes
   claim result.taken == Steps {}
     and result.said.is_empty()
     and result.misses == 0
     and result.strays == 0
 
-  Trial { scanner: Scanner(layout), wanted, routes: layout.routes(wanted) }
+  Trial { scanner: Scanner(layout, passes), wanted, routes: layout.routes(wanted) }
 }
 
 pub fn Trial.is_finished(self) -> Bool { 0 < @done == @wanted.size }
@@ -79,7 +88,7 @@ pub fn Trial.is_turn(self) -> Bool {
   route = @routes.get(@done) else return false
   match @scanner.highlight {
     :group(group) => group == route.group
-    :word(group, place) => group == route.group and place == route.place
+    :word(group, place, _) => group == route.group and place == route.place
   }
 }
 
@@ -94,16 +103,20 @@ pub fn Trial.wait(edit self) {
   claim @lost
     == if not (old self).is_turn() {
       old @lost
-    } else if old @scanner.highlight is :group(_) {
-      (old @lost).plus(@routes[@done].group_miss())
+    } else if old @scanner.highlight is :word(_, _, passes_left) {
+      (old @lost).plus(@routes[@done].word_miss(passes_left))
     } else {
-      (old @lost).plus(@routes[@done].word_miss())
+      (old @lost).plus(@routes[@done].group_miss())
     }
 
   if @is_finished() { return }
   if @is_turn() {
     route = @routes[@done]
-    cost = if @scanner.highlight is :group(_) { route.group_miss() } else { route.word_miss() }
+    cost = match @scanner.highlight {
+      :group(_) => route.group_miss()
+      :word(_, _, passes_left) => route.word_miss(passes_left)
+    }
+
     @lost = @lost.plus(cost)
     @misses += 1
   }
@@ -139,13 +152,13 @@ pub fn Trial.press(edit self) -> Int? {
 
 // A child who sees only the light, and presses whenever her next word is in it, does finish, and in
 // the counted steps. The page never calls this.
-pub fn said_attentively(layout: Layout, wanted: [Int]) -> Trial {
+pub fn said_attentively(layout: Layout, passes: Passes, wanted: [Int]) -> Trial {
   require not wanted.is_empty() and every square in wanted { layout.has(square) }
   claim terminates
   claim result.is_finished() and result.said == wanted
   claim result.taken == count(layout.routes(wanted))
 
-  var trial = Trial(layout, wanted)
+  var trial = Trial(layout, passes, wanted)
   while not trial.is_finished() {
     invariant trial.misses == 0 and trial.strays == 0
     decreases (wanted.size - trial.done, trial.steps_to_go())

@@ -3,8 +3,8 @@ import ./grid { Columns }
 import ./helpers { board_from, small_board }
 
 // Plays "w" as a wait, and "p" as a press.
-fn played(wanted: [Int], moves: Str) -> Trial {
-  var trial = Trial(Layout(small_board()), wanted)
+fn played(wanted: [Int], moves: Str, passes: Passes = :once) -> Trial {
+  var trial = Trial(Layout(small_board()), passes, wanted)
   for move in moves.bytes {
     if move == 'p' { _ = trial.press() } else { trial.wait() }
   }
@@ -31,6 +31,18 @@ test "after a missed word, its group has to be chosen again" {
   expect trial.lost == Steps { waits: 3, presses: 1 }
 }
 
+test "going through twice, a missed word comes round again with no press" {
+  trial = played([5], "wpwwwp", passes: :twice)
+  expect trial.is_finished() and trial.misses == 1
+  expect trial.lost == Steps { waits: 2, presses: 0 }
+}
+
+test "after a word is missed in both passes, its group has to be chosen again" {
+  trial = played([5], "wpwwwwwpwp", passes: :twice)
+  expect trial.is_finished() and trial.misses == 2
+  expect trial.lost == Steps { waits: 2 + 3, presses: 1 }
+}
+
 test "a wrong word is said, and the wanted one is still wanted" {
   trial = played([5], "pp")
   expect trial.said == [0] and trial.strays == 2 and not trial.is_finished()
@@ -55,11 +67,12 @@ test "a child who watches the light finishes in the counted steps" (
   order: List<Paint>,
   picks: List<u8>,
   blinks: List<Bool>,
+  passes: Passes,
 ) {
   board = board_from(columns, squares, order)
   filled = board.grid.filled()
   wanted = [0] + picks.map(pick => filled[Int(pick) % filled.size])
-  var trial = Trial(Layout(board), wanted), turns = 0, missed = 0
+  var trial = Trial(Layout(board), passes, wanted), turns = 0, missed = 0
   while not trial.is_finished() {
     if not trial.scanner.lit().has(wanted[trial.said.size]) {
       trial.wait()
