@@ -14,7 +14,7 @@ pub live suggestions = worth_showing(@proposals else [], plan.board, plan.phrase
 // A search would make a trial scan stumble, so it only runs on the planning screen.
 task search {
   run while screens.current == :planning
-  restart on plan.board, plan.phrases, plan.pace.misses_in_ten
+  restart on plan.board, plan.phrases, plan.pace.misses_in_ten, plan.passes
 
   @proposals = none
 
@@ -22,7 +22,7 @@ task search {
   await sleep(300ms)
   var found = List<Proposal>()
   for idea in Idea.all {
-    found.push(propose(idea, plan.board, plan.phrases, plan.pace.misses_in_ten))
+    found.push(propose(idea, plan.board, plan.phrases, plan.pace))
     await sleep(10ms)
   }
 

@@ -109,6 +109,7 @@ test "a suggestion isn't used if another tab has changed the board, the phrases 
       Plan { ..saved, board: saved.board.painted([1], :red) },
       Plan { ..saved, phrases: "I x99" },
       Plan { ..saved, pace: Pace { step_tenths: 20, misses_in_ten: 5 } },
+      Plan { ..saved, pace: Pace { ..saved.pace, passes: :twice } },
     )
   )
 

@@ -7,7 +7,7 @@ import ./page_helpers { open_with, saved_plan, totals }
 import ./plan { Plan }
 import ./rules/board { Board, Paint }
 import ./rules/helpers { board_from }
-import ./rules/steps { Pace }
+import ./rules/steps { Pace, Passes }
 import ./wording
 
 with test_tabs
@@ -18,7 +18,7 @@ data Line { squares: List<Int>, times: Int }
 data Sample { board: Board, lines: List<Line>, pace: Pace }
 
 // Its groups are scattered and out of order, and no two of its phrases start with the same word.
-fn sample_from(seed: Int) -> Sample {
+fn sample_from(seed: Int, passes: Passes) -> Sample {
   var rng = random.new(seed), order = Paint.all[..5].list()
   rng.shuffle(edit order)
   var squares = List<Paint?>()
@@ -39,7 +39,7 @@ fn sample_from(seed: Int) -> Sample {
   Sample {
     board,
     lines,
-    pace: Pace { step_tenths: 3 + rng.below(20), misses_in_ten: rng.below(6) },
+    pace: Pace { step_tenths: 3 + rng.below(20), misses_in_ten: rng.below(6), passes },
   }
 }
 
@@ -68,7 +68,8 @@ fn Sample.way_to(self, square: Int) -> Way {
   }
 
   waits = turn + group.count(other => other < square)
-  Way { passed, waits, presses: 2, misses: [lap, 2 * (group.size + turn) + 1] }
+  missed_word = if @pace.passes == :twice { 2 * group.size } else { 2 * (group.size + turn) + 1 }
+  Way { passed, waits, presses: 2, misses: [lap, missed_word] }
 }
 
 fn Sample.ways(self, line: Line) -> List<Way> { line.squares.map(square => @way_to(square)) }
@@ -92,7 +93,7 @@ fn Sample.day_steps(self) -> (Int, Int) {
 
 test "the plan's figures and beads agree with a plain count" {
   set_time_limit(120s)
-  sample = sample_from(each(0..sample_count))
+  sample = sample_from(each(0..sample_count), each(Passes.all))
   tab = sample.open()
   for index, line in sample.lines {
     (row, ways) = (".phrases tbody tr:nth-child({index + 1})", sample.ways(line))
@@ -124,7 +125,7 @@ test "the plan's figures and beads agree with a plain count" {
 
 test "the printout has the groups as they're scanned, and the plan's times" {
   set_time_limit(120s)
-  sample = sample_from(each(0..sample_count))
+  sample = sample_from(each(0..sample_count), each(Passes.all))
   tab = sample.open()
   tab.click("Print")
   order = sample.board.order
@@ -140,7 +141,7 @@ test "the printout has the groups as they're scanned, and the plan's times" {
 
 test "a child who presses by the plain count, without looking, says the phrase" {
   set_time_limit(120s)
-  sample = sample_from(each(0..sample_count))
+  sample = sample_from(each(0..sample_count), each(Passes.all))
   (line, step) = (sample.lines[1], Duration.from_ms(100 * sample.pace.step_tenths))
   tab = sample.open()
   tab.click("Try “{names(line.squares)}”")
@@ -159,7 +160,7 @@ test "a child who presses by the plain count, without looking, says the phrase" 
 
 test "the words that would wait longer, and the urgent ones, agree with a plain count" {
   set_time_limit(120s)
-  plain = sample_from(each(0..sample_count))
+  plain = sample_from(each(0..sample_count), each(Passes.all))
   words = plain.board.grid.filled()
   before = Sample { ..plain, board: plain.board.with_stars([words[3], words[8]], true) }
   tab = before.open()
@@ -195,7 +196,7 @@ fn Sample.cost(self, square: Int) -> Text {
 
 test "all that's said of the best suggestion is true of the plan that it leaves" {
   set_time_limit(120s)
-  before = sample_from(each(0..sample_count))
+  before = sample_from(each(0..sample_count), each(Passes.all))
   tab = before.open()
   tab.click(css("[role=tab]", showing: "Suggestions"))
   wait(1s)

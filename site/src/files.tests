@@ -35,6 +35,7 @@ test "a file that breaks a board's rules is refused" {
     (`"text":"go"`, `"text":"Stop"`),
     (`"columns":3`, `"columns":4`),
     (`"step_tenths":20`, `"step_tenths":0`),
+    (`"passes":"once"`, `"passes":"thrice"`),
     (`{`, `<`),
   )
   text = saved_copy()

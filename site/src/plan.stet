@@ -93,12 +93,13 @@ pub live is_unreadable = @saved.is_unreadable
 pub live has_save_failed = @saved.has_failed
 pub live board = @saved.value.board
 pub live pace = @saved.value.pace
+pub live passes = @pace.passes
 pub live typed_phrases = @saved.value.phrases
 pub live grid = @board.grid
 pub live is_example = @grid == example.board().grid
 pub live layout = Layout(@board)
 pub live phrases = read_phrases(@typed_phrases, @grid)
-pub live day = daily_tally(@layout, @phrases)
+pub live day = daily_tally(@layout, @phrases, @passes)
 pub live can_undo = @history.can_undo()
 pub live can_redo = @history.can_redo()
 

@@ -36,7 +36,7 @@ live phrase = @phrase_index.map(index => plan.phrases[index])
 live ready = Run {
   board: plan.board,
   phrase: @phrase,
-  trial: Trial(plan.layout, :once, @phrase?.squares() else []),
+  trial: Trial(plan.layout, plan.passes, @phrase?.squares() else []),
   player: :child,
 }
 
@@ -114,7 +114,7 @@ task take_a_step {
 }
 
 task stop_when_the_plan_changes {
-  restart on plan.board, plan.phrases
+  restart on plan.board, plan.phrases, plan.passes
 
   stop()
 }

@@ -118,15 +118,15 @@ pub fn Route.word_miss(self, passes_left: Passes) -> Steps {
 }
 
 // What it adds to miss each of the word's turns once.
-pub fn Route.if_missed(self) -> Steps {
-  // That's a lap of the groups. Unless the word is alone, it's also the rest of its group, the way
-  // back to it, and a press to open the group again.
+pub fn Route.if_missed(self, passes: Passes) -> Steps {
+  // That's a lap of the groups. Unless the word is alone, it's also the rest of its group and the
+  // way back to it. With only one pass, that way is through the groups, and takes a press.
   spec rest_of_group = @group_size - @place
-  claim result.waits
-    == @group_count + if @group_size > 1 { rest_of_group + @group + @place } else { 0 }
-  claim result.presses == if @group_size > 1 { 1 } else { 0 }
+  spec way_back = if passes == :once { @group + @place } else { @place }
+  claim result.waits == @group_count + if @group_size > 1 { rest_of_group + way_back } else { 0 }
+  claim result.presses == if @group_size > 1 and passes == :once { 1 } else { 0 }
 
-  @group_miss().plus(@word_miss(:once))
+  @group_miss().plus(@word_miss(passes))
 }
 
 // The way to each word of a phrase. The scan starts over after every word, so they don't affect

@@ -12,7 +12,7 @@ test "a word waits for the groups before its own, and then for the words before 
 test "a word that's alone in its group takes one press" {
   help = Layout(small_board()).route(6)
   expect help.steps() == Steps { waits: 2, presses: 1 }
-  expect help.if_missed() == Steps { waits: 3, presses: 0 }
+  expect help.if_missed(each(Passes.all)) == Steps { waits: 3, presses: 0 }
 }
 
 test "a missed group costs a lap, and a missed word costs choosing its group again" {

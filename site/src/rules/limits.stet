@@ -3,36 +3,33 @@
 import ./board { Board }
 import ./layout { Layout }
 import ./sketch { paint_count }
+import ./steps { Pace }
 
 // What an urgent word takes now. Its `time` is in twentieths of a step.
 data Urgent { square: Int, waits: Int, time: Int }
 
 // `locked_turns` has an entry for each paint.
-pub type Limits {
-  urgent: List<Urgent>,
-  locked_turns: List<Int?>,
-  longest_wait: Int,
-  misses_in_ten: Int,
-}
+pub type Limits { urgent: List<Urgent>, locked_turns: List<Int?>, longest_wait: Int, pace: Pace }
 
-pub fn Limits.new(board: Board, misses_in_ten: Int) -> Limits {
+pub fn Limits.new(board: Board, pace: Pace) -> Limits {
   layout = Layout(board)
   urgent = board.stars.map(square => {
     route = layout.route(square)
-    time = time_for(route.group, route.group_count, route.place, route.group_size, misses_in_ten)
+    time = time_for(route.group, route.group_count, route.place, route.group_size, pace)
     Urgent { square, waits: route.steps().waits, time }
   })
 
   var locked_turns = List<Int?>.filled(paint_count, none)
   for paint in board.locks { locked_turns[Int(paint)] = board.turn_of(paint) - 1 }
 
-  Limits { urgent, locked_turns, longest_wait: layout.longest_wait(), misses_in_ten }
+  Limits { urgent, locked_turns, longest_wait: layout.longest_wait(), pace }
 }
 
-fn time_for(turn: Int, group_count: Int, place: Int, size: Int, misses_in_ten: Int) -> Int {
-  reaching = 20 * turn + 10 + misses_in_ten * 2 * group_count
+fn time_for(turn: Int, group_count: Int, place: Int, size: Int, pace: Pace) -> Int {
+  reaching = 20 * turn + 10 + pace.misses_in_ten * 2 * group_count
   if size == 1 { return reaching }
-  reaching + 20 * place + 10 + misses_in_ten * (2 * (size + turn) + 1)
+  missed_word = if pace.passes == :twice { 2 * size } else { 2 * (size + turn) + 1 }
+  reaching + 20 * place + 10 + pace.misses_in_ten * missed_word
 }
 
 // The size of each paint's group, its part of all that's said, and each square's place in its
@@ -47,8 +44,8 @@ fn Limits.last_turns(self, paints: [Int], census: Census, group_count: Int) -> [
   for word in @urgent {
     paint = paints[word.square]
     (place, size) = (census.places[word.square], census.sizes[paint])
-    at_first = time_for(0, group_count, place, size, @misses_in_ten)
-    per_turn = time_for(1, group_count, place, size, @misses_in_ten) - at_first
+    at_first = time_for(0, group_count, place, size, @pace)
+    per_turn = time_for(1, group_count, place, size, @pace) - at_first
     last_turn = min(word.waits - place, (word.time - at_first).floor_div(per_turn))
     last_turns[paint] = min(last_turns[paint], last_turn)
   }
@@ -95,7 +92,8 @@ pub fn Limits.best_turns(self, paints: [Int], census: Census, usual: [Int]) -> T
   Turns { order, overrun }
 }
 
-// A later turn also adds to a missed word, unless that's alone in its group.
+// A later turn also adds to a missed word, unless that's alone in its group or gets a second pass.
 fn Limits.cost_of_a_turn(self, census: Census, paint: Int) -> F64 {
-  census.shares[paint] * F64(if census.sizes[paint] == 1 { 20 } else { 20 + @misses_in_ten })
+  starts_over = census.sizes[paint] != 1 and @pace.passes == :once
+  census.shares[paint] * F64(if starts_over { 20 + @pace.misses_in_ten } else { 20 })
 }

@@ -35,7 +35,7 @@ test "the order that's worked out is the best of all that keep the stars and loc
   }
 
   text = List.filled_by(8, square => "w{square} x{Int(uses[square]) + 1}").join("\n")
-  goal = Goal(before, read_phrases(text, before.grid), pace.misses_in_ten)
+  goal = Goal(before, read_phrases(text, before.grid), pace)
   allowed = orders_of(after.order).map(order => after.reordered(order)).filter(board => {
     is_safe(before, board, pace) and Layout(board).longest_wait() <= Layout(before).longest_wait()
   })

@@ -18,8 +18,8 @@ pub type Offer {
 }
   // No word moves from its learned position.
   claim @after.grid == @before.grid
-  claim @day_before.is_day_of(Layout(@before), @phrases)
-  claim @day_after.is_day_of(Layout(@after), @phrases)
+  claim @day_before.is_day_of(Layout(@before), @phrases, @pace.passes)
+  claim @day_after.is_day_of(Layout(@after), @phrases, @pace.passes)
   // The total wait for the phrases is lower.
   claim over_a_day(Layout(@after), @phrases, :waits) < over_a_day(Layout(@before), @phrases, :waits)
   // The saving isn't eaten up by extra presses, or by misses that cost more.
@@ -47,8 +47,10 @@ pub fn Offer.check(before: Board, after: Board, phrases: List<Phrase>, pace: Pac
   }
 
   if after.grid != before.grid { return none }
-  (day_before, day_after) =
-    (daily_tally(Layout(before), phrases), daily_tally(Layout(after), phrases))
+  (day_before, day_after) = (
+    daily_tally(Layout(before), phrases, pace.passes),
+    daily_tally(Layout(after), phrases, pace.passes),
+  )
   if day_after.planned.waits >= day_before.planned.waits { return none }
   if day_after.ms(pace) >= day_before.ms(pace) { return none }
   if Layout(after).longest_wait() > Layout(before).longest_wait() { return none }
@@ -137,5 +139,5 @@ fn ms_to_say(phrase: Phrase, layout: Layout, pace: Pace) -> Int? {
   claim (result else 0) == ms_for_once(layout, phrase, pace)
 
   if not phrase.can_be_said() { return none }
-  phrase_tally(layout, phrase).ms(pace)
+  phrase_tally(layout, phrase, pace.passes).ms(pace)
 }

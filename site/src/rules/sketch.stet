@@ -5,6 +5,7 @@ import ./layout { Layout }
 import ./limits { Census, Limits }
 import ./patches { Neighbors }
 import ./phrases { Phrase }
+import ./steps { Pace, Passes }
 
 pub const paint_count = 12
 
@@ -49,13 +50,14 @@ pub data Goal {
   neighbors: Neighbors,
   shares: List<F64>,
   miss_rate: F64,
+  passes: Passes,
   longest_wait: Int,
   free_words: List<Int>,
   free_paints: List<Int>,
   limits: Limits?,
 }
 
-pub fn Goal.new(board: Board, phrases: [Phrase], misses_in_ten: Int) -> Goal {
+pub fn Goal.new(board: Board, phrases: [Phrase], pace: Pace) -> Goal {
   words = board.grid.filled()
   var uses = List.filled(board.paints.size, 0.0)
   for phrase in phrases {
@@ -68,11 +70,12 @@ pub fn Goal.new(board: Board, phrases: [Phrase], misses_in_ten: Int) -> Goal {
     words,
     neighbors: Neighbors(board.grid),
     shares: uses.map(used => used / total + unlisted_share / F64(words.size)),
-    miss_rate: F64(misses_in_ten) / 10.0,
+    miss_rate: F64(pace.misses_in_ten) / 10.0,
+    passes: pace.passes,
     longest_wait: Layout(board).longest_wait(),
     free_words: words.filter(square => not board.locks.has(board.paints[square])),
     free_paints: Paint.all.filter(paint => not board.locks.has(paint)).map(paint => Int(paint)),
-    limits: if board.is_protected() { Limits(board, misses_in_ten) } else { none },
+    limits: if board.is_protected() { Limits(board, pace) } else { none },
   }
 }
 
@@ -160,5 +163,6 @@ fn Goal.cost_to_learn(self, sketch: Sketch, square: Int) -> F64 {
 // What every word in a group costs, before the waits inside the group.
 fn Goal.cost_of_group(self, turn: Int, group_count: Int, size: Int) -> F64 {
   reaching = 2.0 * F64(turn) + 0.5 + @miss_rate * F64(group_count)
-  if size == 1 { reaching } else { reaching + 0.5 + @miss_rate * (F64(size + turn) + 0.5) }
+  missed_word = if @passes == :twice { F64(size) } else { F64(size + turn) + 0.5 }
+  if size == 1 { reaching } else { reaching + 0.5 + @miss_rate * missed_word }
 }

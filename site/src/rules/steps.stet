@@ -21,7 +21,7 @@ pub type MissRate = Int where 0 <= it <= 5
 
 // The highlight rests for `step_tenths` tenths of a second, and the child lets `misses_in_ten`
 // turns go by for every ten that a phrase needs.
-pub data Pace { step_tenths: StepTenths = 15, misses_in_ten: MissRate = 1 }
+pub data Pace { step_tenths: StepTenths = 15, misses_in_ten: MissRate = 1, passes: Passes = :once }
 pub Pace is Json
 
 pub fn Pace.step(self) -> Duration { Duration.from_ms(@step_tenths * 100) }

@@ -20,8 +20,8 @@ pub table Idea | title: Str {
 pub data Proposal { idea: Idea, board: Board }
 pub data Suggestion { key idea: Idea, offer: Offer }
 
-pub fn propose(idea: Idea, board: Board, phrases: [Phrase], misses_in_ten: Int) -> Proposal {
-  goal = Goal(board, phrases, misses_in_ten)
+pub fn propose(idea: Idea, board: Board, phrases: [Phrase], pace: Pace) -> Proposal {
+  goal = Goal(board, phrases, pace)
   sketch = match idea {
     :new_order => improve_order(goal, goal.original)
     :few_words => repaint_a_few(goal)

@@ -9,7 +9,7 @@ import ./typing { read_grid }
 
 fn suggest(board: Board, text: Str, pace: Pace = Pace {}) -> List<Suggestion> {
   phrases = read_phrases(text, board.grid)
-  proposals = Idea.all.map(idea => propose(idea, board, phrases, pace.misses_in_ten))
+  proposals = Idea.all.map(idea => propose(idea, board, phrases, pace))
   worth_showing(proposals, board, phrases, pace)
 }
 
@@ -110,8 +110,8 @@ fn expect_sound_suggestions(board: Board, picks: [(u8, u8)], pace: Pace) {
     for square in board.stars {
       alone = read_phrases("w{square}", board.grid)
       expect scanned_waits(offer.after, alone) <= scanned_waits(board, alone)
-      expect phrase_tally(Layout(offer.after), alone[0]).ms(pace)
-        <= phrase_tally(Layout(board), alone[0]).ms(pace)
+      expect phrase_tally(Layout(offer.after), alone[0], pace.passes).ms(pace)
+        <= phrase_tally(Layout(board), alone[0], pace.passes).ms(pace)
     }
 
     for turn, group in Layout(board).groups {
@@ -132,7 +132,7 @@ test "a plan with no stars or locks gets the regroupings that it got before ther
   set_time_limit(120s)
   rows = Pattern.rows.apply(read_grid("a b c d e\nf g - h i\nj k l m n\no p q r s"))
   phrases = read_phrases("s x9\nm h x6\ne x4\nq a x3\nk", rows.grid)
-  expect Idea.all.map(idea => spelled(propose(idea, rows, phrases, 1).board)) == [
+  expect Idea.all.map(idea => spelled(propose(idea, rows, phrases, Pace {}).board)) == [
     "aaaaabbbbcccccddddd dacb",
     "aaaaabbdbcccdcdddde deacb",
     "aaaagfabefccbeccbbd bdgacfe",
@@ -140,12 +140,15 @@ test "a plan with no stars or locks gets the regroupings that it got before ther
   ]
 
   scattered = rows.painted([0, 8, 11, 19], :red)
-  expect Idea.all.map(idea => spelled(propose(idea, scattered, phrases, 3).board)) == [
-    "haaaabbhbchcccddddh hcadb",
-    "haaacbbhbcccecddddh hcedab",
-    "aaaaebbcebddceddcch cheadb",
-    "abaacacdbccbdcacdbh dhcab",
-  ]
+  expect Idea.all.map(
+    idea => spelled(propose(idea, scattered, phrases, Pace { misses_in_ten: 3 }).board)
+  )
+    == [
+      "haaaabbhbchcccddddh hcadb",
+      "haaacbbhbcccecddddh hcedab",
+      "aaaaebbcebddceddcch cheadb",
+      "abaacacdbccbdcacdbh dhcab",
+    ]
 }
 
 fn best_groups(board: Board, text: Str, pace: Pace) -> List<List<Int>> {
@@ -178,7 +181,7 @@ test "scattered groups are repainted in patches around a locked one, which stays
   columns = Pattern.columns.apply(read_grid("a b c d\ne f g h\ni j k l\nm n o p"))
   board = columns.painted([1, 6, 13], :red).painted([3, 12], :teal).with_lock(:red, true)
   phrases = read_phrases("p x9\nk x3", board.grid)
-  after = propose(:patches, board, phrases, 1).board
+  after = propose(:patches, board, phrases, Pace {}).board
   expect not is_in_patches(board) and is_in_patches(after)
   expect Offer.check(board, after, phrases, Pace {}) is not none
 }
@@ -187,7 +190,7 @@ test "no patches are proposed if a lock cuts the board into more pieces than the
   grid = board_from(6, List<Paint?>.filled(35, :red), []).grid
   board =
     Board(grid, List.filled_by(36, at => Paint.all[(at / 6 + at % 6) % 2])).with_lock(:green, true)
-  expect propose(:patches, board, read_phrases("w33", grid), 1).board.paints == board.paints
+  expect propose(:patches, board, read_phrases("w33", grid), Pace {}).board.paints == board.paints
 }
 
 test "rows that a lock has cut up are joined until there's a paint for each piece" {

@@ -1,7 +1,7 @@
 // Adds up what phrases cost on a board.
 import ./layout { Layout, Route, count }
 import ./phrases { Part, Phrase, squares_of }
-import ./steps { Pace, Steps }
+import ./steps { Pace, Passes, Steps }
 
 // `if_missed` is what it would add to miss every one of the `planned` turns once.
 pub data Tally { planned: Steps = Steps {}, if_missed: Steps = Steps {} }
@@ -13,43 +13,46 @@ pub fn Tally.ms(self, pace: Pace) -> Int {
 }
 
 // The cost of taking each of these routes once.
-fn tally_of(routes: [Route]) -> Tally {
+fn tally_of(routes: [Route], passes: Passes) -> Tally {
   claim result.planned == count(routes)
-  claim result.if_missed.waits == routes.sum(route => route.if_missed().waits)
-  claim result.if_missed.presses == routes.sum(route => route.if_missed().presses)
+  claim result.if_missed.waits == routes.sum(route => route.if_missed(passes).waits)
+  claim result.if_missed.presses == routes.sum(route => route.if_missed(passes).presses)
 
   var if_missed = Steps {}
-  for route in routes { if_missed = if_missed.plus(route.if_missed()) }
+  for route in routes { if_missed = if_missed.plus(route.if_missed(passes)) }
 
   Tally { planned: count(routes), if_missed }
 }
 
 // The most that one missed turn can add to a phrase.
-pub fn worst_miss(routes: [Route]) -> Steps {
+pub fn worst_miss(routes: [Route], passes: Passes) -> Steps {
   // No miss takes longer, whichever word it's in.
   claim every route in routes {
-    route.group_miss().halves() <= result.halves() and route.word_miss(:once).halves() <= result.halves()
+    route.group_miss().halves() <= result.halves()
+      and route.word_miss(passes).halves() <= result.halves()
   }
 
   // It's a miss that can really happen.
   claim if routes.is_empty() {
     result == Steps {}
   } else {
-    any route in routes { result == route.group_miss() or result == route.word_miss(:once) }
+    any route in routes {
+      result == route.group_miss() or result == route.word_miss(passes)
+    }
   }
 
-  misses = routes.flat_map(route => [route.group_miss(), route.word_miss(:once)])
+  misses = routes.flat_map(route => [route.group_miss(), route.word_miss(passes)])
   misses.max_by(miss => (miss.waits, miss.presses)) else Steps {}
 }
 
 // The cost of saying a phrase once.
-pub fn phrase_tally(layout: Layout, phrase: Phrase) -> Tally {
+pub fn phrase_tally(layout: Layout, phrase: Phrase, passes: Passes) -> Tally {
   // This is the count that a trial is held to.
   claim result.planned == count(layout.routes(phrase.squares()))
   claim result.planned.waits == over_a_phrase(layout, phrase, :waits)
   claim result.planned.presses == over_a_phrase(layout, phrase, :presses)
-  claim result.if_missed.waits == over_a_phrase(layout, phrase, :missed_waits)
-  claim result.if_missed.presses == over_a_phrase(layout, phrase, :missed_presses)
+  claim result.if_missed.waits == over_a_phrase(layout, phrase, :missed_waits(passes))
+  claim result.if_missed.presses == over_a_phrase(layout, phrase, :missed_presses(passes))
 
   routes = layout.routes(phrase.squares())
   prove every figure: Figure {
@@ -58,7 +61,7 @@ pub fn phrase_tally(layout: Layout, phrase: Phrase) -> Tally {
     only_squares_count(layout, phrase.parts, routes, figure)
   }
 
-  tally_of(routes)
+  tally_of(routes, passes)
 }
 
 pub fn word_waits(layout: Layout, square: Int) -> Int {
@@ -74,16 +77,16 @@ pub fn word_ms(layout: Layout, square: Int, pace: Pace) -> Int {
   claim result == ms_for_word(layout, square, pace)
 
   route = layout.route(square)
-  pace.ms_for(route.steps(), if_missed: route.if_missed())
+  pace.ms_for(route.steps(), if_missed: route.if_missed(pace.passes))
 }
 
 // The cost of a day, in which each phrase is said as often as it says.
-pub fn daily_tally(layout: Layout, phrases: [Phrase]) -> Tally {
-  claim result.is_day_of(layout, phrases)
+pub fn daily_tally(layout: Layout, phrases: [Phrase], passes: Passes) -> Tally {
+  claim result.is_day_of(layout, phrases, passes)
 
   var total = Tally {}
   for phrase in phrases {
-    once = phrase_tally(layout, phrase)
+    once = phrase_tally(layout, phrase, passes)
     total.planned = total.planned.plus(once.planned.times(phrase.times))
     total.if_missed = total.if_missed.plus(once.if_missed.times(phrase.times))
   }
@@ -92,14 +95,14 @@ pub fn daily_tally(layout: Layout, phrases: [Phrase]) -> Tally {
 }
 
 // The four numbers that a time is made of.
-pub type Figure = waits | presses | missed_waits | missed_presses
+pub type Figure = waits | presses | missed_waits(Passes) | missed_presses(Passes)
 
 spec fn Figure.of(self, route: Route) -> Int {
   match self {
     :waits => route.steps().waits
     :presses => route.steps().presses
-    :missed_waits => route.if_missed().waits
-    :missed_presses => route.if_missed().presses
+    :missed_waits(passes) => route.if_missed(passes).waits
+    :missed_presses(passes) => route.if_missed(passes).presses
   }
 }
 
@@ -120,26 +123,27 @@ pub spec fn over_a_day(layout: Layout, phrases: [Phrase], figure: Figure) -> Int
   phrases.sum(phrase => phrase.times * over_a_phrase(layout, phrase, figure))
 }
 
-pub spec fn Tally.is_day_of(self, layout: Layout, phrases: [Phrase]) -> Bool {
+pub spec fn Tally.is_day_of(self, layout: Layout, phrases: [Phrase], passes: Passes) -> Bool {
   @planned.waits == over_a_day(layout, phrases, :waits)
     and @planned.presses == over_a_day(layout, phrases, :presses)
-    and @if_missed.waits == over_a_day(layout, phrases, :missed_waits)
-    and @if_missed.presses == over_a_day(layout, phrases, :missed_presses)
+    and @if_missed.waits == over_a_day(layout, phrases, :missed_waits(passes))
+    and @if_missed.presses == over_a_day(layout, phrases, :missed_presses(passes))
 }
 
 // A wait is two half steps, and a press is one.
 pub spec fn ms_for_once(layout: Layout, phrase: Phrase, pace: Pace) -> Int {
   pace.exact_ms(
     2 * over_a_phrase(layout, phrase, :waits) + over_a_phrase(layout, phrase, :presses),
-    2 * over_a_phrase(layout, phrase, :missed_waits)
-      + over_a_phrase(layout, phrase, :missed_presses),
+    2 * over_a_phrase(layout, phrase, :missed_waits(pace.passes))
+      + over_a_phrase(layout, phrase, :missed_presses(pace.passes)),
   )
 }
 
 pub spec fn ms_for_word(layout: Layout, square: Int, pace: Pace) -> Int {
   pace.exact_ms(
     2 * for_square(layout, square, :waits) + for_square(layout, square, :presses),
-    2 * for_square(layout, square, :missed_waits) + for_square(layout, square, :missed_presses),
+    2 * for_square(layout, square, :missed_waits(pace.passes))
+      + for_square(layout, square, :missed_presses(pace.passes)),
   )
 }
 
@@ -151,7 +155,8 @@ pub proof fn a_word_is_timed_as_a_phrase(layout: Layout, square: Int, phrase: Ph
 pub spec fn ms_in_a_day(layout: Layout, phrases: [Phrase], pace: Pace) -> Int {
   pace.exact_ms(
     2 * over_a_day(layout, phrases, :waits) + over_a_day(layout, phrases, :presses),
-    2 * over_a_day(layout, phrases, :missed_waits) + over_a_day(layout, phrases, :missed_presses),
+    2 * over_a_day(layout, phrases, :missed_waits(pace.passes))
+      + over_a_day(layout, phrases, :missed_presses(pace.passes)),
   )
 }
 

@@ -15,14 +15,14 @@ Row is fields.Fields
 
 fn row_for(index: Int, phrase: Phrase) -> Row {
   routes = plan.layout.routes(phrase.squares())
-  tally = phrase_tally(plan.layout, phrase)
+  tally = phrase_tally(plan.layout, phrase, plan.passes)
   Row {
     index,
     phrase: phrase.text,
     times: phrase.times,
     waits: tally.planned.waits,
     presses: tally.planned.presses,
-    miss: plan.pace.ms_for(worst_miss(routes)),
+    miss: plan.pace.ms_for(worst_miss(routes, plan.passes)),
     ms: tally.ms(plan.pace),
   }
 }
@@ -91,8 +91,11 @@ view Legend() {
     <div>
       <dt>"One miss"</dt>
       <dd>
-        "The most that one missed turn adds. A missed group comes round again. After a missed word "
-        "the scan starts over, and its group has to be opened again."
+        "The most that one missed turn adds. A missed group comes round again. "
+        match plan.passes {
+          :once => "After a missed word the scan starts over, and its group has to be opened again."
+          :twice => "So does a missed word, since “Go through a group twice” is on in “Try it”."
+        }
       </dd>
     </div>
   </dl>

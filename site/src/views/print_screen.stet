@@ -77,7 +77,7 @@ view UsualPhrases() {
       <li>
         <Beads phrase={phrase} board={plan.board} layout={plan.layout}/>
         " "
-        <small>{wording.time(phrase_tally(plan.layout, phrase).ms(plan.pace))}</small>
+        <small>{wording.time(phrase_tally(plan.layout, phrase, plan.passes).ms(plan.pace))}</small>
       </li>
     }
   </ul>
