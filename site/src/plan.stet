@@ -12,7 +12,7 @@ import ./rules/offer { Offer }
 import ./rules/patterns { Pattern }
 import ./rules/phrases { read_phrases }
 import ./rules/protection { spares_locked_groups, spares_urgent_words }
-import ./rules/steps { Pace }
+import ./rules/steps { Pace, Passes }
 import ./rules/tally { daily_tally, ms_in_a_day, over_a_day }
 import ./rules/word { Word }
 
@@ -160,6 +160,9 @@ pub fn change_pace(adjust: pure fn(edit Pace)) {
     @is_setting_pace = @pace != before
   }
 }
+
+// Unlike a slider's changes, each of these is a step to undo.
+pub fn set_passes(passes: Passes) { change(plan => plan.pace.passes = passes) }
 
 pub fn undo() {
   catch_up()

@@ -148,6 +148,8 @@ test "whatever the parent last clicked, the child's press is the switch" {
   set_time_limit(120s)
   clicks = each<List<Text>>(
     ["Say the words aloud"],
+    ["Go through a group twice"],
+    ["Switch", "Go through a group twice"],
     ["Undo"],
     ["Undo", "Undo", "Redo"],
     ["File", "File"],

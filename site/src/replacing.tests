@@ -87,6 +87,7 @@ fn saved_plans() -> List<Plan> {
     Plan { ..example, board: example.board.painted([0], :blue) },
     Plan { ..example, phrases: "{example.phrases}\nhug" },
     Plan { ..example, pace: Pace { step_tenths: 31 } },
+    Plan { ..example, pace: Pace { passes: :twice } },
     plan_with(board_b, "I"),
   ]
 }

@@ -47,7 +47,19 @@ test "Undo keeps a change that this tab didn't hear of" {
 }
 
 // Every way to change a part of the plan.
-type Act = undo | redo | paint | star | lock | pattern | add_word | step | misses | words | phrases
+type Act =
+  | undo
+  | redo
+  | paint
+  | star
+  | lock
+  | pattern
+  | add_word
+  | step
+  | misses
+  | passes
+  | words
+  | phrases
 
 fn Act.begin(self, tab: BrowserTab) {
   if self == :words {
@@ -58,6 +70,8 @@ fn Act.begin(self, tab: BrowserTab) {
     tab.type(phrases_field, "go")
   } else if self == :star {
     tab.click("Star urgent words")
+  } else if self == :passes {
+    tab.click("Try it")
   }
 }
 
@@ -72,6 +86,7 @@ fn Act.finish(self, tab: BrowserTab) {
     :add_word => tab.click("Add “now”")
     :step => tab.type("Length of a step", "50")
     :misses => tab.type("Misses for every 10 presses", "5")
+    :passes => tab.click("Go through a group twice")
     :words | :phrases => tab.click("Save")
   }
 }
@@ -87,7 +102,12 @@ test "whatever a tab does, it keeps the rest of another's work, and so does its 
   act.begin(tab)
   var other = saved_plan(tab)
   other.board = other.board.painted([6], :gray).protecting([5], [:gray])
-  other.pace = Pace { step_tenths: 7, misses_in_ten: 3 }
+  other.pace = Pace {
+    step_tenths: 7,
+    misses_in_ten: 3,
+    passes: if act == :passes { :once } else { :twice },
+  }
+
   if has_typed {
     other.board = with_word(other.board, Word { text: "juice" }) else panic("there's a gap")
     other.phrases += "\nI want juice"
@@ -100,6 +120,7 @@ test "whatever a tab does, it keeps the rest of another's work, and so does its 
   expect after.board.stars.has(5) and (act == :pattern or after.board.locks.has(:gray))
   expect act == :step or after.pace.step_tenths == 7
   expect act == :misses or after.pace.misses_in_ten == 3
+  expect after.pace.passes == :twice
   if has_typed {
     expect after.board.grid.index().has(["juice"]) and after.phrases == other.phrases
   }

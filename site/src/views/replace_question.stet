@@ -4,6 +4,7 @@ import json
 import widgets/dialog
 import ../plan { Plan, Replacement }
 import ../practice
+import ../rules/steps { Pace }
 import ../wording
 
 pub view ReplaceQuestion(replacement: Replacement, on.keep, on.replaced) {
@@ -78,7 +79,11 @@ fn losses(before: Plan, replacement: Replacement) -> Text {
   }
 
   if after.phrases != before.phrases { parts.push("your phrases") }
-  if after.pace != before.pace { parts.push("your pace") }
+  if Pace { ..after.pace, passes: before.pace.passes } != before.pace { parts.push("your pace") }
+  if after.pace.passes != before.pace.passes {
+    parts.push("your setting for “Go through a group twice”")
+  }
+
   if keeps_board { return "{wording.listed(parts)}." }
 
   words = before.board.grid.squares.filter_map(square => square?.text)

@@ -37,6 +37,15 @@ pub view TryControls() {
     <input
       type="checkbox"
       role="switch"
+      checked={plan.passes == :twice}
+      on.change={plan.set_passes(if checked { :twice } else { :once })}
+    />
+    "Go through a group twice"
+  </label>
+  <label>
+    <input
+      type="checkbox"
+      role="switch"
       checked={practice.speaks}
       on.change={practice.set_speaks(checked)}
     />

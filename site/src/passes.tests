@@ -1,0 +1,230 @@
+// "Go through a group twice". These use the example, at 1.5 seconds a step.
+import test_tabs { BrowserTab, css, open_blank_tab, open_tab, wait }
+import ./page_helpers { choose_example, is_inside, open_copy, save_new_board, saved_plan, totals }
+import ./plan { example_plan }
+
+with test_tabs
+
+const setting = "Go through a group twice"
+const step = 1500ms
+const yellow: List<Text> = ["I", "you", "Mom", "Dad", "teddy", "what"]
+const green: List<Text> = ["want", "like", "go", "play", "eat", "drink"]
+const old_copy = `{"board":{"grid":{"columns":2,"squares":[{"text":"yes","picture":""},{"text":"no","picture":""}]},"paints":["yellow","green"],"order":["yellow","green"],"stars":[],"locks":[]},"phrases":"no x2","pace":{"step_tenths":15,"misses_in_ten":1}}`
+
+fn open_trial(phrase: Str, is_on: Bool = true) -> BrowserTab {
+  tab = open_tab("/")
+  for label in ["Try it", "Say the words aloud"] { tab.click(label) }
+
+  if is_on { tab.click(setting) }
+  tab.type("Phrase to try", phrase)
+  tab
+}
+
+fn lit(tab: BrowserTab) -> Text { tab.texts(css(".lit .word")).join(" ") }
+
+// What's lit in each of the next steps, which has to be the same near its start and its end.
+fn watch(tab: BrowserTab, steps: Int) -> List<Text> {
+  var seen = List<Text>()
+  for _ in 0..steps {
+    wait(50ms)
+    seen.push(lit(tab))
+    wait(step - 100ms)
+    expect seen.last() == lit(tab)
+    wait(50ms)
+  }
+
+  seen
+}
+
+// Lets this many steps go by, and presses halfway through the next.
+fn press_after(tab: BrowserTab, waits: Int) {
+  wait(step * waits + step / 2)
+  tab.press("space")
+}
+
+fn score(tab: BrowserTab) -> List<Text> { tab.texts(css(".score dd")) }
+
+test "an opened group's words are lit twice with it on, and once with it off" {
+  is_on = each(true, false)
+  tab = open_trial("Anything at all", is_on: is_on)
+  tab.click("Switch")
+  press_after(tab, 0)
+  words = if is_on { yellow + yellow } else { yellow }
+  expect watch(tab, words.size + 2) == words + [yellow.join(" "), green.join(" ")]
+}
+
+test "a press in the second pass says the word, and the next opening gets two passes again" {
+  tab = open_trial("Anything at all")
+  tab.click("Switch")
+  for waits in [1, 7] { press_after(tab, waits) }
+
+  expect tab.texts(css(".spoken")) == ["like"] and score(tab) == ["8 waits and 2 presses"]
+  expect lit(tab) == yellow.join(" ")
+  press_after(tab, 1)
+  expect watch(tab, 13) == green + green + [yellow.join(" ")]
+}
+
+test "a phrase with no misses takes as long either way" {
+  tab = open_trial("I want more", is_on: each(true, false))
+  tab.click("Watch it")
+  wait(30s)
+  expect score(tab) == ["7 waits and 6 presses", "7 waits and 6 presses"]
+  expect tab.is_visible("Said it!")
+  expect tab.is_visible("That took 15.0 s, in exactly the counted steps.")
+}
+
+test "a wrong group gets its two passes too" {
+  (is_on, waits_inside, total) = each((true, 12, 16), (false, 6, 10))
+  tab = open_trial("Yes", is_on: is_on)
+  tab.click("Switch")
+  for waits in [0, waits_inside + 4, 0] { press_after(tab, waits) }
+
+  expect tab.is_visible("Said it!") and score(tab).last() == "{total} waits and 3 presses"
+  expect tab.has_text(css(".verdict"), "with 1 stray press ")
+}
+
+test "a new board keeps it, and a word that's alone still takes one press" {
+  tab = open_trial("Anything at all")
+  tab.click("Plan")
+  save_new_board(tab, "stop\ngo, more, help")
+  tab.click("Replace it")
+  tab.click("Try it")
+  expect tab.is_checked(setting)
+  tab.click("Switch")
+  press_after(tab, 0)
+  expect tab.texts(css(".spoken")) == ["stop"]
+  press_after(tab, 1)
+  expect watch(tab, 7) == ["go", "more", "help", "go", "more", "help", "stop"]
+}
+
+// "yes" is the first of six words in the fifth group.
+test "a missed word costs the same in the plan as in a try" {
+  (is_on, one_miss, lost, took) = each<(Bool, Text, Text, Text)>(
+    (true, "+9.0 s", "+ 6 waits and 0 presses", "16.5 s"),
+    (false, "+15.8 s", "+ 10 waits and 1 press", "23.3 s"),
+  )
+
+  tab = open_trial("Yes", is_on: is_on)
+  tab.click("Watch a miss")
+  wait(1m)
+  expect score(tab)[..2] == ["4 waits and 2 presses", lost]
+  expect tab.is_visible("That took {took}, in the counted steps plus the cost of missing.")
+
+  tab.click("Plan")
+  expect tab.texts(css(".phrases tbody tr:nth-child(2) > :nth-child(6)")) == [one_miss]
+  expect totals(tab)[1..3] == ["389", "206"]
+  explanation = if is_on {
+    "So does a missed word, since “{setting}” is on in “Try it”."
+  } else {
+    "After a missed word the scan starts over, and its group has to be opened again."
+  }
+
+  expect tab.texts(css(".legend dd")).last()
+    == "The most that one missed turn adds. A missed group comes round again. {explanation}"
+}
+
+test "a word that's missed in both passes costs opening its group again" {
+  tab = open_trial("Yes")
+  tab.click("Switch")
+  for waits in [4, 12 + 4, 0] { press_after(tab, waits) }
+
+  expect score(tab) == ["4 waits and 2 presses", "+ 16 waits and 1 press", "20 waits and 3 presses"]
+}
+
+test "changing it stops a try, here or from another tab, and so do Undo and Redo" {
+  tab = open_trial("Yes", is_on: false)
+  other = open_trial("Yes", is_on: false)
+  for (changer, label, is_on) in [
+    (tab, setting, true),
+    (tab, "Undo", false),
+    (tab, "Redo", true),
+    (other, setting, false),
+  ] {
+    tab.click("Switch")
+    press_after(tab, 1)
+    expect score(tab)[1] == "1 wait and 1 press"
+    changer.click(label)
+    expect tab.is_checked(setting) == is_on and other.is_checked(setting) == is_on
+    expect tab.is_visible("Press to start") and score(tab)[1] == "0 waits and 0 presses"
+  }
+}
+
+test "each change is one step of Undo, even between changes to the length of a step" {
+  tab = open_trial("Yes", is_on: false)
+  tab.type("Length of a step", "20")
+  for _ in 0..2 { tab.click(setting) }
+
+  tab.type("Length of a step", "30")
+  for expected in [(false, "20"), (true, "20"), (false, "20"), (false, "15")] {
+    tab.click("Undo")
+    expect tab.is_checked(setting) == expected.0 and tab.value("Length of a step") == expected.1
+  }
+
+  expect tab.is_disabled("Undo")
+}
+
+test "it lasts through a reload, and goes into a saved copy" {
+  tab = open_trial("Yes")
+  tab.reload()
+  for label in ["Try it", "File", "Save a copy"] { tab.click(label) }
+
+  therapist = open_tab("/", browser: "therapist")
+  open_copy(therapist, tab.downloads()[0].text())
+  for opened in [tab, open_tab("/"), therapist] {
+    opened.click("Try it")
+    expect opened.is_checked(setting)
+  }
+}
+
+test "going back to the example asks first, and then turns it off" {
+  tab = open_trial("Yes")
+  choose_example(tab)
+  expect tab.texts(css(".question p")) == ["The example will replace your setting for “{setting}”."]
+  tab.click("Replace it")
+  expect not tab.is_checked(setting) and saved_plan(tab) == example_plan()
+}
+
+test "it's off in a copy or a saved plan from before there was such a setting" {
+  tab = open_trial("Yes")
+  if each(true, false) {
+    open_copy(tab, old_copy)
+    tab.click("Replace it")
+  } else {
+    tab.store(:local, "plan", old_copy)
+  }
+
+  expect tab.texts(css(".stage .word")) == ["yes", "no"] and not tab.is_checked(setting)
+}
+
+test "a tab that hears of the change looks for suggestions again" {
+  set_time_limit(120s)
+  tab = open_tab("/")
+  tab.click(css("[role=tab]", showing: "Suggestions"))
+  wait(1s)
+  _ = open_trial("Yes")
+  expect tab.is_visible("Looking for quicker groups…")
+  wait(1s)
+  expect tab.is_visible(css(".suggestion"))
+}
+
+test "it works from the keys, once a scan has been paused" {
+  tab = open_trial("Yes", is_on: false)
+  tab.click("Switch")
+  for key in ["escape", "shift+tab", "shift+tab", "space"] { tab.press(key) }
+
+  expect tab.is_checked(setting) and tab.is_focused(setting) and tab.is_visible("Press to start")
+}
+
+test "it fits a phone, under the length of a step, and works by touch" {
+  set_time_limit(120s)
+  tab = open_blank_tab()
+  tab.add_touch_screen()
+  tab.resize(360, 740)
+  tab.visit("/")
+  for label in ["Try it", "Switch", setting] { tab.tap(label) }
+
+  expect tab.is_checked(setting) and tab.is_visible("Press to start")
+  box = tab.bounding_box(css(".slider + label", showing: setting))
+  expect is_inside(box, tab.bounding_box(css("[aria-label=Controls]")))
+  expect not tab.overflows_horizontally(css("html"))
+}
