@@ -36,3 +36,28 @@ test "printing from Plan has the stars, and leaves out a notice" {
   tab.set_printing(true)
   expect starred(tab, place: ".paper") == ["stop"] and not tab.is_visible(css(".toast"))
 }
+
+test "the guide asks for a second pass just when the child has one" {
+  (is_on, last_steps) = each<(Bool, List<Text>)>(
+    (false, ["If you reach the end and I haven’t signaled, start over from group 1."]),
+    (
+      true,
+      [
+        "If I haven’t signaled by a group’s last word, go through its words a second time.",
+        "If I still haven’t signaled, or you pass the last group, start over from group 1.",
+      ],
+    ),
+  )
+
+  tab = open_small()
+  tab.click("Try it")
+  if is_on { tab.click("Go through a group twice") }
+  tab.click("Print")
+  steps = tab.texts(css(".how li"))
+  expect steps[3..] == last_steps
+    and steps[..3] == [
+      "Point to each group in turn, for 2.0 s each.",
+      "When I signal, point to each of its words. If it has only one, that’s my word.",
+      "When I signal again, say the word. Then start over from group 1.",
+    ]
+}

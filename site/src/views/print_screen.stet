@@ -45,7 +45,12 @@ view GuidePaper() {
       <li>"Point to each group in turn, for {wording.time(plan.pace.step().ms())} each."</li>
       <li>"When I signal, point to each of its words. If it has only one, that’s my word."</li>
       <li>"When I signal again, say the word. Then start over from group 1."</li>
-      <li>"If you reach the end and I haven’t signaled, start over from group 1."</li>
+      if plan.passes == :twice {
+        <li>"If I haven’t signaled by a group’s last word, go through its words a second time."</li>
+        <li>"If I still haven’t signaled, or you pass the last group, start over from group 1."</li>
+      } else {
+        <li>"If you reach the end and I haven’t signaled, start over from group 1."</li>
+      }
     </ol>
     if not plan.board.stars.is_empty() {
       <h3>"My urgent words, and about how long they take"</h3>
