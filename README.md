@@ -144,9 +144,17 @@ board is typed or loaded, and it's proved that this check refuses a board just w
 only pressed while the next word was lit, has said the phrase in exactly the counted waits and
 presses, plus the counted cost of each turn that was missed. A child who presses on every turn does
 finish (trial.stet). It's also proved that a phrase's figures are the sum of its words', that a
-day's are the sum of its phrases', and that "One miss" is the costliest miss of any word in the
-phrase (tally.stet). Their times follow "How it counts" to the millisecond (steps.stet). Rounding
-them for the screen, and the trial's timer, are only tested.
+day's are the sum of its phrases', and that "One miss" is the costliest first miss of any word in the
+phrase (tally.stet). Their times follow "How it counts" to the millisecond (steps.stet). All this
+holds whether groups are gone through once or twice. Rounding the times for the screen, and the
+trial's timer, are only tested.
+
+**Going through twice, the scan leaves an opened group only when a word is chosen, or when each of
+its words has been lit twice, in order.** It's proved that with no further press, any opened group's
+words are lit in order twice, or once with the setting off, for one wait each, and that the first
+group is lit next. A press in either pass says the lit word, and the scan starts over (trial.stet).
+That the page scans by the plan's setting is only tested, as are stopping a try when it changes, and
+the printed guide (passes.tests, printing.tests).
 
 **"Said it!" appears only when every word and picture of the phrase was said.** These are proved:
 

@@ -29,6 +29,15 @@ pub type Trial {
   claim every i, square in @wanted { @scanner.layout.leads_to(@routes[i], square) }
   claim if @misses == 0 { @lost == Steps {} }
   claim if @strays == 0 { @said == @wanted[..@done] }
+  // One miss is in a first pass, and so costs what the plan says for the child's own setting.
+  claim if @strays == 0 and @misses == 1 {
+    any route in @routes {
+      @lost == route.group_miss() or @lost == route.word_miss(@scanner.passes)
+    }
+  }
+  claim if @strays == 0 and @misses == 0 and @scanner.highlight is :word(_, place, passes_left) {
+    @done < @wanted.size and place <= @routes[@done].place and passes_left == @scanner.passes
+  }
   // A finished trial took exactly the counted steps, plus the counted cost of each missed turn.
   claim if @strays == 0 and 0 < @done == @wanted.size {
     @taken.waits == @routes.sum(route => route.steps().waits) + @lost.waits
@@ -139,6 +148,13 @@ pub fn Trial.press(edit self) -> Int? {
     @said == old @said
   }
 
+  // Inside a group, in either pass, a press always says a word. Then the scan starts over.
+  claim if not (old self).is_finished() and old @scanner.highlight is :word(_, _, _) {
+    result is not none
+  }
+
+  claim if result is not none { @scanner.highlight == :group(0) }
+
   if @is_finished() { return none }
   is_turn = @is_turn()
   if not is_turn { @strays += 1 }
@@ -167,6 +183,40 @@ pub fn said_attentively(layout: Layout, passes: Passes, wanted: [Int]) -> Trial 
   }
 
   trial
+}
+
+// Opens the lit group, whether or not it's the right one, and presses nothing more. Returns all
+// that's lit until the scan leaves it. The page never calls this.
+pub fn Trial.wait_out_group(edit self) -> List<Int> {
+  require not @is_finished() and @scanner.highlight is :group(_) and @scanner.lit().size > 1
+  spec words = (old @scanner).lit()
+  claim terminates
+  claim result == if @scanner.passes == :twice { words + words } else { words }
+  claim @scanner.highlight == :group(0)
+
+  // Each has one step, with no pause between the passes.
+  claim @taken.waits == old @taken.waits + result.size
+
+  _ = @press()
+  var seen = List<Int>()
+  while @scanner.highlight is :word(_, _, _) {
+    invariant not @is_finished() and @taken.waits == old @taken.waits + seen.size
+    invariant match @scanner.highlight {
+      :word(group, place, passes_left) => old @scanner.highlight == :group(group)
+        and (passes_left == :once or @scanner.passes == :twice)
+        and seen
+          == if passes_left == @scanner.passes { words[..place] } else { words + words[..place] }
+      :group(group) => group == 0
+        and seen == if @scanner.passes == :twice { words + words } else { words }
+    }
+
+    decreases 2 * words.size - seen.size
+
+    seen.extend(@scanner.lit())
+    @wait()
+  }
+
+  seen
 }
 
 spec fn Trial.steps_to_go(self) -> Int {

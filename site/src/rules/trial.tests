@@ -51,6 +51,12 @@ test "a wrong word is said, and the wanted one is still wanted" {
 
 test "a wrong group can be waited out" { expect played([5], "pwwwwpwp").said == [5] }
 
+test "a group that's waited out lights its words once for each pass" {
+  (passes, seen) = each<(Passes, List<Int>)>((:once, [2, 5]), (:twice, [2, 5, 2, 5]))
+  var trial = played([6], "w", passes: passes)
+  expect trial.wait_out_group() == seen
+}
+
 test "nothing counts once the phrase has been said" {
   expect played([0], "ppwpwwp").taken == Steps { waits: 0, presses: 2 }
 }
