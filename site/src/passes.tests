@@ -114,7 +114,7 @@ test "a missed word costs the same in the plan as in a try" {
   expect tab.texts(css(".phrases tbody tr:nth-child(2) > :nth-child(6)")) == [one_miss]
   expect totals(tab)[1..3] == ["389", "206"]
   explanation = if is_on {
-    "So does a missed word, since “{setting}” is on in “Try it”."
+    "So does a missed word, since “{setting}” is on in “Try it”. Missing it in both passes costs more."
   } else {
     "After a missed word the scan starts over, and its group has to be opened again."
   }

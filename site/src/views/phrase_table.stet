@@ -94,7 +94,10 @@ view Legend() {
         "The most that one missed turn adds. A missed group comes round again. "
         match plan.passes {
           :once => "After a missed word the scan starts over, and its group has to be opened again."
-          :twice => "So does a missed word, since “Go through a group twice” is on in “Try it”."
+          :twice => {
+            "So does a missed word, since “Go through a group twice” is on in “Try it”. Missing it "
+            "in both passes costs more."
+          }
         }
       </dd>
     </div>
