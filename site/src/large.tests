@@ -3,6 +3,7 @@ import ./page_helpers { is_inside, open_with, totals }
 import ./plan { Plan }
 import ./rules/grid { Grid }
 import ./rules/patterns { Pattern }
+import ./rules/steps { Pace }
 import ./rules/word { Word }
 
 with test_tabs
@@ -35,6 +36,23 @@ test "the largest board is improved within its stars and locks, and every star i
   wait(1s)
   tab.click("Compare: Repaint freely")
   expect tab.count(css(".urgent-changes tbody tr")) == 30
+}
+
+test "on the largest board, the largest group is gone through twice, and can be improved" {
+  set_time_limit(120s)
+  large = largest_plan()
+  board = large.board.painted(large.board.grid.filled(), :yellow)
+  tab = open_with(Plan { ..large, board, pace: Pace { passes: :twice } })
+  tab.click(css("[role=tab]", showing: "Suggestions"))
+  wait(1s)
+  expect tab.is_visible(css(".suggestion"))
+
+  for label in ["Try it", "Switch", "Switch"] { tab.click(label) }
+
+  wait(1500ms * 239 + 750ms)
+  expect tab.texts(css(".lit .word")) == ["word119"]
+  wait(1500ms)
+  expect tab.count(css(".lit")) == 120
 }
 
 fn open_crowded() -> BrowserTab {
