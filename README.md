@@ -129,25 +129,35 @@ It's off in the example and in older plans.
 ## The rules, and how they're kept
 
 The rules are in site/src/rules, which has no vars or views. Only `Plan.accept` and
-`Plan.replace` are in site/src/plan.stet. A proof says nothing about a call that panics or runs out of
-memory, and nothing about what's drawn. That the page hands the rules the right values, and shows
-their answers, is only tested. figures.tests does that on random plans, against a count of its own.
+`Plan.replace` are in site/src/plan.stet. These gaps apply to all of them:
+
+- A proof says nothing about a call that panics or runs out of memory, and nothing about what's
+  drawn. That the page hands the rules the right values, and shows their answers, is only tested.
+  figures.tests does that on random plans, against a count of its own.
+- Reading text is only tested. That means taking off "x5", splitting a line into words, deciding
+  which emoji, signs and bullets are words, finding the punctuation between them, and deciding
+  whether two spellings are the same word. The proofs start from those answers, right or wrong.
+- Counts and times leave out any word that isn't on the board.
+
+REVIEWS.md has the bugs that a review found in what's only tested.
 
 **Every word belongs to exactly one group.** It's proved that the scan reaches every square that has
 a word, in just one group, which is the one that it was painted, and that no group is empty. Groups
 are scanned in the order that was chosen, then any others by their first word, and a group's words
 in reading order (board.stet, layout.stet). That no word is on two squares is checked whenever a
 board is typed or loaded, and it's proved that this check refuses a board just when it has a repeat
-(grid.stet). Deciding whether two spellings are the same word is only tested.
+(grid.stet).
 
-**The counted steps match the trial scan.** It's proved that a finished try, in which the switch was
-only pressed while the next word was lit, has said the phrase in exactly the counted waits and
-presses, plus the counted cost of each turn that was missed. A child who presses on every turn does
-finish (trial.stet). It's also proved that a phrase's figures are the sum of its words', that a
-day's are the sum of its phrases', and that "One miss" is the costliest first miss of any word in the
-phrase (tally.stet). Their times follow "How it counts" to the millisecond (steps.stet). All this
-holds whether groups are gone through once or twice. Rounding the times for the screen, and the
-trial's timer, are only tested.
+**The counted steps match the trial scan.** These are proved, whether groups are gone through once or
+twice (trial.stet, tally.stet, steps.stet):
+
+- A finished try with no wrong press took exactly the counted waits and presses, plus the counted
+  cost of each missed turn. A child who presses on every turn does finish.
+- A phrase's figures are the sum of its words', and a day's are the sum of its phrases'.
+- "One miss" is the most that a single miss can add to the phrase.
+- The plan's times follow "How it counts" to the millisecond.
+
+Rounding the times for the screen is only tested. So are the trial's timer and its "That took".
 
 **Going through twice, the scan leaves an opened group only when a word is chosen, or when each of
 its words has been lit twice, in order.** It's proved that with no further press, any opened group's
@@ -156,31 +166,30 @@ group is lit next. A press in either pass says the lit word, and the scan starts
 That the page scans by the plan's setting is only tested, as are stopping a try when it changes, and
 the printed guide (passes.tests, printing.tests).
 
-**"Said it!" appears only when every word and picture of the phrase was said.** These are proved:
+**"Said it!" appears only when every word and picture of the phrase was said.** Once a line has been
+split into words, these are proved (phrases.stet, vocabulary.stet, trial.stet, message.stet):
 
-- Every pasted line that has a word gets a phrase, with each of its words in order, including emoji
-  and signs. A word is on a square that has it, alone or with its neighbors. Or else it has no square
-  of its own, and then it stands for the one square that has it as a picture, or is missing if there
-  isn't just one (phrases.stet, vocabulary.stet).
-- A try only says a word that was lit by itself when the switch was pressed (trial.stet).
+- Every line that has a word gets a phrase, with each of its words in order.
+- Each word is matched to a square that has it, alone or with its neighbors, or to the one square
+  that has it as a picture. It's called missing only if it has no square of its own, and isn't the
+  picture on just one.
+- A try only says a word that was lit by itself when the switch was pressed.
 - A phrase counts as said just when all of its words are on the board and were said in order, each
-  as often as it comes. Wrong words may come in between (message.stet).
-- The trial's message has every word of the phrase in order, and never has a missing word, or one
-  that wasn't said, down as said.
+  as often as it comes. Wrong words may come in between.
+- The trial's message has every word of the phrase in order, and never shows one as said that wasn't.
 
-The first starts from a line that has had its "x5" taken off and been split into words. Those two
-steps are only tested. So are telling a word from punctuation, which punctuation and bullets count,
-how often a repeated line is said, the ways that a square may be copied, and that a square of several
-words, or a word with its picture, is found where it fits.
+A square may say more than the phrase has, as "$5" does for "5". Which spellings a square answers to
+is only tested. So are how often a repeated line is said, and that a square of several words, or a
+word with its picture, is found where it fits.
 
-**No square says two words that the parent parted, unless it's written that way itself.** It's proved
-that wherever a square says several of a line's words, each mark between two of them is between the
-same two on the square (vocabulary.stet). Finding the marks, in a line and on a square, is only tested
-(marks.stet), and so is that a square isn't refused when it does have the mark.
+**No square says two words that have a comma or another such mark between them, unless it's written
+that way itself.** This is proved for the marks that "How it counts" lists (vocabulary.stet). A dash,
+a slash or a bracket isn't one, so "no—more" may be said by a "no more" square. That a square isn't
+refused when it does have the mark is only tested.
 
 **Suggestions never move a word, and are offered only if they lower the total wait.** The search
-isn't proved, and may not find the best grouping. Instead, each thing that it proposes is checked,
-and it's proved that one gets through that check just when (offer.stet):
+isn't proved, and may miss a better grouping, even when it says that none was found. Each grouping
+that it does propose is checked, and it's proved that one passes just when (offer.stet):
 
 - every word is where it was;
 - the day's waits are fewer, with each phrase counted as often as it's said;
@@ -188,47 +197,55 @@ and it's proved that one gets through that check just when (offer.stet):
 - no word waits longer than the slowest word did before, even one that's in no phrase;
 - the stars and locks are kept to, as the next rule says.
 
-The last three go beyond the brief, so a regrouping that saves waits may still be held back. It's
-also proved that something is suggested if anything gets through, that a suggestion's saving is
-right, and that its lists of repainted words and of slower phrases are exact, down to a millisecond.
-So is its list of the words that would have more waits, with their waits and their order
-(delays.stet). A plan takes a suggestion just when it was made for that plan's board, stars, locks,
-phrases and pace (plan.stet). That a suggestion fits its title, as "Repaint a few words" should, is
-only tested.
+The last three go beyond the brief, so a regrouping that saves waits may still be held back. These
+are proved too (suggestions.stet, offer.stet, delays.stet, plan.stet):
 
-**No suggestion makes an urgent word slower, or changes a locked group.** It's proved that in
-whatever passes that check, and in a plan that has taken it, the stars and locks are the same, no
-urgent word has more waits or a longer time as a one-word phrase, and each locked group has its
-color, its turn and exactly its words (protection.stet, plan.stet). That the search looks within them
-is only tested. Its choice of order is compared with every possible one on small boards (limits.tests).
+- If any of the search's proposals passes, at least one is suggested.
+- A suggestion's saving is right. So are its lists of repainted words, of slower phrases, and of
+  words that would have more waits. Its card shortens a long list, and "Compare" has every phrase.
+- A plan takes a suggestion just when it was made for that plan's board, stars, locks, phrases and
+  pace.
+
+That a suggestion fits its title, as "Repaint a few words" should, is only tested.
+
+**No suggestion makes an urgent word slower, or changes a locked group.** It's proved that a
+suggestion, and a plan that has taken it, keeps the same stars and locks. No urgent word has more
+waits or a longer time, and each locked group has its color, its turn and exactly its words
+(protection.stet, plan.stet). Times are compared at the plan's pace, so this doesn't cover a later
+change to the misses or to "Go through a group twice". That the search looks within the stars and
+locks is only tested. Its choice of order is compared with every possible one on small boards
+(limits.tests).
 
 **A star stays with its word, and a lock with its group.** These are proved (board.stet, editing.stet,
-patterns.stet):
+patterns.stet, delays.stet):
 
 - A star is always on a word, and a lock on a group that has one. Setting either changes nothing else.
 - Painting, reordering, "Start from" and adding a word keep just the same stars. After retyping, a
-  word that had a star still has it, and no other has one.
+  starred word that's still on the board has its star, and no other has one.
 - Reordering and adding a word keep just the same locks, and painting keeps those whose groups still
   have a word. "Start from" leaves none. Retyping adds none, and keeps that of each group that keeps
   a word.
 - An added word joins a locked group only if all twelve are locked.
-- The list for the notice has just the urgent words that have more waits, with the right waits
-  (delays.stet), and the list for the dialog's warning has every urgent word that's removed.
+- The dialog's warning lists every urgent word that retyping would remove.
+- The notice after a parent's own change lists just the urgent words that have more waits, with the
+  right waits. It leaves out one that's slower only by an extra press or a costlier miss.
 
 What becomes of a lock when all its group's words are retyped is only tested, against a model
 (protection.tests). So are which changes get a notice, and that the page shows it.
 
-**Changing the words keeps what the child has learned.** It's proved that adding a missing word puts
-it on the board and moves no other, and is refused only if the word is there already or the board is
-full. After adding or retyping, each word that stays keeps its group, and the groups keep their
-order. Retyping can move words, and it's proved that the list for the warning has every word that
-moves (editing.stet). Which gap and which group a new word gets is only tested.
+**Changing the words keeps their groups, and warns if one would move.** It's proved that adding a
+missing word puts it on the board and moves no other, and is refused only if the word is there already
+or the board is full. After adding or retyping, each word that stays keeps its group, and the groups
+keep their order, though a word's waits may change. It's proved that every word that retyping would
+move is found (editing.stet). If there are more than four, the warning names three and counts the
+rest. Which gap and which group a new word gets is only tested.
 
 **A parent's own plan is never replaced unless they agreed.** It's proved that the example, an opened
 file or a new board goes through just when the plan is the untouched example, would stay the same, or
 is the very one that was agreed to, and that otherwise nothing changes (plan.stet). That all three
 use this rule, that only the parent's answer counts as agreeing, and what's in the copy are only
-tested.
+tested. The proof leaves out a saved plan that can't be read. Asking before those three replace it is
+only tested, and any other change, such as painting a word, saves over it without asking.
 
 **Words can be read.** In a window of 1366 by 850, a word of up to 16 letters has type of at least 8
 pixels on Plan, Try it and Print. It breaks over lines if it must, with at least three letters on each
