@@ -76,3 +76,92 @@ Each of these was seen. They may be deliberate, but could hurt a user.
 - **On a phone, "Watch it" plays partly out of sight.** At 390 by 664, scrolling down just far enough
   to tap it leaves the message and the example's first two rows above the screen, where "I" and
   "want" are lit. The largest board's type there is about 6 pixels, as README.md says.
+
+## 2027-01-09, a second look, of 0155d5f
+
+The code is the same as above, so I looked where that review didn't, and don't repeat its findings.
+I drove the built page in Chromium, with emulated touch for tablets and phones. I tried double clicks,
+several fingers, keys alone, pausing, moving between screens, high contrast and other scripts.
+
+I found nothing wrong with reordering groups by mouse or keys, sorting and paging 196 phrases, Ctrl+Z
+in a dialog, a held switch, the switch after a click outside the controls, a stroke that ends off the
+board, blocked storage, or the print styles in dark mode. On 159 small plans where the page found no
+quicker grouping, I tried every move of one group, and of one word to another group. It had missed
+one, which is listed below. I had no real touch screen, switch, voice or screen reader.
+
+### Bugs, worst first
+
+**1. A double click on a dialog's button repaints the word behind it, and that's saved.**
+
+- Input: at 1366 by 850, on the example, save the one phrase `help`. Choose File and "Go back to the
+  example", and double-click "Keep my plan".
+- Right answer: the plan is kept as it was. The parent never chose to paint.
+- What it did: "not" moved from the pink group to the yellow one, with no notice, and was still there
+  after a reload. Undo takes it back only if the parent sees it before then.
+- It depends on what's behind the button. At 390 by 664, a double tap on "Keep my plan" repainted
+  "balloon". At 820 by 1180, one on Save or Cancel in "Edit phrases" repainted "potty". At 820 by
+  1100, one on "Use this" in the comparison for "Repaint freely" repainted "drink". The page said
+  "saves 5 min 33 s a day", and the plan that it saved was only 4 min 50 s quicker.
+
+**2. Two fingers on the big switch are two presses, so the child says a word that she didn't choose.**
+
+- Input: on a tablet, on the example, try "No" and start the scan. When orange is lit, put two
+  fingers on the big button, together or 40 ms apart, and lift them together.
+- Right answer: one press, which opens orange, as one finger does. The button went down once, and a
+  child who needs a switch may well use her whole hand. A held key is already taken as one press.
+- What it did: it opened orange and at once said "yes". "This try" had 2 presses.
+
+**3. On a phone, a phrase's "Try" button opens "Try it" with the board above the screen.**
+
+- Input: at 390 by 664, on the example's Plan, scroll to "I want more" and tap its ▷ button. Then tap
+  "Press to start".
+- Right answer: the phrase, the board and the switch are in sight, as all three fit on that screen.
+- What it did: it opened 441 pixels down the page, showing only the bottom of the board's last row.
+  The scan ran unseen, and didn't bring the board back. At 820 by 1100, "I hurt" opens with the
+  message and most of the first row hidden. Unlike the gap about "Watch it" above, the parent hasn't
+  scrolled on this screen.
+
+**4. A long dash becomes a word of the board, and adds a wait.**
+
+- Input: the board `yes, –, no` / `more, help, stop`, with the en dash that a word processor makes
+  of a hyphen, and the phrase `no`.
+- Right answer: an empty square, since the dialog says "A dash leaves a square empty". "no" then
+  takes 1 wait and 3.7 s, as it does with a hyphen.
+- What it did: "no" took 2 waits and 5.3 s, and the printed guide gave the group's words as "yes, –,
+  no". An em dash or `--` is a word too. Two em dashes are refused, with "“—” is there twice".
+
+**5. The keys can't reach a word that has no other in its row or column.**
+
+- Input: the board `yes, -, no` / `-, help, -` / `more, -, stop`, which is four corners and a middle.
+  Tab to the board, and try to get to "help".
+- Right answer: it can be reached, to paint it or star it. README.md says that Enter or Space stars a
+  word.
+- What it did: from each corner, the arrows only go to other corners, and Tab leaves the board.
+
+**6. "That took" leaves out the part of a step that ran before a pause.**
+
+- Input: the board `yes` / `no`, the phrase `no`, and a step of 5 s. Start, press Escape after 4.5 s,
+  go on, and say "no" just after it's lit.
+- Right answer: 10.1 s, which is how long the scan ran, without the pause.
+- What it did: "That took 5.5 s". Unlike bug 3 of the first review, the step's length never changed.
+
+### For the owner to decide
+
+Each of these was seen. They may be deliberate, but could hurt a user.
+
+- **A phrase in a right-to-left script is shown backwards.** With the board `אני, רוצה, עוד`, the
+  phrase `אני רוצה עוד` ("I want more") reads "more want I" in the trial's message and in the printed
+  guide. The board is also the mirror image of its rows in the text box. README.md names no language.
+- **High contrast hides the groups.** With forced colors, as on Windows, the board has no paint and
+  no borders. Only a corner of each patch has a number, so nothing shows which group the rest are in.
+- **"No quicker grouping was found" can be one click from a quicker one.** With `yes, no` / `more,
+  help` and the phrases `yes x6` and `help`, painting "more" yellow takes the day from 2 waits and
+  18.4 s to 1 wait and 16.5 s, and meets every condition. README.md says that the search may miss one.
+- **A count can be taken for a word, or a word for a count, with no warning,** on a board that has
+  digits. A spreadsheet's row with `I want more` and `5` is "I want more 5", once a day. `2 × 5` is
+  "2", five times a day.
+- **A face with a letter in it isn't left out.** On a board that has letters, `more :D` is "more D".
+- **Words that differ only by a sign or a picture can't share a board.** The endings `'s` and `-s`
+  are refused as the same word, and so are `👍 like` and `👎 like`.
+- **One Undo takes back both sliders,** if nothing else was changed between them, even after a visit
+  to another screen.
