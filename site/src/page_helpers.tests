@@ -92,3 +92,12 @@ pub fn open_s(phrases: Str = "more x10") -> BrowserTab {
 pub fn locked(tab: BrowserTab) -> List<Text> {
   tab.texts(css(".groups li:has(.lock[aria-pressed=true]) .brush"))
 }
+
+// Opens the example on a touch screen of this size.
+pub fn open_touch_screen(width: Int, height: Int) -> BrowserTab {
+  tab = open_blank_tab()
+  tab.add_touch_screen()
+  tab.resize(width, height)
+  tab.visit("/")
+  tab
+}
