@@ -63,3 +63,77 @@ test "two quick taps are two presses" {
 
   expect tab.texts(css(".spoken")) == ["I"] and this_try(tab) == "0 waits and 2 presses"
 }
+
+// The mouse is like a finger, except that its release goes to whatever it's over.
+table Pointer | x: F64 | is_on_switch: Bool {
+  thumb       | 50.0   | true
+  index       | 90.0   | true
+  mouse       | 70.0   | true
+  resting     | 30.0   | false
+}
+
+type Parting = lifted | slid_off | interrupted
+
+fn Pointer.put_down(self, tab: BrowserTab) {
+  target = if @is_on_switch { "Switch" } else { css(".stage .board") }
+  if self == :mouse {
+    tab.point_at(target, @x, 70.0)
+    tab.pointer_down()
+  } else {
+    tab.finger_down(target, @x, 70.0, finger: Int(self) + 1)
+  }
+}
+
+fn Pointer.slide_off(self, tab: BrowserTab) {
+  if self == :mouse {
+    tab.point_at("Switch", 300.0, 70.0)
+  } else {
+    tab.finger_move("Switch", 300.0, 70.0, finger: Int(self) + 1)
+  }
+}
+
+fn Pointer.lift(self, tab: BrowserTab) {
+  if self == :mouse { tab.pointer_up() } else { tab.finger_up(finger: Int(self) + 1) }
+}
+
+// Each bit of `order` says which of two pointers goes down or comes up next.
+test "in any order of touching and lifting, there's a press just when the bare switch is touched" {
+  set_time_limit(120s)
+  (other, parting) = each<(Pointer, Parting)>(
+    (:index, :lifted),
+    (:index, :slid_off),
+    (:index, :interrupted),
+    (:mouse, :slid_off),
+    (:resting, :lifted),
+  )
+
+  tab = open_trial("Anything at all")
+  tab.tap("Switch")
+  var presses = 0
+  for order in 0..16 {
+    var held = Set<Pointer>()
+    for bit in 0..4 {
+      pointer = if (order >> bit) & 1 == 0 { Pointer.thumb } else { other }
+      if held.has(pointer) {
+        _ = held.swap_remove(pointer)
+        pointer.lift(tab)
+      } else {
+        if pointer.is_on_switch and not held.any(down => down.is_on_switch) { presses += 1 }
+        _ = held.add(pointer)
+        pointer.put_down(tab)
+      }
+
+      expect this_try(tab) == "0 waits and {presses.with_noun("press", "presses")}"
+    }
+
+    if parting == :interrupted and not held.is_empty() {
+      tab.cancel_touch()
+      continue
+    }
+
+    for pointer in held {
+      if parting == :slid_off { pointer.slide_off(tab) }
+      pointer.lift(tab)
+    }
+  }
+}
