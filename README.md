@@ -58,6 +58,9 @@ The brief leaves these open. Devices differ, so check them against the child's o
   3. If it's the picture on exactly one square, it stands for that square's word.
   4. It's a missing word. So is one that several squares share, or one in another skin tone. The
      unseen selector that some keyboards add doesn't make it another emoji.
+- A press of the big button lasts from the first finger that goes down on it until all those on it
+  have lifted, even if they've slid off. More fingers in that time do nothing, and the next touch is
+  a new press, however soon. A finger that's resting elsewhere doesn't count.
 - While a scan runs, Space and Enter are always the switch. On a resting "Try it" they are too, unless
   the parent has moved to a button with the keys.
 - A wrong word appears in the trial's message just before the word that the child was after. It gets
