@@ -101,3 +101,27 @@ pub fn open_touch_screen(width: Int, height: Int) -> BrowserTab {
   tab.visit("/")
   tab
 }
+
+pub type Hand = mouse | finger
+
+// The middle of an element, in pixels from the window's corner.
+pub fn middle_of(tab: BrowserTab, target: Str) -> (F64, F64) {
+  box = tab.bounding_box(target)
+  (box.x + box.width / 2.0, box.y + box.height / 2.0)
+}
+
+// Clicks or taps whatever is at this spot in the window.
+pub fn Hand.hit(self, tab: BrowserTab, spot: (F64, F64)) {
+  layers = ["dialog.confirm", "dialog.question", "dialog", "html"].map(layer => css(layer))
+  top = layers.first_where(layer => tab.is_visible(layer)) else panic("the page is hidden")
+  box = tab.bounding_box(top)
+  (x, y) = (spot.0 - box.x, spot.1 - box.y)
+  if self == :mouse {
+    tab.point_at(top, x, y)
+    tab.pointer_down()
+    tab.pointer_up()
+  } else {
+    tab.finger_down(top, x, y)
+    tab.finger_up()
+  }
+}
