@@ -104,8 +104,9 @@ pub fn open_touch_screen(width: Int, height: Int) -> BrowserTab {
 
 pub type Hand = mouse | finger
 
-// The middle of an element, in pixels from the window's corner.
+// Brings an element into sight, and gives its middle in pixels from the window's corner.
 pub fn middle_of(tab: BrowserTab, target: Str) -> (F64, F64) {
+  tab.hover(target)
   box = tab.bounding_box(target)
   (box.x + box.width / 2.0, box.y + box.height / 2.0)
 }
