@@ -76,6 +76,10 @@ The brief leaves these open. Devices differ, so check them against the child's o
 - That goes by what's saved at that moment, in any tab. If another tab saves during the question, the
   copy has its work, and "Replace it" asks again. A saved plan that can't be read is asked about too,
   though there's no copy to offer.
+- After a click or a tap that closes a dialog or the File menu, a second one within half a second and
+  24 pixels does nothing, whatever is there. The same goes for any button in a dialog, even one that
+  leaves it open, as the comparison's buttons for sorting and paging do. It doesn't cover the lists
+  and dialogs that the browser draws itself, such as that of "Phrase to try".
 - The browser asks before a reload loses typing that hasn't been saved, though a phone's may not.
 - Commas separate a board's words, or tabs on a row from a spreadsheet. On a board that has neither,
   spaces do, so "all done" is then two squares.

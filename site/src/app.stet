@@ -2,6 +2,7 @@
 import widgets/dialog
 import widgets/tabs
 import widgets/toasts
+import ./double_clicks
 import ./keys
 import ./screens
 import ./views/easel { Easel }
@@ -16,6 +17,7 @@ with Voice = BrowserVoice {}
 view Page() {
   <div
     class="app"
+    on.mount={double_clicks.ignore_second_clicks()}
     on.keydown={keys.key_down(event)}
     on.keyup={keys.key_up(event)}
     on.pointerdown={keys.pointer_down()}

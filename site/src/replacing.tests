@@ -1,5 +1,5 @@
 import json
-import test_tabs { BrowserTab, css, open_tab }
+import test_tabs { BrowserTab, css, open_tab, wait }
 import ./page_helpers { board_a, board_b, choose_example, open_copy, save_new_board, saved_plan }
 import ./plan { Plan, example_plan }
 import ./rules/patterns { Pattern }
@@ -151,6 +151,7 @@ test "what another tab saves during the question is copied, or is asked about ag
 
   if answer == :replace {
     expect saved_plan(tab) == newer and tab.has_text(css(".question"), "“stop” and “go”")
+    wait(1s)
     answer.give(tab)
   } else {
     expect copies(tab) == [newer]

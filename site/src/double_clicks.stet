@@ -1,0 +1,62 @@
+// Keeps the second half of a double click or tap from what was behind a dialog or a menu.
+//
+// Stet drops such a click by itself, but only if it's on another control. Nor does it stop the
+// pointer going down, which is when the board, the switch and a slider answer.
+import browser
+
+// A finger doesn't come down in quite the same place twice. This is in pixels.
+const same_spot = 24.0
+
+// `popups` are the dialogs and menus that were open as the pointer went down.
+data Press { down: browser.PointerEvent, popups: List<browser.Element> }
+data Click { press: Press, is_on_dialog_button: Bool }
+
+var latest_press: Press? = none
+var recent_click: Click? = none
+var is_ignoring = false
+
+// These hear each event before any element does.
+pub fn ignore_second_clicks() {
+  window.on_pointerdown(event => begin(event), capture: true)
+  window.on_touchstart(event => drop_if_ignoring(event), capture: true, passive: false)
+  window.on_mousedown(event => drop_if_ignoring(event), capture: true)
+  window.on_click(event => finish(event), capture: true)
+}
+
+fn begin(down: browser.PointerEvent) {
+  @is_ignoring = @recent_click is some(click) and click.is_repeated_by(down)
+  @latest_press = Press { down, popups: document.query_selector_all("dialog, [role=dialog]") }
+  drop_if_ignoring(down)
+}
+
+fn finish(click: browser.PointerEvent) {
+  // A click that came from a key has had no press.
+  if click.detail == 0 { return }
+  press = @latest_press.take() else return
+  drop_if_ignoring(click)
+  if @is_ignoring { return }
+
+  is_on_dialog_button = click.target_element?.closest("dialog button") is not none
+  remember(Click { press, is_on_dialog_button })
+}
+
+action remember(click: Click) {
+  restart if running
+
+  @recent_click = click
+  await sleep(500ms)
+  @recent_click = none
+}
+
+// A dialog's button counts even if the dialog stays, since it may have just asked a question.
+fn Click.is_repeated_by(self, down: browser.PointerEvent) -> Bool {
+  first = @press.down
+  (@is_on_dialog_button or @press.popups.any(popup => not popup.is_connected))
+    and (down.client_x - first.client_x).hypot(down.client_y - first.client_y) <= same_spot
+}
+
+fn drop_if_ignoring(event: Event) {
+  if not @is_ignoring { return }
+  event.prevent_default()
+  event.stop_immediate_propagation()
+}
