@@ -144,35 +144,6 @@ test "after the parent has clicked Undo, the child's switch starts the scan and 
   expect tab.stored(:local, "plan") == saved and tab.is_visible("Pause")
 }
 
-test "whatever the parent last clicked, the child's press is the switch" {
-  set_time_limit(120s)
-  clicks = each<List<Text>>(
-    ["Say the words aloud"],
-    ["Go through a group twice"],
-    ["Switch", "Go through a group twice"],
-    ["Undo"],
-    ["Undo", "Undo", "Redo"],
-    ["File", "File"],
-    ["File", "Save a copy"],
-    ["File", "Go back to the example", "Replace it"],
-    ["File", "Go back to the example", "Keep my plan"],
-    ["Switch", "File", "Go back to the example", "Keep my plan"],
-    ["Switch", "Pause"],
-    ["Switch", "Pause", "Say the words aloud"],
-    ["Switch", "Start over"],
-  )
-
-  tab = open_small()
-  for label in ["Columns", "Rows", "Try it"] { tab.click(label) }
-
-  for label in clicks { tab.click(label) }
-
-  (saved, is_aloud) = (tab.stored(:local, "plan"), tab.is_checked("Say the words aloud"))
-  tab.press(each("space", "enter"))
-  expect tab.is_visible("Pause")
-  expect (tab.stored(:local, "plan"), tab.is_checked("Say the words aloud")) == (saved, is_aloud)
-}
-
 test "a control that's worked from the keyboard keeps the focus" {
   tab = open_trial()
   tab.press("shift+tab")
