@@ -62,7 +62,8 @@ The brief leaves these open. Devices differ, so check them against the child's o
   have lifted, even if they've slid off. More fingers in that time do nothing, and the next touch is
   a new press, however soon. A finger that's resting elsewhere doesn't count.
 - While a scan runs, Space and Enter are always the switch. On a resting "Try it" they are too, unless
-  the parent has moved to a button with the keys.
+  the parent has moved to a button or a checkbox with Tab since they last clicked or tapped. No other
+  key takes them from the switch.
 - A wrong word appears in the trial's message just before the word that the child was after. It gets
   only the room that the phrase leaves on that line, so the phrase stays in sight and the board still.
 - A suggestion holds for one board, with its stars and locks, one list of phrases and one pace. If

@@ -20,6 +20,7 @@ view Page() {
     on.mount={double_clicks.ignore_second_clicks()}
     on.keydown={keys.key_down(event)}
     on.keyup={keys.key_up(event)}
+    on.focusin={keys.focus_moved()}
     on.pointerdown={keys.pointer_down()}
   >
     <Masthead/>

@@ -19,13 +19,21 @@ var listener = shortcuts.Listener()
 // Whether the switch's key is down. Some browsers click the focused button when it comes up.
 var is_switch_down = false
 
-// Whether the parent last used the pointer, and not the keys. A click leaves the focus on its
-// control, which mustn't then take the child's press.
+// Whether the parent has used the pointer since they last moved the focus with Tab. A click leaves
+// the focus on its control, which mustn't then take the child's press.
 var is_pointing = false
 
-pub fn pointer_down() { @is_pointing = true }
+var is_tab_down = false
+
+pub fn pointer_down() { (@is_pointing, @is_tab_down) = (true, false) }
+
+pub fn focus_moved() {
+  if @is_tab_down { @is_pointing = false }
+}
 
 pub fn key_down(event: KeyEvent) {
+  // With Ctrl, it leaves the page, and the focus comes back to where it was.
+  @is_tab_down = event.key == "Tab" and not event.ctrl
   if is_switch(event) {
     event.prevent_default()
     @is_switch_down = true
@@ -35,7 +43,6 @@ pub fn key_down(event: KeyEvent) {
     return
   }
 
-  @is_pointing = false
   if event.key == "Escape" and practice.is_running {
     practice.set_paused(true)
     Window.focus("switch")
@@ -50,11 +57,11 @@ pub fn key_down(event: KeyEvent) {
 
 pub fn key_up(event: KeyEvent) {
   if @is_switch_down { event.prevent_default() }
-  @is_switch_down = false
+  (@is_switch_down, @is_tab_down) = (false, false)
 }
 
 // Switch interfaces send Space or Enter. While the scan runs, those are the switch wherever the
-// focus is. At other times, a button or a menu keeps them if it was reached by the keys.
+// focus is. At other times, a button or a menu keeps them if it was reached with Tab.
 fn is_switch(event: KeyEvent) -> Bool {
   if screens.current != :trying or event.key is not " " | "Enter" { return false }
   is_held = event.repeat and @is_switch_down

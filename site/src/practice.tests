@@ -130,8 +130,8 @@ test "the switch works wherever the focus is, but a resting page's buttons keep 
   tab.press_in("Length of a step", "space")
   tab.press_in("Pause", "space")
   expect score(tab)[1] == "0 waits and 1 press" and tab.is_visible("Pause")
-  tab.press("escape")
-  tab.press_in("Start over", "enter")
+  for key in ["escape", "tab", "enter"] { tab.press(key) }
+
   expect tab.is_visible("Press to start")
 }
 
