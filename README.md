@@ -64,6 +64,10 @@ The brief leaves these open. Devices differ, so check them against the child's o
 - While a scan runs, Space and Enter are always the switch. On a resting "Try it" they are too, unless
   the parent has moved to a button or a checkbox with Tab since they last clicked or tapped. No other
   key takes them from the switch.
+- A phrase's Try button, "Watch it" and "Watch a miss" bring the message, the board and the switch
+  into sight. If they don't all fit, the message is at the top of the window, with the board under
+  it. A double tap on one of them doesn't move a slider that has come under the finger. Pressing the
+  switch never scrolls the page.
 - A wrong word appears in the trial's message just before the word that the child was after. It gets
   only the room that the phrase leaves on that line, so the phrase stays in sight and the board still.
 - A suggestion holds for one board, with its stars and locks, one list of phrases and one pace. If

@@ -1,4 +1,4 @@
-// Keeps the second half of a double click or tap from what was behind a dialog or a menu.
+// Keeps the second half of a double click or tap from what the first half has put in its place.
 //
 // Stet drops such a click by itself, but only if it's on another control. Nor does it stop the
 // pointer going down, which is when the board, the switch and a slider answer.
@@ -9,7 +9,7 @@ const same_spot = 24.0
 
 // `popups` are the dialogs and menus that were open as the pointer went down.
 data Press { down: browser.PointerEvent, popups: List<browser.Element> }
-data Click { press: Press, is_on_dialog_button: Bool }
+data Click { press: Press, is_on_button: Bool, is_in_dialog: Bool }
 
 var latest_press: Press? = none
 var recent_click: Click? = none
@@ -36,8 +36,7 @@ fn finish(click: browser.PointerEvent) {
   drop_if_ignoring(click)
   if @is_ignoring { return }
 
-  is_on_dialog_button = click.target_element?.closest("dialog button") is not none
-  remember(Click { press, is_on_dialog_button })
+  remember(Click { press, is_on_button: is_in(click, "button"), is_in_dialog: is_in(click, "dialog") })
 }
 
 action remember(click: Click) {
@@ -48,12 +47,18 @@ action remember(click: Click) {
   @recent_click = none
 }
 
-// A dialog's button counts even if the dialog stays, since it may have just asked a question.
 fn Click.is_repeated_by(self, down: browser.PointerEvent) -> Bool {
+  has_closed_a_popup = @press.popups.any(popup => not popup.is_connected)
+
+  // A dialog that stays may have just asked a question, and a button that scrolls the page, as
+  // "Watch it" does, may have brought a slider under the finger.
+  has_risky_button = @is_on_button and (@is_in_dialog or is_in(down, ".slider"))
   first = @press.down
-  (@is_on_dialog_button or @press.popups.any(popup => not popup.is_connected))
+  (has_closed_a_popup or has_risky_button)
     and (down.client_x - first.client_x).hypot(down.client_y - first.client_y) <= same_spot
 }
+
+fn is_in(event: Event, selector: Str) -> Bool { event.target_element?.closest(selector) is not none }
 
 fn drop_if_ignoring(event: Event) {
   if not @is_ignoring { return }

@@ -18,5 +18,12 @@ pub fn show(screen: Screen) {
 pub fn try_phrase(index: Int) {
   practice.choose(index)
   show(:trying)
+  Window.scroll("html", 0, 0)
+  bring_the_scan_into_sight()
+}
+
+// Each of these scrolls no further than it must, so if they don't all fit, the later ones win.
+pub fn bring_the_scan_into_sight() {
   Window.focus("switch")
+  for id in ["switch", "scanning-board", "message"] { Window.scroll_into_view(id) }
 }

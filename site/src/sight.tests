@@ -12,7 +12,7 @@ const parts: List<Text> = [".message", ".stage .board", "#switch"]
 
 // Which of the message, the board and the switch aren't wholly in a window of this size.
 fn hidden(tab: BrowserTab, size: (Int, Int)) -> List<Text> {
-  window = BoundingBox { x: 0.0, y: -0.5, width: F64(size.0), height: F64(size.1) + 1.0 }
+  window = BoundingBox { x: 0.0, y: 0.0, width: F64(size.0), height: F64(size.1) }
   parts.filter(part => not is_inside(tab.bounding_box(css(part)), window))
 }
 
@@ -49,7 +49,7 @@ fn expect_in_sight(tab: BrowserTab, size: (Int, Int)) {
   if max(board.y + board.height, switch.y + switch.height) - message.y <= F64(size.1) {
     expect hidden(tab, size) == []
   } else {
-    expect message.y.abs() <= 0.5
+    expect (message.y - 1.0).abs() <= 0.5
   }
 }
 

@@ -103,6 +103,11 @@
   box-shadow: 0 2px 0 color-mix(in srgb, var(--cap) 65%, black), 0 2px 0 9px #3a4252;
 }
 
+/* The switch's base is drawn outside it. A scroll is rounded to a pixel, which mustn't cut the message. */
+.switch,
+.stage .board { scroll-margin-block-end: 16px; }
+.message { scroll-margin-block-start: 1px; }
+
 .stage .hint { text-align: center; }
 .stage .row { justify-content: center; }
 .stage select { width: 100%; }

@@ -5,6 +5,7 @@ import ../practice { Player }
 import ../rules/layout { count }
 import ../rules/message { is_all_said }
 import ../rules/phrases { missing_words }
+import ../screens
 import ../wording
 import ./summary { StepSlider }
 
@@ -61,7 +62,7 @@ pub view Switch() {
 
   fn start(player: Player) {
     practice.start(player)
-    Window.focus("switch")
+    screens.bring_the_scan_into_sight()
   }
 
   // A child may use her whole hand, which is one press until all of it has lifted.

@@ -24,7 +24,7 @@ pub view TryScreen() {
 view Message() {
   (grid, said) = (practice.run.board.grid, practice.run.trial.said)
 
-  <div class="message" aria-live="polite">
+  <div id="message" class="message" aria-live="polite">
     if practice.run.phrase is some(phrase) {
       for i, place in places(phrase.parts, said) key i {
         if not place.strays.is_empty() { <Strays squares={place.strays} grid={grid}/> }
@@ -67,6 +67,7 @@ view ScanningBoard() {
   live in_play = @trial.scanner.group().squares
 
   <BoardView
+    id="scanning-board"
     board={@board}
     shows_stars={false}
     class={if @is_scanning { "scanning" } else { "resting" }}
