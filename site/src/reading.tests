@@ -1,6 +1,6 @@
 // How phrases are read, as it shows on the page.
 import test_tabs { BrowserTab, css, wait }
-import ./page_helpers { board_a, board_b, marked, open_example, open_with }
+import ./page_helpers { board_a, board_b, marked, open_example, open_with, totals }
 import ./plan { Plan }
 import ./rules/patterns { Pattern }
 import ./rules/typing { read_grid }
@@ -56,4 +56,17 @@ test "a picture that two squares share is missing, unless it's beside its word" 
   tab = open_board(board_b, "I 😊 good\nI good 😊\n🎉\nI 😊")
   expect counts(tab) == ["×2 2 4", "×1 2 2", "×1 1 2"] and marked(tab, ".phrases") == ["😊"]
   expect watch(tab, "I 😊") == ["I"] and tab.is_visible("Said part of it")
+}
+
+test "a list's number isn't counted or said, and other numbers are" {
+  tab = open_board("I, want, more\n1, 2, 3", "1. I want more\n2) more\n2 more\n3.")
+  expect counts(tab) == ["×1 3 6", "×1 2 2", "×1 4 4", "×1 3 2"]
+  expect watch(tab, "I want more") == ["I", "want", "more"]
+}
+
+test "a pasted list's numbers, bullets and counts aren't taken for words" {
+  tab = open_example("1. I want more x5\n➢ Help\n☐ yes (x5)\nno x2.")
+  expect counts(tab) == ["×5 7 6", "×1 8 2", "×5 4 2", "×2 5 2"]
+  expect totals(tab)[1..3] == ["73", "46"] and marked(tab, ".phrases") == []
+  expect watch(tab, "➢ Help") == ["help"] and tab.is_visible("Said it!")
 }
