@@ -90,6 +90,25 @@ The brief leaves these open. Devices differ, so check them against the child's o
   spaces do, so "all done" is then two squares.
 - A board has up to 10 rows of 12 squares, in up to 12 groups. No word can be on it twice.
 
+## Pasted lists
+
+Numbering or bulleting phrases in these ways changes no count:
+
+- Digits that start a line, followed by "." or ")", then a space or a tab, and then more text, are a
+  list's number, and are left out. They stay if the line begins with a square that's written that
+  way, such as "1." or "1. Mai". A square "1" isn't, so `1. I want more` is just "I want more".
+- •, ➢, ➤, ❖, ✓, ☐, ∙, ⦁ and plain shapes such as ● are bullets, wherever they are in the line.
+- A count may be in round brackets, have a period after it, or both: `yes (x5)`, `no x2.`
+
+The limit is that these go by a line's shape alone, and that no other shape is known:
+
+- A number that was meant is lost if it looks like a list's, as in `5. More please`. `2 more`,
+  `1.more`, `(1) more`, `• 1. more` and `3.` alone keep theirs, and the "a" of `a) more` is a word.
+- Any other symbol, such as "→" or "✔", is a word. A bullet is said if it has a square of its own, or
+  is the picture on just one, so a board with "✓ yes" reads `✓ Help` as "yes help".
+- `yes [x5]`, `yes (5)` and `yes x5!` have no count. Whatever does look like one is taken for one, as
+  in `2 x 4.`, even if a square is written that way.
+
 ## Going through a group twice
 
 "Go through a group twice" is on "Try it", under the length of a step. With it on:
@@ -146,9 +165,10 @@ The rules are in site/src/rules, which has no vars or views. Only `Plan.accept` 
 - A proof says nothing about a call that panics or runs out of memory, and nothing about what's
   drawn. That the page hands the rules the right values, and shows their answers, is only tested.
   figures.tests does that on random plans, against a count of its own.
-- Reading text is only tested. That means taking off "x5", splitting a line into words, deciding
-  which emoji, signs and bullets are words, finding the punctuation between them, and deciding
-  whether two spellings are the same word. The proofs start from those answers, right or wrong.
+- Reading text is only tested. That means taking off a list's number and "x5", splitting a line into
+  words, deciding which emoji, signs and bullets are words, finding the punctuation between them, and
+  deciding whether two spellings are the same word. The proofs start from those answers, right or
+  wrong. lists.tests compares random lists with their plain phrases.
 - Counts and times leave out any word that isn't on the board.
 
 REVIEWS.md has the bugs that a review found in what's only tested.

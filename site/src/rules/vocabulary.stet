@@ -3,7 +3,7 @@ import unicode
 import ./grid { Grid }
 import ./marks { Mark, Term }
 import ./phrases { Part }
-import ./word { Word, is_shape, is_spoken, is_word, plain_form }
+import ./word { Word, is_bullet, is_spoken, is_word, plain_form }
 
 // `squares` has the square for each word's key. `copied` has it for the word as it's written, with
 // those of its symbols that count in a phrase. No key of either has more than `longest` terms.
@@ -116,7 +116,7 @@ fn Vocabulary.terms_to_say(self, typed: [Term]) -> List<Term> {
     }
 
     is_picture =
-      term.text.chars.all(c => is_shape(c)) and @square_with_picture(term.text) is not none
+      term.text.chars.all(c => is_bullet(c)) and @square_with_picture(term.text) is not none
     if at < kept_until or is_picture or is_word(term.text) { kept.push(term) }
   }
 

@@ -90,14 +90,15 @@ pub fn is_word(term: Str) -> Bool { is_spoken(term) or term.chars.any(c => is_si
 fn is_sign(c: Char) -> Bool {
   if c is '&' | '%' | '@' | '#' | '\u{fe0f}' { return true }
 
-  // Plain shapes are the bullets of a pasted list, unless a selector makes one an emoji.
-  if is_shape(c) { return false }
+  // A bullet is left out, unless a selector makes it an emoji.
+  if is_bullet(c) { return false }
 
   // These are symbols, numbers such as "½", and any emoji that's newer than the tables.
   unicode.category(c).label is "So" | "Sm" | "Sc" | "No" | "Nl" | "Cn"
 }
 
-pub fn is_shape(c: Char) -> Bool { c is '■'..='◿' }
+// The symbols that are taken for a pasted list's bullets. Others, such as "•", are punctuation.
+pub fn is_bullet(c: Char) -> Bool { c is '■'..='◿' | '➢' | '➤' | '❖' | '✓' | '☐' | '∙' | '⦁' }
 
 // Symbols begin at the arrows, and one before that is an emoji only if a selector follows it.
 fn is_picture(grapheme: Str) -> Bool {
