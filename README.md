@@ -23,7 +23,7 @@ stet release                      # writes the site to site/dist
 ```
 
 It's written in Stet, whose pages are experimental. It has only been tried in Chromium, and not with
-a real switch, a screen reader or a child.
+a real switch, a real touch screen, a screen reader or a child.
 
 ## How it counts
 
@@ -171,7 +171,7 @@ The rules are in site/src/rules, which has no vars or views. Only `Plan.accept` 
   wrong. lists.tests compares random lists with their plain phrases.
 - Counts and times leave out any word that isn't on the board.
 
-REVIEWS.md has the bugs that a review found in what's only tested.
+REVIEWS.md has the bugs that reviews found in what's only tested, and says which are still open.
 
 **Every word belongs to exactly one group.** It's proved that the scan reaches every square that has
 a word, in just one group, which is the one that it was painted, and that no group is empty. Groups
@@ -289,8 +289,8 @@ a phone. This is only tested, by site/test/lettering.mjs, which measures every l
 word's width is estimated, so an unusually wide font may not fit, or may break with fewer letters.
 
 **Also only tested:** reading the typed board, that the search finds anything, undo, saving, keeping
-another tab's work, the switch's keys, and all that's drawn or printed. Speech is only tested against
-a fake voice.
+another tab's work, the switch's keys and fingers, double clicks, what's scrolled into sight, and all
+that's drawn or printed. Touch is emulated, and speech is only tested against a fake voice.
 
 ## Stet's parts
 

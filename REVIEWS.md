@@ -1,5 +1,8 @@
 # Reviews
 
+Since these were written, bugs 1 and 2 of the first and bugs 1 to 3 of the second have been fixed, as
+has "Watch it" playing out of sight. The rest are open.
+
 ## 2027-01-09, of 069641a
 
 I drove the built page in Chromium, by mouse, touch and keys, in desktop and phone sizes.
