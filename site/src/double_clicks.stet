@@ -36,7 +36,11 @@ fn finish(click: browser.PointerEvent) {
   drop_if_ignoring(click)
   if @is_ignoring { return }
 
-  remember(Click { press, is_on_button: is_in(click, "button"), is_in_dialog: is_in(click, "dialog") })
+  remember(Click {
+    press,
+    is_on_button: is_in(click, "button"),
+    is_in_dialog: is_in(click, "dialog"),
+  })
 }
 
 action remember(click: Click) {
@@ -58,7 +62,9 @@ fn Click.is_repeated_by(self, down: browser.PointerEvent) -> Bool {
     and (down.client_x - first.client_x).hypot(down.client_y - first.client_y) <= same_spot
 }
 
-fn is_in(event: Event, selector: Str) -> Bool { event.target_element?.closest(selector) is not none }
+fn is_in(event: Event, selector: Str) -> Bool {
+  event.target_element?.closest(selector) is not none
+}
 
 fn drop_if_ignoring(event: Event) {
   if not @is_ignoring { return }

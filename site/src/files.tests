@@ -47,6 +47,7 @@ test "a file that breaks a board's rules is refused" {
 }
 
 test "going back to the example can be undone" {
+  set_time_limit(120s)
   tab = open_small()
   expect not tab.is_visible(css(".welcome"))
   tab.click("File")

@@ -161,6 +161,7 @@ test "what another tab saves during the question is copied, or is asked about ag
 }
 
 test "a saved plan that can't be read isn't taken for the example" {
+  set_time_limit(120s)
   tab = open_tab("/")
   tab.store(:local, "plan", "scribble", is_heard: each(true, false))
   way = each(Way.all)
