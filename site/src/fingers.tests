@@ -6,7 +6,7 @@ with test_tabs
 
 const step = 1500ms
 
-fn open_trial(phrase: Str) -> BrowserTab {
+fn try_on_a_tablet(phrase: Str) -> BrowserTab {
   tab = open_touch_screen(820, 1180)
   for label in ["Try it", "Say the words aloud"] { tab.tap(label) }
 
@@ -25,7 +25,7 @@ fn press_with_two_fingers(tab: BrowserTab) {
 
 test "a child who presses with two fingers says “no”, and not “yes”" {
   set_time_limit(120s)
-  tab = open_trial("No")
+  tab = try_on_a_tablet("No")
   press_with_two_fingers(tab)
   expect tab.count(css(".lit")) == 6 and this_try(tab) == "0 waits and 0 presses"
 
@@ -41,7 +41,7 @@ test "a child who presses with two fingers says “no”, and not “yes”" {
 
 test "a finger on the board doesn't block the switch, and nor does one that has slid off it" {
   set_time_limit(120s)
-  tab = open_trial("Anything at all")
+  tab = try_on_a_tablet("Anything at all")
   tab.tap("Switch")
   tab.finger_down(css(".stage .board"), 30.0, 30.0, finger: 1)
   tab.finger_down("Switch", 70.0, 70.0, finger: 2)
@@ -58,7 +58,7 @@ test "a finger on the board doesn't block the switch, and nor does one that has 
 
 test "two quick taps are two presses" {
   set_time_limit(120s)
-  tab = open_trial("Anything at all")
+  tab = try_on_a_tablet("Anything at all")
   for _ in 0..3 { tab.tap("Switch") }
 
   expect tab.texts(css(".spoken")) == ["I"] and this_try(tab) == "0 waits and 2 presses"
@@ -107,7 +107,7 @@ test "in any order of touching and lifting, there's a press just when the bare s
     (:resting, :lifted),
   )
 
-  tab = open_trial("Anything at all")
+  tab = try_on_a_tablet("Anything at all")
   tab.tap("Switch")
   var presses = 0
   for order in 0..16 {

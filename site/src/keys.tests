@@ -44,8 +44,7 @@ const idle_keys: List<Text> = [
   "left", "right", "home", "end", "pagedown", "backspace", "escape", "alt+tab", "ctrl+tab",
 ]
 
-// There's something to undo.
-fn open_trial() -> BrowserTab {
+fn try_with_steps_to_undo() -> BrowserTab {
   tab = open_small()
   for label in ["Columns", "Rows", "Try it"] { tab.click(label) }
 
@@ -71,7 +70,7 @@ test "whatever the parent last clicked, and whatever keys they've touched, a pre
     ["Switch", "Start over"],
   )
 
-  tab = open_trial()
+  tab = try_with_steps_to_undo()
   for label in clicks { tab.click(label) }
 
   for key in each(List<Text>(), idle_keys) { tab.press(key) }
@@ -86,7 +85,7 @@ test "any control that's reached with Tab keeps Space, whatever keys are touched
   set_time_limit(120s)
   control = each("Undo", "File", setting, "Say the words aloud", "Watch it", "Watch a miss")
   key = each("tab", "shift+tab")
-  tab = open_trial()
+  tab = try_with_steps_to_undo()
   tab.click(if key == "tab" { "Try it" } else { "Say the words aloud" })
   for _ in 0..20 {
     tab.press(key)
@@ -101,7 +100,7 @@ test "any control that's reached with Tab keeps Space, whatever keys are touched
 }
 
 test "in a menu that was opened with a click, a button that's reached with Tab keeps Space" {
-  tab = open_trial()
+  tab = try_with_steps_to_undo()
   tab.click("File")
   for key in ["tab", "tab", "tab", "space"] { tab.press(key) }
 

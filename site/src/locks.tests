@@ -1,5 +1,7 @@
 import test_tabs { css, open_tab }
-import ./page_helpers { choose_example, locked, open_copy, open_s, saved_plan, tile, words_in }
+import ./page_helpers {
+  choose_example, locked, open_copy, open_lone_stop, saved_plan, tile, words_in,
+}
 import ./plan { example_plan }
 
 with test_tabs
@@ -34,7 +36,7 @@ test "a lock outlasts a reload, reaches other tabs and copies, and makes the exa
 }
 
 test "a locked group can be painted, and its lock goes for good with its last word" {
-  tab = open_s()
+  tab = open_lone_stop()
   tab.click("Lock yellow")
   tab.click(tile("go"))
   expect words_in(tab, :yellow) == ["stop", "go"] and locked(tab) == ["1 Yellow"]
@@ -52,7 +54,7 @@ test "a locked group can be painted, and its lock goes for good with its last wo
 }
 
 test "a missing word is added to a group that isn't locked" {
-  tab = open_s(phrases: "more x10\njuice")
+  tab = open_lone_stop(phrases: "more x10\njuice")
   locks = each(0..=2)
   for label in ["Lock yellow", "Lock green"][..locks] { tab.click(label) }
 

@@ -1,6 +1,8 @@
 import json
 import test_tabs { BrowserTab, css, open_tab }
-import ./page_helpers { locked, open_s, open_small, saved_plan, star, starred, tile, words_in }
+import ./page_helpers {
+  locked, open_lone_stop, open_small, saved_plan, star, starred, tile, words_in,
+}
 import ./plan { Plan }
 
 with test_tabs
@@ -66,7 +68,7 @@ test "painting or adding a word gets a notice if it delays an urgent word, and o
 }
 
 test "retyping keeps a star with its word, and warns before it removes one" {
-  tab = open_s()
+  tab = open_lone_stop()
   star(tab, ["stop"])
   tab.click("Lock yellow")
   retype(tab, "wait, stop\ngo, more, help")
@@ -85,7 +87,7 @@ test "retyping keeps a star with its word, and warns before it removes one" {
 }
 
 test "a word that another tab has just starred isn't removed without a warning" {
-  tab = open_s()
+  tab = open_lone_stop()
   retype(tab, "halt\ngo, more, help")
   other = Plan { ..saved_plan(tab), board: saved_plan(tab).board.with_stars([0], true) }
   tab.store(:local, "plan", json.encode(other), is_heard: false)
@@ -96,7 +98,7 @@ test "a word that another tab has just starred isn't removed without a warning" 
 }
 
 test "a notice goes by the stars that are saved, even if this tab slept through them" {
-  tab = open_s()
+  tab = open_lone_stop()
   other = Plan { ..saved_plan(tab), board: saved_plan(tab).board.protecting([4], [:green]) }
   tab.store(:local, "plan", json.encode(other), is_heard: false)
   tab.click("Rows")

@@ -2,11 +2,12 @@ import json
 import test_tabs { BoundingBox, BrowserTab, css, open_blank_tab }
 import ./plan { Plan, example_plan }
 import ./rules/board { Paint }
-import ./rules/helpers { board_s, small_board }
+import ./rules/helpers { lone_stop_board, small_board }
 import ./rules/steps { Pace }
 
-pub const board_a = "no, more, no more\nyes please, Mr. Bean, ice cream"
-pub const board_b = "😊 happy, 😊 good\nI, 🎉"
+// These two boards are as a parent would type them.
+pub const multiword_board = "no, more, no more\nyes please, Mr. Bean, ice cream"
+pub const shared_picture_board = "😊 happy, 😊 good\nI, 🎉"
 
 // Opens the page on `small_board`, at 2 seconds a step and with no misses.
 pub fn open_small(phrases: Str = "want more x3\nstop help") -> BrowserTab {
@@ -83,9 +84,9 @@ pub fn starred(tab: BrowserTab, place: Str = ".easel") -> List<Text> {
   tab.texts(css("{place} .square:has(.star) .word"))
 }
 
-// Opens the page on `board_s`, at the example's pace.
-pub fn open_s(phrases: Str = "more x10") -> BrowserTab {
-  open_with(Plan { board: board_s(), phrases })
+// Opens the page on `lone_stop_board`, at the example's pace.
+pub fn open_lone_stop(phrases: Str = "more x10") -> BrowserTab {
+  open_with(Plan { board: lone_stop_board(), phrases })
 }
 
 // The groups that are shown as locked.

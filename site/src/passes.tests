@@ -9,9 +9,9 @@ const setting = "Go through a group twice"
 const step = 1500ms
 const yellow: List<Text> = ["I", "you", "Mom", "Dad", "teddy", "what"]
 const green: List<Text> = ["want", "like", "go", "play", "eat", "drink"]
-const old_copy = `{"board":{"grid":{"columns":2,"squares":[{"text":"yes","picture":""},{"text":"no","picture":""}]},"paints":["yellow","green"],"order":["yellow","green"],"stars":[],"locks":[]},"phrases":"no x2","pace":{"step_tenths":15,"misses_in_ten":1}}`
+const copy_from_before_passes = `{"board":{"grid":{"columns":2,"squares":[{"text":"yes","picture":""},{"text":"no","picture":""}]},"paints":["yellow","green"],"order":["yellow","green"],"stars":[],"locks":[]},"phrases":"no x2","pace":{"step_tenths":15,"misses_in_ten":1}}`
 
-fn open_trial(phrase: Str, is_on: Bool = true) -> BrowserTab {
+fn try_with_twice_setting(phrase: Str, is_on: Bool = true) -> BrowserTab {
   tab = open_tab("/")
   for label in ["Try it", "Say the words aloud"] { tab.click(label) }
 
@@ -23,7 +23,7 @@ fn open_trial(phrase: Str, is_on: Bool = true) -> BrowserTab {
 fn lit(tab: BrowserTab) -> Text { tab.texts(css(".lit .word")).join(" ") }
 
 // What's lit in each of the next steps, which has to be the same near its start and its end.
-fn watch(tab: BrowserTab, steps: Int) -> List<Text> {
+fn lit_in_next_steps(tab: BrowserTab, steps: Int) -> List<Text> {
   var seen = List<Text>()
   for _ in 0..steps {
     wait(50ms)
@@ -46,26 +46,26 @@ fn score(tab: BrowserTab) -> List<Text> { tab.texts(css(".score dd")) }
 
 test "an opened group's words are lit twice with it on, and once with it off" {
   is_on = each(true, false)
-  tab = open_trial("Anything at all", is_on: is_on)
+  tab = try_with_twice_setting("Anything at all", is_on: is_on)
   tab.click("Switch")
   press_after(tab, 0)
   words = if is_on { yellow + yellow } else { yellow }
-  expect watch(tab, words.size + 2) == words + [yellow.join(" "), green.join(" ")]
+  expect lit_in_next_steps(tab, words.size + 2) == words + [yellow.join(" "), green.join(" ")]
 }
 
 test "a press in the second pass says the word, and the next opening gets two passes again" {
-  tab = open_trial("Anything at all")
+  tab = try_with_twice_setting("Anything at all")
   tab.click("Switch")
   for waits in [1, 7] { press_after(tab, waits) }
 
   expect tab.texts(css(".spoken")) == ["like"] and score(tab) == ["8 waits and 2 presses"]
   expect lit(tab) == yellow.join(" ")
   press_after(tab, 1)
-  expect watch(tab, 13) == green + green + [yellow.join(" ")]
+  expect lit_in_next_steps(tab, 13) == green + green + [yellow.join(" ")]
 }
 
 test "a phrase with no misses takes as long either way" {
-  tab = open_trial("I want more", is_on: each(true, false))
+  tab = try_with_twice_setting("I want more", is_on: each(true, false))
   tab.click("Watch it")
   wait(30s)
   expect score(tab) == ["7 waits and 6 presses", "7 waits and 6 presses"]
@@ -75,7 +75,7 @@ test "a phrase with no misses takes as long either way" {
 
 test "a wrong group gets its two passes too" {
   (is_on, waits_inside, total) = each((true, 12, 16), (false, 6, 10))
-  tab = open_trial("Yes", is_on: is_on)
+  tab = try_with_twice_setting("Yes", is_on: is_on)
   tab.click("Switch")
   for waits in [0, waits_inside + 4, 0] { press_after(tab, waits) }
 
@@ -84,7 +84,7 @@ test "a wrong group gets its two passes too" {
 }
 
 test "a new board keeps it, and a word that's alone still takes one press" {
-  tab = open_trial("Anything at all")
+  tab = try_with_twice_setting("Anything at all")
   tab.click("Plan")
   save_new_board(tab, "stop\ngo, more, help")
   tab.click("Replace it")
@@ -94,7 +94,7 @@ test "a new board keeps it, and a word that's alone still takes one press" {
   press_after(tab, 0)
   expect tab.texts(css(".spoken")) == ["stop"]
   press_after(tab, 1)
-  expect watch(tab, 7) == ["go", "more", "help", "go", "more", "help", "stop"]
+  expect lit_in_next_steps(tab, 7) == ["go", "more", "help", "go", "more", "help", "stop"]
 }
 
 // "yes" is the first of six words in the fifth group.
@@ -104,7 +104,7 @@ test "a missed word costs the same in the plan as in a try" {
     (false, "+15.8 s", "+ 10 waits and 1 press", "23.3 s"),
   )
 
-  tab = open_trial("Yes", is_on: is_on)
+  tab = try_with_twice_setting("Yes", is_on: is_on)
   tab.click("Watch a miss")
   wait(1m)
   expect score(tab)[..2] == ["4 waits and 2 presses", lost]
@@ -124,7 +124,7 @@ test "a missed word costs the same in the plan as in a try" {
 }
 
 test "a word that's missed in both passes costs opening its group again" {
-  tab = open_trial("Yes")
+  tab = try_with_twice_setting("Yes")
   tab.click("Switch")
   for waits in [4, 12 + 4, 0] { press_after(tab, waits) }
 
@@ -132,8 +132,8 @@ test "a word that's missed in both passes costs opening its group again" {
 }
 
 test "changing it stops a try, here or from another tab, and so do Undo and Redo" {
-  tab = open_trial("Yes", is_on: false)
-  other = open_trial("Yes", is_on: false)
+  tab = try_with_twice_setting("Yes", is_on: false)
+  other = try_with_twice_setting("Yes", is_on: false)
   for (changer, label, is_on) in [
     (tab, setting, true),
     (tab, "Undo", false),
@@ -150,7 +150,7 @@ test "changing it stops a try, here or from another tab, and so do Undo and Redo
 }
 
 test "each change is one step of Undo, even between changes to the length of a step" {
-  tab = open_trial("Yes", is_on: false)
+  tab = try_with_twice_setting("Yes", is_on: false)
   tab.type("Length of a step", "20")
   for _ in 0..2 { tab.click(setting) }
 
@@ -164,7 +164,7 @@ test "each change is one step of Undo, even between changes to the length of a s
 }
 
 test "it lasts through a reload, and goes into a saved copy" {
-  tab = open_trial("Yes")
+  tab = try_with_twice_setting("Yes")
   tab.reload()
   for label in ["Try it", "File", "Save a copy"] { tab.click(label) }
 
@@ -177,7 +177,7 @@ test "it lasts through a reload, and goes into a saved copy" {
 }
 
 test "going back to the example asks first, and then turns it off" {
-  tab = open_trial("Yes")
+  tab = try_with_twice_setting("Yes")
   choose_example(tab)
   expect tab.texts(css(".question p")) == ["The example will replace your setting for “{setting}”."]
   tab.click("Replace it")
@@ -185,12 +185,12 @@ test "going back to the example asks first, and then turns it off" {
 }
 
 test "it's off in a copy or a saved plan from before there was such a setting" {
-  tab = open_trial("Yes")
+  tab = try_with_twice_setting("Yes")
   if each(true, false) {
-    open_copy(tab, old_copy)
+    open_copy(tab, copy_from_before_passes)
     tab.click("Replace it")
   } else {
-    tab.store(:local, "plan", old_copy)
+    tab.store(:local, "plan", copy_from_before_passes)
   }
 
   expect tab.texts(css(".stage .word")) == ["yes", "no"] and not tab.is_checked(setting)
@@ -201,14 +201,14 @@ test "a tab that hears of the change looks for suggestions again" {
   tab = open_tab("/")
   tab.click(css("[role=tab]", showing: "Suggestions"))
   wait(1s)
-  _ = open_trial("Yes")
+  _ = try_with_twice_setting("Yes")
   expect tab.is_visible("Looking for quicker groups…")
   wait(1s)
   expect tab.is_visible(css(".suggestion"))
 }
 
 test "it works from the keys, once a scan has been paused" {
-  tab = open_trial("Yes", is_on: false)
+  tab = try_with_twice_setting("Yes", is_on: false)
   tab.click("Switch")
   for key in ["escape", "shift+tab", "shift+tab", "space"] { tab.press(key) }
 

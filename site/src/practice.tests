@@ -10,7 +10,7 @@ Listener is Voice {
 }
 
 // "stop help" is counted as 4 waits and 3 presses, and each step takes 2 seconds.
-fn open_trial() -> BrowserTab {
+fn try_stop_help() -> BrowserTab {
   tab = open_small()
   tab.click("Try “stop help”")
   tab
@@ -35,7 +35,7 @@ fn press_after(tab: BrowserTab, waits: Int) {
 }
 
 test "the highlight steps through the groups, and then through a group's words" {
-  tab = open_trial()
+  tab = try_stop_help()
   expect lit(tab) == []
   tab.click("Switch")
   wait(1900ms)
@@ -55,7 +55,7 @@ test "the highlight steps through the groups, and then through a group's words" 
 }
 
 test "the message and the board show which word comes next" {
-  tab = open_trial()
+  tab = try_stop_help()
   expect tab.texts(css(".wanted .word")) == ["stop"]
   tab.press("space")
   for waits in [1, 1] { press_after(tab, waits) }
@@ -65,7 +65,7 @@ test "the message and the board show which word comes next" {
 }
 
 test "a try with no misses takes the steps and the time that the plan shows" {
-  tab = open_trial()
+  tab = try_stop_help()
   tab.press("space")
   for waits in [1, 1, 2] { press_after(tab, waits) }
 
@@ -80,7 +80,7 @@ test "a try with no misses takes the steps and the time that the plan shows" {
 }
 
 test "a missed word adds the time that the plan shows for one miss" {
-  tab = open_trial()
+  tab = try_stop_help()
   tab.click("Watch a miss")
   wait(30s)
   expect score(tab) == ["4 waits and 3 presses", "+ 3 waits and 1 press", "7 waits and 4 presses"]
@@ -88,7 +88,7 @@ test "a missed word adds the time that the plan shows for one miss" {
 }
 
 test "the switch doesn't disturb a demonstration" {
-  tab = open_trial()
+  tab = try_stop_help()
   tab.click("Watch it")
   tab.press("space")
   expect tab.is_visible("Wait…")
@@ -99,7 +99,7 @@ test "the switch doesn't disturb a demonstration" {
 }
 
 test "a wrong word is said, and is owned up to" {
-  tab = open_trial()
+  tab = try_stop_help()
   tab.press("enter")
   for waits in [2, 1, 1, 2] { press_after(tab, waits) }
 
@@ -109,14 +109,14 @@ test "a wrong word is said, and is owned up to" {
 
 test "a tap on the switch is one press" {
   set_time_limit(120s)
-  tab = open_trial()
+  tab = try_stop_help()
   tab.tap("Switch")
   tab.tap("Switch")
   expect score(tab)[1] == "0 waits and 1 press"
 }
 
 test "resting on the switch is one press" {
-  tab = open_trial()
+  tab = try_stop_help()
   tab.press("space")
   tab.key_down("space")
   for _ in 0..5 { tab.key_repeat("space") }
@@ -126,7 +126,7 @@ test "resting on the switch is one press" {
 }
 
 test "the switch works wherever the focus is, but a resting page's buttons keep their keys" {
-  tab = open_trial()
+  tab = try_stop_help()
   tab.press_in("Length of a step", "space")
   tab.press_in("Pause", "space")
   expect score(tab)[1] == "0 waits and 1 press" and tab.is_visible("Pause")
@@ -145,14 +145,14 @@ test "after the parent has clicked Undo, the child's switch starts the scan and 
 }
 
 test "a control that's worked from the keyboard keeps the focus" {
-  tab = open_trial()
+  tab = try_stop_help()
   tab.press("shift+tab")
   tab.press("space")
   expect tab.is_focused("Say the words aloud") and not tab.is_checked("Say the words aloud")
 }
 
 test "after Escape, the child's press goes on with the scan wherever the focus was" {
-  tab = open_trial()
+  tab = try_stop_help()
   for label in ["Switch", "Say the words aloud"] { tab.click(label) }
 
   tab.press("escape")
@@ -161,7 +161,7 @@ test "after Escape, the child's press goes on with the scan wherever the focus w
 }
 
 test "Escape or leaving the tab pauses, and going on costs no press" {
-  tab = open_trial()
+  tab = try_stop_help()
   tab.press("space")
   wait(2100ms)
   tab.press("escape")
@@ -175,7 +175,7 @@ test "Escape or leaving the tab pauses, and going on costs no press" {
 }
 
 test "a scan doesn't go on behind the question about replacing the plan" {
-  tab = open_trial()
+  tab = try_stop_help()
   for label in ["Switch", "File", "Go back to the example"] { tab.click(label) }
 
   wait(1m)
@@ -184,7 +184,7 @@ test "a scan doesn't go on behind the question about replacing the plan" {
 }
 
 test "a try ends when its screen is left, its phrase is changed or the board is repainted" {
-  tab = open_trial()
+  tab = try_stop_help()
   tab.press("space")
   tab.click("Plan")
   tab.click("Try it")
@@ -210,7 +210,7 @@ test "with no phrases, the child can say anything" {
 }
 
 test "each chosen word is said aloud, unless that's turned off" {
-  tab = open_trial()
+  tab = try_stop_help()
   tab.click("Watch it")
   wait(7s)
   tab.click("Say the words aloud")

@@ -1,6 +1,6 @@
 import json
 import test_tabs { BrowserTab, css, open_tab, wait }
-import ./page_helpers { locked, open_s, open_with, saved_plan, star, starred, words_in }
+import ./page_helpers { locked, open_lone_stop, open_with, saved_plan, star, starred, words_in }
 import ./plan { Plan, example_plan }
 import ./rules/board { Paint }
 import ./rules/layout { Layout }
@@ -99,7 +99,7 @@ test "if nothing is found, the page says that the stars or locks may be why" {
 }
 
 test "a third group is ruled out by an urgent word's misses, unless there are none" {
-  tab = open_s()
+  tab = open_lone_stop()
   show_suggestions(tab)
   expect (tab.texts(css(".saving")).last() else "").ends_with(" 20 → 0 waits")
   star(tab, ["stop"])

@@ -1,6 +1,8 @@
 // How phrases are read, as it shows on the page.
 import test_tabs { BrowserTab, css, wait }
-import ./page_helpers { board_a, board_b, marked, open_example, open_with, totals }
+import ./page_helpers {
+  marked, multiword_board, open_example, open_with, shared_picture_board, totals,
+}
 import ./plan { Plan }
 import ./rules/patterns { Pattern }
 import ./rules/typing { read_grid }
@@ -18,7 +20,7 @@ fn counts(tab: BrowserTab) -> List<Text> {
 }
 
 // Has the page say a phrase, and returns the words that it said.
-fn watch(tab: BrowserTab, phrase: Str) -> List<Text> {
+fn watch_phrase(tab: BrowserTab, phrase: Str) -> List<Text> {
   tab.click("Try “{phrase}”")
   tab.click("Say the words aloud")
   tab.click("Watch it")
@@ -27,13 +29,13 @@ fn watch(tab: BrowserTab, phrase: Str) -> List<Text> {
 }
 
 test "“No, more!” isn't said as “no more”" {
-  tab = open_board(board_a, "No, more!\nNo. More\nno more x3")
+  tab = open_board(multiword_board, "No, more!\nNo. More\nno more x3")
   expect counts(tab) == ["×2 1 4", "×3 2 2"]
-  expect watch(tab, "No, more!") == ["no", "more"]
+  expect watch_phrase(tab, "No, more!") == ["no", "more"]
 }
 
 test "a mark parts a square's words unless the square has it, and a hyphen doesn't" {
-  tab = open_board(board_a, "Yes please!\nyes, please\nMr. Bean\nMr Bean\nice-cream")
+  tab = open_board(multiword_board, "Yes please!\nyes, please\nMr. Bean\nMr Bean\nice-cream")
   expect counts(tab) == ["×1 1 2", "×1 – –", "×2 2 2", "×1 3 2"]
   expect marked(tab, ".phrases") == ["yes", "please"]
   expect tab.texts(css(".phrases tbody tr"))[1].ends_with("×1 – – – –")
@@ -42,7 +44,8 @@ test "a mark parts a square's words unless the square has it, and a hyphen doesn
 test "a picture stands for its square's word, where it's counted, tried and printed" {
   tab = open_example("I 🚫 want more")
   expect counts(tab) == ["×1 15 8"] and marked(tab, ".phrases") == []
-  expect watch(tab, "I 🚫 want more") == ["I", "not", "want", "more"] and tab.is_visible("Said it!")
+  expect watch_phrase(tab, "I 🚫 want more") == ["I", "not", "want", "more"]
+    and tab.is_visible("Said it!")
   tab.click("Print")
   expect tab.texts(css(".phrase-list .said")) == ["I", "not", "want", "more"]
 }
@@ -53,20 +56,20 @@ test "a picture, its word and the two together are the same phrase" {
 }
 
 test "a picture that two squares share is missing, unless it's beside its word" {
-  tab = open_board(board_b, "I 😊 good\nI good 😊\n🎉\nI 😊")
+  tab = open_board(shared_picture_board, "I 😊 good\nI good 😊\n🎉\nI 😊")
   expect counts(tab) == ["×2 2 4", "×1 2 2", "×1 1 2"] and marked(tab, ".phrases") == ["😊"]
-  expect watch(tab, "I 😊") == ["I"] and tab.is_visible("Said part of it")
+  expect watch_phrase(tab, "I 😊") == ["I"] and tab.is_visible("Said part of it")
 }
 
 test "a list's number isn't counted or said, and other numbers are" {
   tab = open_board("I, want, more\n1, 2, 3", "1. I want more\n2) more\n2 more\n3.")
   expect counts(tab) == ["×1 3 6", "×1 2 2", "×1 4 4", "×1 3 2"]
-  expect watch(tab, "I want more") == ["I", "want", "more"]
+  expect watch_phrase(tab, "I want more") == ["I", "want", "more"]
 }
 
 test "a pasted list's numbers, bullets and counts aren't taken for words" {
   tab = open_example("1. I want more x5\n➢ Help\n☐ yes (x5)\nno x2.")
   expect counts(tab) == ["×5 7 6", "×1 8 2", "×5 4 2", "×2 5 2"]
   expect totals(tab)[1..3] == ["73", "46"] and marked(tab, ".phrases") == []
-  expect watch(tab, "➢ Help") == ["help"] and tab.is_visible("Said it!")
+  expect watch_phrase(tab, "➢ Help") == ["help"] and tab.is_visible("Said it!")
 }

@@ -1,6 +1,8 @@
 import json
 import test_tabs { BrowserTab, css, open_tab, wait }
-import ./page_helpers { board_a, board_b, choose_example, open_copy, save_new_board, saved_plan }
+import ./page_helpers {
+  choose_example, multiword_board, open_copy, save_new_board, saved_plan, shared_picture_board,
+}
 import ./plan { Plan, example_plan }
 import ./rules/patterns { Pattern }
 import ./rules/steps { Pace }
@@ -8,7 +10,9 @@ import ./rules/typing { read_grid }
 
 with test_tabs
 
-const words_of_a: List<Text> = ["no", "more", "no more", "yes please", "Mr. Bean", "ice cream"]
+const multiword_squares: List<Text> = [
+  "no", "more", "no more", "yes please", "Mr. Bean", "ice cream",
+]
 
 fn words(tab: BrowserTab) -> List<Text> { tab.texts(css(".easel .square button .word")) }
 
@@ -16,35 +20,35 @@ fn is_asking(tab: BrowserTab) -> Bool { tab.is_visible("Keep my plan") }
 
 test "the example asks before it replaces a plan, and can save a copy first" {
   tab = open_tab("/")
-  save_new_board(tab, board_a)
-  expect not is_asking(tab) and words(tab) == words_of_a
+  save_new_board(tab, multiword_board)
+  expect not is_asking(tab) and words(tab) == multiword_squares
 
   choose_example(tab)
   expect is_asking(tab)
   tab.press("escape")
   tab.reload()
-  expect words(tab) == words_of_a
+  expect words(tab) == multiword_squares
 
   choose_example(tab)
   tab.click("Save a copy and replace it")
   expect saved_plan(tab) == example_plan() and tab.is_visible(css(".welcome"))
   open_copy(tab, tab.downloads()[0].text())
-  expect not is_asking(tab) and words(tab) == words_of_a
+  expect not is_asking(tab) and words(tab) == multiword_squares
 }
 
 test "a new board asks first, and keeps its typing if the plan is kept" {
   tab = open_tab("/")
-  save_new_board(tab, board_a)
-  save_new_board(tab, board_b)
+  save_new_board(tab, multiword_board)
+  save_new_board(tab, shared_picture_board)
   expect is_asking(tab)
   tab.click("Keep my plan")
-  expect tab.value("Words") == board_b and words(tab) == words_of_a
+  expect tab.value("Words") == shared_picture_board and words(tab) == multiword_squares
 
   tab.click("Save")
   tab.click("Replace it")
   expect words(tab) == ["happy", "good", "I", "🎉"] and not tab.is_visible(css("dialog"))
   tab.click("Undo")
-  expect words(tab) == words_of_a
+  expect words(tab) == multiword_squares
 }
 
 test "a tab asks about what another has painted, even if it slept through that" {
@@ -65,8 +69,8 @@ fn plan_with(words: Str, phrases: Str) -> Plan {
 fn Way.take_in(self, tab: BrowserTab) {
   match self {
     :example => choose_example(tab)
-    :file => open_copy(tab, json.encode(plan_with(board_b, "I")))
-    :new_board => save_new_board(tab, board_b)
+    :file => open_copy(tab, json.encode(plan_with(shared_picture_board, "I")))
+    :new_board => save_new_board(tab, shared_picture_board)
   }
 }
 
@@ -74,8 +78,8 @@ fn Way.leaves(self, before: Plan) -> Plan {
   phrases = if before.phrases == example_plan().phrases { "" } else { copy before.phrases }
   match self {
     :example => example_plan()
-    :file => plan_with(board_b, "I")
-    :new_board => Plan { ..plan_with(board_b, phrases), pace: before.pace }
+    :file => plan_with(shared_picture_board, "I")
+    :new_board => Plan { ..plan_with(shared_picture_board, phrases), pace: before.pace }
   }
 }
 
@@ -88,7 +92,7 @@ fn saved_plans() -> List<Plan> {
     Plan { ..example, phrases: "{example.phrases}\nhug" },
     Plan { ..example, pace: Pace { step_tenths: 31 } },
     Plan { ..example, pace: Pace { passes: :twice } },
-    plan_with(board_b, "I"),
+    plan_with(shared_picture_board, "I"),
   ]
 }
 
@@ -122,7 +126,7 @@ test "the page asks just when a parent's own plan would be lost, whoever saved i
 
 test "each answer does what it says, and nothing else" {
   set_time_limit(120s)
-  (way, answer, before) = (each(Way.all), each(Answer.all), plan_with(board_a, "no"))
+  (way, answer, before) = (each(Way.all), each(Answer.all), plan_with(multiword_board, "no"))
   tab = open_tab("/")
   tab.store(:local, "plan", json.encode(before))
   way.take_in(tab)
@@ -133,7 +137,7 @@ test "each answer does what it says, and nothing else" {
     expect saved_plan(tab) == way.leaves(before) and not tab.is_visible(css("dialog"))
     tab.click("Undo")
   } else if way == :new_board {
-    expect tab.value("Words") == board_b
+    expect tab.value("Words") == shared_picture_board
   }
 
   expect saved_plan(tab) == before and tab.is_disabled("Undo")
@@ -143,7 +147,7 @@ test "what another tab saves during the question is copied, or is asked about ag
   set_time_limit(120s)
   (way, answer) = (each(Way.all), each<Answer>(:replace, :copy_first))
   tab = open_tab("/")
-  tab.store(:local, "plan", json.encode(plan_with(board_a, "no")))
+  tab.store(:local, "plan", json.encode(plan_with(multiword_board, "no")))
   way.take_in(tab)
   newer = plan_with("stop, go", "go x9")
   tab.store(:local, "plan", json.encode(newer), is_heard: each(true, false))
@@ -178,9 +182,9 @@ test "a saved plan that can't be read isn't taken for the example" {
 
 test "a file that isn't a plan asks nothing" {
   tab = open_tab("/")
-  save_new_board(tab, board_a)
+  save_new_board(tab, multiword_board)
   open_copy(tab, "scribble")
-  expect not is_asking(tab) and words(tab) == words_of_a
+  expect not is_asking(tab) and words(tab) == multiword_squares
 }
 
 test "the question says what will be replaced" {
@@ -191,7 +195,7 @@ test "the question says what will be replaced" {
   )
 
   tab = open_tab("/")
-  slow = Plan { ..plan_with(board_a, "no"), pace: Pace { step_tenths: 31 } }
+  slow = Plan { ..plan_with(multiword_board, "no"), pace: Pace { step_tenths: 31 } }
   tab.store(:local, "plan", json.encode(slow))
   way.take_in(tab)
   expect tab.texts(css(".question p"))

@@ -12,8 +12,7 @@ with test_tabs
 
 const three: List<Text> = ["hurt", "stop", "help"]
 
-// This is a copy that was saved before there were stars and locks.
-const old_copy = `{"board":{"grid":{"columns":2,"squares":[{"text":"yes","picture":""},{"text":"no","picture":""}]},"paints":["yellow","green"],"order":["yellow","green"]},"phrases":"no x2","pace":{"step_tenths":15,"misses_in_ten":1}}`
+const copy_from_before_stars = `{"board":{"grid":{"columns":2,"squares":[{"text":"yes","picture":""},{"text":"no","picture":""}]},"paints":["yellow","green"],"order":["yellow","green"]},"phrases":"no x2","pace":{"step_tenths":15,"misses_in_ten":1}}`
 
 test "urgent words are starred and listed on Plan and Print, and change no count" {
   tab = open_tab("/")
@@ -62,14 +61,19 @@ test "a copy has the stars, and an older copy or a new board has none" {
   open_copy(other, tab.downloads()[0].text())
   expect starred(other) == three
 
-  if each(true, false) { open_copy(other, old_copy) } else { save_new_board(other, "hurt, stop") }
+  if each(true, false) {
+    open_copy(other, copy_from_before_stars)
+  } else {
+    save_new_board(other, "hurt, stop")
+  }
+
   other.click("Replace it")
   expect other.count(css(".easel .word")) == 2 and not saved_plan(other).board.is_protected()
 }
 
 test "a plan that was saved before there were stars still opens" {
   tab = open_blank_tab()
-  tab.store(:local, "plan", old_copy)
+  tab.store(:local, "plan", copy_from_before_stars)
   tab.visit("/")
   expect words_in(tab, :green) == ["no"] and totals(tab)[1] == "2" and starred(tab) == []
 }

@@ -15,7 +15,7 @@ pub fn small_board() -> Board {
 }
 
 // Yellow is "stop", and green is "go", "more" and "help".
-pub fn board_s() -> Board {
+pub fn lone_stop_board() -> Board {
   words = ["stop", "", "", "go", "more", "help"]
   Pattern.rows.apply(Grid { columns: 3, squares: words.map(text => Word.parse(text)) })
 }

@@ -1,5 +1,5 @@
 import ./board { Paint }
-import ./helpers { board_from, board_s }
+import ./helpers { board_from, lone_stop_board }
 import ./layout { Layout }
 import ./patches { Neighbors }
 import ./phrases { read_phrases }
@@ -157,8 +157,8 @@ fn best_groups(board: Board, text: Str, pace: Pace) -> List<List<Int>> {
 }
 
 test "a group is added behind an urgent word only if the child never misses" {
-  starred = board_s().with_stars([0], true)
-  expect best_groups(board_s(), "more x10", Pace {})[0][0] == 4
+  starred = lone_stop_board().with_stars([0], true)
+  expect best_groups(lone_stop_board(), "more x10", Pace {})[0][0] == 4
   expect best_groups(starred, "more x10", Pace {}) == []
   groups = best_groups(starred, "more x10", Pace { misses_in_ten: 0 })
   expect groups[0] == [0] and groups[1][0] == 4
@@ -203,5 +203,5 @@ test "rows that a lock has cut up are joined until there's a paint for each piec
 }
 
 test "nothing is suggested when every group is locked" {
-  expect suggest(board_s().protecting([], Paint.all), "more").is_empty()
+  expect suggest(lone_stop_board().protecting([], Paint.all), "more").is_empty()
 }
