@@ -1,6 +1,9 @@
 import json
 import test_tabs { BrowserTab, css, open_tab, role, wait }
-import ./page_helpers { marked, open_example, open_with, totals }
+import ./page_helpers {
+  marked, open_example, open_with, plan_with, saved_plan, show_suggestions, store_plan,
+  suggestions_tab, totals,
+}
 import ./plan { Plan }
 import ./rules/patterns { Pattern }
 import ./rules/steps { Pace }
@@ -9,16 +12,15 @@ import ./rules/typing { read_grid }
 with test_tabs
 
 // The board is two rows of two, and each step takes 2 seconds.
-fn open_suggestions(phrases: Str) -> BrowserTab {
-  board = Pattern.rows.apply(read_grid("I want\nyes no"))
-  tab = open_with(Plan { board, phrases, pace: Pace { step_tenths: 20, misses_in_ten: 0 } })
-  tab.click(css("[role=tab]", showing: "Suggestions"))
-  wait(1s)
+fn suggest_for_four_words(phrases: Str) -> BrowserTab {
+  pace = Pace { step_tenths: 20, misses_in_ten: 0 }
+  tab = open_with(Plan { ..plan_with("I want\nyes no", phrases), pace })
+  show_suggestions(tab)
   tab
 }
 
 test "a suggestion saves just what it says, moves no word, and can be undone" {
-  tab = open_suggestions("yes x5\nno x4\nI")
+  tab = suggest_for_four_words("yes x5\nno x4\nI")
   expect totals(tab)[..2] == ["46.0 s", "13"]
   expect tab.texts(css(".saving"))[0] == "Saves 16.0 s a day 13 → 5 waits"
   expect tab.texts(css(".suggestion .hint"))[0] == "Scans green, yellow. Slows down “I”."
@@ -32,7 +34,7 @@ test "a suggestion saves just what it says, moves no word, and can be undone" {
 }
 
 test "a suggestion names the words that it repaints" {
-  tab = open_suggestions("no x9")
+  tab = suggest_for_four_words("no x9")
   expect tab.texts(css(".suggestion h3"))[..2] == ["Change only the order", "Repaint a few words"]
   tab.click("Use this: Change only the order")
   wait(1s)
@@ -41,7 +43,7 @@ test "a suggestion names the words that it repaints" {
 }
 
 test "a comparison shows each phrase before and after" {
-  tab = open_suggestions("yes x5\nno x4\nI")
+  tab = suggest_for_four_words("yes x5\nno x4\nI")
   tab.click("Compare: Change only the order")
   expect tab.texts(css("dialog tbody tr"))
     == ["yes ×5 4.0 s 2.0 s", "no ×4 6.0 s 4.0 s", "I ×1 2.0 s slower 4.0 s"]
@@ -56,8 +58,7 @@ test "a comparison shows each phrase before and after" {
 test "a comparison marks missing words, and gives no time for a phrase that can't be said" {
   set_time_limit(120s)
   tab = open_example("I don't want more\nzebra\nyes x10")
-  tab.click(css("[role=tab]", showing: "Suggestions"))
-  wait(1s)
+  show_suggestions(tab)
   tab.click("Compare: Change only the order")
   expect [1, 2, 3].map(row => marked(tab, "dialog tr:nth-child({row})"))
     == [["don't"], ["zebra"], []]
@@ -70,8 +71,7 @@ test "a comparison marks missing words, and gives no time for a phrase that can'
 test "a comparison gives the day's steps and the slowest word, and the tab the best saving" {
   set_time_limit(120s)
   tab = open_tab("/")
-  tab.click(css("[role=tab]", showing: "Suggestions"))
-  wait(1s)
+  show_suggestions(tab)
   best = tab.texts(css(".saving b"))[3].replace("Saves", "save").replace(" a day", "")
   expect tab.texts(css("[role=tab] .badge")) == [best]
 
@@ -83,7 +83,7 @@ test "a comparison gives the day's steps and the slowest word, and the tab the b
 }
 
 test "old suggestions go as soon as the board changes" {
-  tab = open_suggestions("yes x5\nno x4\nI")
+  tab = suggest_for_four_words("yes x5\nno x4\nI")
   expect tab.is_visible(css(".suggestion"))
   tab.click("Columns")
   expect tab.is_visible("Looking for quicker groups…") and not tab.is_visible(css(".suggestion"))
@@ -92,7 +92,7 @@ test "old suggestions go as soon as the board changes" {
 }
 
 test "a comparison closes for good if another tab changes the plan" {
-  tab = open_suggestions("yes x5\nno x4\nI")
+  tab = suggest_for_four_words("yes x5\nno x4\nI")
   tab.click("Compare: Change only the order")
   open_tab("/").type("Misses for every 10 presses", "1")
   wait(1s)
@@ -101,8 +101,8 @@ test "a comparison closes for good if another tab changes the plan" {
 
 // A tab that's frozen in the background doesn't hear of another tab's change.
 test "a suggestion isn't used if another tab has changed the board, the phrases or the pace" {
-  tab = open_suggestions("yes x5\nno x4\nI")
-  saved = json.decode<Plan>(tab.stored(:local, "plan") else "")
+  tab = suggest_for_four_words("yes x5\nno x4\nI")
+  saved = saved_plan(tab)
   changed = json.encode(
     each(
       Plan { ..saved, board: Pattern.rows.apply(read_grid("yes no\nI want")) },
@@ -121,25 +121,24 @@ test "a suggestion isn't used if another tab has changed the board, the phrases 
 }
 
 test "a suggestion is still used if another tab has only retyped the same phrases" {
-  tab = open_suggestions("yes x5\nno x4\nI")
-  saved = json.decode<Plan>(tab.stored(:local, "plan") else "")
+  tab = suggest_for_four_words("yes x5\nno x4\nI")
+  saved = saved_plan(tab)
   retyped = Plan { ..saved, phrases: "yes x5\n\nno x4\nI x1" }
-  tab.store(:local, "plan", json.encode(retyped), is_heard: false)
+  store_plan(tab, retyped, is_heard: false)
   tab.click("Use this: Change only the order")
   expect tab.is_visible("Regrouped, which saves 16.0 s a day.") and totals(tab)[1] == "5"
 }
 
 test "a board that can't be bettered gets no suggestions" {
-  tab = open_suggestions("I x5\nwant")
+  tab = suggest_for_four_words("I x5\nwant")
   expect tab.is_visible("No quicker grouping was found for these phrases.")
-  expect tab.texts(css("[role=tab]", showing: "Suggestions")) == ["Suggestions"]
+  expect tab.texts(suggestions_tab()) == ["Suggestions"]
 }
 
 test "each of the example's suggestions gives the total that it promises" {
   set_time_limit(120s)
   tab = open_tab("/")
-  tab.click(css("[role=tab]", showing: "Suggestions"))
-  wait(1s)
+  show_suggestions(tab)
   titles = tab.texts(css(".suggestion h3"))
   promises = tab.texts(css(".saving"))
   expect titles.size == 4
@@ -157,7 +156,7 @@ test "wherever a phrase has a time, its missing words are marked, and saying not
   typed = words.filter(word => not word.is_empty())
   missing = typed.filter(word => word is "juice" | "now")
 
-  tab = open_suggestions("{typed.join(" ")}\nyes x99")
+  tab = suggest_for_four_words("{typed.join(" ")}\nyes x99")
   tab.click("Compare: Change only the order")
   expect_honest(tab, "dialog tbody tr:first-child", typed, missing)
   tab.click("Close")

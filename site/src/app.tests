@@ -1,5 +1,5 @@
 import test_tabs { css, open_tab, wait }
-import ./page_helpers { open_small, star }
+import ./page_helpers { open_small, show_suggestions, star, suggestions_tab }
 
 with test_tabs
 
@@ -16,7 +16,7 @@ test "every screen fits a phone" {
   tab = open_tab("/")
   tab.resize(360, 740)
   expect not tab.overflows_horizontally(css("html, .phrases"))
-  for screen in [css("[role=tab]", showing: "Suggestions"), "Try it", "Print"] {
+  for screen in [suggestions_tab(), "Try it", "Print"] {
     tab.click(screen)
     wait(1s)
     expect not tab.overflows_horizontally(css("html"))
@@ -27,8 +27,7 @@ test "a comparison fits a phone" {
   set_time_limit(120s)
   tab = open_tab("/")
   tab.resize(360, 740)
-  tab.click(css("[role=tab]", showing: "Suggestions"))
-  wait(1s)
+  show_suggestions(tab)
   tab.click("Compare: Repaint freely")
   (frame, table) = (tab.bounding_box(css("dialog")), tab.bounding_box(css("dialog table")))
   expect table.x + table.width < frame.x + frame.width - 10.0
@@ -39,8 +38,7 @@ test "a comparison's urgent words fit a phone too" {
   tab = open_tab("/")
   star(tab, ["hurt", "all done"])
   tab.resize(360, 740)
-  tab.click(css("[role=tab]", showing: "Suggestions"))
-  wait(1s)
+  show_suggestions(tab)
   tab.click("Compare: Repaint freely")
   (frame, table) = (tab.bounding_box(css(".sides")), tab.bounding_box(css(".urgent-changes table")))
   expect table.width <= frame.width and not tab.overflows_horizontally(css("html"))

@@ -1,7 +1,9 @@
 // A second click or tap on the spot where a dialog or a menu has just been.
-import json
 import test_tabs { BrowserTab, css, open_blank_tab, open_tab, wait }
-import ./page_helpers { Hand, choose_example, middle_of, open_touch_screen, saved_plan, words_in }
+import ./page_helpers {
+  Hand, choose_example, middle_of, open_touch_screen, saved_plan, show_suggestions, store_plan,
+  words_in,
+}
 import ./plan { Plan, example_plan }
 import ./rules/steps { Pace }
 
@@ -17,8 +19,7 @@ fn Hand.hit_twice(self, tab: BrowserTab, target: Str) -> (F64, F64) {
 }
 
 fn open_comparison(tab: BrowserTab) {
-  tab.click(css("[role=tab]", showing: "Suggestions"))
-  wait(1s)
+  show_suggestions(tab)
   tab.click("Compare: Repaint freely")
 }
 
@@ -78,7 +79,7 @@ type Scene =
 fn Scene.open(self, size: (Int, Int), browser: Str) -> BrowserTab {
   tab = open_blank_tab(browser: browser)
   tab.resize(size.0, size.1)
-  tab.store(:local, "plan", json.encode(Plan { ..example_plan(), pace: Pace { step_tenths: 20 } }))
+  store_plan(tab, Plan { ..example_plan(), pace: Pace { step_tenths: 20 } })
   tab.visit("/")
   match self {
     :menu => tab.click("File")
@@ -95,7 +96,7 @@ fn Scene.open(self, size: (Int, Int), browser: Str) -> BrowserTab {
       if self == :replacing_during_a_trial { tab.click("Try it") }
       choose_example(tab)
       if self == :replacing_what_has_changed {
-        tab.store(:local, "plan", json.encode(Plan { ..example_plan(), phrases: "hug" }))
+        store_plan(tab, Plan { ..example_plan(), phrases: "hug" })
       }
     }
     :comparison => open_comparison(tab)
@@ -155,7 +156,7 @@ test "whatever was behind a dialog ignores just a second hit that's both soon an
     (550ms, 0.0, false),
     (0ms, 40.0, false),
   ] {
-    tab.store(:local, "plan", json.encode(example_plan()))
+    store_plan(tab, example_plan())
     tab.reload()
     open_comparison(tab)
     wait(1s)

@@ -1,9 +1,8 @@
 // The proofs stop where the page draws their answers. These tests read the figures back on plans
 // that are drawn at random, and work them out again from "How it counts" in the README.
-import json
 import random
 import test_tabs { BrowserTab, css, wait }
-import ./page_helpers { open_with, saved_plan, totals }
+import ./page_helpers { open_with, saved_plan, show_suggestions, totals }
 import ./plan { Plan }
 import ./rules/board { Board, Paint }
 import ./rules/helpers { board_from }
@@ -164,8 +163,7 @@ test "the words that would wait longer, and the urgent ones, agree with a plain 
   words = plain.board.grid.filled()
   before = Sample { ..plain, board: plain.board.with_stars([words[3], words[8]], true) }
   tab = before.open()
-  tab.click(css("[role=tab]", showing: "Suggestions"))
-  wait(1s)
+  show_suggestions(tab)
   expect tab.texts(css(".urgent-words li"))
     == before.board.stars.map(square => "w{square} {before.cost(square)}")
   title = tab.texts(css(".suggestion h3")).last() else panic("nothing was suggested")
@@ -198,15 +196,14 @@ test "all that's said of the best suggestion is true of the plan that it leaves"
   set_time_limit(120s)
   before = sample_from(each(0..sample_count), each(Passes.all))
   tab = before.open()
-  tab.click(css("[role=tab]", showing: "Suggestions"))
-  wait(1s)
+  show_suggestions(tab)
   title = tab.texts(css(".suggestion h3")).last() else panic("nothing was suggested")
   (saving, hint) = (tab.texts(css(".saving b")).last(), tab.texts(css(".suggestion .hint")).last())
   tab.click("Compare: {title}")
   (captions, rows) = (tab.texts(css("figcaption > *")), tab.texts(css("dialog tbody tr")))
   tab.click(css("dialog .primary"))
 
-  saved = json.decode<Plan>(tab.stored(:local, "plan") else "")
+  saved = saved_plan(tab)
   after = Sample { ..before, board: saved.board }
   expect after.board.grid == before.board.grid and after.day_steps().0 < before.day_steps().0
   expect saving == "Saves {wording.time(before.day_ms() - after.day_ms())} a day"

@@ -1,10 +1,9 @@
 // Pressing the big switch by touch. These use the example, at 1.5 seconds a step.
 import test_tabs { BrowserTab, css, wait }
 import ./page_helpers { open_touch_screen }
+import ./trial_helpers { example_step }
 
 with test_tabs
-
-const step = 1500ms
 
 fn try_on_a_tablet(phrase: Str) -> BrowserTab {
   tab = open_touch_screen(820, 1180)
@@ -29,12 +28,12 @@ test "a child who presses with two fingers says “no”, and not “yes”" {
   press_with_two_fingers(tab)
   expect tab.count(css(".lit")) == 6 and this_try(tab) == "0 waits and 0 presses"
 
-  wait(step * 4 + step / 2)
+  wait(example_step * 4 + example_step / 2)
   press_with_two_fingers(tab)
   expect tab.texts(css(".lit .word")) == ["yes"] and tab.count(css(".spoken")) == 0
   expect this_try(tab) == "4 waits and 1 press"
 
-  wait(step + step / 2)
+  wait(example_step + example_step / 2)
   press_with_two_fingers(tab)
   expect tab.is_visible("Said it!") and this_try(tab) == "5 waits and 2 presses"
 }

@@ -2,10 +2,9 @@
 import test_tabs { BrowserTab, css, open_tab }
 import ./page_helpers { open_small, saved_plan, tile }
 import ./plan { example_plan }
+import ./trial_helpers { twice_setting }
 
 with test_tabs
-
-const setting = "Go through a group twice"
 
 // A test has no volume key, so F2 stands in for it.
 test "after the parent has touched a key, the child's switch starts the scan and undoes nothing" {
@@ -21,11 +20,11 @@ test "after the parent has touched a key, the child's switch starts the scan and
 
 test "nor does it turn off the setting that the parent has just clicked" {
   tab = open_tab("/")
-  for label in ["Try it", setting] { tab.click(label) }
+  for label in ["Try it", twice_setting] { tab.click(label) }
 
   tab.press(each("shift", "alt", "ctrl", "escape", "down", "F2"))
   tab.press(each("space", "enter"))
-  expect tab.is_checked(setting) and tab.is_visible("Pause")
+  expect tab.is_checked(twice_setting) and tab.is_visible("Pause")
 }
 
 test "a setting that's reached with Tab takes Space, and no scan starts" {
@@ -35,7 +34,7 @@ test "a setting that's reached with Tab takes Space, and no scan starts" {
 
   for key in ["tab", "space"] { tab.press(key) }
 
-  expect tab.is_checked(setting) and tab.is_visible("Press to start")
+  expect tab.is_checked(twice_setting) and tab.is_visible("Press to start")
 }
 
 // Keys that take the focus to no other control. The last two leave the page.
@@ -55,8 +54,8 @@ test "whatever the parent last clicked, and whatever keys they've touched, a pre
   set_time_limit(120s)
   clicks = each<List<Text>>(
     ["Say the words aloud"],
-    ["Go through a group twice"],
-    ["Switch", "Go through a group twice"],
+    [twice_setting],
+    ["Switch", twice_setting],
     ["Undo"],
     ["Undo", "Undo", "Redo"],
     ["File"],
@@ -83,7 +82,7 @@ test "whatever the parent last clicked, and whatever keys they've touched, a pre
 
 test "any control that's reached with Tab keeps Space, whatever keys are touched next" {
   set_time_limit(120s)
-  control = each("Undo", "File", setting, "Say the words aloud", "Watch it", "Watch a miss")
+  control = each("Undo", "File", twice_setting, "Say the words aloud", "Watch it", "Watch a miss")
   key = each("tab", "shift+tab")
   tab = try_with_steps_to_undo()
   tab.click(if key == "tab" { "Try it" } else { "Say the words aloud" })

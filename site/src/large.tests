@@ -1,5 +1,5 @@
 import test_tabs { BrowserTab, css, wait }
-import ./page_helpers { is_inside, open_with, totals }
+import ./page_helpers { is_inside, open_with, show_suggestions, suggestions_tab, totals }
 import ./plan { Plan }
 import ./rules/grid { Grid }
 import ./rules/patterns { Pattern }
@@ -21,7 +21,7 @@ test "the largest board is counted and improved" {
 
   // The first words average 2 waits, and the last ones 4.5 + 5.5.
   expect totals(tab)[1..3] == ["7,200", "2,400"]
-  tab.click(css("[role=tab]", showing: "Suggestions"))
+  tab.click(suggestions_tab())
   tab.click("Columns")
   wait(1s)
   expect tab.is_visible(css(".suggestion"))
@@ -32,8 +32,7 @@ test "the largest board is improved within its stars and locks, and every star i
   large = largest_plan()
   stars = List.filled_by(30, at => 90 + at)
   tab = open_with(Plan { ..large, board: large.board.protecting(stars, [:teal]) })
-  tab.click(css("[role=tab]", showing: "Suggestions"))
-  wait(1s)
+  show_suggestions(tab)
   tab.click("Compare: Repaint freely")
   expect tab.count(css(".urgent-changes tbody tr")) == 30
 }
@@ -43,8 +42,7 @@ test "on the largest board, the largest group is gone through twice, and can be 
   large = largest_plan()
   board = large.board.painted(large.board.grid.filled(), :yellow)
   tab = open_with(Plan { ..large, board, pace: Pace { passes: :twice } })
-  tab.click(css("[role=tab]", showing: "Suggestions"))
-  wait(1s)
+  show_suggestions(tab)
   expect tab.is_visible(css(".suggestion"))
 
   for label in ["Try it", "Switch", "Switch"] { tab.click(label) }

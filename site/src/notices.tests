@@ -1,7 +1,6 @@
-import json
 import test_tabs { BrowserTab, css, open_tab }
 import ./page_helpers {
-  locked, open_lone_stop, open_small, saved_plan, star, starred, tile, words_in,
+  locked, open_lone_stop, open_small, saved_plan, star, starred, store_plan, tile, words_in,
 }
 import ./plan { Plan }
 
@@ -90,7 +89,7 @@ test "a word that another tab has just starred isn't removed without a warning" 
   tab = open_lone_stop()
   retype(tab, "halt\ngo, more, help")
   other = Plan { ..saved_plan(tab), board: saved_plan(tab).board.with_stars([0], true) }
-  tab.store(:local, "plan", json.encode(other), is_heard: false)
+  store_plan(tab, other, is_heard: false)
   tab.click("Save")
   expect saved_plan(tab) == other and tab.is_visible("This removes an urgent word: “stop”.")
   tab.click("Save")
@@ -100,7 +99,7 @@ test "a word that another tab has just starred isn't removed without a warning" 
 test "a notice goes by the stars that are saved, even if this tab slept through them" {
   tab = open_lone_stop()
   other = Plan { ..saved_plan(tab), board: saved_plan(tab).board.protecting([4], [:green]) }
-  tab.store(:local, "plan", json.encode(other), is_heard: false)
+  store_plan(tab, other, is_heard: false)
   tab.click("Rows")
   expect notices(tab) == ["That cleared the lock on green."] and starred(tab) == ["more"]
 }

@@ -1,13 +1,20 @@
 import json
-import test_tabs { BoundingBox, BrowserTab, css, open_blank_tab }
+import test_tabs { BoundingBox, BrowserTab, css, open_blank_tab, wait }
 import ./plan { Plan, example_plan }
 import ./rules/board { Paint }
 import ./rules/helpers { lone_stop_board, small_board }
+import ./rules/patterns { Pattern }
 import ./rules/steps { Pace }
+import ./rules/typing { read_grid }
 
 // These two boards are as a parent would type them.
 pub const multiword_board = "no, more, no more\nyes please, Mr. Bean, ice cream"
 pub const shared_picture_board = "😊 happy, 😊 good\nI, 🎉"
+
+// The board is grouped by its rows.
+pub fn plan_with(words: Str, phrases: Str) -> Plan {
+  Plan { board: Pattern.rows.apply(read_grid(words)), phrases }
+}
 
 // Opens the page on `small_board`, at 2 seconds a step and with no misses.
 pub fn open_small(phrases: Str = "want more x3\nstop help") -> BrowserTab {
@@ -21,11 +28,30 @@ pub fn open_small(phrases: Str = "want more x3\nstop help") -> BrowserTab {
 // Opens the page on the example's board and pace.
 pub fn open_example(phrases: Str) -> BrowserTab { open_with(Plan { ..example_plan(), phrases }) }
 
-pub fn open_with(plan: Plan) -> BrowserTab {
+// Opens the page on `lone_stop_board`, at the example's pace.
+pub fn open_lone_stop(phrases: Str = "more x10") -> BrowserTab {
+  open_with(Plan { board: lone_stop_board(), phrases })
+}
+
+// Opens the example on a touch screen of this size.
+pub fn open_touch_screen(width: Int, height: Int) -> BrowserTab {
   tab = open_blank_tab()
-  tab.store(:local, "plan", json.encode(plan))
+  tab.add_touch_screen()
+  tab.resize(width, height)
   tab.visit("/")
   tab
+}
+
+pub fn open_with(plan: Plan) -> BrowserTab {
+  tab = open_blank_tab()
+  store_plan(tab, plan)
+  tab.visit("/")
+  tab
+}
+
+// Saves a plan as another tab would. A tab that's frozen in the background doesn't hear of that.
+pub fn store_plan(tab: BrowserTab, plan: Plan, is_heard: Bool = true) {
+  tab.store(:local, "plan", json.encode(plan), is_heard: is_heard)
 }
 
 pub fn saved_plan(tab: BrowserTab) -> Plan { json.decode<Plan>(tab.stored(:local, "plan") else "") }
@@ -45,6 +71,14 @@ pub fn open_copy(tab: BrowserTab, text: Str) {
   tab.add_file("plan.json", "application/json", text.bytes)
   tab.click("File")
   tab.type("Open a copy", "plan.json")
+}
+
+pub fn suggestions_tab() -> Text { css("[role=tab]", showing: "Suggestions") }
+
+// This waits for the search to end.
+pub fn show_suggestions(tab: BrowserTab) {
+  tab.click(suggestions_tab())
+  wait(1s)
 }
 
 // The day's time, its waits, its presses and the time that's lost to misses.
@@ -84,23 +118,9 @@ pub fn starred(tab: BrowserTab, place: Str = ".easel") -> List<Text> {
   tab.texts(css("{place} .square:has(.star) .word"))
 }
 
-// Opens the page on `lone_stop_board`, at the example's pace.
-pub fn open_lone_stop(phrases: Str = "more x10") -> BrowserTab {
-  open_with(Plan { board: lone_stop_board(), phrases })
-}
-
 // The groups that are shown as locked.
 pub fn locked(tab: BrowserTab) -> List<Text> {
   tab.texts(css(".groups li:has(.lock[aria-pressed=true]) .brush"))
-}
-
-// Opens the example on a touch screen of this size.
-pub fn open_touch_screen(width: Int, height: Int) -> BrowserTab {
-  tab = open_blank_tab()
-  tab.add_touch_screen()
-  tab.resize(width, height)
-  tab.visit("/")
-  tab
 }
 
 pub type Hand = mouse | finger

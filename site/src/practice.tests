@@ -1,5 +1,6 @@
 import test_tabs { BrowserTab, css, open_tab, wait }
 import ./page_helpers { is_inside, marked, open_example, open_small }
+import ./trial_helpers { example_step, lit, press_after, score, small_step, try_stop_help }
 
 with test_tabs, Voice = Listener {}
 
@@ -9,17 +10,6 @@ Listener is Voice {
   fn say(edit self, text: Str) { @heard.push(text) }
 }
 
-// "stop help" is counted as 4 waits and 3 presses, and each step takes 2 seconds.
-fn try_stop_help() -> BrowserTab {
-  tab = open_small()
-  tab.click("Try “stop help”")
-  tab
-}
-
-fn lit(tab: BrowserTab) -> List<Text> { tab.texts(css(".lit .word")) }
-
-fn score(tab: BrowserTab) -> List<Text> { tab.texts(css(".score dd")) }
-
 // Every word in the message, whether it's said, still to say or missing.
 fn message(tab: BrowserTab) -> List<Text> {
   tab.texts(css(".message .spoken, .message .unspoken, .message s"))
@@ -27,12 +17,6 @@ fn message(tab: BrowserTab) -> List<Text> {
 
 // What the switch reads, and the verdict.
 fn ending(tab: BrowserTab) -> List<Text> { tab.texts(css("#switch, .verdict")) }
-
-// Lets this many steps go by, and presses halfway through the next.
-fn press_after(tab: BrowserTab, waits: Int) {
-  wait(2s * waits + 1s)
-  tab.press("space")
-}
 
 test "the highlight steps through the groups, and then through a group's words" {
   tab = try_stop_help()
@@ -58,7 +42,7 @@ test "the message and the board show which word comes next" {
   tab = try_stop_help()
   expect tab.texts(css(".wanted .word")) == ["stop"]
   tab.press("space")
-  for waits in [1, 1] { press_after(tab, waits) }
+  for waits in [1, 1] { press_after(tab, waits, small_step) }
 
   expect tab.texts(css(".wanted .word")) == ["help"]
   expect (tab.texts(css(".spoken")), tab.texts(css(".unspoken"))) == (["stop"], ["help"])
@@ -67,7 +51,7 @@ test "the message and the board show which word comes next" {
 test "a try with no misses takes the steps and the time that the plan shows" {
   tab = try_stop_help()
   tab.press("space")
-  for waits in [1, 1, 2] { press_after(tab, waits) }
+  for waits in [1, 1, 2] { press_after(tab, waits, small_step) }
 
   expect tab.texts(css(".spoken")) == ["stop", "help"]
   expect score(tab) == ["4 waits and 3 presses", "4 waits and 3 presses"]
@@ -101,7 +85,7 @@ test "the switch doesn't disturb a demonstration" {
 test "a wrong word is said, and is owned up to" {
   tab = try_stop_help()
   tab.press("enter")
-  for waits in [2, 1, 1, 2] { press_after(tab, waits) }
+  for waits in [2, 1, 1, 2] { press_after(tab, waits, small_step) }
 
   expect tab.texts(css(".spoken")) == ["help", "stop", "help"]
   expect tab.is_visible("That took 16.0 s, with 1 stray press that the count can’t foresee.")
@@ -204,7 +188,7 @@ test "with no phrases, the child can say anything" {
   tab = open_small("")
   tab.click("Try it")
   tab.press("space")
-  for waits in [0, 0, 2] { press_after(tab, waits) }
+  for waits in [0, 0, 2] { press_after(tab, waits, small_step) }
 
   expect tab.texts(css(".spoken")) == ["I", "help"] and score(tab) == ["2 waits and 3 presses"]
 }
@@ -248,10 +232,7 @@ test "a child says the rest of a phrase in the counted steps" {
   tab = open_example("I don't want more")
   tab.click("Try it")
   tab.click("Switch")
-  for waits in [0, 0, 1, 0, 4, 2] {
-    wait(1500ms * waits + 750ms)
-    tab.press("space")
-  }
+  for waits in [0, 0, 1, 0, 4, 2] { press_after(tab, waits, example_step) }
 
   expect score(tab) == ["7 waits and 6 presses", "7 waits and 6 presses"]
   expect ending(tab)[0] == "Said part of it"
@@ -349,7 +330,7 @@ test "on a phone, no word of a long phrase is pushed out of sight, and the board
       expect is_inside(box, frame)
     }
 
-    press_after(tab, 2)
+    press_after(tab, 2, small_step)
     for _ in 0..12 { tab.press("space") }
 
     expect tab.bounding_box(css(".stage .board")) == board

@@ -1,5 +1,6 @@
 import test_tabs { css }
 import ./page_helpers { open_small, star, starred }
+import ./trial_helpers { twice_setting }
 
 with test_tabs
 
@@ -51,7 +52,7 @@ test "the guide asks for a second pass just when the child has one" {
 
   tab = open_small()
   tab.click("Try it")
-  if is_on { tab.click("Go through a group twice") }
+  if is_on { tab.click(twice_setting) }
   tab.click("Print")
   steps = tab.texts(css(".how li"))
   expect steps[3..] == last_steps

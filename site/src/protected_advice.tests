@@ -1,6 +1,8 @@
-import json
 import test_tabs { BrowserTab, css, open_tab, wait }
-import ./page_helpers { locked, open_lone_stop, open_with, saved_plan, star, starred, words_in }
+import ./page_helpers {
+  locked, open_lone_stop, open_with, saved_plan, show_suggestions, star, starred, store_plan,
+  words_in,
+}
 import ./plan { Plan, example_plan }
 import ./rules/board { Paint }
 import ./rules/layout { Layout }
@@ -10,11 +12,6 @@ with test_tabs
 
 // These are "hurt", "stop" and "help".
 const three_stars: List<Int> = [21, 27, 28]
-
-fn show_suggestions(tab: BrowserTab) {
-  tab.click(css("[role=tab]", showing: "Suggestions"))
-  wait(1s)
-}
 
 fn open_protected(stars: [Int], locks: [Paint]) -> BrowserTab {
   tab = open_with(Plan { ..example_plan(), board: example_plan().board.protecting(stars, locks) })
@@ -123,7 +120,7 @@ test "a suggestion isn't used if another tab has changed the stars or the locks"
     board: each(board.with_stars([21], true), board.with_lock(:green, true)),
   }
 
-  tab.store(:local, "plan", json.encode(changed), is_heard: false)
+  store_plan(tab, changed, is_heard: false)
   tab.click("Use this: Change only the order")
   expect saved_plan(tab) == changed and tab.is_disabled("Undo")
   expect tab.is_visible("The plan has just changed, so that suggestion wasn’t used.")

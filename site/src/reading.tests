@@ -1,17 +1,10 @@
 // How phrases are read, as it shows on the page.
 import test_tabs { BrowserTab, css, wait }
 import ./page_helpers {
-  marked, multiword_board, open_example, open_with, shared_picture_board, totals,
+  marked, multiword_board, open_example, open_with, plan_with, shared_picture_board, totals,
 }
-import ./plan { Plan }
-import ./rules/patterns { Pattern }
-import ./rules/typing { read_grid }
 
 with test_tabs
-
-fn open_board(words: Str, phrases: Str) -> BrowserTab {
-  open_with(Plan { board: Pattern.rows.apply(read_grid(words)), phrases })
-}
 
 // Each phrase's times a day, waits and presses.
 fn counts(tab: BrowserTab) -> List<Text> {
@@ -29,13 +22,15 @@ fn watch_phrase(tab: BrowserTab, phrase: Str) -> List<Text> {
 }
 
 test "“No, more!” isn't said as “no more”" {
-  tab = open_board(multiword_board, "No, more!\nNo. More\nno more x3")
+  tab = open_with(plan_with(multiword_board, "No, more!\nNo. More\nno more x3"))
   expect counts(tab) == ["×2 1 4", "×3 2 2"]
   expect watch_phrase(tab, "No, more!") == ["no", "more"]
 }
 
 test "a mark parts a square's words unless the square has it, and a hyphen doesn't" {
-  tab = open_board(multiword_board, "Yes please!\nyes, please\nMr. Bean\nMr Bean\nice-cream")
+  tab = open_with(
+    plan_with(multiword_board, "Yes please!\nyes, please\nMr. Bean\nMr Bean\nice-cream")
+  )
   expect counts(tab) == ["×1 1 2", "×1 – –", "×2 2 2", "×1 3 2"]
   expect marked(tab, ".phrases") == ["yes", "please"]
   expect tab.texts(css(".phrases tbody tr"))[1].ends_with("×1 – – – –")
@@ -56,13 +51,13 @@ test "a picture, its word and the two together are the same phrase" {
 }
 
 test "a picture that two squares share is missing, unless it's beside its word" {
-  tab = open_board(shared_picture_board, "I 😊 good\nI good 😊\n🎉\nI 😊")
+  tab = open_with(plan_with(shared_picture_board, "I 😊 good\nI good 😊\n🎉\nI 😊"))
   expect counts(tab) == ["×2 2 4", "×1 2 2", "×1 1 2"] and marked(tab, ".phrases") == ["😊"]
   expect watch_phrase(tab, "I 😊") == ["I"] and tab.is_visible("Said part of it")
 }
 
 test "a list's number isn't counted or said, and other numbers are" {
-  tab = open_board("I, want, more\n1, 2, 3", "1. I want more\n2) more\n2 more\n3.")
+  tab = open_with(plan_with("I, want, more\n1, 2, 3", "1. I want more\n2) more\n2 more\n3."))
   expect counts(tab) == ["×1 3 6", "×1 2 2", "×1 4 4", "×1 3 2"]
   expect watch_phrase(tab, "I want more") == ["I", "want", "more"]
 }

@@ -1,12 +1,11 @@
 import json
 import test_tabs { BrowserTab, css, open_tab, wait }
 import ./page_helpers {
-  choose_example, multiword_board, open_copy, save_new_board, saved_plan, shared_picture_board,
+  choose_example, multiword_board, open_copy, plan_with, save_new_board, saved_plan,
+  shared_picture_board, store_plan,
 }
 import ./plan { Plan, example_plan }
-import ./rules/patterns { Pattern }
 import ./rules/steps { Pace }
-import ./rules/typing { read_grid }
 
 with test_tabs
 
@@ -54,19 +53,14 @@ test "a new board asks first, and keeps its typing if the plan is kept" {
 test "a tab asks about what another has painted, even if it slept through that" {
   tab = open_tab("/")
   painted = Plan { ..example_plan(), board: example_plan().board.painted([0], :blue) }
-  tab.store(:local, "plan", json.encode(painted), is_heard: each(true, false))
+  store_plan(tab, painted, is_heard: each(true, false))
   choose_example(tab)
   expect is_asking(tab) and saved_plan(tab) == painted
 }
 
-// Every way to replace a plan.
-type Way = example | file | new_board
+type WayToReplace = example | file | new_board
 
-fn plan_with(words: Str, phrases: Str) -> Plan {
-  Plan { board: Pattern.rows.apply(read_grid(words)), phrases }
-}
-
-fn Way.take_in(self, tab: BrowserTab) {
+fn WayToReplace.take_in(self, tab: BrowserTab) {
   match self {
     :example => choose_example(tab)
     :file => open_copy(tab, json.encode(plan_with(shared_picture_board, "I")))
@@ -74,7 +68,7 @@ fn Way.take_in(self, tab: BrowserTab) {
   }
 }
 
-fn Way.leaves(self, before: Plan) -> Plan {
+fn WayToReplace.leaves(self, before: Plan) -> Plan {
   phrases = if before.phrases == example_plan().phrases { "" } else { copy before.phrases }
   match self {
     :example => example_plan()
@@ -114,9 +108,9 @@ fn copies(tab: BrowserTab) -> List<Plan> {
 
 test "the page asks just when a parent's own plan would be lost, whoever saved it" {
   set_time_limit(120s)
-  (way, before, is_heard) = (each(Way.all), each(saved_plans()), each(true, false))
+  (way, before, is_heard) = (each(WayToReplace.all), each(saved_plans()), each(true, false))
   tab = open_tab("/")
-  tab.store(:local, "plan", json.encode(before), is_heard: is_heard)
+  store_plan(tab, before, is_heard: is_heard)
   way.take_in(tab)
 
   is_at_risk = before != example_plan() and before != way.leaves(before)
@@ -126,9 +120,10 @@ test "the page asks just when a parent's own plan would be lost, whoever saved i
 
 test "each answer does what it says, and nothing else" {
   set_time_limit(120s)
-  (way, answer, before) = (each(Way.all), each(Answer.all), plan_with(multiword_board, "no"))
+  (way, answer, before) =
+    (each(WayToReplace.all), each(Answer.all), plan_with(multiword_board, "no"))
   tab = open_tab("/")
-  tab.store(:local, "plan", json.encode(before))
+  store_plan(tab, before)
   way.take_in(tab)
   answer.give(tab)
 
@@ -145,12 +140,12 @@ test "each answer does what it says, and nothing else" {
 
 test "what another tab saves during the question is copied, or is asked about again" {
   set_time_limit(120s)
-  (way, answer) = (each(Way.all), each<Answer>(:replace, :copy_first))
+  (way, answer) = (each(WayToReplace.all), each<Answer>(:replace, :copy_first))
   tab = open_tab("/")
-  tab.store(:local, "plan", json.encode(plan_with(multiword_board, "no")))
+  store_plan(tab, plan_with(multiword_board, "no"))
   way.take_in(tab)
   newer = plan_with("stop, go", "go x9")
-  tab.store(:local, "plan", json.encode(newer), is_heard: each(true, false))
+  store_plan(tab, newer, is_heard: each(true, false))
   answer.give(tab)
 
   if answer == :replace {
@@ -168,7 +163,7 @@ test "a saved plan that can't be read isn't taken for the example" {
   set_time_limit(120s)
   tab = open_tab("/")
   tab.store(:local, "plan", "scribble", is_heard: each(true, false))
-  way = each(Way.all)
+  way = each(WayToReplace.all)
   way.take_in(tab)
   expect tab.stored(:local, "plan") == "scribble"
 
@@ -188,7 +183,7 @@ test "a file that isn't a plan asks nothing" {
 }
 
 test "the question says what will be replaced" {
-  (way, says) = each<(Way, Text)>(
+  (way, says) = each<(WayToReplace, Text)>(
     (:example, "The example will replace your board, your phrases and your pace."),
     (:file, "The copy that you chose will replace your board, your phrases and your pace."),
     (:new_board, "The new board will replace your board."),
@@ -196,7 +191,7 @@ test "the question says what will be replaced" {
 
   tab = open_tab("/")
   slow = Plan { ..plan_with(multiword_board, "no"), pace: Pace { step_tenths: 31 } }
-  tab.store(:local, "plan", json.encode(slow))
+  store_plan(tab, slow)
   way.take_in(tab)
   expect tab.texts(css(".question p"))
     == ["{says} Your board has “no”, “more”, “no more” and 3 others."]
@@ -204,7 +199,7 @@ test "the question says what will be replaced" {
 
 test "the question leaves out what will stay the same" {
   tab = open_tab("/")
-  tab.store(:local, "plan", json.encode(Plan { ..example_plan(), phrases: "hug" }))
+  store_plan(tab, Plan { ..example_plan(), phrases: "hug" })
   choose_example(tab)
   expect tab.texts(css(".question p")) == ["The example will replace your phrases."]
 }

@@ -1,8 +1,7 @@
-import json
 import test_tabs { css, open_blank_tab, open_tab }
 import ./page_helpers {
-  choose_example, open_copy, open_small, save_new_board, saved_plan, star, starred, tile, totals,
-  words_in,
+  choose_example, open_copy, open_small, save_new_board, saved_plan, star, starred, store_plan,
+  tile, totals, words_in,
 }
 import ./plan { Plan, example_plan }
 import ./rules/editing { with_grid }
@@ -114,7 +113,7 @@ test "a star goes on the word that was clicked, even if another tab has moved or
     each<(Text, List<Text>)>(("stop, help, I", ["stop"]), ("I want go\nmore - run", []))
   saved = saved_plan(tab)
   retyped = Plan { ..saved, board: with_grid(saved.board, read_grid(text)) }
-  tab.store(:local, "plan", json.encode(retyped), is_heard: false)
+  store_plan(tab, retyped, is_heard: false)
   star(tab, ["stop"])
   expect starred(tab) == expected and saved_plan(tab).board.grid == retyped.board.grid
 }

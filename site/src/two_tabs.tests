@@ -1,10 +1,10 @@
-import json
 import test_tabs { BrowserTab, css, open_tab }
-import ./page_helpers { open_small, saved_plan }
+import ./page_helpers { open_small, saved_plan, store_plan }
 import ./plan { Plan }
 import ./rules/editing { with_word }
 import ./rules/steps { Pace }
 import ./rules/word { Word }
+import ./trial_helpers { twice_setting }
 
 with test_tabs
 
@@ -41,7 +41,7 @@ test "Undo keeps a change that this tab didn't hear of" {
   tab = open_small()
   tab.click("Columns")
   changed = Plan { ..saved_plan(tab), phrases: "I x99" }
-  tab.store(:local, "plan", json.encode(changed), is_heard: false)
+  store_plan(tab, changed, is_heard: false)
   tab.click("Undo")
   expect saved_plan(tab) == changed and tab.is_disabled("Undo")
 }
@@ -86,7 +86,7 @@ fn Act.finish(self, tab: BrowserTab) {
     :add_word => tab.click("Add “now”")
     :step => tab.type("Length of a step", "50")
     :misses => tab.type("Misses for every 10 presses", "5")
-    :passes => tab.click("Go through a group twice")
+    :passes => tab.click(twice_setting)
     :words | :phrases => tab.click("Save")
   }
 }
@@ -113,7 +113,7 @@ test "whatever a tab does, it keeps the rest of another's work, and so does its 
     other.phrases += "\nI want juice"
   }
 
-  tab.store(:local, "plan", json.encode(other), is_heard: is_heard)
+  store_plan(tab, other, is_heard: is_heard)
   act.finish(tab)
   after = saved_plan(tab)
   expect act == :pattern or after.board.paints[6] == :gray

@@ -4,7 +4,7 @@ import ./helpers { small_board }
 import ./patterns { Pattern }
 import ./word { Word }
 
-const names: List<Text> = ["I", "want", "go", "more", "stop", "help", "yes", "no"]
+const pool: List<Text> = ["I", "want", "go", "more", "stop", "help", "yes", "no"]
 
 type Name = Int where 0 <= it < 8
 type Color = Int where 0 <= it < 5
@@ -26,7 +26,7 @@ fn square_of(grid: Grid, name: Str) -> Int? {
 fn grid_from(drawn: [Name?]) -> Grid? {
   squares = List.filled_by(drawn.size, at => {
     if drawn[at] is some(name) and not drawn[..at].has(name) {
-      Word.parse(names[name])
+      Word.parse(pool[name])
     } else {
       none
     }
@@ -51,17 +51,17 @@ test "through any changes, a star stays with its word and a lock with its group"
   var stars: List<Text> = ["go", "stop"], locks: List<Paint> = [:green, :blue]
   for step in steps {
     match step {
-      :star(name, is_urgent) => if square_of(board.grid, names[name]) is some(square) {
+      :star(name, is_urgent) => if square_of(board.grid, pool[name]) is some(square) {
         board = board.with_stars([square], is_urgent)
-        stars.retain(word => word != names[name])
-        if is_urgent { stars.push(names[name]) }
+        stars.retain(word => word != pool[name])
+        if is_urgent { stars.push(pool[name]) }
       }
       :lock(color, is_locked) => {
         board = board.with_lock(Paint.all[color], is_locked)
         locks.retain(paint => paint != Paint.all[color])
         if is_locked { locks.push(Paint.all[color]) }
       }
-      :paint(name, color) => if square_of(board.grid, names[name]) is some(square) {
+      :paint(name, color) => if square_of(board.grid, pool[name]) is some(square) {
         board = board.painted([square], Paint.all[color])
       }
       :put_first(color) => board = board.reordered([Paint.all[color]] + board.order)
@@ -72,7 +72,7 @@ test "through any changes, a star stays with its word and a lock with its group"
         locks.retain(paint => outlasts(board, paint, grid))
         board = with_grid(board, grid)
       }
-      :add(name) => if with_word(board, Word { text: names[name] }) is some(added) {
+      :add(name) => if with_word(board, Word { text: pool[name] }) is some(added) {
         expect locks.all(paint => is_unchanged(board, added, paint))
         board = added
       }
