@@ -33,7 +33,7 @@ test "a comparison fits a phone" {
   expect table.x + table.width < frame.x + frame.width - 10.0
 }
 
-test "a comparison's urgent words fit a phone too" {
+test "a comparison's urgent words fit a phone" {
   set_time_limit(120s)
   tab = open_tab("/")
   star(tab, ["hurt", "all done"])

@@ -1,10 +1,11 @@
-// Pressing the big switch by touch. These use the example, at 1.5 seconds a step.
+// Pressing the big switch by touch.
 import test_tabs { BrowserTab, css, wait }
 import ./page_helpers { open_touch_screen }
-import ./trial_helpers { example_step }
+import ./trial_helpers { example_step, score, try_stop_help }
 
 with test_tabs
 
+// This uses the example.
 fn try_on_a_tablet(phrase: Str) -> BrowserTab {
   tab = open_touch_screen(820, 1180)
   for label in ["Try it", "Say the words aloud"] { tab.tap(label) }
@@ -135,4 +136,12 @@ test "in any order of touching and lifting, there's a press just when the bare s
       pointer.lift(tab)
     }
   }
+}
+
+test "a tap on the switch is one press" {
+  set_time_limit(120s)
+  tab = try_stop_help()
+  tab.tap("Switch")
+  tab.tap("Switch")
+  expect score(tab)[1] == "0 waits and 1 press"
 }

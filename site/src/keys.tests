@@ -2,7 +2,7 @@
 import test_tabs { BrowserTab, css, open_tab }
 import ./page_helpers { open_small, saved_plan, tile }
 import ./plan { example_plan }
-import ./trial_helpers { twice_setting }
+import ./trial_helpers { score, try_stop_help, twice_setting }
 
 with test_tabs
 
@@ -18,7 +18,7 @@ test "after the parent has touched a key, the child's switch starts the scan and
   expect tab.is_visible("Pause")
 }
 
-test "nor does it turn off the setting that the parent has just clicked" {
+test "after the parent has touched a key, the child's switch leaves the clicked setting on" {
   tab = open_tab("/")
   for label in ["Try it", twice_setting] { tab.click(label) }
 
@@ -104,4 +104,49 @@ test "in a menu that was opened with a click, a button that's reached with Tab k
   for key in ["tab", "tab", "tab", "space"] { tab.press(key) }
 
   expect tab.is_visible("Replace your plan?")
+}
+
+test "resting on the switch is one press" {
+  tab = try_stop_help()
+  tab.press("space")
+  tab.key_down("space")
+  for _ in 0..5 { tab.key_repeat("space") }
+
+  tab.key_up("space")
+  expect score(tab)[1] == "0 waits and 1 press"
+}
+
+test "the switch works wherever the focus is, but a resting page's buttons keep their keys" {
+  tab = try_stop_help()
+  tab.press_in("Length of a step", "space")
+  tab.press_in("Pause", "space")
+  expect score(tab)[1] == "0 waits and 1 press" and tab.is_visible("Pause")
+  for key in ["escape", "tab", "enter"] { tab.press(key) }
+
+  expect tab.is_visible("Press to start")
+}
+
+test "after the parent has clicked Undo, the child's switch starts the scan and undoes nothing" {
+  tab = open_small()
+  for label in ["Columns", "Rows", "Try it", "Undo"] { tab.click(label) }
+
+  saved = tab.stored(:local, "plan")
+  tab.press("space")
+  expect tab.stored(:local, "plan") == saved and tab.is_visible("Pause")
+}
+
+test "a control that's worked from the keyboard keeps the focus" {
+  tab = try_stop_help()
+  tab.press("shift+tab")
+  tab.press("space")
+  expect tab.is_focused("Say the words aloud") and not tab.is_checked("Say the words aloud")
+}
+
+test "after Escape, the child's press goes on with the scan wherever the focus was" {
+  tab = try_stop_help()
+  for label in ["Switch", "Say the words aloud"] { tab.click(label) }
+
+  tab.press("escape")
+  tab.press("space")
+  expect tab.is_visible("Pause") and not tab.is_checked("Say the words aloud")
 }

@@ -1,4 +1,4 @@
-import test_tabs { BrowserTab, css, open_tab }
+import test_tabs { BrowserTab, css }
 import ./page_helpers { open_small, totals, words_in }
 
 with test_tabs
@@ -110,21 +110,4 @@ test "a pattern regroups the words where they are" {
   tab.click("Columns")
   expect words_in(tab, :yellow) == ["I", "more", "help"]
   expect tab.texts(css(".easel .word")) == ["I", "want", "go", "more", "stop", "help"]
-}
-
-test "a run of changes to the pace is one undo" {
-  tab = open_small()
-  tab.type("Length of a step", "30")
-  tab.type("Length of a step", "40")
-  tab.click("Undo")
-  expect totals(tab)[0] == "41.0 s" and tab.is_disabled("Undo")
-}
-
-test "two tabs build on each other's changes, and can't undo them" {
-  first = open_small()
-  second = open_tab("/")
-  first.click("Columns")
-  second.type("Length of a step", "10")
-  expect words_in(second, :yellow) == ["I", "more", "help"]
-  expect first.value("Length of a step") == "10" and first.is_disabled("Undo")
 }

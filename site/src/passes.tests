@@ -35,7 +35,7 @@ fn lit_in_next_steps(tab: BrowserTab, steps: Int) -> List<Text> {
   seen
 }
 
-test "an opened group's words are lit twice with it on, and once with it off" {
+test "an opened group's words are lit twice if the child goes through twice, and else once" {
   is_on = each(true, false)
   tab = try_with_twice_setting("Anything at all", is_on: is_on)
   tab.click("Switch")
@@ -55,7 +55,7 @@ test "a press in the second pass says the word, and the next opening gets two pa
   expect lit_in_next_steps(tab, 13) == green + green + [yellow.join(" ")]
 }
 
-test "a phrase with no misses takes as long either way" {
+test "a phrase with no misses takes as long with two passes as with one" {
   tab = try_with_twice_setting("I want more", is_on: each(true, false))
   tab.click("Watch it")
   wait(30s)
@@ -64,7 +64,7 @@ test "a phrase with no misses takes as long either way" {
   expect tab.is_visible("That took 15.0 s, in exactly the counted steps.")
 }
 
-test "a wrong group gets its two passes too" {
+test "a group that's opened by mistake gets as many passes as any other" {
   (is_on, waits_inside, total) = each((true, 12, 16), (false, 6, 10))
   tab = try_with_twice_setting("Yes", is_on: is_on)
   tab.click("Switch")
@@ -74,7 +74,7 @@ test "a wrong group gets its two passes too" {
   expect tab.has_text(css(".verdict"), "with 1 stray press ")
 }
 
-test "a new board keeps it, and a word that's alone still takes one press" {
+test "a new board keeps the second pass, and a word that's alone still takes one press" {
   tab = try_with_twice_setting("Anything at all")
   tab.click("Plan")
   save_new_board(tab, "stop\ngo, more, help")
@@ -122,7 +122,7 @@ test "a word that's missed in both passes costs opening its group again" {
   expect score(tab) == ["4 waits and 2 presses", "+ 16 waits and 1 press", "20 waits and 3 presses"]
 }
 
-test "changing it stops a try, here or from another tab, and so do Undo and Redo" {
+test "a try stops when the second pass is turned on or off, even by Undo, Redo or another tab" {
   tab = try_with_twice_setting("Yes", is_on: false)
   other = try_with_twice_setting("Yes", is_on: false)
   for (changer, label, is_on) in [
@@ -140,7 +140,7 @@ test "changing it stops a try, here or from another tab, and so do Undo and Redo
   }
 }
 
-test "each change is one step of Undo, even between changes to the length of a step" {
+test "turning the second pass on or off is one step of Undo, even between a slider's changes" {
   tab = try_with_twice_setting("Yes", is_on: false)
   tab.type("Length of a step", "20")
   for _ in 0..2 { tab.click(twice_setting) }
@@ -155,7 +155,7 @@ test "each change is one step of Undo, even between changes to the length of a s
   expect tab.is_disabled("Undo")
 }
 
-test "it lasts through a reload, and goes into a saved copy" {
+test "“Go through a group twice” lasts through a reload, and goes into a saved copy" {
   tab = try_with_twice_setting("Yes")
   tab.reload()
   for label in ["Try it", "File", "Save a copy"] { tab.click(label) }
@@ -168,7 +168,7 @@ test "it lasts through a reload, and goes into a saved copy" {
   }
 }
 
-test "going back to the example asks first, and then turns it off" {
+test "going back to the example asks first, and then turns off the second pass" {
   tab = try_with_twice_setting("Yes")
   choose_example(tab)
   expect tab.texts(css(".question p"))
@@ -177,7 +177,7 @@ test "going back to the example asks first, and then turns it off" {
   expect not tab.is_checked(twice_setting) and saved_plan(tab) == example_plan()
 }
 
-test "it's off in a copy or a saved plan from before there was such a setting" {
+test "a copy or a saved plan from before “Go through a group twice” has it off" {
   tab = try_with_twice_setting("Yes")
   if each(true, false) {
     open_copy(tab, copy_from_before_passes)
@@ -189,7 +189,7 @@ test "it's off in a copy or a saved plan from before there was such a setting" {
   expect tab.texts(css(".stage .word")) == ["yes", "no"] and not tab.is_checked(twice_setting)
 }
 
-test "a tab that hears of the change looks for suggestions again" {
+test "a tab that hears that the second pass was turned on looks for suggestions again" {
   set_time_limit(120s)
   tab = open_tab("/")
   show_suggestions(tab)
@@ -199,7 +199,7 @@ test "a tab that hears of the change looks for suggestions again" {
   expect tab.is_visible(css(".suggestion"))
 }
 
-test "it works from the keys, once a scan has been paused" {
+test "“Go through a group twice” works from the keys, once a scan has been paused" {
   tab = try_with_twice_setting("Yes", is_on: false)
   tab.click("Switch")
   for key in ["escape", "shift+tab", "shift+tab", "space"] { tab.press(key) }
@@ -209,7 +209,7 @@ test "it works from the keys, once a scan has been paused" {
     and tab.is_visible("Press to start")
 }
 
-test "it fits a phone, under the length of a step, and works by touch" {
+test "“Go through a group twice” fits a phone, under the length of a step, and works by touch" {
   set_time_limit(120s)
   tab = open_blank_tab()
   tab.add_touch_screen()

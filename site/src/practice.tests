@@ -91,59 +91,6 @@ test "a wrong word is said, and is owned up to" {
   expect tab.is_visible("That took 16.0 s, with 1 stray press that the count can’t foresee.")
 }
 
-test "a tap on the switch is one press" {
-  set_time_limit(120s)
-  tab = try_stop_help()
-  tab.tap("Switch")
-  tab.tap("Switch")
-  expect score(tab)[1] == "0 waits and 1 press"
-}
-
-test "resting on the switch is one press" {
-  tab = try_stop_help()
-  tab.press("space")
-  tab.key_down("space")
-  for _ in 0..5 { tab.key_repeat("space") }
-
-  tab.key_up("space")
-  expect score(tab)[1] == "0 waits and 1 press"
-}
-
-test "the switch works wherever the focus is, but a resting page's buttons keep their keys" {
-  tab = try_stop_help()
-  tab.press_in("Length of a step", "space")
-  tab.press_in("Pause", "space")
-  expect score(tab)[1] == "0 waits and 1 press" and tab.is_visible("Pause")
-  for key in ["escape", "tab", "enter"] { tab.press(key) }
-
-  expect tab.is_visible("Press to start")
-}
-
-test "after the parent has clicked Undo, the child's switch starts the scan and undoes nothing" {
-  tab = open_small()
-  for label in ["Columns", "Rows", "Try it", "Undo"] { tab.click(label) }
-
-  saved = tab.stored(:local, "plan")
-  tab.press("space")
-  expect tab.stored(:local, "plan") == saved and tab.is_visible("Pause")
-}
-
-test "a control that's worked from the keyboard keeps the focus" {
-  tab = try_stop_help()
-  tab.press("shift+tab")
-  tab.press("space")
-  expect tab.is_focused("Say the words aloud") and not tab.is_checked("Say the words aloud")
-}
-
-test "after Escape, the child's press goes on with the scan wherever the focus was" {
-  tab = try_stop_help()
-  for label in ["Switch", "Say the words aloud"] { tab.click(label) }
-
-  tab.press("escape")
-  tab.press("space")
-  expect tab.is_visible("Pause") and not tab.is_checked("Say the words aloud")
-}
-
 test "Escape or leaving the tab pauses, and going on costs no press" {
   tab = try_stop_help()
   tab.press("space")

@@ -118,7 +118,7 @@ test "the page asks just when a parent's own plan would be lost, whoever saved i
   expect saved_plan(tab) == if is_at_risk { copy before } else { way.leaves(before) }
 }
 
-test "each answer does what it says, and nothing else" {
+test "each answer to “Replace your plan?” does what it says, and nothing else" {
   set_time_limit(120s)
   (way, answer, before) =
     (each(WayToReplace.all), each(Answer.all), plan_with(multiword_board, "no"))
@@ -138,7 +138,7 @@ test "each answer does what it says, and nothing else" {
   expect saved_plan(tab) == before and tab.is_disabled("Undo")
 }
 
-test "what another tab saves during the question is copied, or is asked about again" {
+test "what another tab saves during “Replace your plan?” is copied, or is asked about again" {
   set_time_limit(120s)
   (way, answer) = (each(WayToReplace.all), each<Answer>(:replace, :copy_first))
   tab = open_tab("/")
@@ -182,7 +182,7 @@ test "a file that isn't a plan asks nothing" {
   expect not is_asking(tab) and words(tab) == multiword_squares
 }
 
-test "the question says what will be replaced" {
+test "“Replace your plan?” says what will be replaced" {
   (way, says) = each<(WayToReplace, Text)>(
     (:example, "The example will replace your board, your phrases and your pace."),
     (:file, "The copy that you chose will replace your board, your phrases and your pace."),
@@ -197,7 +197,7 @@ test "the question says what will be replaced" {
     == ["{says} Your board has “no”, “more”, “no more” and 3 others."]
 }
 
-test "the question leaves out what will stay the same" {
+test "“Replace your plan?” leaves out what will stay the same" {
   tab = open_tab("/")
   store_plan(tab, Plan { ..example_plan(), phrases: "hug" })
   choose_example(tab)

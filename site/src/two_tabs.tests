@@ -1,5 +1,5 @@
 import test_tabs { BrowserTab, css, open_tab }
-import ./page_helpers { open_small, saved_plan, store_plan }
+import ./page_helpers { open_small, saved_plan, store_plan, words_in }
 import ./plan { Plan }
 import ./rules/editing { with_word }
 import ./rules/steps { Pace }
@@ -132,4 +132,13 @@ test "whatever a tab does, it keeps the rest of another's work, and so does its 
   for _ in 0..3 { tab.press("ctrl+z") }
 
   expect saved_plan(tab) == other
+}
+
+test "two tabs build on each other's changes, and can't undo them" {
+  first = open_small()
+  second = open_tab("/")
+  first.click("Columns")
+  second.type("Length of a step", "10")
+  expect words_in(second, :yellow) == ["I", "more", "help"]
+  expect first.value("Length of a step") == "10" and first.is_disabled("Undo")
 }

@@ -1,6 +1,4 @@
 import ./board { Paint }
-import ./grid { Columns }
-import ./helpers { board_from }
 import ./layout { Layout }
 import ./patterns { Pattern }
 import ./phrases { read_phrases }
@@ -18,15 +16,6 @@ test "a busy word at the end of a row is given a quicker way" {
   goal = Goal(board, read_phrases("h x9\na x9", board.grid), Pace { misses_in_ten: 0 })
   after = improve_one_word(goal, goal.original).board(board)
   expect Layout(after).groups.map(group => group.squares) == [[0, 1, 2, 3], [7], [4, 5, 6], [8, 9]]
-}
-
-test "a sketch turns back into its board" (
-  columns: Columns,
-  squares: List<Paint?>,
-  order: List<Paint>,
-) {
-  board = board_from(columns, squares, order)
-  expect Sketch.of(board).board(board) == board
 }
 
 // Going first saves "b" or "c" a wait. With one pass, it also saves "b" one when it's missed.

@@ -233,7 +233,7 @@ test "every mark parts two words, unless their square has that very mark" {
     == if is_whole { [:square(0)] } else { [:missing("no"), :missing("more")] }
 }
 
-test "a mark parts emoji and signs too, and parts words when it has a square itself" {
+test "a mark parts emoji and signs as it does words, even when it has a square itself" {
   expect parts_of("Mom, & Dad", ["Mom & Dad", "Mom", "Dad"])
     == [:square(1), :missing("&"), :square(2)]
   expect parts_of("+, +", ["+ +", "+"]) == [:square(1), :square(1)]

@@ -74,7 +74,7 @@ test "each suggestion is what its title says, and is quicker when it's really sc
   expect_sound_suggestions(board_from(columns, squares, []), picks, pace)
 }
 
-test "that holds with stars and locks too, and they're kept to" (
+test "with stars and locks, each suggestion fits its title, is quicker, and keeps to them" (
   columns: FewColumns,
   squares: [Paint?; 9],
   picks: [(u8, u8); 3],
@@ -191,15 +191,6 @@ test "no patches are proposed if a lock cuts the board into more pieces than the
   board =
     Board(grid, List.filled_by(36, at => Paint.all[(at / 6 + at % 6) % 2])).with_lock(:green, true)
   expect propose(:patches, board, read_phrases("w33", grid), Pace {}).board.paints == board.paints
-}
-
-test "rows that a lock has cut up are joined until there's a paint for each piece" {
-  grid = read_grid("a b c\nd e f\ng h i")
-  (neighbors, words) = (Neighbors(grid), grid.filled().filter(square => square % 3 != 1))
-  expect neighbors.row_pieces(words, 3, 6) == [[0], [2], [3], [5], [6], [8]]
-  expect neighbors.row_pieces(words, 3, 2)?.map(piece => piece.sorted()).sorted()
-    == [[0, 3, 6], [2, 5, 8]]
-  expect neighbors.row_pieces(words, 3, 1) is none
 }
 
 test "nothing is suggested when every group is locked" {

@@ -27,7 +27,7 @@ test "a single column keeps its longer words whole" {
   expect tidied(tidied("all done,\nmore")) == "all done,\nmore,"
 }
 
-test "each mistake is named" {
+test "each mistake in a typed board is named" {
   expect read_grid("") fails Mistake.no_words
   expect read_grid("-, -\n,") fails Mistake.no_words
   expect read_grid("More, go\nstop, 🍪 more!") fails Mistake.repeated("more!")
