@@ -176,3 +176,18 @@ fn expect_honest(tab: BrowserTab, row: Str, typed: [Text], missing: [Text]) {
   expect marked(tab, row) == missing
   expect text.contains(".0 s") == (missing != typed)
 }
+
+test "the example's four suggestions each save more than the one before" {
+  set_time_limit(120s)
+  tab = open_tab("/")
+  show_suggestions(tab)
+  expect tab.texts(css(".saving")) == [
+    "Saves 3 min 41 s a day 389 → 255 waits",
+    "Saves 4 min 32 s a day 389 → 224 waits",
+    "Saves 4 min 39 s a day 389 → 207 waits",
+    "Saves 5 min 33 s a day 389 → 182 waits",
+  ]
+  expect tab.texts(css(".suggestion h3"))[1] == "Repaint a few words"
+  expect tab.texts(css(".suggestion .hint"))[1]
+    .starts_with("Repaints “like”, “book” and “stop”, and changes the order.")
+}

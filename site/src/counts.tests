@@ -1,5 +1,6 @@
 import test_tabs { BrowserTab, css, open_tab }
 import ./page_helpers { open_small, totals }
+import ./trial_helpers { score }
 
 with test_tabs
 
@@ -49,6 +50,13 @@ test "sorting keeps each phrase with its figures" {
   tab.click("Waits")
   expect tab.texts(css(".phrases .said")) == ["I", "stop", "help"]
   expect column(tab, 3) == ["0", "4"]
+}
+
+test "after sorting, a row's Try button tries that row's phrase" {
+  tab = open_tab("/")
+  tab.click("Waits")
+  tab.click(css(".phrases tbody tr:first-child button"))
+  expect tab.texts(css(".message")) == ["yes"] and score(tab)[0] == "4 waits and 2 presses"
 }
 
 // In rows, a word's waits are its row plus its column. So the phrases take 7, 4, 5, 9, 8, 7, 9, 8,

@@ -1,8 +1,8 @@
 // A second click or tap on the spot where a dialog or a menu has just been.
 import test_tabs { BrowserTab, css, open_blank_tab, open_tab, wait }
 import ./page_helpers {
-  Hand, choose_example, middle_of, open_touch_screen, saved_plan, show_suggestions, store_plan,
-  words_in,
+  Hand, choose_example, middle_of, open_touch_screen, save_phrases, saved_plan, show_suggestions,
+  store_plan, words_in,
 }
 import ./plan { Plan, example_plan }
 import ./rules/steps { Pace }
@@ -27,9 +27,7 @@ test "a double click on “Keep my plan” keeps it, and a later click paints" {
   set_time_limit(120s)
   tab = open_tab("/")
   tab.resize(1366, 850)
-  tab.click("Edit phrases")
-  tab.type("Phrases, one to a line", "help")
-  tab.click("Save")
+  save_phrases(tab, "help")
   before = saved_plan(tab)
   choose_example(tab)
   spot = Hand.mouse.hit_twice(tab, "Keep my plan")

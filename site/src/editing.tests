@@ -1,5 +1,5 @@
 import test_tabs { css, open_tab }
-import ./page_helpers { open_small, totals, words_in }
+import ./page_helpers { open_small, save_new_board, save_phrases, totals, words_in }
 
 with test_tabs
 
@@ -31,6 +31,15 @@ test "a word can't be saved twice, and a board can't be empty" {
   expect tab.is_disabled("Save")
   tab.type("Words", " ")
   expect tab.is_visible("Type at least one word.") and tab.is_disabled("Save")
+}
+
+test "a board with too many rows, or too long a row, can't be saved" {
+  tab = open_tab("/")
+  tab.click("New board")
+  tab.type("Words", "a\nb\nc\nd\ne\nf\ng\nh\ni\nj\nk")
+  expect tab.is_visible("That's 11 rows, and a board can have 10.") and tab.is_disabled("Save")
+  tab.type("Words", "a\nb c d e f g h i j k l m n")
+  expect tab.is_visible("Row 2 has 13 squares, and a row can have 12.") and tab.is_disabled("Save")
 }
 
 test "Escape asks before it throws typing away" {
@@ -98,6 +107,23 @@ test "a missing word can be added to the first gap" {
   tab.click("Add “juice”")
   expect tab.texts(css(".easel .word")) == ["I", "want", "go", "more", "juice", "stop", "help"]
   expect totals(tab)[1] == "5" and not tab.is_visible(css(".missing-words"))
+}
+
+test "of many missing words, three are named and eight can be added" {
+  tab = open_tab("/")
+  save_phrases(tab, "a b c d e f g h j k")
+  expect tab.is_visible("Not on the board, and so not counted: “a”, “b”, “c” and 7 others.")
+  expect tab.texts(css(".missing-words button"))
+    == ["a", "b", "c", "d", "e", "f", "g", "h"].map(word => "Add “{word}”")
+}
+
+test "a missing word can't be added to a full board" {
+  set_time_limit(120s)
+  tab = open_tab("/")
+  save_new_board(tab, "a\nb\nc\nd\ne\nf\ng\nh\ni\nj")
+  save_phrases(tab, "a juice")
+  expect tab.is_visible("Not on the board, and so not counted: “juice”.")
+  expect tab.count(css(".missing-words button")) == 0
 }
 
 test "with no phrases, the page asks for some" {

@@ -62,6 +62,12 @@ pub fn save_new_board(tab: BrowserTab, words: Str) {
   tab.click("Save")
 }
 
+pub fn save_phrases(tab: BrowserTab, phrases: Str) {
+  tab.click("Edit phrases")
+  tab.type("Phrases, one to a line", phrases)
+  tab.click("Save")
+}
+
 pub fn choose_example(tab: BrowserTab) {
   tab.click("File")
   tab.click("Go back to the example")

@@ -1,5 +1,5 @@
-import test_tabs { BrowserTab, css }
-import ./page_helpers { open_small, totals, words_in }
+import test_tabs { BrowserTab, css, open_tab }
+import ./page_helpers { open_small, save_new_board, tile, totals, words_in }
 
 with test_tabs
 
@@ -110,4 +110,22 @@ test "a pattern regroups the words where they are" {
   tab.click("Columns")
   expect words_in(tab, :yellow) == ["I", "more", "help"]
   expect tab.texts(css(".easel .word")) == ["I", "want", "go", "more", "stop", "help"]
+}
+
+test "“Blocks” cuts the example into nine groups" {
+  tab = open_tab("/")
+  tab.click("Blocks")
+  expect tab.count(css(".brush")) == 9 and words_in(tab, :yellow) == ["I", "you", "want", "like"]
+  expect totals(tab) == ["18 min 9 s", "456", "206", "4 min 10 s"]
+}
+
+test "with twelve groups, a new one can't be started until a color is free" {
+  set_time_limit(120s)
+  tab = open_tab("/")
+  save_new_board(tab, "a b c d e f g h i j k l")
+  tab.click("Columns")
+  expect tab.is_disabled("New group")
+  for target in ["Paint with yellow", tile("l"), "New group"] { tab.click(target) }
+
+  expect tab.is_visible("Paint a word to start the gray group.")
 }

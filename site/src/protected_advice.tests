@@ -7,6 +7,7 @@ import ./plan { Plan, example_plan }
 import ./rules/board { Paint }
 import ./rules/layout { Layout }
 import ./rules/tally { word_ms, word_waits }
+import ./trial_helpers { twice_setting }
 
 with test_tabs
 
@@ -133,4 +134,18 @@ test "a tab that hears of another's star looks again" {
   star(open_tab("/"), ["hurt"])
   wait(1s)
   expect promised_waits(first)[0] == 263
+}
+
+test "the example's suggestions follow its stars, and then a lock and the second pass" {
+  set_time_limit(120s)
+  tab = open_tab("/")
+  star(tab, ["hurt", "stop", "help"])
+  show_suggestions(tab)
+  expect promised_waits(tab) == [263, 228, 212, 181]
+
+  for label in ["Lock yellow", "Try it", twice_setting, "Plan"] { tab.click(label) }
+
+  show_suggestions(tab)
+  expect promised_waits(tab) == [296, 259, 251, 225]
+  expect tab.texts(css(".saving b")).last() == "Saves 4 min 5 s a day"
 }

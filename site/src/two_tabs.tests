@@ -1,5 +1,5 @@
 import test_tabs { BrowserTab, css, open_tab }
-import ./page_helpers { open_small, saved_plan, store_plan, words_in }
+import ./page_helpers { open_small, save_phrases, saved_plan, store_plan, words_in }
 import ./plan { Plan }
 import ./rules/editing { with_word }
 import ./rules/steps { Pace }
@@ -16,9 +16,7 @@ test "phrases that another tab has saved are replaced only if the parent says so
   first.type(phrases_field, "go\nhelp")
 
   second = open_tab("/")
-  second.click("Edit phrases")
-  second.type(phrases_field, "go\nI want more x9")
-  second.click("Save")
+  save_phrases(second, "go\nI want more x9")
 
   first.click("Save")
   expect saved_plan(first).phrases == "go\nI want more x9"
