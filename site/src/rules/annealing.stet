@@ -1,7 +1,9 @@
 // Repaints a whole board by simulated annealing: it makes random changes, and grows less and less
 // willing to keep a bad one. The seed is fixed, so a plan always gets the same suggestions.
 import random { Rng }
-import ./sketch { Goal, Score, Sketch, paint_count }
+import ./goal { Goal }
+import ./search { Search, energy }
+import ./sketch { Sketch, paint_count }
 
 const tries_per_word = 600
 
@@ -11,46 +13,34 @@ const most_tries = 30_000
 const first_temperature = 0.25
 const last_temperature = 0.002
 
-// The search may overrun the longest wait on its way to something better, at this price.
-const price_of_overrun = 0.3
-
-// There's more to be gained by breaking stars and locks, so the search might never come back by
-// itself. It pays more, and after so many tries it's taken back to the last sketch that kept them.
-const price_of_overrunning_limits = 1.0
-const longest_stray = 200
-
 // If it `stays_joined`, a group that starts in one piece stays in one piece.
-pub fn anneal(goal: Goal, start: Sketch, stays_joined: Bool = false) -> Sketch {
+pub fn anneal<S: Search>(search: S, start: Sketch, stays_joined: Bool = false) -> Sketch {
+  goal = search.goal()
   if goal.free_words.is_empty() { return start }
   tries = min(tries_per_word * goal.words.size, most_tries)
   cooling = (last_temperature / first_temperature).pow(1.0 / F64(tries))
   var rng = random.new(1), temperature = first_temperature
-  var current = start, current_score = goal.score(start)
+  var current = start, current_score = search.score(start)
   var best = start, best_score = current_score
-  var last_safe = copy start, strayed = 0
+  var last_allowed = copy start, strayed = 0
   for _ in 0..tries {
-    if goal.limits is not none and best_score.overrun == 0 {
-      if current_score.overrun == 0 { (last_safe, strayed) = (current, 0) } else { strayed += 1 }
+    if search.longest_stray() is some(longest_stray) and best_score.overrun == 0 {
+      if current_score.overrun == 0 { (last_allowed, strayed) = (current, 0) } else { strayed += 1 }
       if strayed > longest_stray {
-        (current, current_score) = (last_safe, goal.score(last_safe))
+        (current, current_score) = (last_allowed, search.score(last_allowed))
       }
     }
 
     temperature *= cooling
     next = random_change(goal, current, stays_joined, edit rng) else continue
-    score = goal.score(next)
-    gain = energy(goal, current_score) - energy(goal, score)
+    score = search.score(next)
+    gain = energy(search, current_score) - energy(search, score)
     if not rng.chance((gain / temperature).exp()) { continue }
     if score.beats(best_score) { (best, best_score) = (next, score) }
     (current, current_score) = (next, score)
   }
 
   best
-}
-
-pub fn energy(goal: Goal, score: Score) -> F64 {
-  price = if goal.limits is none { price_of_overrun } else { price_of_overrunning_limits }
-  score.cost + price * F64(score.overrun)
 }
 
 fn random_change(goal: Goal, sketch: Sketch, stays_joined: Bool, edit rng: Rng) -> Sketch? {
@@ -80,14 +70,15 @@ fn random_change(goal: Goal, sketch: Sketch, stays_joined: Bool, edit rng: Rng) 
 
 // Annealing leaves the colors shuffled. This swaps them about for as long as that gives more
 // words their old color back, which changes nothing about the scan.
-pub fn with_familiar_colors(goal: Goal, start: Sketch) -> Sketch {
+pub fn with_familiar_colors<S: Search>(search: S, start: Sketch) -> Sketch {
+  goal = search.goal()
   var best = start
   loop {
     before = copy best
     for at, one in goal.free_paints {
       for other in goal.free_paints[..at] {
         next = swapped(best, one, other)
-        if goal.score(next).beats(goal.score(best)) { best = next }
+        if search.score(next).beats(search.score(best)) { best = next }
       }
     }
 

@@ -1,29 +1,31 @@
 // Small improvements to a grouping, found by trying every change of their kind.
-import ./annealing { energy }
-import ./sketch { Goal, Sketch, paint_count }
+import ./goal { Goal }
+import ./search { Search, energy }
+import ./sketch { Sketch, paint_count }
 
 // The more words there are to try, the fewer leads are followed.
 const words_times_leads = 480
 
 // Moves one group at a time to a better turn, until none can be.
-pub fn improve_order(goal: Goal, start: Sketch) -> Sketch {
+pub fn improve_order<S: Search>(search: S, start: Sketch) -> Sketch {
   var best = start
   loop {
-    next = best_of(goal, best, best.order.flat_map(paint => at_every_turn(best, paint)))
+    next = best_of(search, best, best.order.flat_map(paint => at_every_turn(best, paint)))
     if next == best { return best }
     best = next
   }
 }
 
 // Repaints the one word that helps most, if any does. It may get a new group of its own.
-pub fn improve_one_word(goal: Goal, start: Sketch) -> Sketch {
+pub fn improve_one_word<S: Search>(search: S, start: Sketch) -> Sketch {
+  goal = search.goal()
   used = start.order.filter(paint => goal.words.any(square => start.paints[square] == paint))
   spare = start.order.first_where(paint => not used.has(paint))
   var best = copy start
   for square in goal.words {
-    best = best_of(goal, best, used.map(paint => repainted(start, square, paint)))
+    best = best_of(search, best, used.map(paint => repainted(start, square, paint)))
     if spare is some(paint) {
-      best = best_of(goal, best, at_every_turn(repainted(start, square, paint), paint))
+      best = best_of(search, best, at_every_turn(repainted(start, square, paint), paint))
     }
   }
 
@@ -32,16 +34,17 @@ pub fn improve_one_word(goal: Goal, start: Sketch) -> Sketch {
 
 // Within stars and locks, one repainted word may only be allowed once another has made room for it.
 // So this follows several leads at a time, even those that overrun, for up to `count` words.
-pub fn improve_words_together(goal: Goal, count: Int) -> Sketch {
-  var best = goal.original, best_score = goal.score(best)
+pub fn improve_words_together<S: Search>(search: S, count: Int) -> Sketch {
+  goal = search.goal()
+  var best = goal.original, best_score = search.score(best)
   var leads: List<Sketch> = [goal.original]
   for _ in 0..count {
     var ranked = List<(F64, Sketch)>()
     for lead in leads {
       for next in with_one_repainted(goal, lead) {
-        score = goal.score(next)
+        score = search.score(next)
         if score.beats(best_score) { (best, best_score) = (next, score) }
-        ranked.push((energy(goal, score), next))
+        ranked.push((energy(search, score), next))
       }
     }
 
@@ -71,10 +74,10 @@ fn with_one_repainted(goal: Goal, start: Sketch) -> List<Sketch> {
 }
 
 // The `holder` wins a tie, so that nothing changes without a reason.
-fn best_of(goal: Goal, holder: Sketch, rivals: [Sketch]) -> Sketch {
-  var best = holder, best_score = goal.score(holder)
+fn best_of<S: Search>(search: S, holder: Sketch, rivals: [Sketch]) -> Sketch {
+  var best = holder, best_score = search.score(holder)
   for rival in rivals {
-    score = goal.score(rival)
+    score = search.score(rival)
     if score.beats(best_score) { (best, best_score) = (rival, score) }
   }
 

@@ -4,7 +4,7 @@ import fields
 import ./board { Board }
 import ./layout { Layout }
 import ./phrases { Phrase }
-import ./protection { honors_protection, is_safe }
+import ./protection { honors_protection, keeps_protection }
 import ./steps { Pace }
 import ./tally { Tally, daily_tally, ms_for_once, ms_in_a_day, over_a_day, phrase_tally }
 
@@ -54,7 +54,7 @@ pub fn Offer.check(before: Board, after: Board, phrases: List<Phrase>, pace: Pac
   if day_after.planned.waits >= day_before.planned.waits { return none }
   if day_after.ms(pace) >= day_before.ms(pace) { return none }
   if Layout(after).longest_wait() > Layout(before).longest_wait() { return none }
-  if not is_safe(before, after, pace) { return none }
+  if not keeps_protection(before, after, pace) { return none }
   Offer { before, after, phrases, pace, day_before, day_after }
 }
 

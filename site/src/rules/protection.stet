@@ -1,4 +1,4 @@
-// What the stars and the locks ask of a regrouping.
+// A board's stars and locks are its protection. This is what they ask of a regrouping.
 import ./board { Board, Paint }
 import ./layout { Layout }
 import ./steps { Pace }
@@ -34,7 +34,7 @@ spec fn is_in_group(board: Board, square: Int, paint: Paint) -> Bool {
   board.grid.has_word(square) and board.paints[square] == paint
 }
 
-pub fn is_safe(before: Board, after: Board, pace: Pace) -> Bool {
+pub fn keeps_protection(before: Board, after: Board, pace: Pace) -> Bool {
   require after.grid == before.grid
   claim result == honors_protection(before, after, pace)
 

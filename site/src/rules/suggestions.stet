@@ -1,11 +1,15 @@
 // The regroupings to suggest, from the smallest change to the largest.
 import ./annealing { anneal, with_familiar_colors }
 import ./board { Board }
+import ./goal { Goal }
 import ./nudges { improve_one_word, improve_order, improve_words_together }
 import ./offer { Offer }
 import ./patterns { Pattern }
 import ./phrases { Phrase }
-import ./sketch { Goal, Sketch }
+import ./plain_search { PlainSearch }
+import ./protected_search { ProtectedSearch }
+import ./search { Search }
+import ./sketch { Sketch }
 import ./steps { Pace }
 
 const few_words = 3
@@ -22,14 +26,25 @@ pub data Suggestion { key idea: Idea, offer: Offer }
 
 pub fn propose(idea: Idea, board: Board, phrases: [Phrase], pace: Pace) -> Proposal {
   goal = Goal(board, phrases, pace)
-  sketch = match idea {
-    :new_order => improve_order(goal, goal.original)
-    :few_words => repaint_a_few(goal)
-    :patches => repaint_in_patches(goal, board)
-    :anything => with_familiar_colors(goal, anneal(goal, goal.original))
+  sketch = if board.is_protected() {
+    sketch_for(idea, ProtectedSearch(goal, board), board)
+  } else {
+    sketch_for(idea, PlainSearch { goal }, board)
   }
 
-  Proposal { idea, board: goal.as_scored(sketch).board(board) }
+  Proposal { idea, board: sketch.board(board) }
+}
+
+fn sketch_for<S: Search>(idea: Idea, search: S, board: Board) -> Sketch {
+  original = search.goal().original
+  sketch = match idea {
+    :new_order => improve_order(search, original)
+    :few_words => search.repaint_a_few(few_words)
+    :patches => repaint_in_patches(search, board)
+    :anything => with_familiar_colors(search, anneal(search, original))
+  }
+
+  search.as_scored(sketch)
 }
 
 // A larger change is only worth showing if it saves more time than each smaller one.
@@ -72,17 +87,10 @@ pub fn worth_showing(
   shown
 }
 
-fn repaint_a_few(goal: Goal) -> Sketch {
-  if goal.limits is not none { return improve_words_together(goal, few_words) }
-  var sketch = improve_order(goal, goal.original)
-  for _ in 0..few_words { sketch = improve_order(goal, improve_one_word(goal, sketch)) }
-
-  sketch
-}
-
 // If the board's own groups are scattered, this starts from its rows. A locked group stays as it
 // is.
-fn repaint_in_patches(goal: Goal, board: Board) -> Sketch {
+fn repaint_in_patches<S: Search>(search: S, board: Board) -> Sketch {
+  goal = search.goal()
   is_joined = goal.free_paints.all(paint => {
     goal.neighbors.are_joined(goal.words, goal.original.paints, paint)
   })
@@ -95,7 +103,7 @@ fn repaint_in_patches(goal: Goal, board: Board) -> Sketch {
     rows_around_locks(goal, board) else return goal.original
   }
 
-  with_familiar_colors(goal, anneal(goal, start, stays_joined: true))
+  with_familiar_colors(search, anneal(search, start, stays_joined: true))
 }
 
 // Returns none if the locked groups cut the board into more pieces than there are paints for.

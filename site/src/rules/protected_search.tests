@@ -1,9 +1,8 @@
 import ./board { Paint }
 import ./helpers { board_from }
 import ./phrases { read_phrases }
-import ./protection { is_safe }
-import ./sketch { Goal, Sketch }
-import ./steps { Pace }
+import ./plain_search { PlainSearch }
+import ./protection { keeps_protection }
 
 type Few = Int where 0 <= it < 4
 type Square = Int where 0 <= it < 8
@@ -37,13 +36,14 @@ test "the order that's worked out is the best of all that keep the stars and loc
   text = List.filled_by(8, square => "w{square} x{Int(uses[square]) + 1}").join("\n")
   goal = Goal(before, read_phrases(text, before.grid), pace)
   allowed = orders_of(after.order).map(order => after.reordered(order)).filter(board => {
-    is_safe(before, board, pace) and Layout(board).longest_wait() <= Layout(before).longest_wait()
+    keeps_protection(before, board, pace)
+      and Layout(board).longest_wait() <= Layout(before).longest_wait()
   })
 
-  score = goal.score(Sketch.of(after))
+  (search, plain) = (ProtectedSearch(goal, before), PlainSearch { goal })
+  score = search.score(Sketch.of(after))
   expect (score.overrun == 0) == not allowed.is_empty()
-  least = allowed.map(board => Goal { ..goal, limits: none }.score(Sketch.of(board)).cost).min()
-    else return
+  least = allowed.map(board => plain.score(Sketch.of(board)).cost).min() else return
   expect (score.cost - least).abs() < 1e-6
-  expect allowed.has(goal.as_scored(Sketch.of(after)).board(before))
+  expect allowed.has(search.as_scored(Sketch.of(after)).board(before))
 }
