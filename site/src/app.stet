@@ -3,6 +3,7 @@ import widgets/dialog
 import widgets/tabs
 import widgets/toasts
 import ./double_clicks
+import ./focus
 import ./keys
 import ./screens
 import ./views/easel { Easel }
@@ -20,8 +21,8 @@ view Page() {
     on.mount={double_clicks.ignore_second_clicks()}
     on.keydown={keys.key_down(event)}
     on.keyup={keys.key_up(event)}
-    on.focusin={keys.focus_moved()}
-    on.pointerdown={keys.pointer_down()}
+    on.focusin={focus.moved()}
+    on.pointerdown={focus.pointer_down()}
   >
     <Masthead/>
     <main>

@@ -145,3 +145,14 @@ test "a tap on the switch is one press" {
   tab.tap("Switch")
   expect score(tab)[1] == "0 waits and 1 press"
 }
+
+test "a finger that lifts while another screen is showing doesn't block the switch" {
+  set_time_limit(120s)
+  tab = try_on_a_tablet("Anything at all")
+  tab.finger_down("Switch", 70.0, 70.0)
+  tab.click("Plan")
+  tab.finger_up()
+  for label in ["Try it", "Switch"] { tab.click(label) }
+
+  expect tab.is_visible("Pause")
+}

@@ -1,8 +1,9 @@
 // The keys that work all over the page.
 import widgets/shortcuts { Command }
+import ./focus
 import ./plan
 import ./practice
-import ./screens
+import ./presses
 
 type Shortcut = undo | redo
 
@@ -11,59 +12,35 @@ const commands: List<Command<Shortcut>> = [
   Command { id: :redo, label: "Redo", keys: "mod+shift+z" },
 ]
 
-// A focused control that has its own use for Space or Enter.
-const other_control = ":is(button, input[type=checkbox]):focus:not(#switch, [role=tab])"
-
 var listener = shortcuts.Listener()
 
-// Whether the switch's key is down. Some browsers click the focused button when it comes up.
-var is_switch_down = false
-
-// Whether the parent has used the pointer since they last moved the focus with Tab. A click leaves
-// the focus on its control, which mustn't then take the child's press.
-var is_pointing = false
-
-var is_tab_down = false
-
-pub fn pointer_down() { (@is_pointing, @is_tab_down) = (true, false) }
-
-pub fn focus_moved() {
-  if @is_tab_down { @is_pointing = false }
+pub fn key_down(event: KeyEvent) {
+  focus.key_down(event)
+  if presses.is_switch_key(event) {
+    presses.switch_key_down(event)
+  } else {
+    pause_on_escape(event)
+    run_shortcut(event)
+  }
 }
 
-pub fn key_down(event: KeyEvent) {
-  // With Ctrl, it leaves the page, and the focus comes back to where it was.
-  @is_tab_down = event.key == "Tab" and not event.ctrl
-  if is_switch(event) {
-    event.prevent_default()
-    @is_switch_down = true
+pub fn key_up(event: KeyEvent) {
+  focus.key_up()
+  presses.key_up(event)
+}
 
-    // A child may rest on the switch, which is still one press.
-    if not event.repeat { practice.press_switch() }
-    return
-  }
-
+// The focus goes to the switch, so that the child's next press goes on with the scan.
+fn pause_on_escape(event: KeyEvent) {
   if event.key == "Escape" and practice.is_running {
     practice.set_paused(true)
     Window.focus("switch")
   }
+}
 
+fn run_shortcut(event: KeyEvent) {
   match @listener.press(event, commands) {
     some(:undo) => plan.undo()
     some(:redo) => plan.redo()
     none => {}
   }
-}
-
-pub fn key_up(event: KeyEvent) {
-  if @is_switch_down { event.prevent_default() }
-  (@is_switch_down, @is_tab_down) = (false, false)
-}
-
-// Switch interfaces send Space or Enter. While the scan runs, those are the switch wherever the
-// focus is. At other times, a button or a menu keeps them if it was reached with Tab.
-fn is_switch(event: KeyEvent) -> Bool {
-  if screens.current != :trying or event.key is not " " | "Enter" { return false }
-  is_held = event.repeat and @is_switch_down
-  practice.is_running or is_held or @is_pointing or Window.find(other_control, "id").is_empty()
 }

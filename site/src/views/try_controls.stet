@@ -2,6 +2,7 @@
 import icons { Icon }
 import ../plan
 import ../practice { Player }
+import ../presses
 import ../rules/layout { count }
 import ../rules/message { is_all_said }
 import ../rules/phrases { missing_words }
@@ -55,8 +56,6 @@ pub view TryControls() {
 }
 
 pub view Switch() {
-  // The fingers, or the mouse, that went down on the switch and haven't come up.
-  var pointers = Set<Int>()
   live run = practice.run
   live has_phrase = not @run.trial.wanted.is_empty()
 
@@ -65,19 +64,6 @@ pub view Switch() {
     screens.bring_the_scan_into_sight()
   }
 
-  // A child may use her whole hand, which is one press until all of it has lifted.
-  fn touch(event: PointerEvent) {
-    if event.button != 0 { return }
-
-    // A context menu may have swallowed this pointer's last release.
-    lift(event)
-    if @pointers.is_empty() { practice.press_switch() }
-    _ = @pointers.add(event.id)
-  }
-
-  fn lift(event: PointerEvent) { _ = @pointers.swap_remove(event.id) }
-
-  // The switch answers as it goes down. A click with no pointer is a screen reader's.
   <button
     id="switch"
     class="switch plain"
@@ -85,12 +71,13 @@ pub view Switch() {
     aria-describedby="switch-state"
     class.down={practice.is_running and @run.presses_itself()}
     data-ending={@ending?.name}
-    on.pointerdown={touch(event)}
+    on.mount={presses.forget_pointers()}
+    on.pointerdown={presses.touch(event)}
     // With this, it hears a release that's outside its edge.
     on.pointermove={}
-    on.pointerup={lift(event)}
-    on.pointercancel={lift(event)}
-    on.click={if event.click_count == 0 { practice.press_switch() }}
+    on.pointerup={presses.lift(event)}
+    on.pointercancel={presses.lift(event)}
+    on.click={presses.click(event.click_count)}
   >
     <span id="switch-state">{switch_label()}</span>
   </button>
