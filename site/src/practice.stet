@@ -1,6 +1,7 @@
 // Runs a trial scan against the clock.
 import ./plan
 import ./rules/board { Board }
+import ./rules/message { is_all_said }
 import ./rules/phrases { Phrase }
 import ./rules/trial { Trial }
 import ./voice { Voice }
@@ -16,6 +17,12 @@ pub data Run {
   player: Player,
   is_paused: Bool = false,
   elapsed: Duration = 0s,
+}
+
+// The switch's words and the colors both come from this, since a child may only see the colors.
+pub table Ending | label: Str {
+  whole          | "Said it!"
+  part           | "Said part of it"
 }
 
 var chosen: Int? = 0
@@ -45,6 +52,12 @@ pub live run = @started else @ready
 
 pub live has_started = @started is not none
 pub live is_running = @has_started and not @run.is_paused and not @run.trial.is_finished()
+
+pub live ending: Ending? = if @run.trial.is_finished() and @run.phrase is some(phrase) {
+  if is_all_said(phrase.parts, @run.trial.said) { :whole } else { :part }
+} else {
+  none
+}
 
 pub fn choose(index: Int?) {
   @chosen = index

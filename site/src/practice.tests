@@ -15,8 +15,7 @@ fn message(tab: BrowserTab) -> List<Text> {
   tab.texts(css(".message .spoken, .message .unspoken, .message s"))
 }
 
-// What the switch reads, and the verdict.
-fn ending(tab: BrowserTab) -> List<Text> { tab.texts(css("#switch, .verdict")) }
+fn switch_and_verdict(tab: BrowserTab) -> List<Text> { tab.texts(css("#switch, .verdict")) }
 
 test "the highlight steps through the groups, and then through a group's words" {
   tab = try_stop_help()
@@ -158,7 +157,7 @@ test "a word that isn't on the board keeps its place in the message, and isn't s
   wait(30s)
   expect Voice.heard == ["I", "want", "more"]
   expect message(tab) == ["I", "don't", "want", "more"] and marked(tab, ".message") == ["don't"]
-  expect ending(tab) == [
+  expect switch_and_verdict(tab) == [
     "Said part of it",
     "That took 15.0 s, in exactly the counted steps. Not on the board, and so not said: “don't”.",
   ]
@@ -172,7 +171,8 @@ test "an emoji that has no square is a missing word" {
   tab.click("Try “I ⛔ want more”")
   tab.click("Watch it")
   wait(30s)
-  expect message(tab) == ["I", "⛔", "want", "more"] and ending(tab)[0] == "Said part of it"
+  expect message(tab) == ["I", "⛔", "want", "more"]
+    and switch_and_verdict(tab)[0] == "Said part of it"
 }
 
 test "a child says the rest of a phrase in the counted steps" {
@@ -182,7 +182,7 @@ test "a child says the rest of a phrase in the counted steps" {
   for waits in [0, 0, 1, 0, 4, 2] { press_after(tab, waits, example_step) }
 
   expect score(tab) == ["7 waits and 6 presses", "7 waits and 6 presses"]
-  expect ending(tab)[0] == "Said part of it"
+  expect switch_and_verdict(tab)[0] == "Said part of it"
 }
 
 test "a missing word is marked each time that it comes, and named once" {
@@ -193,7 +193,8 @@ test "a missing word is marked each time that it comes, and named once" {
   expect message(tab) == ["please", "help", "me", "please"]
   expect marked(tab, ".message") == ["please", "me", "please"]
   expect score(tab)[2] == "18 waits and 3 presses"
-  expect ending(tab)[1].ends_with("missing. Not on the board, and so not said: “please” and “me”.")
+  expect switch_and_verdict(tab)[1]
+    .ends_with("missing. Not on the board, and so not said: “please” and “me”.")
 }
 
 test "the verdict shortens a long list of missing words" {
@@ -201,7 +202,7 @@ test "the verdict shortens a long list of missing words" {
   tab.click("Try it")
   tab.click("Watch it")
   wait(30s)
-  expect ending(tab)[1].ends_with(" not said: “One”, “two”, “three” and 2 others.")
+  expect switch_and_verdict(tab)[1].ends_with(" not said: “One”, “two”, “three” and 2 others.")
 }
 
 test "once its missing word has been added, a phrase is said in full" {
@@ -212,7 +213,7 @@ test "once its missing word has been added, a phrase is said in full" {
   wait(30s)
   expect message(tab) == ["I", "don't", "want", "more"] and marked(tab, ".message") == []
   expect score(tab)[1] == "12 waits and 7 presses"
-  expect ending(tab) == ["Said it!", "That took 23.3 s, in exactly the counted steps."]
+  expect switch_and_verdict(tab) == ["Said it!", "That took 23.3 s, in exactly the counted steps."]
 }
 
 // The small board has the first three.
@@ -245,11 +246,11 @@ test "any try shows the whole phrase, and takes credit only for what was said" (
 
     expect comes_in_order(words, message(tab)) and marked(tab, ".message") == missing
     expect tab.texts(css(".spoken")) == Voice.heard and tab.texts(css(".unspoken")) == to_say
-    expect (ending(tab)[0] == "Said it!") == comes_in_order(words, Voice.heard)
+    expect (switch_and_verdict(tab)[0] == "Said it!") == comes_in_order(words, Voice.heard)
   }
 
   for word in words {
-    expect ending(tab)[1].contains("“{word}”") == missing.has(word)
+    expect switch_and_verdict(tab)[1].contains("“{word}”") == missing.has(word)
   }
 }
 
@@ -293,5 +294,6 @@ test "a very long missing word doesn't make the page too wide for a phone" {
   tab.click("Try it")
   tab.click("Watch it")
   wait(10s)
-  expect ending(tab)[0] == "Said part of it" and not tab.overflows_horizontally(css("html"))
+  expect switch_and_verdict(tab)[0] == "Said part of it"
+    and not tab.overflows_horizontally(css("html"))
 }

@@ -4,7 +4,10 @@ import ../rules/grid { Grid }
 import ../rules/message { places }
 import ./board_view { BoardView, Face }
 import ./missing_mark { MissingMark }
-import ./try_controls { Scoreboard, Switch, TryControls }
+import ./run_buttons { RunButtons }
+import ./scoreboard { Scoreboard }
+import ./switch { Switch }
+import ./try_settings { TrySettings }
 
 pub view TryScreen() {
   <div class="stage">
@@ -13,8 +16,9 @@ pub view TryScreen() {
       <ScanningBoard/>
     </section>
     <section class="panel" aria-label="Controls">
-      <TryControls/>
+      <TrySettings/>
       <Switch/>
+      <RunButtons/>
       <Scoreboard/>
     </section>
   </div>
