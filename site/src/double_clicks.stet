@@ -52,14 +52,23 @@ action remember(click: Click) {
 }
 
 fn Click.is_repeated_by(self, down: browser.PointerEvent) -> Bool {
-  has_closed_a_popup = @press.popups.any(popup => not popup.is_connected)
+  @is_near(down)
+    and (@has_closed_a_popup() or @may_have_asked() or @may_have_brought_a_slider(down))
+}
 
-  // A dialog that stays may have just asked a question, and a button that scrolls the page, as
-  // "Watch it" does, may have brought a slider under the finger.
-  has_risky_button = @is_on_button and (@is_in_dialog or is_in(down, ".slider"))
+fn Click.is_near(self, down: browser.PointerEvent) -> Bool {
   first = @press.down
-  (has_closed_a_popup or has_risky_button)
-    and (down.client_x - first.client_x).hypot(down.client_y - first.client_y) <= same_spot
+  (down.client_x - first.client_x).hypot(down.client_y - first.client_y) <= same_spot
+}
+
+fn Click.has_closed_a_popup(self) -> Bool { @press.popups.any(popup => not popup.is_connected) }
+
+// A dialog that stays open may now be asking another question.
+fn Click.may_have_asked(self) -> Bool { @is_on_button and @is_in_dialog }
+
+// A button that scrolls the page, as "Watch it" does, may leave a slider under the finger.
+fn Click.may_have_brought_a_slider(self, down: browser.PointerEvent) -> Bool {
+  @is_on_button and is_in(down, ".slider")
 }
 
 fn is_in(event: Event, selector: Str) -> Bool {

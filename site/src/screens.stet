@@ -18,6 +18,9 @@ pub fn show(screen: Screen) {
 pub fn try_phrase(index: Int) {
   practice.choose(index)
   show(:trying)
+
+  // The page is still scrolled to where the phrase was on Plan. The next scroll goes no further
+  // than it must, so starting from the top keeps the screens' tabs in sight too, if there's room.
   Window.scroll("html", 0, 0)
   bring_the_scan_into_sight()
 }
