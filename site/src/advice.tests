@@ -4,10 +4,10 @@ import ./page_helpers {
   marked, open_example, open_with, plan_with, saved_plan, show_suggestions, store_plan,
   suggestions_tab, totals,
 }
-import ./plan { Plan }
 import ./rules/patterns { Pattern }
 import ./rules/steps { Pace }
 import ./rules/typing { read_grid }
+import ./rules/whole_plan { Plan }
 
 with test_tabs
 

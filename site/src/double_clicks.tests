@@ -4,8 +4,8 @@ import ./page_helpers {
   Hand, choose_example, middle_of, open_touch_screen, save_phrases, saved_plan, show_suggestions,
   store_plan, words_in,
 }
-import ./plan { Plan, example_plan }
 import ./rules/steps { Pace }
+import ./rules/whole_plan { Plan, example_plan }
 
 with test_tabs
 

@@ -3,10 +3,10 @@
 import random
 import test_tabs { BrowserTab, css, wait }
 import ./page_helpers { open_with, saved_plan, show_suggestions, totals }
-import ./plan { Plan }
 import ./rules/board { Board, Paint }
 import ./rules/helpers { board_from }
 import ./rules/steps { Pace, Passes }
+import ./rules/whole_plan { Plan }
 import ./wording
 
 with test_tabs

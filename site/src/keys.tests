@@ -1,7 +1,7 @@
 // Whether Space and Enter are the switch, or belong to the control that has the focus.
 import test_tabs { BrowserTab, css, open_tab }
 import ./page_helpers { open_small, saved_plan, tile }
-import ./plan { example_plan }
+import ./rules/whole_plan { example_plan }
 import ./trial_helpers { score, try_stop_help, twice_setting }
 
 with test_tabs

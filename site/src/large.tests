@@ -1,9 +1,9 @@
 import test_tabs { BrowserTab, css, wait }
 import ./page_helpers { is_inside, open_with, show_suggestions, suggestions_tab, totals }
-import ./plan { Plan }
 import ./rules/grid { Grid }
 import ./rules/patterns { Pattern }
 import ./rules/steps { Pace }
+import ./rules/whole_plan { Plan }
 import ./rules/word { Word }
 
 with test_tabs

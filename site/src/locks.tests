@@ -2,7 +2,7 @@ import test_tabs { css, open_tab }
 import ./page_helpers {
   choose_example, locked, open_copy, open_lone_stop, saved_plan, tile, words_in,
 }
-import ./plan { example_plan }
+import ./rules/whole_plan { example_plan }
 
 with test_tabs
 

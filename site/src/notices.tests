@@ -2,7 +2,7 @@ import test_tabs { BrowserTab, css, open_tab }
 import ./page_helpers {
   locked, open_lone_stop, open_small, saved_plan, star, starred, store_plan, tile, words_in,
 }
-import ./plan { Plan }
+import ./rules/whole_plan { Plan }
 
 with test_tabs
 

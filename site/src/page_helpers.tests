@@ -1,11 +1,11 @@
 import json
 import test_tabs { BoundingBox, BrowserTab, css, open_blank_tab, wait }
-import ./plan { Plan, example_plan }
 import ./rules/board { Paint }
 import ./rules/helpers { lone_stop_board, small_board }
 import ./rules/patterns { Pattern }
 import ./rules/steps { Pace }
 import ./rules/typing { read_grid }
+import ./rules/whole_plan { Plan, example_plan }
 
 // These two boards are as a parent would type them.
 pub const multiword_board = "no, more, no more\nyes please, Mr. Bean, ice cream"

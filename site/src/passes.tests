@@ -3,7 +3,7 @@ import test_tabs { BrowserTab, css, open_blank_tab, open_tab, wait }
 import ./page_helpers {
   choose_example, is_inside, open_copy, save_new_board, saved_plan, show_suggestions, totals,
 }
-import ./plan { example_plan }
+import ./rules/whole_plan { example_plan }
 import ./trial_helpers { example_step, lit, press_after, score, twice_setting }
 
 with test_tabs

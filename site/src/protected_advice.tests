@@ -3,10 +3,10 @@ import ./page_helpers {
   locked, open_lone_stop, open_with, saved_plan, show_suggestions, star, starred, store_plan,
   words_in,
 }
-import ./plan { Plan, example_plan }
 import ./rules/board { Paint }
 import ./rules/layout { Layout }
 import ./rules/tally { word_ms, word_waits }
+import ./rules/whole_plan { Plan, example_plan }
 import ./trial_helpers { twice_setting }
 
 with test_tabs

@@ -4,8 +4,8 @@ import ./page_helpers {
   choose_example, multiword_board, open_copy, plan_with, save_new_board, saved_plan,
   shared_picture_board, store_plan,
 }
-import ./plan { Plan, example_plan }
 import ./rules/steps { Pace }
+import ./rules/whole_plan { Plan, example_plan }
 
 with test_tabs
 

@@ -1,9 +1,9 @@
 // What's in sight when a try begins.
 import test_tabs { BoundingBox, BrowserTab, css, wait }
 import ./page_helpers { Hand, is_inside, middle_of, open_touch_screen, open_with }
-import ./plan { Plan, example_plan }
 import ./rules/grid { Grid }
 import ./rules/patterns { Pattern }
+import ./rules/whole_plan { Plan, example_plan }
 import ./rules/word { Word }
 
 with test_tabs

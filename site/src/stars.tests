@@ -3,9 +3,9 @@ import ./page_helpers {
   choose_example, open_copy, open_small, save_new_board, saved_plan, star, starred, store_plan,
   tile, totals, words_in,
 }
-import ./plan { Plan, example_plan }
 import ./rules/editing { with_grid }
 import ./rules/typing { read_grid }
+import ./rules/whole_plan { Plan, example_plan }
 
 with test_tabs
 

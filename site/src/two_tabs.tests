@@ -1,8 +1,8 @@
 import test_tabs { BrowserTab, css, open_tab }
 import ./page_helpers { open_small, save_phrases, saved_plan, store_plan, words_in }
-import ./plan { Plan }
 import ./rules/editing { with_word }
 import ./rules/steps { Pace }
+import ./rules/whole_plan { Plan }
 import ./rules/word { Word }
 import ./trial_helpers { twice_setting }
 

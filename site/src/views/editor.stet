@@ -1,7 +1,8 @@
 // A dialog for typing, which doesn't throw its own typing or another tab's away without asking.
 import router
 import widgets/dialog
-import ../plan { Plan }
+import ../plan
+import ../rules/whole_plan { Plan }
 
 const discard_question = "Discard what you’ve typed?"
 

@@ -5,7 +5,8 @@ import json
 import uploads { FileButton }
 import widgets/menus
 import widgets/toasts
-import ../plan { Plan, Replacement }
+import ../plan
+import ../rules/whole_plan { Plan, Replacement }
 import ./replace_question { ReplaceQuestion, save_a_copy }
 
 const way_back = "Undo brings back the plan that you had, until you close or reload this page."

@@ -2,9 +2,10 @@
 import browser
 import json
 import widgets/dialog
-import ../plan { Plan, Replacement }
+import ../plan
 import ../practice
 import ../rules/steps { Pace }
+import ../rules/whole_plan { Plan, Replacement }
 import ../wording
 
 pub view ReplaceQuestion(replacement: Replacement, on.keep, on.replaced) {

@@ -1,10 +1,11 @@
 // Typing the board's words, with a preview of where they'll be.
-import ../plan { Plan, Replacement }
+import ../plan
 import ../rules/board { Board }
 import ../rules/editing { lost_stars, moved_words, with_grid }
 import ../rules/grid { max_columns, max_rows }
 import ../rules/patterns { Pattern }
 import ../rules/typing { Mistake, read_grid, write_grid }
+import ../rules/whole_plan { Plan, Replacement }
 import ../wording
 import ./board_view { PlainBoard }
 import ./editor { Editor }

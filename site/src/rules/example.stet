@@ -1,7 +1,7 @@
 // What a first visit shows, so that there's something to try before anything has been typed.
-import ./rules/board { Board }
-import ./rules/patterns { Pattern }
-import ./rules/typing { read_grid }
+import ./board { Board }
+import ./patterns { Pattern }
+import ./typing { read_grid }
 
 const words = """
   🙋 I, 👉 you, 👩 Mom, 👨 Dad, 🧸 teddy, ❓ what
