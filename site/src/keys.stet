@@ -1,9 +1,9 @@
 // The keys that work all over the page.
 import widgets/shortcuts { Command }
 import ./focus
-import ./plan
 import ./practice
 import ./presses
+import ./saving
 
 type Shortcut = undo | redo
 
@@ -39,8 +39,8 @@ fn pause_on_escape(event: KeyEvent) {
 
 fn run_shortcut(event: KeyEvent) {
   match @listener.press(event, commands) {
-    some(:undo) => plan.undo()
-    some(:redo) => plan.redo()
+    some(:undo) => saving.undo()
+    some(:redo) => saving.redo()
     none => {}
   }
 }

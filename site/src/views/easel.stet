@@ -22,7 +22,7 @@ pub view Easel() {
         "Edit words"
       </button>
     </header>
-    if plan.is_example {
+    if plan.has_example_words {
       <p class="welcome">
         "A highlight steps through the colored groups, and then through the words in the one "
         "that’s chosen. Try repainting this example, or type a new board of your own."

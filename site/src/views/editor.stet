@@ -3,6 +3,7 @@ import router
 import widgets/dialog
 import ../plan
 import ../rules/whole_plan { Plan }
+import ../saving
 
 const discard_question = "Discard what you’ve typed?"
 
@@ -42,7 +43,7 @@ pub view Editor(
   action save() {
     skip if running
 
-    plan.catch_up()
+    saving.catch_up()
     if not @is_changed {
       await on.close()
     } else if not @is_outdated or await may_replace() {

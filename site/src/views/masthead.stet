@@ -1,7 +1,7 @@
 // The page's name, its screens, and the tools that work on the whole plan.
 import icons { Icon }
 import widgets/tabs
-import ../plan
+import ../saving
 import ../screens { Screen }
 import ./plan_menu { PlanMenu }
 
@@ -22,20 +22,20 @@ pub view Masthead() {
       view label(screen) { {screen.label} }
     </tabs.Tabs>
     <div class="tools">
-      <button class="ghost" disabled={not plan.can_undo} on.click={plan.undo()}>
+      <button class="ghost" disabled={not saving.can_undo} on.click={saving.undo()}>
         <Icon name={icons.undo_2}/>
         "Undo"
       </button>
-      <button class="ghost" disabled={not plan.can_redo} on.click={plan.redo()}>
+      <button class="ghost" disabled={not saving.can_redo} on.click={saving.redo()}>
         <Icon name={icons.redo_2}/>
         "Redo"
       </button>
       <PlanMenu/>
     </div>
   </header>
-  if plan.has_save_failed {
+  if saving.has_failed {
     <p class="alert danger" role="alert">"This browser couldn’t save your last change."</p>
-  } else if plan.is_unreadable {
+  } else if saving.is_unreadable {
     <p class="alert warning" role="alert">
       "The plan that was saved here can’t be read, so this is the example."
     </p>

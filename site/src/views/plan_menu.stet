@@ -7,7 +7,8 @@ import widgets/menus
 import widgets/toasts
 import ../plan
 import ../rules/whole_plan { Plan, Replacement }
-import ./replace_question { ReplaceQuestion, save_a_copy }
+import ../saving
+import ./replace_question { ReplaceQuestion }
 
 const way_back = "Undo brings back the plan that you had, until you close or reload this page."
 
@@ -23,7 +24,7 @@ pub view PlanMenu() {
       <button
         on.click={
           menus.close_popover()
-          save_a_copy()
+          saving.save_a_copy()
         }
       >
         <Icon name={icons.download}/>

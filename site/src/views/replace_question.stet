@@ -1,11 +1,10 @@
 // Asks before a parent's own plan is replaced, and replaces it if they agree.
-import browser
-import json
 import widgets/dialog
 import ../plan
 import ../practice
 import ../rules/steps { Pace }
 import ../rules/whole_plan { Plan, Replacement }
+import ../saving
 import ../wording
 
 pub view ReplaceQuestion(replacement: Replacement, on.keep, on.replaced) {
@@ -41,10 +40,10 @@ pub view ReplaceQuestion(replacement: Replacement, on.keep, on.replaced) {
     <footer>
       <button class="primary" autofocus on.click={on.keep()}>"Keep my plan"</button>
       <button on.click={replace(@at_stake)}>"Replace it"</button>
-      if not plan.is_unreadable {
+      if not saving.is_unreadable {
         <button
           on.click={
-            save_a_copy()
+            saving.save_a_copy()
             replace(plan.whole)
           }
         >
@@ -55,11 +54,6 @@ pub view ReplaceQuestion(replacement: Replacement, on.keep, on.replaced) {
   </dialog.AlertDialog>
 }
 
-pub fn save_a_copy() {
-  plan.catch_up()
-  Files.download(File([json.encode(plan.whole)], "scanning-board.json"))
-}
-
 table subject(replacement: Replacement) -> Str {
   :example      => "The example"
   :file(_)      => "The copy that you chose"
@@ -67,7 +61,7 @@ table subject(replacement: Replacement) -> Str {
 }
 
 fn losses(before: Plan, replacement: Replacement) -> Text {
-  if plan.is_unreadable { return "the plan that’s saved here, which can’t be read." }
+  if saving.is_unreadable { return "the plan that’s saved here, which can’t be read." }
 
   after = before.replaced_by(replacement)
   var parts = List<Text>()

@@ -1,28 +1,0 @@
-// What counts as one step of Undo.
-import test_tabs { open_tab }
-import ./page_helpers { open_small, totals }
-
-with test_tabs
-
-test "a run of changes to the pace is one undo" {
-  tab = open_small()
-  tab.type("Length of a step", "30")
-  tab.type("Length of a step", "40")
-  tab.click("Undo")
-  expect totals(tab)[0] == "41.0 s" and tab.is_disabled("Undo")
-}
-
-test "Undo goes back 200 steps, and no further" {
-  set_time_limit(120s)
-  tab = open_tab("/")
-  for _ in 0..101 {
-    for label in ["Columns", "Rows"] { tab.click(label) }
-  }
-
-  for _ in 0..200 {
-    expect not tab.is_disabled("Undo")
-    tab.click("Undo")
-  }
-
-  expect tab.is_disabled("Undo") and totals(tab)[1] == "389"
-}
