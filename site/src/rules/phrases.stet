@@ -2,11 +2,10 @@
 // at the grid, so a phrase is said with the same squares however they're grouped.
 import unicode
 import ./grid { Grid }
+import ./lines { read_line }
 import ./marks { Term, with_marks }
 import ./vocabulary { Vocabulary, is_reading_of, is_true_to, lowered, spells }
 import ./word { Word, is_word, terms }
-
-pub const max_times = 999
 
 // A word that has no square is kept as it was typed.
 pub type Part = square(Int) | missing(Text)
@@ -31,14 +30,13 @@ pub fn Phrase.missing(self) -> List<Text> {
   @parts.filter_map(part => if part is :missing(term) { some(term) } else { none })
 }
 
-// Each line is a phrase, which may have a list's number before it and how often it's said after it,
-// as in "1. more juice x5". Lines that have the same words are added together.
+// Each line is a phrase. Lines that have the same words are added together.
 pub fn read_phrases(text: Str, grid: Grid) -> List<Phrase> {
   claim every phrase in result { phrase.is_as_typed(grid.squares) }
 
   // No line is lost, or is added to one that has other words.
   claim every line in text.lines() {
-    if split_line(line, grid) returns (said, _)
+    if read_line(line, grid) returns (said, _)
         and with_marks(terms(said)) returns typed
         and typed.any(term => is_word(term.text)) {
       any phrase in result { is_reading_of(phrase.parts, typed, grid.squares) }
@@ -54,14 +52,14 @@ pub fn read_phrases(text: Str, grid: Grid) -> List<Phrase> {
     }
 
     invariant every done in lines[..at] {
-      if split_line(done, grid) returns (said, _)
+      if read_line(done, grid) returns (said, _)
           and with_marks(terms(said)) returns typed
           and typed.any(term => is_word(term.text)) {
         any _, phrase in phrases { is_reading_of(phrase.parts, typed, grid.squares) }
       }
     }
 
-    (said, times) = split_line(line, grid)
+    (said, times) = read_line(line, grid)
     parts = vocabulary.spell(with_marks(terms(said)))
     if parts.is_empty() { continue }
     key = parts.map(part => if part is :missing(term) {
@@ -104,67 +102,6 @@ pub fn missing_words(phrases: [Phrase]) -> List<Text> {
   }
 
   found.values()
-}
-
-// Gives what a line says, and how many times a day.
-fn split_line(line: Str, grid: Grid) -> (Str, Int) {
-  claim 1 <= result.1 <= max_times
-
-  split_times(without_number(unicode.trim(line), grid))
-}
-
-// The number stays if the line begins with a square that has it, such as "1." or "1. Mai".
-fn without_number(line: Str, grid: Grid) -> Str {
-  (number, rest) = split_number(line) else return line
-  if rest.is_empty() { return line }
-
-  for square in grid.squares {
-    word = square else continue
-    (written, _) = split_number(word.text) else continue
-    if written == number and Word { text: line }.key().starts_with(word.key()) { return line }
-  }
-
-  rest
-}
-
-// Gives a number such as "1." or "2)" that's at the start and stands apart, and the text after it.
-fn split_number(text: Str) -> (Str, Str)? {
-  (digits, after_digits) = unicode.split_prefix_where(text, c => unicode.is_digit(c))
-  if digits.is_empty() { return none }
-  after_mark = after_digits.strip_prefix(".") else try after_digits.strip_prefix(")")
-  rest = unicode.trim(after_mark)
-  if not rest.is_empty() and rest.size == after_mark.size { return none }
-  (text[..digits.size + 1], rest)
-}
-
-fn split_times(line: Str) -> (Str, Int) {
-  claim 1 <= result.1 <= max_times
-
-  counted = line.strip_suffix(".") else line
-  split_bracketed_count(counted) else (split_count(counted) else (line, 1))
-}
-
-fn split_bracketed_count(line: Str) -> (Str, Int)? {
-  (before, some(inside)) = (try line.strip_suffix(")")).cut_last('(') else return none
-  said = unicode.trim(before)
-  (others, times) = try split_count(unicode.trim(inside), is_set_apart: true)
-  if said.is_empty() or not others.is_empty() { none } else { (said, times) }
-}
-
-fn split_count(line: Str, is_set_apart: Bool = false) -> (Str, Int)? {
-  before_number = unicode.split_suffix_where(line, c => c.is_digit()).0
-  times = try line[before_number.size..].to_int()
-  if not 1 <= times <= max_times { return none }
-
-  for sign in ["x", "X", "×"] {
-    before_sign = unicode.trim(before_number).strip_suffix(sign) else continue
-    said = unicode.trim(before_sign)
-
-    // An x needs a space or a bracket before it, or "box 2" would be "bo" said twice.
-    if is_set_apart or sign == "×" or said.size < before_sign.size { return (said, times) }
-  }
-
-  none
 }
 
 spec fn folded(part: Part) -> Part {

@@ -59,21 +59,6 @@ test "a word that isn't on the board is reported once, and the rest still count"
   expect missing_words(phrases) == ["Juice", "now"]
 }
 
-test "a line can say how often it's used" {
-  expect split_times("more x5") == ("more", 5)
-  expect split_times("more × 12") == ("more", 12)
-  expect split_times("more×999") == ("more", 999)
-  for line in ["box 2", "I am 5", "more x0", "more x1000", "more x99999999999999999999", "x5"] {
-    expect split_times(line) == (line, 1)
-  }
-}
-
-test "any kind of space may come before the x, and after it" {
-  (space, sign) = (each(" ", "\t", "\u{a0}", "\u{202f}", "\u{3000}"), each("x", "X", "×"))
-  expect split_times("more{space}{sign}5") == ("more", 5)
-  expect split_times("more{space}{sign}{space}5") == ("more", 5)
-}
-
 test "repeated lines add up, and blank ones are skipped" {
   phrases = read_phrases("More! x2\r\n\n  ...\ngo\nmore", grid_of(["more", "go"]))
   expect phrases.map(phrase => (phrase.text, phrase.times)) == [("More!", 3), ("go", 1)]

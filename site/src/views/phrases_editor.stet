@@ -2,7 +2,8 @@
 import icons { Icon }
 import ../plan
 import ../rules/editing { with_word }
-import ../rules/phrases { max_times, missing_words, read_phrases }
+import ../rules/lines { max_times }
+import ../rules/phrases { missing_words, read_phrases }
 import ../rules/word { Word }
 import ../wording
 import ./editor { Editor }

@@ -46,19 +46,26 @@ table Space | text: Str {
   unbroken  | "\u{a0}"
 }
 
-table Count | before: Str | after: Str {
-  bare      | " x"        | ""
-  bracketed | " (x"       | ")"
-  tight     | "(×"        | ")"
-  loose     | " ( X "     | " )"
-  period    | " x"        | "."
-  both      | " (x"       | ")."
+table CountShape | before: Str | after: Str {
+  bare           | " x"        | ""
+  bracketed      | " (x"       | ")"
+  tight          | "(×"        | ")"
+  loose          | " ( X "     | " )"
+  period         | " x"        | "."
+  both           | " (x"       | ")."
 }
 
 type Marker = nothing | bullet(Bullet) | period(u8) | bracket(u8)
 type Times = Int where 1 <= it <= 999
 type Words = List<Said> where 1 <= it.size <= 4
-data Item { is_indented: Bool, marker: Marker, space: Space, words: Words, count: (Count, Times)? }
+
+data Item {
+  is_indented: Bool,
+  marker: Marker,
+  space: Space,
+  words: Words,
+  count: (CountShape, Times)?,
+}
 
 fn Marker.text(self) -> Text {
   match self {
@@ -132,4 +139,19 @@ test "brackets or a period don't make a count of anything else" {
   phrase = read("more{ending}")[0]
   expect phrase.starts_with("more|") and phrase.ends_with("×1")
   expect read("(x2)\nx2.") == ["x2 ×2"]
+}
+
+test "a line can say how often it's used" {
+  expect phrase_and_times("more x5") == ("more", 5)
+  expect phrase_and_times("more × 12") == ("more", 12)
+  expect phrase_and_times("more×999") == ("more", 999)
+  for line in ["box 2", "I am 5", "more x0", "more x1000", "more x99999999999999999999", "x5"] {
+    expect phrase_and_times(line) == (line, 1)
+  }
+}
+
+test "any kind of space may come before the x, and after it" {
+  (space, sign) = (each(" ", "\t", "\u{a0}", "\u{202f}", "\u{3000}"), each("x", "X", "×"))
+  expect phrase_and_times("more{space}{sign}5") == ("more", 5)
+  expect phrase_and_times("more{space}{sign}{space}5") == ("more", 5)
 }
