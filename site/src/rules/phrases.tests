@@ -1,5 +1,5 @@
 import ./grid { first_repeat }
-import ./word { Word, is_spoken }
+import ./word { Word, has_letter_or_digit }
 
 fn grid_of(words: [Str]) -> Grid {
   Grid { columns: words.size, squares: words.map(text => Word.parse(text)) }
@@ -155,7 +155,7 @@ test "what's written on a square is said by that square, whatever the others hav
     expect read_phrases(word.text, grid)[0].parts == [:square(square)]
 
     // A picture and a symbol together could be just what's written on another square.
-    if is_spoken(word.text) {
+    if has_letter_or_digit(word.text) {
       expect read_phrases(word.typed(), grid)[0].parts == [:square(square)]
     }
   }

@@ -1,7 +1,7 @@
 // A grid as a parent types it: a line for each row, with commas between the words.
 import unicode
 import ./grid { Grid, first_repeat, max_columns, max_rows }
-import ./word { Word, is_spoken }
+import ./word { Word, has_letter_or_digit }
 
 const gap = "-"
 
@@ -67,7 +67,7 @@ fn spaced_cells(line: Str) -> List<Text> {
 }
 
 fn is_picture_for(picture: Str, text: Str) -> Bool {
-  is_spoken(text)
+  has_letter_or_digit(text)
     and Word.parse(text) == Word { text }
     and Word.parse("{picture} {text}") == Word { text, picture }
 }

@@ -3,7 +3,7 @@ import unicode
 import ./grid { Grid }
 import ./marks { Mark, Term }
 import ./phrases { Part }
-import ./word { Word, is_bullet, is_spoken, is_word, plain_form }
+import ./word { Word, is_bullet, has_letter_or_digit, is_word, plain_form }
 
 // `squares` has the square for each word's key. `copied` has it for the word as it's written, with
 // those of its symbols that count in a phrase. No key of either has more than `longest` terms.
@@ -111,13 +111,13 @@ fn Vocabulary.terms_to_say(self, typed: [Term]) -> List<Term> {
 
   var kept = List<Term>(), kept_until = 0
   for at, term in typed {
-    if at >= kept_until and not is_spoken(term.text) {
+    if at >= kept_until and not has_letter_or_digit(term.text) {
       kept_until = at + @longest_match(typed[at..])
     }
 
-    is_picture =
+    is_bullet_for_a_square =
       term.text.chars.all(c => is_bullet(c)) and @square_with_picture(term.text) is not none
-    if at < kept_until or is_picture or is_word(term.text) { kept.push(term) }
+    if at < kept_until or is_bullet_for_a_square or is_word(term.text) { kept.push(term) }
   }
 
   kept
@@ -179,11 +179,11 @@ fn may_join(word: Word, typed: [Term]) -> Bool {
 fn Vocabulary.best_reading(self, wanted: [Term], later: [Reading]) -> Reading {
   claim @begins(result, wanted) and is_true_to(result.part, @words)
 
-  is_picture = @pictures.has(plain_form(wanted[0].text))
+  starts_with_a_picture = @pictures.has(plain_form(wanted[0].text))
   unsaid = Reading {
     part: :missing(wanted[0].text),
     term_count: 1,
-    lone_pictures: later[1].lone_pictures + if is_picture { 1 } else { 0 },
+    lone_pictures: later[1].lone_pictures + if starts_with_a_picture { 1 } else { 0 },
     missing: later[1].missing + 1,
     squares: later[1].squares,
   }

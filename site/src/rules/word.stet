@@ -13,7 +13,7 @@ pub fn Word.parse(typed: Str) -> Word? {
 
   first = unicode.first_graphemes(text, 1)
   rest = text[first.size..].trim()
-  if is_picture(first) and not rest.is_empty() { return Word { text: rest, picture: first } }
+  if can_be_a_picture(first) and not rest.is_empty() { return Word { text: rest, picture: first } }
   Word { text }
 }
 
@@ -25,20 +25,24 @@ pub fn Word.typed(self) -> Text {
 // nothing else, so "Help!" is "help", while "?" can still have a square of its own.
 pub fn Word.key(self) -> List<Text> {
   all = terms(@text).map(term => unicode.lower(term))
-  if all.any(term => is_spoken(term)) { all.filter(term => is_spoken(term)) } else { all }
+  if all.any(term => has_letter_or_digit(term)) {
+    all.filter(term => has_letter_or_digit(term))
+  } else {
+    all
+  }
 }
 
 // The ways that a phrase may copy this word: with its symbols or as its key, and with its picture
 // on either side, both or neither. Each has the marks that are written between its words.
 pub fn Word.copies(self) -> List<List<Term>> {
   written = terms(@text)
-  unsigned = written.filter(term => is_spoken(term) or not is_word(term))
+  unsigned = written.filter(term => has_letter_or_digit(term) or not is_word(term))
   var sides: List<List<Text>> = [[]], copies = List<List<Term>>()
   if not @picture.is_empty() { sides.push([@picture]) }
   for before in sides {
     for after in sides {
       copies.push(between(before, written, after))
-      if is_spoken(@text) {
+      if has_letter_or_digit(@text) {
         copies.push(between(before, unsigned, after).filter(term => is_word(term.text)))
       }
     }
@@ -66,7 +70,7 @@ pub fn terms(text: Str) -> List<Text> {
   plain = unicode.nfc(text).replace("’", "'")
   var found = List<Text>(), word = ""
   for grapheme in unicode.graphemes("{plain} ") {
-    if is_spoken(grapheme) or (grapheme == "'" and not word.is_empty()) {
+    if has_letter_or_digit(grapheme) or (grapheme == "'" and not word.is_empty()) {
       word.add(grapheme)
       continue
     }
@@ -79,13 +83,12 @@ pub fn terms(text: Str) -> List<Text> {
   found
 }
 
-// Whether a term is made of letters or digits, and isn't a symbol.
-pub fn is_spoken(term: Str) -> Bool {
+pub fn has_letter_or_digit(term: Str) -> Bool {
   term.chars.any(c => unicode.is_letter(c) or unicode.is_digit(c))
 }
 
 // Whether leaving a term out of a phrase would change what it says, as with "not", "🚫" or "&".
-pub fn is_word(term: Str) -> Bool { is_spoken(term) or term.chars.any(c => is_sign(c)) }
+pub fn is_word(term: Str) -> Bool { has_letter_or_digit(term) or term.chars.any(c => is_sign(c)) }
 
 fn is_sign(c: Char) -> Bool {
   if c is '&' | '%' | '@' | '#' | '\u{fe0f}' { return true }
@@ -101,6 +104,6 @@ fn is_sign(c: Char) -> Bool {
 pub fn is_bullet(c: Char) -> Bool { c is '■'..='◿' | '➢' | '➤' | '❖' | '✓' | '☐' | '∙' | '⦁' }
 
 // Symbols begin at the arrows, and one before that is an emoji only if a selector follows it.
-fn is_picture(grapheme: Str) -> Bool {
-  grapheme.contains("\u{fe0f}") or (not is_spoken(grapheme) and grapheme >= "←")
+fn can_be_a_picture(grapheme: Str) -> Bool {
+  grapheme.contains("\u{fe0f}") or (not has_letter_or_digit(grapheme) and grapheme >= "←")
 }
