@@ -1,5 +1,7 @@
 import test_tabs { css, open_tab, wait }
-import ./page_helpers { open_small, show_suggestions, star, suggestions_tab }
+import ./page_helpers {
+  open_small, save_new_board, save_phrases, show_suggestions, star, suggestions_tab, totals,
+}
 
 with test_tabs
 
@@ -9,6 +11,27 @@ test "a first visit shows an example, with a group for each row" {
   expect tab.texts(css("[data-paint=green] .word"))
     == ["want", "like", "go", "play", "eat", "drink"]
   expect tab.texts(css(".board .turn")) == ["1", "2", "3", "4", "5"]
+}
+
+test "README.md's first plan goes as it says" {
+  set_time_limit(120s)
+  tab = open_tab("/")
+  save_new_board(tab, "I, want, go\nplay, eat, drink\nyes, no, more")
+  save_phrases(tab, "I want more x5\nyes x10\nno x8\ngo play")
+  expect totals(tab) == ["3 min 22 s", "72", "70", "41.2 s"]
+  expect tab.texts(css(".phrases tbody tr")) == [
+    "I want more ×5 5 6 15.2 s +8.3 s",
+    "yes ×10 2 2 5.8 s +8.3 s",
+    "no ×8 3 2 7.3 s +8.3 s",
+    "go play ×1 3 4 9.6 s +6.8 s",
+  ]
+
+  show_suggestions(tab)
+  expect tab.texts(css(".saving"))[0] == "Saves 56.1 s a day 72 → 38 waits"
+  expect tab.texts(css(".suggestion .hint"))[0]
+    == "Scans blue, yellow, green. Slows down “go play”."
+  tab.click("Use this: Change only the order")
+  expect totals(tab)[..2] == ["2 min 26 s", "38"]
 }
 
 test "every screen fits a phone" {
