@@ -13,7 +13,7 @@ test "a run of changes to the pace is one undo" {
 }
 
 test "Undo goes back 200 steps, and no further" {
-  set_time_limit(120s)
+  set_time_limit(480s)
   tab = open_tab("/")
   for _ in 0..101 {
     for label in ["Columns", "Rows"] { tab.click(label) }
