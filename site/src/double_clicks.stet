@@ -52,8 +52,9 @@ action remember(click: Click) {
 }
 
 fn Click.is_repeated_by(self, down: browser.PointerEvent) -> Bool {
-  @is_near(down)
-    and (@has_closed_a_popup() or @may_have_asked() or @may_have_brought_a_slider(down))
+  // The position comes last, since a test that reads it has to run in Chromium, which is slow.
+  (@has_closed_a_popup() or @may_have_asked() or @may_have_brought_a_slider(down))
+    and @is_near(down)
 }
 
 fn Click.is_near(self, down: browser.PointerEvent) -> Bool {
